@@ -1,0 +1,73 @@
+// Who is calling, and which rows they may reach. A statement takes each table from one of these
+// functions, so a handler can't forget whose rows they are.
+
+import json { Json }
+import keys
+import sql { Everyone, Row, Rows, Writable }
+import server/auth
+import server/http { SignedIn, Staff }
+import server/row_ids { Id }
+import server/tables
+import server/verbs
+
+// ## Callers
+// A handler's first parameter is a User, an Inspector or a Coordinator.
+
+// In order of rank, since the library knows a role by its number.
+pub type Role = workshop | inspector | coordinator
+pub Role is Json
+pub Role is Row
+
+pub type User = SignedIn<Text>
+
+// An inspector or a coordinator.
+pub type Inspector = Staff<Text>
+
+const coordinator_rank = 2
+expect coordinator_rank == Int(Role.coordinator)
+
+pub type Coordinator = verbs.HasRole<Text, coordinator_rank>
+
+// The first migration adds this account, which is a coordinator's.
+const admin_id: Str = "1"
+
+data TokenOwner is Row { id: Int, role: Role }
+
+// The admin's token is a setting. Every other is stored, as its hash.
+pub fn sign_in(request: http.SignInRequest, admin_token: keys.Key) -> auth.SignIn<Text> {
+  proof = auth.verify_key("ADMIN_TOKEN", request.bearer(), admin_token) catch e {
+    return auth.key_unavailable(e)
+  }
+
+  if proof is not none {
+    return auth.by_proof_lookup(proof, _ => :found(copy admin_id, coordinator_rank))
+  }
+
+  auth.by_hash(request.bearer(), hash => {
+    owner = Accounts.whole().find_by_token<TokenOwner>("token_hash", hash) else return :unknown
+    :found("{owner.id}", Int(owner.role))
+  })
+}
+
+// ## Accounts
+
+pub type Accounts {}
+
+Accounts is tables.Shared {
+  name = "account"
+  fixed = ["role"]
+}
+
+pub fn all_accounts(_: Coordinator) -> Writable<Accounts, Everyone> { Accounts.rows() }
+
+// ## Batches
+
+pub type Batches {}
+Batches is tables.Shared { name = "batch" }
+
+pub Batches is row_ids.Table {
+  Key = Int
+  fn column() -> row_ids.Column { Batches.whole().ids_in("id") }
+}
+
+pub fn all_batches(_: Coordinator) -> Writable<Batches, Everyone> { Batches.rows() }

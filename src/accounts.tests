@@ -1,0 +1,16 @@
+import keys { KeyChecks }
+import server/scenarios { anonymous }
+import ./helpers { sign_up, coordinator, test_keys, with_server }
+
+with scenarios, Keys, KeyChecks = test_keys()
+
+test "only a coordinator hands out tokens, and a new token ends the last one" {
+  with_server(() => {
+    account = sign_up("ann", each("workshop", "inspector"))
+    path = "/accounts/{account.id}/token"
+    expect anonymous().post(path, "").status() == 401
+    expect account.client.post(path, "").status() == 403
+    expect coordinator().post(path, "").status() == 201
+    expect account.client.post(path, "").status() == 401
+  })
+}

@@ -1,0 +1,31 @@
+// Batches of timber and of finish. The coordinator registers each once, and deliveries name it by
+// its id, so that two spellings of one batch can't keep matching pieces apart.
+import error
+import json { Json }
+import sql { Row }
+import unicode
+import server/db { Tx }
+import server/http { Created }
+import server/row_ids { Id }
+import server/verbs { Verbs }
+import ./access { Batches, Coordinator }
+import ./inputs { Name }
+
+pub fn add_routes(edit router: http.Router<Text>) { router.change("POST /batches", add_batch) }
+
+pub type BatchKind = timber | finish
+pub BatchKind is Json
+pub BatchKind is Row
+
+data Batch is Json, Row { id: Id<Batches>, kind: BatchKind, code: Text }
+data NewBatch is Json { kind: BatchKind, code: Name }
+
+fn add_batch(coordinator: Coordinator, edit tx: Tx, new: NewBatch) -> Created<Batch> {
+  batch = tx.execute_one<Batch>("""
+    insert into {access.all_batches(coordinator)} (kind, code, code_key)
+    values ({new.kind}, {new.code}, {unicode.name_key(new.code)})
+    on conflict (kind, code_key) do nothing returning *
+    """)
+    else fail error.conflict("That batch is already registered.", code: "code_taken")
+  Created(batch)
+}

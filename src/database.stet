@@ -1,0 +1,38 @@
+// The tables, and the rules that the database keeps whichever route or copy of the server writes.
+import server/db
+import server/idempotency_sql
+
+pub type Migrations {}
+
+// At startup the server runs any of these that it hasn't run before. To change a table, add a step
+// at the end, and never edit one that has run.
+pub Migrations is db.Schema {
+  steps = [
+    // Another app has another id, so neither starts on the other's database. Only change it if you
+    // copy this project to begin a new app.
+    db.app_id("b3c85fe5b7536bc3"),
+    idempotency_sql.create_table,
+    db.step(
+      "create_account",
+      """
+        create table account (
+          id bigserial primary key,
+          name text not null,
+          role text not null,
+          token_hash bytea unique);
+        insert into account (name, role) values ('admin', 'coordinator')
+        """,
+    ),
+    db.step(
+      "create_batch",
+      """
+        create table batch (
+          id bigserial primary key,
+          kind text not null check (kind in ('timber', 'finish')),
+          code text not null,
+          code_key text not null,
+          unique (kind, code_key))
+        """,
+    ),
+  ]
+}

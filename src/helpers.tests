@@ -1,0 +1,37 @@
+// What the scenes share. A scene runs the real server beside an empty database, on a simulated
+// network and clock.
+import json
+import keys { FakeKeys }
+import server/db { Schema }
+import server/scenarios { Reply, TestClient, as_user }
+import server/test_db
+import ./database
+import ./main as server
+
+const admin_token: Str = "the admin's token for tests"
+
+// The test database accepts any client, so its password is empty.
+pub fn test_keys() -> FakeKeys {
+  FakeKeys.with_keys([("DATABASE_URL", "".bytes), ("ADMIN_TOKEN", admin_token.bytes)])
+}
+
+pub fn with_server(scene: fn()) { test_db.run(server.main, database.Migrations.steps, scene) }
+
+fn with_token(name: Str, token: Str) -> TestClient {
+  as_user(name).with_header("authorization", "Bearer {token}")
+}
+
+pub fn coordinator() -> TestClient { with_token("admin", admin_token) }
+
+pub data Account { id: Int, client: TestClient }
+
+pub fn sign_up(name: Str, role: Str) -> Account {
+  body = json.object().put("name", name).put("role", role).finish()
+  id = coordinator().post("/accounts", body).int_at("id")
+  token = coordinator().post("/accounts/{id}/token", "").text_at("token")
+  Account { id, client: with_token(name, token) }
+}
+
+pub fn register(kind: Str, code: Str) -> Reply {
+  coordinator().post("/batches", json.object().put("kind", kind).put("code", code).finish())
+}

@@ -1,0 +1,6 @@
+// What requests of several routes have in common.
+import unicode
+
+pub type Name = Text
+  where it.char_count() <= 100 and not unicode.trim(it).is_empty(),
+    "must have 1 to 100 characters, and not be blank"
