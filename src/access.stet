@@ -60,6 +60,9 @@ Accounts is tables.Shared {
 
 pub fn all_accounts(_: Coordinator) -> Writable<Accounts, Everyone> { Accounts.rows() }
 
+// Everyone's name and role, so that an inspector can tell whose a piece is.
+pub fn directory(_: Inspector) -> Rows<Accounts> { Accounts.rows().read_only() }
+
 // ## Batches
 
 pub type Batches {}
@@ -71,3 +74,5 @@ pub Batches is row_ids.Table {
 }
 
 pub fn all_batches(_: Coordinator) -> Writable<Batches, Everyone> { Batches.rows() }
+
+pub fn batches(_: User) -> Rows<Batches> { Batches.rows().read_only() }

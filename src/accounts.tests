@@ -14,3 +14,12 @@ test "only a coordinator hands out tokens, and a new token ends the last one" {
     expect account.client.post(path, "").status() == 401
   })
 }
+
+test "an inspector can list the accounts, and a workshop can't" {
+  with_server(() => {
+    (ann, ika) = (sign_up("ann", "workshop"), sign_up("ika", "inspector"))
+    listed = ika.client.get("/accounts").json_at("items.1")
+    expect listed == `{"id":2,"name":"ann","role":"workshop"}`
+    expect ann.client.get("/accounts").status() == 403
+  })
+}

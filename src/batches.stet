@@ -4,20 +4,28 @@ import error
 import json { Json }
 import sql { Row }
 import unicode
-import server/db { Tx }
+import server/db { Page, Tx }
 import server/http { Created }
 import server/row_ids { Id }
 import server/verbs { Verbs }
-import ./access { Batches, Coordinator }
-import ./inputs { Name }
+import ./access { Batches, Coordinator, User }
+import ./inputs { Name, Paging }
 
-pub fn add_routes(edit router: http.Router<Text>) { router.change("POST /batches", add_batch) }
+pub fn add_routes(edit router: http.Router<Text>) {
+  router.read("GET /batches", list_batches)
+  router.change("POST /batches", add_batch)
+}
 
 pub type BatchKind = timber | finish
 pub BatchKind is Json
 pub BatchKind is Row
 
 data Batch is Json, Row { id: Id<Batches>, kind: BatchKind, code: Text }
+
+fn list_batches(user: User, paging: Paging) -> Page<Batch> {
+  db.page<Batch>(access.batches(user), "id", paging.page())
+}
+
 data NewBatch is Json { kind: BatchKind, code: Name }
 
 fn add_batch(coordinator: Coordinator, edit tx: Tx, new: NewBatch) -> Created<Batch> {

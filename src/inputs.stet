@@ -1,6 +1,10 @@
 // What requests of several routes have in common.
 import unicode
+import server/owned
 
 pub type Name = Text
   where it.char_count() <= 100 and not unicode.trim(it).is_empty(),
     "must have 1 to 100 characters, and not be blank"
+
+// Reads a list's `after` and `limit` from the query string.
+pub type Paging = owned.Wanted<1_000>
