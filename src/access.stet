@@ -76,3 +76,27 @@ pub Batches is row_ids.Table {
 pub fn all_batches(_: Coordinator) -> Writable<Batches, Everyone> { Batches.rows() }
 
 pub fn batches(_: User) -> Rows<Batches> { Batches.rows().read_only() }
+
+// ## Orders
+// A workshop doesn't see these, and so doesn't learn who the buyers are.
+
+pub type Orders {}
+Orders is tables.Shared { name = "export_order" }
+
+pub Orders is row_ids.Table {
+  Key = Int
+  fn column() -> row_ids.Column { Orders.whole().ids_in("id") }
+}
+
+pub fn orders(_: Inspector) -> Rows<Orders> { Orders.rows().read_only() }
+pub fn all_orders(_: Coordinator) -> Writable<Orders, Everyone> { Orders.rows() }
+
+pub type OrderParts {}
+
+OrderParts is tables.Shared {
+  name = "order_part"
+  fixed = ["order_id", "kind", "per_set"]
+}
+
+pub fn order_parts(_: Inspector) -> Rows<OrderParts> { OrderParts.rows().read_only() }
+pub fn all_order_parts(_: Coordinator) -> Writable<OrderParts, Everyone> { OrderParts.rows() }

@@ -34,5 +34,23 @@ pub Migrations is db.Schema {
           unique (kind, code_key))
         """,
     ),
+    db.step(
+      "create_order",
+      """
+        create table export_order (
+          id bigserial primary key,
+          buyer text not null,
+          due_on date not null,
+          sets bigint not null,
+          released bigint not null default 0,
+          constraint released_within_order check (released between 0 and sets));
+        create table order_part (
+          order_id bigint not null references export_order,
+          position bigint not null,
+          kind text not null,
+          per_set bigint not null check (per_set > 0),
+          primary key (order_id, kind))
+        """,
+    ),
   ]
 }

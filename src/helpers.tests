@@ -35,3 +35,10 @@ pub fn sign_up(name: Str, role: Str) -> Account {
 pub fn register(kind: Str, code: Str) -> Reply {
   coordinator().post("/batches", json.object().put("kind", kind).put("code", code).finish())
 }
+
+const table_and_chairs: Str = `[{"kind":"table","per_set":1},{"kind":"chair","per_set":6}]`
+
+pub fn place_order(sets: Int, parts: Str = table_and_chairs, due_on: Str = "2027-06-01") -> Reply {
+  body = `{"buyer":"Teak Huis",` + "\"due_on\":\"{due_on}\",\"sets\":{sets},\"parts\":{parts}}"
+  coordinator().post("/orders", body)
+}

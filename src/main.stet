@@ -15,10 +15,12 @@ import ./access { Role }
 import ./accounts
 import ./batches
 import ./database
+import ./orders
 
 fn add_routes(edit router: http.Router<Text>) {
   accounts.add_routes(edit router)
   batches.add_routes(edit router)
+  orders.add_routes(edit router)
   router.health("/healthz", () => true)
 }
 

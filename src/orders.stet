@@ -1,0 +1,107 @@
+// Export orders. An order is for a number of sets of one design, which its parts list.
+import error
+import format
+import json { Json }
+import sql { Row, Rows }
+import time { Date }
+import unicode
+import server/db { Page, Tx }
+import server/http { Created }
+import server/row
+import server/row_ids { Id }
+import server/verbs { Verbs }
+import ./access { Coordinator, Inspector, OrderParts, Orders }
+import ./inputs { Name, Paging }
+
+pub fn add_routes(edit router: http.Router<Text>) {
+  router.read("GET /orders", list_orders)
+  router.query("GET /orders/:id", show_order)
+  router.change("POST /orders", add_order)
+  router.change("PATCH /orders/:id", resize_order)
+}
+
+// A release handles an order's pieces in one transaction, so their number has a limit.
+pub const max_pieces = 20_000
+
+pub type SetCount = Int where 0 <= it <= max_pieces
+pub type PerSet = Int where 1 <= it <= 100
+
+// One line of a set's list of pieces, such as six chairs.
+pub data Part is Json, Row { kind: Name, per_set: PerSet }
+
+pub data Order is Json, Row {
+  id: Id<Orders>,
+  buyer: Text,
+  due_on: Date,
+  sets: SetCount,
+  released: SetCount,
+}
+
+data OrderView is Json { order: format.Flat<Order>, parts: List<Part> }
+OrderView is row_ids.Searchable { skip parts }
+
+pub fn parts_of(edit tx: Tx, parts: Rows<OrderParts>, order_id: Int) -> List<Part> {
+  tx.all<Part>("select * from {parts} where order_id = {order_id} order by position")
+}
+
+fn list_orders(inspector: Inspector, paging: Paging) -> Page<Order> {
+  db.page<Order>(access.orders(inspector), "id", paging.page())
+}
+
+fn show_order(inspector: Inspector, edit tx: Tx, id: Int) -> OrderView {
+  order = error.found(tx.find<Order>(access.orders(inspector), id))
+  OrderView {
+    order: format.Flat(order),
+    parts: parts_of(edit tx, access.order_parts(inspector), id),
+  }
+}
+
+fn has_distinct_kinds(parts: [Part]) -> Bool {
+  Set.of(parts.map(part => unicode.name_key(part.kind))).size == parts.size
+}
+
+type Parts = List<Part>
+  where 1 <= it.size <= 20 and has_distinct_kinds(it), "must list 1 to 20 kinds of piece, each once"
+
+fn check_size(parts: [Part], sets: SetCount) {
+  if sets * parts.sum(part => part.per_set) > max_pieces {
+    fail error.bad_request("An order may have up to {max_pieces} pieces.", code: "too_many_pieces")
+  }
+}
+
+type OrderedSets = Int where 1 <= it <= max_pieces
+
+data NewOrder is Json { buyer: Name, due_on: Date, sets: OrderedSets, parts: Parts }
+
+fn add_order(coordinator: Coordinator, edit tx: Tx, new: NewOrder) -> Created<OrderView> {
+  check_size(new.parts, new.sets)
+  order = row.required(tx.execute_one<Order>("""
+    insert into {access.all_orders(coordinator)} (buyer, due_on, sets)
+    values ({new.buyer}, {new.due_on}, {new.sets}) returning *
+    """))
+
+  for position, part in new.parts {
+    tx.execute("""
+      insert into {access.all_order_parts(coordinator)} (order_id, position, kind, per_set)
+      values ({order.id}, {position}, {part.kind}, {part.per_set})
+      """)
+  }
+
+  Created(OrderView { order: format.Flat(order), parts: new.parts })
+}
+
+data Resize is Json { sets: SetCount }
+
+// To call off the rest of an order, the coordinator lowers it to the sets that were released.
+fn resize_order(coordinator: Coordinator, edit tx: Tx, id: Int, wanted: Resize) -> Order {
+  orders = access.all_orders(coordinator)
+  order = error.found(tx.find_for_update<Order>(orders, id))
+  check_size(parts_of(edit tx, access.all_order_parts(coordinator).read_only(), id), wanted.sets)
+  if wanted.sets < order.released {
+    fail error.conflict("{order.released} sets have been released.", code: "already_released")
+  }
+
+  resized = Order { ..copy order, sets: wanted.sets }
+  tx.save(orders, order, resized)
+  resized
+}
