@@ -1,6 +1,7 @@
 // Who is calling, and which rows they may reach. A statement takes each table from one of these
 // functions, so a handler can't forget whose rows they are.
 
+import error
 import json { Json }
 import keys
 import sql { Everyone, Row, Rows, Writable }
@@ -27,6 +28,15 @@ const coordinator_rank = 2
 expect coordinator_rank == Int(Role.coordinator)
 
 pub type Coordinator = verbs.HasRole<Text, coordinator_rank>
+
+// None for an inspector or a coordinator.
+fn own_workshop(user: User) -> Int? {
+  if user.role == Int(Role.workshop) { account_id(user.id) } else { none }
+}
+
+pub fn account_id(caller_id: Str) -> Int {
+  caller_id.to_int() else panic("sign_in only gives out the ids of accounts")
+}
 
 // The first migration adds this account, which is a coordinator's.
 const admin_id: Str = "1"
@@ -100,3 +110,41 @@ OrderParts is tables.Shared {
 
 pub fn order_parts(_: Inspector) -> Rows<OrderParts> { OrderParts.rows().read_only() }
 pub fn all_order_parts(_: Coordinator) -> Writable<OrderParts, Everyone> { OrderParts.rows() }
+
+// ## Work
+// A workshop reaches only its own rows.
+
+// For what shows a workshop's rates or pay, which are no business of an inspector's.
+fn refuse_inspector(user: User) {
+  if user.role == Int(Role.inspector) { fail error.forbidden() }
+}
+
+pub type Assignments {}
+Assignments is tables.Shared { name = "assignment" }
+
+pub Assignments is row_ids.Table {
+  Key = Int
+  fn column() -> row_ids.Column { Assignments.whole().ids_in("id") }
+}
+
+pub fn all_assignments(_: Coordinator) -> Writable<Assignments, Everyone> { Assignments.rows() }
+
+pub fn visible_assignments(user: User) -> Rows<Assignments> {
+  refuse_inspector(user)
+  id = own_workshop(user) else return Assignments.rows().read_only()
+  Assignments.rows().where("workshop_id = {id}").read_only()
+}
+
+pub type Pieces {}
+
+Pieces is tables.Shared {
+  name = "piece"
+  fixed = ["assignment_id", "order_id", "workshop_id", "kind"]
+}
+
+pub fn all_pieces(_: Coordinator) -> Writable<Pieces, Everyone> { Pieces.rows() }
+
+pub fn visible_pieces(user: User) -> Writable<Pieces, Everyone> {
+  id = own_workshop(user) else return Pieces.rows()
+  Pieces.rows().where("workshop_id = {id}")
+}

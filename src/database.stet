@@ -1,5 +1,6 @@
 // The tables, and the rules that the database keeps whichever route or copy of the server writes.
 import server/db
+import server/db_rules
 import server/idempotency_sql
 
 pub type Migrations {}
@@ -52,5 +53,36 @@ pub Migrations is db.Schema {
           primary key (order_id, kind))
         """,
     ),
+    db.step(
+      "create_assignment",
+      """
+        create table assignment (
+          id bigserial primary key,
+          order_id bigint not null,
+          workshop_id bigint not null references account,
+          kind text not null,
+          quantity bigint not null check (quantity > 0),
+          rate bigint not null check (rate > 0),
+          due_on date not null,
+          foreign key (order_id, kind) references order_part,
+          unique (id, order_id, workshop_id, kind));
+        create index assignment_by_order on assignment (order_id, id);
+        create index assignment_by_workshop on assignment (workshop_id, id);
+        create table piece (
+          id bigserial primary key,
+          assignment_id bigint not null,
+          order_id bigint not null,
+          workshop_id bigint not null,
+          kind text not null,
+          status text not null default 'assigned'
+            check (status in ('assigned', 'delivered', 'rework', 'accepted', 'withdrawn')),
+          foreign key (assignment_id, order_id, workshop_id, kind)
+            references assignment (id, order_id, workshop_id, kind));
+        create index piece_by_assignment on piece (assignment_id, id);
+        create index piece_by_order on piece (order_id, id);
+        create index piece_by_workshop on piece (workshop_id, id)
+        """,
+    ),
+    db_rules.on_update("rate_is_final", "assignment", "new.rate = old.rate"),
   ]
 }

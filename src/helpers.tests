@@ -1,6 +1,6 @@
 // What the scenes share. A scene runs the real server beside an empty database, on a simulated
 // network and clock.
-import json
+import json { Json }
 import keys { FakeKeys }
 import server/db { Schema }
 import server/scenarios { Reply, TestClient, as_user }
@@ -41,4 +41,22 @@ const table_and_chairs: Str = `[{"kind":"table","per_set":1},{"kind":"chair","pe
 pub fn place_order(sets: Int, parts: Str = table_and_chairs, due_on: Str = "2027-06-01") -> Reply {
   body = `{"buyer":"Teak Huis",` + "\"due_on\":\"{due_on}\",\"sets\":{sets},\"parts\":{parts}}"
   coordinator().post("/orders", body)
+}
+
+pub data Work is Json {
+  kind: Text,
+  workshop_ids: List<Int>,
+  quantity: Int? = none,
+  rate: Int = 100_000,
+  due_on: Text = "2027-05-01",
+  is_extra: Bool = false,
+}
+
+pub fn give_out(order_id: Int, work: Work) -> Reply {
+  coordinator().post("/orders/{order_id}/assignments", json.encode(work))
+}
+
+// Returns the ids of the items in a list's first page.
+pub fn ids_in(page: Reply) -> List<Int> {
+  List.filled_by(page.int_at("items.size"), at => page.int_at("items.{at}.id"))
 }

@@ -8,3 +8,6 @@ pub type Name = Text
 
 // Reads a list's `after` and `limit` from the query string.
 pub type Paging = owned.Wanted<1_000>
+
+pub type Ids = List<Int>
+  where 1 <= it.size <= 1_000 and Set.of(it).size == it.size, "must list 1 to 1000 ids, each once"

@@ -15,12 +15,16 @@ import ./access { Role }
 import ./accounts
 import ./batches
 import ./database
+import ./pieces
+import ./assignments
 import ./orders
 
 fn add_routes(edit router: http.Router<Text>) {
   accounts.add_routes(edit router)
   batches.add_routes(edit router)
   orders.add_routes(edit router)
+  assignments.add_routes(edit router)
+  pieces.add_routes(edit router)
   router.health("/healthz", () => true)
 }
 

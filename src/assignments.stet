@@ -1,0 +1,138 @@
+// Work that's given to a workshop: some pieces of one kind for one order, at an agreed rate.
+import error
+import json { Json }
+import sql { Row }
+import time { Date }
+import server/db { Page, Tx }
+import server/http { Created }
+import server/row
+import server/row_ids { Id }
+import server/verbs { Verbs }
+import ./access { Assignments, Coordinator, User }
+import ./division
+import ./inputs { Ids, Name, Paging }
+import ./orders { Order, Part, max_pieces }
+
+pub fn add_routes(edit router: http.Router<Text>) {
+  router.read("GET /assignments", list_assignments)
+  router.change("POST /orders/:id/assignments", assign)
+}
+
+// Rupiah for each accepted piece.
+type Rate = Int where 1 <= it <= 1_000_000_000
+
+data Assignment is Json, Row {
+  id: Id<Assignments>,
+  order_id: Int,
+  workshop_id: Int,
+  kind: Text,
+  quantity: Int,
+  rate: Int,
+  due_on: Date,
+}
+
+data Filter is http.Query { order_id: Int? = none, workshop_id: Int? = none }
+
+fn list_assignments(user: User, filter: Filter, paging: Paging) -> Page<Assignment> {
+  var rows = access.visible_assignments(user)
+  if filter.order_id is some(id) { rows = rows.where("order_id = {id}") }
+  if filter.workshop_id is some(id) { rows = rows.where("workshop_id = {id}") }
+  db.page<Assignment>(rows, "id", paging.page())
+}
+
+type Quantity = Int where 1 <= it <= max_pieces
+
+data Work is Json {
+  kind: Name,
+  workshop_ids: Ids,
+  rate: Rate,
+  due_on: Date,
+  quantity: Quantity? = none,  // If it's left out, all that the order still has to give out.
+  is_extra: Bool = false,  // Allows more than that, to replace pieces whose batches don't match.
+}
+
+data Assigned is Json { assignments: List<Assignment> }
+
+fn assign(coordinator: Coordinator, edit tx: Tx, id: Int, work: Work) -> Created<Assigned> {
+  order = error.found(tx.find_for_update<Order>(access.all_orders(coordinator), id))
+  found = tx.one<Part>("""
+    select * from {access.all_order_parts(coordinator)} where order_id = {id} and kind = {work.kind}
+    """)
+  part = error.check_field("kind", found, "isn't one of the order's parts")
+  check_workshops(edit tx, coordinator, work.workshop_ids)
+
+  quantity =
+    quantity_to_give(work, order.sets * part.per_set, given_out(edit tx, coordinator, id, part))
+  var assignments = List<Assignment>()
+  for turn, share in division.divide(quantity, part.per_set, work.workshop_ids.size) {
+    if share == 0 { continue }
+    assignments.push(give(edit tx, coordinator, id, work, work.workshop_ids[turn], share))
+  }
+
+  Created(Assigned { assignments })
+}
+
+fn check_workshops(edit tx: Tx, coordinator: Coordinator, ids: [Int]) {
+  known = row.required(tx.one<Int>("""
+    select count(*) from {access.all_accounts(coordinator)} where id = any({ids}) and role = 'workshop'
+    """))
+  if known != ids.size {
+    fail error.bad_request("Each of workshop_ids has to be a workshop's.", code: "not_a_workshop")
+  }
+}
+
+// How many of an order's pieces are with workshops or were accepted.
+data Given is Row { of_kind: Size, in_all: Size }
+
+fn given_out(edit tx: Tx, coordinator: Coordinator, order_id: Int, part: Part) -> Given {
+  row.required(tx.one<Given>("""
+    select count(*) filter (where kind = {part.kind}) as of_kind, count(*) as in_all
+    from {access.all_pieces(coordinator)} where order_id = {order_id} and status <> 'withdrawn'
+    """))
+}
+
+// The largest order has room for as many extra pieces again.
+const max_with_extras = 2 * max_pieces
+
+fn quantity_to_give(work: Work, ordered: Int, given: Given) -> Size {
+  left = max(ordered - given.of_kind, 0)
+  quantity = work.quantity else left
+  if quantity == 0 or (quantity > left and not work.is_extra) {
+    fail error.conflict(
+      "{left} are left to give out. For more, send a quantity and is_extra.",
+      code: "over_ordered",
+    )
+  }
+
+  if given.in_all + quantity > max_with_extras {
+    fail error.conflict(
+      "An order may have up to {max_with_extras} pieces with its extras.",
+      code: "too_many_pieces",
+    )
+  }
+
+  quantity
+}
+
+// Each piece gets its row now, and keeps it through any rework.
+fn give(
+  edit tx: Tx,
+  coordinator: Coordinator,
+  order_id: Int,
+  work: Work,
+  workshop_id: Int,
+  quantity: Int,
+) -> Assignment {
+  assignment = row.required(tx.execute_one<Assignment>("""
+    insert into {access.all_assignments(coordinator)}
+      (order_id, workshop_id, kind, quantity, rate, due_on)
+    values ({order_id}, {workshop_id}, {work.kind}, {quantity}, {work.rate}, {work.due_on})
+    returning *
+    """))
+  tx.execute("""
+    insert into {access.all_pieces(coordinator)} (assignment_id, order_id, workshop_id, kind)
+    select {assignment.id}, {order_id}, {workshop_id}, {work.kind}
+    from generate_series(1, {quantity}::int)
+    """)
+  assignment
+}

@@ -1,0 +1,64 @@
+import keys { KeyChecks }
+import tasks
+import server/scenarios
+import ./helpers { coordinator, give_out, ids_in, place_order, sign_up, test_keys, with_server }
+
+with scenarios, Keys, KeyChecks = test_keys()
+
+test "an order's chairs are divided in whole sets, and each workshop sees its own" {
+  with_server(() => {
+    (ann, bo) = (sign_up("ann", "workshop"), sign_up("bo", "workshop"))
+    order = place_order(3).int_at("id")
+    given = give_out(order, helpers.Work { kind: "chair", workshop_ids: [ann.id, bo.id] })
+    expect given.int_at("assignments.0.quantity") == 12
+    expect given.int_at("assignments.1.quantity") == 6
+
+    expect ids_in(bo.client.get("/assignments")) == [given.int_at("assignments.1.id")]
+    expect ids_in(bo.client.get("/pieces?status=assigned")).size == 6
+    expect ids_in(bo.client.get("/pieces?workshop_id={ann.id}")).is_empty()
+    expect ids_in(coordinator().get("/pieces?order_id={order}")).size == 18
+    expect sign_up("ika", "inspector").client.get("/assignments").status() == 403
+  })
+}
+
+test "more than was ordered is only given out as extra, even by two requests at once" {
+  with_server(() => {
+    order = place_order(2).int_at("id")
+    tables = helpers.Work { kind: "table", workshop_ids: [sign_up("ann", "workshop").id] }
+    expect tasks.map_index(2, _ => give_out(order, tables).status()).sorted() == [201, 409]
+
+    one_more = helpers.Work { ..copy tables, quantity: 1 }
+    expect give_out(order, one_more).text_at("code") == "over_ordered"
+    expect give_out(order, helpers.Work { ..one_more, is_extra: true }).status() == 201
+    expect ids_in(coordinator().get("/pieces")).size == 3
+  })
+}
+
+test "work has to be one of the order's parts, and go to workshops" {
+  with_server(() => {
+    (ann, ika) = (sign_up("ann", "workshop").id, sign_up("ika", "inspector").id)
+    order = place_order(2).int_at("id")
+    expect give_out(order, helpers.Work { kind: "bench", workshop_ids: [ann] }).status() == 400
+    wrong: List<List<Int>> = [[], [ann, ann], [ann, ika], [99]]
+    for workshop_ids in wrong {
+      expect give_out(order, helpers.Work { kind: "table", workshop_ids }).status() == 400
+    }
+  })
+}
+
+test "extras have a limit too" {
+  extra = Work {
+    kind: "chair",
+    workshop_ids: [2],
+    rate: 1,
+    due_on: Date { year: 2027, month: 5, day: 1 },
+    quantity: 10,
+    is_extra: true,
+  }
+
+  expect quantity_to_give(extra, 6, Given { of_kind: 6, in_all: 39_990 }) == 10
+  expect quantity_to_give(extra, 6, Given { of_kind: 6, in_all: 39_991 }) fails error.Error {
+    status: 409,
+    ..,
+  }
+}

@@ -1,0 +1,40 @@
+// Each piece of furniture has one row, from when it's assigned. Its id is its number on the floor.
+import json { Json }
+import sql { Row }
+import server/db { Page }
+import server/http
+import server/verbs { Verbs }
+import ./access { User }
+import ./inputs { Paging }
+
+pub fn add_routes(edit router: http.Router<Text>) { router.read("GET /pieces", list_pieces) }
+
+// A piece goes between `delivered` and `rework` any number of times. The last two are final.
+pub type Status = assigned | delivered | rework | accepted | withdrawn
+pub Status is Json
+pub Status is Row
+
+pub data Piece is Json, Row {
+  id: Int,
+  order_id: Int,
+  assignment_id: Int,
+  workshop_id: Int,
+  kind: Text,
+  status: Status,
+}
+
+data Filter is http.Query {
+  order_id: Int? = none,
+  assignment_id: Int? = none,
+  workshop_id: Int? = none,
+  status: Status? = none,
+}
+
+fn list_pieces(user: User, filter: Filter, paging: Paging) -> Page<Piece> {
+  var rows = access.visible_pieces(user).read_only()
+  if filter.order_id is some(id) { rows = rows.where("order_id = {id}") }
+  if filter.assignment_id is some(id) { rows = rows.where("assignment_id = {id}") }
+  if filter.workshop_id is some(id) { rows = rows.where("workshop_id = {id}") }
+  if filter.status is some(status) { rows = rows.where("status = {status}") }
+  db.page<Piece>(rows, "id", paging.page())
+}
