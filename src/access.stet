@@ -148,3 +148,32 @@ pub fn visible_pieces(user: User) -> Writable<Pieces, Everyone> {
   id = own_workshop(user) else return Pieces.rows()
   Pieces.rows().where("workshop_id = {id}")
 }
+
+pub type Deliveries {}
+
+Deliveries is tables.Shared {
+  name = "delivery"
+  fixed = ["workshop_id"]
+}
+
+pub Deliveries is row_ids.Table {
+  Key = Int
+  fn column() -> row_ids.Column { Deliveries.whole().ids_in("id") }
+}
+
+pub fn visible_deliveries(user: User) -> Writable<Deliveries, Everyone> {
+  id = own_workshop(user) else return Deliveries.rows()
+  Deliveries.rows().restrict_to("workshop_id = {id}")
+}
+
+pub type DeliveryLines {}
+
+DeliveryLines is tables.OfParent {
+  Parent = Deliveries
+  name = "delivery_line"
+  parent_column = "delivery_id"
+}
+
+pub fn visible_lines(user: User) -> Writable<DeliveryLines, sql.Children> {
+  DeliveryLines.under(visible_deliveries(user).as_parents()).writable()
+}

@@ -37,3 +37,9 @@ fn add_batch(coordinator: Coordinator, edit tx: Tx, new: NewBatch) -> Created<Ba
     else fail error.conflict("That batch is already registered.", code: "code_taken")
   Created(batch)
 }
+
+// Refuses a request whose `field` isn't the id of a batch of this kind.
+pub fn check_kind(edit tx: Tx, user: User, field: Str, id: Int, kind: BatchKind) {
+  found = tx.one<Batch>("select * from {access.batches(user)} where id = {id} and kind = {kind}")
+  _ = error.check_field(field, found, "isn't a batch of that kind")
+}

@@ -84,5 +84,39 @@ pub Migrations is db.Schema {
         """,
     ),
     db_rules.on_update("rate_is_final", "assignment", "new.rate = old.rate"),
+    db.step(
+      "create_delivery",
+      """
+        create table delivery (
+          id bigserial primary key,
+          workshop_id bigint not null references account,
+          timber_batch_id bigint not null references batch,
+          finish_batch_id bigint not null references batch,
+          delivered_at timestamptz not null default now());
+        create index delivery_by_workshop on delivery (workshop_id, id);
+        create table delivery_line (
+          delivery_id bigint not null references delivery,
+          piece_id bigint not null references piece,
+          primary key (delivery_id, piece_id));
+        alter table piece
+          add timber_batch_id bigint references batch,
+          add finish_batch_id bigint references batch,
+          add constraint delivered_has_batches check (
+            status in ('assigned', 'withdrawn')
+            or (timber_batch_id is not null and finish_batch_id is not null))
+        """,
+    ),
+    db_rules.on_update(
+      "piece_moves_in_order",
+      "piece",
+      """
+        (new.status = old.status
+          and new.timber_batch_id is not distinct from old.timber_batch_id
+          and new.finish_batch_id is not distinct from old.finish_batch_id)
+        or (old.status in ('assigned', 'rework') and new.status in ('delivered', 'withdrawn'))
+        or (old.status = 'delivered' and new.status in ('accepted', 'rework')
+          and new.timber_batch_id = old.timber_batch_id and new.finish_batch_id = old.finish_batch_id)
+        """,
+    ),
   ]
 }

@@ -60,3 +60,50 @@ pub fn give_out(order_id: Int, work: Work) -> Reply {
 pub fn ids_in(page: Reply) -> List<Int> {
   List.filled_by(page.int_at("items.size"), at => page.int_at("items.{at}.id"))
 }
+
+pub data Pair { timber: Int, finish: Int }
+
+pub fn hand_in(client: TestClient, piece_ids: [Int], batches: Pair) -> Reply {
+  body = json.object().put("piece_ids", piece_ids).put("timber_batch_id", batches.timber)
+  client.post("/deliveries", body.put("finish_batch_id", batches.finish).finish())
+}
+
+// Where most scenes begin: an order for sets of a table and six chairs, with all of the tables
+// assigned to Ann and all of the chairs to Bo.
+pub data Coop {
+  ann: Account,
+  bo: Account,
+  inspector: TestClient,
+  order: Int,
+  tables: List<Int>,
+  chairs: List<Int>,
+  honey: Pair,
+  dark: Pair,  // the same timber as honey, with another finish
+  pale: Pair,  // the same finish as honey, on other timber
+}
+
+pub const table_rate = 900_000
+pub const chair_rate = 150_000
+
+pub fn Coop.new(sets: Int) -> Coop {
+  (ann, bo) = (sign_up("ann", "workshop"), sign_up("bo", "workshop"))
+  order = place_order(sets).int_at("id")
+  _ = give_out(order, Work { kind: "table", workshop_ids: [ann.id], rate: table_rate })
+  _ = give_out(order, Work { kind: "chair", workshop_ids: [bo.id], rate: chair_rate })
+  honey = Pair {
+    timber: register("timber", "T1").int_at("id"),
+    finish: register("finish", "F1").int_at("id"),
+  }
+
+  Coop {
+    tables: ids_in(ann.client.get("/pieces")),
+    chairs: ids_in(bo.client.get("/pieces")),
+    ann,
+    bo,
+    inspector: sign_up("ika", "inspector").client,
+    order,
+    honey,
+    dark: Pair { ..honey, finish: register("finish", "F2").int_at("id") },
+    pale: Pair { ..honey, timber: register("timber", "T2").int_at("id") },
+  }
+}

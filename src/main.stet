@@ -15,6 +15,7 @@ import ./access { Role }
 import ./accounts
 import ./batches
 import ./database
+import ./deliveries
 import ./pieces
 import ./assignments
 import ./orders
@@ -25,6 +26,7 @@ fn add_routes(edit router: http.Router<Text>) {
   orders.add_routes(edit router)
   assignments.add_routes(edit router)
   pieces.add_routes(edit router)
+  deliveries.add_routes(edit router)
   router.health("/healthz", () => true)
 }
 

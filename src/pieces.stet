@@ -1,4 +1,5 @@
 // Each piece of furniture has one row, from when it's assigned. Its id is its number on the floor.
+import error
 import json { Json }
 import sql { Row }
 import server/db { Page }
@@ -21,6 +22,14 @@ pub data Piece is Json, Row {
   workshop_id: Int,
   kind: Text,
   status: Status,
+  timber_batch_id: Int?,  // These two are from its latest delivery.
+  finish_batch_id: Int?,
+}
+
+pub fn check_at_workshop(piece: Piece) {
+  if not (piece.status is :assigned | :rework) {
+    fail error.conflict("Piece {piece.id} is {piece.status}.", code: "not_at_workshop")
+  }
 }
 
 data Filter is http.Query {

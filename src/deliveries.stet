@@ -1,0 +1,88 @@
+// A workshop hands in pieces, new or reworked, that share a timber batch and a finish batch.
+import error
+import format
+import json { Json }
+import sql { Row, Rows }
+import server/db { Page, Tx }
+import server/http { Created }
+import server/row
+import server/row_ids { Id }
+import server/verbs { Verbs }
+import ./access { Deliveries, DeliveryLines, User }
+import ./batches
+import ./inputs { Ids, Paging }
+import ./pieces { Piece }
+
+pub fn add_routes(edit router: http.Router<Text>) {
+  router.read("GET /deliveries", list_deliveries)
+  router.query("GET /deliveries/:id", show_delivery)
+  router.change("POST /deliveries", deliver)
+}
+
+pub data Delivery is Json, Row {
+  id: Id<Deliveries>,
+  workshop_id: Int,
+  timber_batch_id: Int,
+  finish_batch_id: Int,
+  delivered_at: Moment,
+}
+
+pub data Line is Json, Row { piece_id: Int }
+
+pub data DeliveryView is Json { delivery: format.Flat<Delivery>, pieces: List<Line> }
+pub DeliveryView is row_ids.Searchable { skip pieces }
+
+pub fn view(edit tx: Tx, lines: Rows<DeliveryLines>, take delivery: Delivery) -> DeliveryView {
+  DeliveryView {
+    pieces: tx.all<Line>(
+      "select * from {lines} where delivery_id = {delivery.id} order by piece_id"
+    ),
+    delivery: format.Flat(delivery),
+  }
+}
+
+fn list_deliveries(user: User, paging: Paging) -> Page<Delivery> {
+  db.page<Delivery>(access.visible_deliveries(user), "id", paging.page())
+}
+
+fn show_delivery(user: User, edit tx: Tx, id: Int) -> DeliveryView {
+  delivery = error.found(tx.find<Delivery>(access.visible_deliveries(user), id))
+  view(edit tx, access.visible_lines(user).read_only(), delivery)
+}
+
+data NewDelivery is Json { piece_ids: Ids, timber_batch_id: Int, finish_batch_id: Int }
+data NewLine is Row { piece_id: Int }
+
+// Staff may record it for a workshop that brings its pieces in person.
+fn deliver(user: User, edit tx: Tx, new: NewDelivery) -> Created<DeliveryView> {
+  batches.check_kind(edit tx, user, "timber_batch_id", new.timber_batch_id, :timber)
+  batches.check_kind(edit tx, user, "finish_batch_id", new.finish_batch_id, :finish)
+
+  reachable = access.visible_pieces(user)
+  found = tx.all<Piece>("select * from {reachable} where id = any({new.piece_ids}) order by id")
+  if found.size != new.piece_ids.size { fail error.not_found() }
+  workshop_id = found[0].workshop_id
+  for piece in found {
+    if piece.workshop_id != workshop_id {
+      fail error.bad_request("A delivery comes from one workshop.", code: "mixed_workshops")
+    }
+
+    pieces.check_at_workshop(piece)
+  }
+
+  delivery = row.required(tx.execute_one<Delivery>("""
+    insert into {access.visible_deliveries(user)} (workshop_id, timber_batch_id, finish_batch_id)
+    values ({workshop_id}, {new.timber_batch_id}, {new.finish_batch_id}) returning *
+    """))
+  lines = access.visible_lines(user)
+  _ = tx.insert_all(
+    lines.under_parent(delivery.id),
+    found.map(piece => NewLine { piece_id: piece.id }),
+  )
+  tx.execute("""
+    update {reachable} set status = 'delivered',
+      timber_batch_id = {new.timber_batch_id}, finish_batch_id = {new.finish_batch_id}
+    where id = any({new.piece_ids})
+    """)
+  Created(view(edit tx, lines.read_only(), delivery))
+}
