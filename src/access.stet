@@ -177,3 +177,10 @@ DeliveryLines is tables.OfParent {
 pub fn visible_lines(user: User) -> Writable<DeliveryLines, sql.Children> {
   DeliveryLines.under(visible_deliveries(user).as_parents()).writable()
 }
+
+pub fn deliveries_to_inspect(_: Inspector) -> Writable<Deliveries, Everyone> { Deliveries.rows() }
+pub fn pieces_to_inspect(_: Inspector) -> Writable<Pieces, Everyone> { Pieces.rows() }
+
+pub fn lines_to_inspect(_: Inspector) -> Writable<DeliveryLines, sql.Children> {
+  DeliveryLines.under(Deliveries.rows().as_parents()).writable()
+}

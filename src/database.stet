@@ -118,5 +118,17 @@ pub Migrations is db.Schema {
           and new.timber_batch_id = old.timber_batch_id and new.finish_batch_id = old.finish_batch_id)
         """,
     ),
+    db.step(
+      "add_inspection",
+      """
+        alter table delivery add inspected_at timestamptz, add inspector_id bigint references account;
+        create index delivery_to_inspect on delivery (id) where inspected_at is null;
+        alter table delivery_line
+          add verdict text check (verdict in ('accepted', 'rework')),
+          add reason text;
+        create unique index piece_accepted_once on delivery_line (piece_id)
+          where verdict is distinct from 'rework'
+        """,
+    ),
   ]
 }

@@ -25,9 +25,16 @@ pub data Delivery is Json, Row {
   timber_batch_id: Int,
   finish_batch_id: Int,
   delivered_at: Moment,
+  inspected_at: Moment?,
+  inspector_id: Int?,
 }
 
-pub data Line is Json, Row { piece_id: Int }
+pub type Verdict = accepted | rework
+pub Verdict is Json
+pub Verdict is Row
+
+// What became of a piece in one delivery. A piece that's reworked has a line in each of several.
+pub data Line is Json, Row { piece_id: Int, verdict: Verdict?, reason: Text? }
 
 pub data DeliveryView is Json { delivery: format.Flat<Delivery>, pieces: List<Line> }
 pub DeliveryView is row_ids.Searchable { skip pieces }
@@ -41,8 +48,16 @@ pub fn view(edit tx: Tx, lines: Rows<DeliveryLines>, take delivery: Delivery) ->
   }
 }
 
-fn list_deliveries(user: User, paging: Paging) -> Page<Delivery> {
-  db.page<Delivery>(access.visible_deliveries(user), "id", paging.page())
+data Filter is http.Query { is_inspected: Bool? = none }
+
+fn list_deliveries(user: User, filter: Filter, paging: Paging) -> Page<Delivery> {
+  var rows = access.visible_deliveries(user).read_only()
+  if filter.is_inspected is some(is_inspected) {
+    rows =
+      rows.where(if is_inspected { "inspected_at is not null" } else { "inspected_at is null" })
+  }
+
+  db.page<Delivery>(rows, "id", paging.page())
 }
 
 fn show_delivery(user: User, edit tx: Tx, id: Int) -> DeliveryView {

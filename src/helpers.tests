@@ -107,3 +107,17 @@ pub fn Coop.new(sets: Int) -> Coop {
     pale: Pair { ..honey, timber: register("timber", "T2").int_at("id") },
   }
 }
+
+data SentBack is Json { piece_id: Int, reason: Text }
+
+pub fn judge(client: TestClient, delivery_id: Int, accepted: [Int], rework: [Int] = []) -> Reply {
+  sent_back = rework.map(piece_id => SentBack { piece_id, reason: "loose joint on {piece_id}" })
+  body = json.object().put("accepted", accepted).put("rework", sent_back).finish()
+  client.post("/deliveries/{delivery_id}/inspection", body)
+}
+
+// Delivers some of one workshop's pieces, and has the inspector judge them.
+pub fn Coop.inspect(self, batches: Pair, accepted: [Int], rework: [Int] = []) {
+  id = hand_in(@inspector, accepted + rework, batches).int_at("id")
+  expect judge(@inspector, id, accepted, rework).status() == 201
+}

@@ -15,6 +15,7 @@ import ./access { Role }
 import ./accounts
 import ./batches
 import ./database
+import ./inspections
 import ./deliveries
 import ./pieces
 import ./assignments
@@ -27,6 +28,7 @@ fn add_routes(edit router: http.Router<Text>) {
   assignments.add_routes(edit router)
   pieces.add_routes(edit router)
   deliveries.add_routes(edit router)
+  inspections.add_routes(edit router)
   router.health("/healthz", () => true)
 }
 

@@ -1,0 +1,68 @@
+// An inspector accepts some of a delivery's pieces, and sends the others back for rework.
+import error
+import json { Json }
+import unicode
+import server/db { Tx }
+import server/http { Created }
+import server/row
+import server/verbs { Verbs }
+import ./access { Inspector }
+import ./deliveries { Delivery, DeliveryView }
+
+pub fn add_routes(edit router: http.Router<Text>) {
+  router.change("POST /deliveries/:id/inspection", inspect)
+}
+
+type Reason = Text
+  where it.char_count() <= 300 and not unicode.trim(it).is_empty(),
+    "must have 1 to 300 characters, and not be blank"
+
+data Rework is Json { piece_id: Int, reason: Reason }
+
+// Both lists name their pieces, so that one which the inspector overlooked isn't accepted for that.
+data Inspection is Json { accepted: List<Int> = [], rework: List<Rework> = [] }
+
+fn Inspection.judges_each_once(self, piece_ids: [Int]) -> Bool {
+  (@accepted + @rework.map(sent_back => sent_back.piece_id)).sorted() == piece_ids.sorted()
+}
+
+fn inspect(
+  inspector: Inspector,
+  edit tx: Tx,
+  id: Int,
+  inspection: Inspection,
+) -> Created<DeliveryView> {
+  rows = access.deliveries_to_inspect(inspector)
+  if error.found(tx.find_for_update<Delivery>(rows, id)).inspected_at is not none {
+    fail error.conflict("That delivery has been inspected.", code: "already_inspected")
+  }
+
+  lines = access.lines_to_inspect(inspector)
+  if not inspection.judges_each_once(
+    tx.all<Int>("select piece_id from {lines} where delivery_id = {id}")
+  ) {
+    fail error.bad_request(
+      "List each of the delivery's pieces once, under accepted or rework.",
+      code: "pieces_differ",
+    )
+  }
+
+  rework_ids = inspection.rework.map(sent_back => sent_back.piece_id)
+  reasons = inspection.rework.map(sent_back => Text(sent_back.reason))
+  tx.execute("""
+    update {lines} set
+      verdict = case when piece_id = any({inspection.accepted}) then 'accepted' else 'rework' end,
+      reason = ({reasons}::text[])[array_position({rework_ids}::bigint[], piece_id)]
+    where delivery_id = {id}
+    """)
+
+  pieces = access.pieces_to_inspect(inspector)
+  tx.execute("update {pieces} set status = 'accepted' where id = any({inspection.accepted})")
+  tx.execute("update {pieces} set status = 'rework' where id = any({rework_ids})")
+
+  inspected = row.required(tx.execute_one<Delivery>("""
+    update {rows} set inspected_at = now(), inspector_id = {access.account_id(inspector.id)}
+    where id = {id} returning *
+    """))
+  Created(deliveries.view(edit tx, lines.read_only(), inspected))
+}
