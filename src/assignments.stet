@@ -12,10 +12,12 @@ import ./access { Assignments, Coordinator, User }
 import ./division
 import ./inputs { Ids, Name, Paging }
 import ./orders { Order, Part, max_pieces }
+import ./pieces { Piece }
 
 pub fn add_routes(edit router: http.Router<Text>) {
   router.read("GET /assignments", list_assignments)
   router.change("POST /orders/:id/assignments", assign)
+  router.change("POST /assignments/:id/withdrawal", withdraw)
 }
 
 // Rupiah for each accepted piece.
@@ -135,4 +137,28 @@ fn give(
     from generate_series(1, {quantity}::int)
     """)
   assignment
+}
+
+// With no ids, it's for every piece that's still at the workshop. A null isn't taken to mean that.
+data Withdrawal { piece_ids: Ids? = none }
+Withdrawal is Json { null_is_none = false }
+
+data Withdrawn is Json { piece_ids: List<Int> }
+
+// Takes back late or spoiled work, so that it can be given to another workshop. A piece that's
+// waiting for an inspector can't be withdrawn, since its workshop may have earned its pay.
+fn withdraw(coordinator: Coordinator, edit tx: Tx, id: Int, wanted: Withdrawal) -> Withdrawn {
+  _ = error.found(tx.find<Assignment>(access.all_assignments(coordinator), id))
+  var rows = access.all_pieces(coordinator).where("assignment_id = {id}")
+  if wanted.piece_ids is some(ids) {
+    rows = rows.where("id = any({ids})")
+    found = tx.all<Piece>("select * from {rows} order by id")
+    if found.size != ids.size { fail error.not_found() }
+    for piece in found { pieces.check_at_workshop(piece) }
+  }
+
+  withdrawn = tx.execute_all<Int>(
+    "update {rows} set status = 'withdrawn' where status in ('assigned', 'rework') returning id"
+  )
+  Withdrawn { piece_ids: withdrawn.sorted() }
 }

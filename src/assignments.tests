@@ -1,7 +1,9 @@
 import keys { KeyChecks }
 import tasks
 import server/scenarios
-import ./helpers { coordinator, give_out, ids_in, place_order, sign_up, test_keys, with_server }
+import ./helpers {
+  Coop, coordinator, give_out, hand_in, ids_in, place_order, sign_up, test_keys, with_server,
+}
 
 with scenarios, Keys, KeyChecks = test_keys()
 
@@ -61,4 +63,31 @@ test "extras have a limit too" {
     status: 409,
     ..,
   }
+}
+
+test "late work is withdrawn and given to another workshop, but not work that was handed in" {
+  with_server(() => {
+    coop = Coop(1)
+    chairs = coop.chairs
+    coop.inspect(coop.honey, chairs[..1], rework: chairs[1..2])
+    _ = hand_in(coop.bo.client, chairs[2..3], coop.honey)
+
+    path = "/assignments/{ids_in(coop.bo.client.get("/assignments"))[0]}/withdrawal"
+    for (id, status) in [
+      (chairs[0], 409),
+      (chairs[2], 409),
+      (coop.tables[0], 404),
+      (chairs[5], 200),
+    ] {
+      expect coordinator().post(path, "\{\"piece_ids\":[{id}]}").status() == status
+    }
+
+    expect coordinator().post(path, `{"piece_ids":null}`).status() == 400
+    rest = coordinator().post(path, `{}`)
+    expect rest.json_at("piece_ids") == json.encode([chairs[1], chairs[3], chairs[4]])
+    expect hand_in(coop.bo.client, chairs[1..2], coop.honey).status() == 409
+
+    again = give_out(coop.order, helpers.Work { kind: "chair", workshop_ids: [coop.ann.id] })
+    expect again.int_at("assignments.0.quantity") == 4
+  })
 }
