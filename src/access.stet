@@ -142,6 +142,7 @@ Pieces is tables.Shared {
   fixed = ["assignment_id", "order_id", "workshop_id", "kind"]
 }
 
+pub fn pieces(_: Inspector) -> Rows<Pieces> { Pieces.rows().read_only() }
 pub fn all_pieces(_: Coordinator) -> Writable<Pieces, Everyone> { Pieces.rows() }
 
 pub fn visible_pieces(user: User) -> Writable<Pieces, Everyone> {
@@ -184,3 +185,11 @@ pub fn pieces_to_inspect(_: Inspector) -> Writable<Pieces, Everyone> { Pieces.ro
 pub fn lines_to_inspect(_: Inspector) -> Writable<DeliveryLines, sql.Children> {
   DeliveryLines.under(Deliveries.rows().as_parents()).writable()
 }
+
+// ## Sets
+
+pub type Sets {}
+Sets is tables.Shared { name = "teak_set" }
+
+pub fn sets(_: Inspector) -> Rows<Sets> { Sets.rows().read_only() }
+pub fn all_sets(_: Coordinator) -> Writable<Sets, Everyone> { Sets.rows() }

@@ -130,5 +130,54 @@ pub Migrations is db.Schema {
           where verdict is distinct from 'rework'
         """,
     ),
+    // A piece has room for one set, and its foreign key only lets that be a set of its own batches.
+    db.step(
+      "create_teak_set",
+      """
+        create table teak_set (
+          order_id bigint not null references export_order,
+          number bigint not null,
+          timber_batch_id bigint not null,
+          finish_batch_id bigint not null,
+          released_at timestamptz not null default now(),
+          primary key (order_id, number),
+          unique (order_id, number, timber_batch_id, finish_batch_id));
+        alter table piece
+          add set_number bigint,
+          add constraint only_accepted_in_set check (set_number is null or status = 'accepted'),
+          add constraint matches_its_set
+            foreign key (order_id, set_number, timber_batch_id, finish_batch_id)
+            references teak_set (order_id, number, timber_batch_id, finish_batch_id);
+        create index piece_by_set on piece (order_id, set_number, kind) where set_number is not null;
+        create index piece_in_stock on piece (order_id, id)
+          where status = 'accepted' and set_number is null
+        """,
+    ),
+    db_rules.always(
+      "set_has_its_pieces",
+      "teak_set",
+      """
+        not exists (
+          select 1 from order_part
+          where order_part.order_id = teak_set.order_id and order_part.per_set <> (
+            select count(*) from piece
+            where piece.order_id = teak_set.order_id and piece.set_number = teak_set.number
+              and piece.kind = order_part.kind))
+        """,
+    ),
+    db_rules.always(
+      "released_counts_sets",
+      "export_order",
+      """
+        released = (select count(*) from teak_set where order_id = export_order.id)
+        """,
+    ),
+    db_rules.on_update(
+      "piece_stays_in_its_set",
+      "piece",
+      """
+        old.set_number is null or new.set_number = old.set_number
+        """,
+    ),
   ]
 }

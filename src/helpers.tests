@@ -121,3 +121,7 @@ pub fn Coop.inspect(self, batches: Pair, accepted: [Int], rework: [Int] = []) {
   id = hand_in(@inspector, accepted + rework, batches).int_at("id")
   expect judge(@inspector, id, accepted, rework).status() == 201
 }
+
+pub fn Coop.release(self, body: Str = `{}`) -> Reply {
+  coordinator().post("/orders/{@order}/releases", body)
+}

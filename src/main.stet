@@ -15,6 +15,7 @@ import ./access { Role }
 import ./accounts
 import ./batches
 import ./database
+import ./releases
 import ./inspections
 import ./deliveries
 import ./pieces
@@ -29,6 +30,7 @@ fn add_routes(edit router: http.Router<Text>) {
   pieces.add_routes(edit router)
   deliveries.add_routes(edit router)
   inspections.add_routes(edit router)
+  releases.add_routes(edit router)
   router.health("/healthz", () => true)
 }
 

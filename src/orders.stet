@@ -69,7 +69,7 @@ fn check_size(parts: [Part], sets: SetCount) {
   }
 }
 
-type OrderedSets = Int where 1 <= it <= max_pieces
+pub type OrderedSets = Int where 1 <= it <= max_pieces
 
 data NewOrder is Json { buyer: Name, due_on: Date, sets: OrderedSets, parts: Parts }
 

@@ -24,6 +24,7 @@ pub data Piece is Json, Row {
   status: Status,
   timber_batch_id: Int?,  // These two are from its latest delivery.
   finish_batch_id: Int?,
+  set_number: Int?,
 }
 
 pub fn check_at_workshop(piece: Piece) {

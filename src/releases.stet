@@ -1,0 +1,97 @@
+// Releases an order's complete sets for shipping.
+import error
+import json { Json }
+import sql { Row, Rows }
+import server/db { Page, Tx }
+import server/http { Created }
+import server/verbs { Verbs }
+import ./access { Coordinator, Inspector }
+import ./inputs { Paging }
+import ./matching { Lot, Stocked, TeakSet }
+import ./orders { Order, OrderedSets }
+
+pub fn add_routes(edit router: http.Router<Text>) {
+  router.query("GET /orders/:id/sets", list_sets)
+  router.change("POST /orders/:id/releases", release)
+}
+
+// An order's sets are numbered from 1.
+data ReleasedSet is Json, Row {
+  number: Int,
+  timber_batch_id: Int,
+  finish_batch_id: Int,
+  piece_ids: List<Int>,
+}
+
+fn list_sets(inspector: Inspector, edit tx: Tx, id: Int, paging: Paging) -> Page<ReleasedSet> {
+  _ = error.found(tx.find<Order>(access.orders(inspector), id))
+  rows: Rows<ReleasedSet> = """
+    select number, timber_batch_id, finish_batch_id,
+      array(select piece.id from {access.pieces(inspector)}
+        where piece.order_id = teak_set.order_id and piece.set_number = teak_set.number
+        order by piece.id) as piece_ids
+    from {access.sets(inspector)} where order_id = {id}
+    """
+  tx.page<ReleasedSet>(rows, "number", paging.page())
+}
+
+// A container may have room for only some of the sets. A null isn't taken to mean all of them.
+data Release { at_most: OrderedSets? = none }
+Release is Json { null_is_none = false }
+
+data Released is Json { sets: List<ReleasedSet> }
+
+fn release(coordinator: Coordinator, edit tx: Tx, id: Int, wanted: Release) -> Created<Released> {
+  order = error.found(tx.find_for_update<Order>(access.all_orders(coordinator), id))
+  if order.released >= order.sets {
+    fail error.conflict("The order has all of its sets.", code: "order_complete")
+  }
+
+  parts = orders.parts_of(edit tx, access.all_order_parts(coordinator).read_only(), id)
+  stock = tx.all<Stocked>("""
+    select id, kind, timber_batch_id, finish_batch_id from {access.all_pieces(coordinator)}
+    where order_id = {id} and status = 'accepted' and set_number is null order by id
+    """)
+
+  unreleased = order.sets - order.released
+  sets = matching.assemble(parts, stock, min(unreleased, wanted.at_most else unreleased))
+  if sets.is_empty() {
+    fail error.conflict("The accepted pieces don't make a matching set.", code: "no_complete_set")
+  }
+
+  released = List.filled_by(sets.size, at => numbered(sets[at], order.released + at + 1))
+  save(edit tx, coordinator, id, released)
+  Created(Released { sets: released })
+}
+
+fn numbered(set: TeakSet, number: Int) -> ReleasedSet {
+  ReleasedSet {
+    number,
+    timber_batch_id: set.lot.timber_batch_id,
+    finish_batch_id: set.lot.finish_batch_id,
+    piece_ids: set.piles.flat_map(pile => pile.map(piece => piece.id)).sorted(),
+  }
+}
+
+data NewSet is Row { order_id: Int, number: Int, timber_batch_id: Int, finish_batch_id: Int }
+
+fn save(edit tx: Tx, coordinator: Coordinator, order_id: Int, sets: [ReleasedSet]) {
+  _ = tx.insert_all(
+    access.all_sets(coordinator),
+    sets.map(set => NewSet {
+      order_id,
+      number: set.number,
+      timber_batch_id: set.timber_batch_id,
+      finish_batch_id: set.finish_batch_id,
+    }),
+  )
+
+  pieces = access.all_pieces(coordinator)
+  for set in sets {
+    tx.execute("update {pieces} set set_number = {set.number} where id = any({set.piece_ids})")
+  }
+
+  tx.execute("""
+    update {access.all_orders(coordinator)} set released = released + {sets.size} where id = {order_id}
+    """)
+}
