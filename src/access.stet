@@ -193,3 +193,31 @@ Sets is tables.Shared { name = "teak_set" }
 
 pub fn sets(_: Inspector) -> Rows<Sets> { Sets.rows().read_only() }
 pub fn all_sets(_: Coordinator) -> Writable<Sets, Everyone> { Sets.rows() }
+
+// ## Pay
+
+pub fn visible_payees(user: User) -> Rows<Accounts> {
+  refuse_inspector(user)
+  id = own_workshop(user) else return Accounts.rows().where("role = 'workshop'").read_only()
+  Accounts.rows().where("id = {id}").read_only()
+}
+
+pub type Statements {}
+
+Statements is tables.Shared {
+  name = "statement"
+  fixed = ["workshop_id", "total"]
+}
+
+pub Statements is row_ids.Table {
+  Key = Int
+  fn column() -> row_ids.Column { Statements.whole().ids_in("id") }
+}
+
+pub fn all_statements(_: Coordinator) -> Writable<Statements, Everyone> { Statements.rows() }
+
+pub fn visible_statements(user: User) -> Rows<Statements> {
+  refuse_inspector(user)
+  id = own_workshop(user) else return Statements.rows().read_only()
+  Statements.rows().where("workshop_id = {id}").read_only()
+}

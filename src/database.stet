@@ -179,5 +179,47 @@ pub Migrations is db.Schema {
         old.set_number is null or new.set_number = old.set_number
         """,
     ),
+    // A piece has room for one statement, and its foreign key only lets that be its maker's.
+    db.step(
+      "create_statement",
+      """
+        create table statement (
+          id bigserial primary key,
+          workshop_id bigint not null references account,
+          total bigint not null check (total > 0),
+          prepared_at timestamptz not null default now(),
+          paid_at timestamptz,
+          payment_reference text,
+          unique (workshop_id, id));
+        alter table piece
+          add statement_id bigint,
+          add constraint only_accepted_is_paid check (statement_id is null or status = 'accepted'),
+          add constraint pays_its_maker
+            foreign key (workshop_id, statement_id) references statement (workshop_id, id);
+        create index piece_by_statement on piece (statement_id, id) where statement_id is not null;
+        create index piece_earned on piece (workshop_id)
+          where status = 'accepted' and statement_id is null
+        """,
+    ),
+    db_rules.always(
+      "statement_adds_up",
+      "statement",
+      """
+        total = (
+          select sum(assignment.rate)
+          from piece join assignment on assignment.id = piece.assignment_id
+          where piece.statement_id = statement.id)
+        """,
+    ),
+    db_rules.on_update(
+      "piece_stays_on_its_statement",
+      "piece",
+      "old.statement_id is null or new.statement_id = old.statement_id",
+    ),
+    db_rules.on_update(
+      "statement_is_paid_once",
+      "statement",
+      "old.paid_at is null and new.total = old.total",
+    ),
   ]
 }

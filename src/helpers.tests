@@ -125,3 +125,7 @@ pub fn Coop.inspect(self, batches: Pair, accepted: [Int], rework: [Int] = []) {
 pub fn Coop.release(self, body: Str = `{}`) -> Reply {
   coordinator().post("/orders/{@order}/releases", body)
 }
+
+pub fn prepare_statement(workshop: Account) -> Reply {
+  coordinator().post("/workshops/{workshop.id}/statements", "")
+}

@@ -15,6 +15,7 @@ import ./access { Role }
 import ./accounts
 import ./batches
 import ./database
+import ./statements
 import ./releases
 import ./inspections
 import ./deliveries
@@ -31,6 +32,7 @@ fn add_routes(edit router: http.Router<Text>) {
   deliveries.add_routes(edit router)
   inspections.add_routes(edit router)
   releases.add_routes(edit router)
+  statements.add_routes(edit router)
   router.health("/healthz", () => true)
 }
 

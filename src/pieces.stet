@@ -25,6 +25,7 @@ pub data Piece is Json, Row {
   timber_batch_id: Int?,  // These two are from its latest delivery.
   finish_batch_id: Int?,
   set_number: Int?,
+  statement_id: Int?,
 }
 
 pub fn check_at_workshop(piece: Piece) {
@@ -37,6 +38,7 @@ data Filter is http.Query {
   order_id: Int? = none,
   assignment_id: Int? = none,
   workshop_id: Int? = none,
+  statement_id: Int? = none,
   status: Status? = none,
 }
 
@@ -45,6 +47,7 @@ fn list_pieces(user: User, filter: Filter, paging: Paging) -> Page<Piece> {
   if filter.order_id is some(id) { rows = rows.where("order_id = {id}") }
   if filter.assignment_id is some(id) { rows = rows.where("assignment_id = {id}") }
   if filter.workshop_id is some(id) { rows = rows.where("workshop_id = {id}") }
+  if filter.statement_id is some(id) { rows = rows.where("statement_id = {id}") }
   if filter.status is some(status) { rows = rows.where("status = {status}") }
   db.page<Piece>(rows, "id", paging.page())
 }

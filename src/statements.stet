@@ -1,0 +1,117 @@
+// A workshop's pay. A piece is earned when it's accepted, and goes on the workshop's next
+// statement. Nothing here reads sets, orders or another workshop's pieces, so pay can't wait on
+// them.
+import error
+import format
+import json { Json }
+import sql { Row, Rows }
+import server/db { Page, Tx }
+import server/http { Created }
+import server/row
+import server/row_ids { Id }
+import server/verbs { Verbs }
+import ./access { Coordinator, Pieces, Statements, User }
+import ./inputs { Name, Paging }
+
+pub fn add_routes(edit router: http.Router<Text>) {
+  router.query("GET /workshops/:id/earnings", show_earnings)
+  router.change("POST /workshops/:id/statements", prepare)
+  router.read("GET /statements", list_statements)
+  router.query("GET /statements/:id", show_statement)
+  router.change("POST /statements/:id/payment", record_payment)
+}
+
+// Amounts are in rupiah.
+data Statement is Json, Row {
+  id: Id<Statements>,
+  workshop_id: Int,
+  total: Int,
+  prepared_at: Moment,
+  paid_at: Moment?,
+  payment_reference: Text?,
+}
+
+data Line is Json, Row {
+  assignment_id: Int,
+  order_id: Int,
+  kind: Text,
+  pieces: Int,
+  rate: Int,
+  amount: Int,
+}
+
+data StatementView is Json { statement: format.Flat<Statement>, lines: List<Line> }
+StatementView is row_ids.Searchable { skip lines }
+
+// Returns the pay for these pieces, with a line for each assignment.
+fn lines_for(edit tx: Tx, user: User, pieces: Rows<Pieces>) -> List<Line> {
+  tx.all<Line>("""
+    select assignment.id as assignment_id, assignment.order_id, assignment.kind,
+      count(*) as pieces, assignment.rate, count(*) * assignment.rate as amount
+    from {pieces} join {access.visible_assignments(user)} on assignment.id = piece.assignment_id
+    group by assignment.id, assignment.order_id, assignment.kind, assignment.rate
+    order by assignment.id
+    """)
+}
+
+// The pieces that a workshop has earned, and that no statement has yet.
+fn earned_by(workshop_id: Int) -> sql.Where<Pieces> {
+  "workshop_id = {workshop_id} and status = 'accepted' and statement_id is null"
+}
+
+data Earnings is Json { total: Int, lines: List<Line> }
+
+// What a statement would say, if it were prepared now.
+fn show_earnings(user: User, edit tx: Tx, id: Int) -> Earnings {
+  _ = error.found(tx.one<Int>("select id from {access.visible_payees(user)} where id = {id}"))
+  lines = lines_for(edit tx, user, access.visible_pieces(user).where(earned_by(id)).read_only())
+  Earnings { total: lines.sum(line => line.amount), lines }
+}
+
+fn prepare(coordinator: Coordinator, edit tx: Tx, id: Int) -> Created<StatementView> {
+  Earnings { total, lines } = show_earnings(coordinator.caller, edit tx, id)
+  if lines.is_empty() {
+    fail error.conflict("Every accepted piece is on a statement.", code: "nothing_to_pay")
+  }
+
+  statement = row.required(tx.execute_one<Statement>("""
+    insert into {access.all_statements(coordinator)} (workshop_id, total) values ({id}, {total})
+    returning *
+    """))
+  earned = access.all_pieces(coordinator).where(earned_by(id))
+  tx.execute("update {earned} set statement_id = {statement.id}")
+  Created(StatementView { statement: format.Flat(statement), lines })
+}
+
+data Filter is http.Query { workshop_id: Int? = none, is_paid: Bool? = none }
+
+fn list_statements(user: User, filter: Filter, paging: Paging) -> Page<Statement> {
+  var rows = access.visible_statements(user)
+  if filter.workshop_id is some(id) { rows = rows.where("workshop_id = {id}") }
+  if filter.is_paid is some(is_paid) { rows = rows.where("(paid_at is not null) = {is_paid}") }
+  db.page<Statement>(rows, "id", paging.page())
+}
+
+fn show_statement(user: User, edit tx: Tx, id: Int) -> StatementView {
+  statement = error.found(tx.find<Statement>(access.visible_statements(user), id))
+  pieces = access.visible_pieces(user).where("statement_id = {id}").read_only()
+  StatementView { statement: format.Flat(statement), lines: lines_for(edit tx, user, pieces) }
+}
+
+// The reference is the bank transfer's or the receipt's. The service itself moves no money.
+data Payment is Json { reference: Name }
+
+fn record_payment(
+  coordinator: Coordinator,
+  edit tx: Tx,
+  id: Int,
+  payment: Payment,
+) -> Created<Statement> {
+  rows = access.all_statements(coordinator)
+  _ = error.found(tx.find_for_update<Statement>(rows, id))
+  paid = tx.execute_one<Statement>("""
+    update {rows} set paid_at = now(), payment_reference = {payment.reference}
+    where id = {id} and paid_at is null returning *
+    """)
+  Created(paid else fail error.conflict("That statement has been paid.", code: "already_paid"))
+}
