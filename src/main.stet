@@ -15,6 +15,7 @@ import ./access { Role }
 import ./accounts
 import ./batches
 import ./database
+import ./shortages
 import ./statements
 import ./releases
 import ./inspections
@@ -33,6 +34,7 @@ fn add_routes(edit router: http.Router<Text>) {
   inspections.add_routes(edit router)
   releases.add_routes(edit router)
   statements.add_routes(edit router)
+  shortages.add_routes(edit router)
   router.health("/healthz", () => true)
 }
 

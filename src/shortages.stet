@@ -1,0 +1,145 @@
+// Shows the coordinator which few pieces would free the most sets, and who has such pieces in hand.
+import error
+import json { Json }
+import sql { Row, Rows }
+import time { Date }
+import server/db { Tx }
+import server/http
+import server/verbs { Verbs }
+import ./access { Coordinator, Orders }
+import ./gaps { Gap, Holding, Missing, OpenOrder }
+import ./matching { Lot }
+import ./orders { Order, Part, SetCount }
+import ./pieces { Status }
+
+pub fn add_routes(edit router: http.Router<Text>) { router.query("GET /shortages", show_shortages) }
+
+// The largest is enough for a whole set of the largest design.
+type Budget = Int where 1 <= it <= 2_000
+
+data Question is http.Query { pieces: Budget = 20, order_id: Int? = none }
+
+data Ready is Json { order_id: Int, sets: Int }
+
+data NearlySet is Json {
+  order_id: Int,
+  timber_batch_id: Int?,
+  finish_batch_id: Int?,
+  missing: List<Missing>,
+}
+
+// Some pieces of one assignment that haven't been accepted yet.
+data Outstanding is Json, Row {
+  order_id: Int,
+  kind: Text,
+  workshop_id: Int,
+  assignment_id: Int,
+  due_on: Date,
+  status: Status,
+  timber_batch_id: Int?,
+  finish_batch_id: Int?,
+  count: Int,
+}
+
+data Shortages is Json {
+  ready: List<Ready>,
+  pieces_missing: Int,
+  sets_freed: Int,
+  sets: List<NearlySet>,
+  outstanding: List<Outstanding>,
+}
+
+fn show_shortages(coordinator: Coordinator, edit tx: Tx, question: Question) -> Shortages {
+  var rows = access.all_orders(coordinator).read_only()
+  if question.order_id is some(id) {
+    _ = error.found(tx.find<Order>(rows, id))
+    rows = rows.where("id = {id}")
+  }
+
+  open = open_orders(edit tx, coordinator, rows)
+  best = gaps.best(open, question.pieces)
+  Shortages {
+    ready: open
+      .map(order => Ready { order_id: order.id, sets: order.ready() })
+      .filter(ready => ready.sets > 0),
+    pieces_missing: best.sum(gap => gap.pieces()),
+    sets_freed: best.size,
+    sets: best.map(gap => NearlySet {
+      order_id: gap.order_id,
+      timber_batch_id: gap.lot?.timber_batch_id,
+      finish_batch_id: gap.lot?.finish_batch_id,
+      missing: gap.missing,
+    }),
+    outstanding: outstanding_for(edit tx, coordinator, best),
+  }
+}
+
+data Unfilled is Row { id: Int, unreleased: SetCount }
+data ListedPart is Row { order_id: Int, part: Part }
+data Tally is Row { order_id: Int, lot: Lot, kind: Text, count: Size }
+
+// Returns those of `rows` that still want sets, with the soonest due first.
+fn open_orders(edit tx: Tx, coordinator: Coordinator, rows: Rows<Orders>) -> List<OpenOrder> {
+  unfilled = tx.all<Unfilled>(
+    "select id, sets - released as unreleased from {rows} where released < sets order by due_on, id"
+  )
+  ids = unfilled.map(order => order.id)
+  listed = tx.all<ListedPart>("""
+    select * from {access.all_order_parts(coordinator)} where order_id = any({ids}) order by position
+    """)
+    .group_by(row => row.order_id)
+  stock = tx.all<Tally>("""
+    select order_id, timber_batch_id, finish_batch_id, kind, count(*) as count
+    from {access.all_pieces(coordinator)}
+    where order_id = any({ids}) and status = 'accepted' and set_number is null
+    group by order_id, timber_batch_id, finish_batch_id, kind
+    order by timber_batch_id, finish_batch_id
+    """)
+    .group_by(tally => tally.order_id)
+
+  unfilled.map(order => {
+    parts = (listed.get(order.id) else panic("an order has a part")).map(row => row.part)
+    holdings = if stock.get(order.id) is some(tallies) { holdings_of(parts, tallies) } else { [] }
+    OpenOrder { id: order.id, parts, unreleased: order.unreleased, holdings }
+  })
+}
+
+fn holdings_of(parts: [Part], tallies: [Tally]) -> List<Holding> {
+  tallies.group_by(tally => tally.lot).map((lot, of_lot) => Holding {
+    lot,
+    counts: parts.map(part => of_lot.first_where(tally => tally.kind == part.kind)?.count else 0),
+  })
+}
+
+// Returns the work in hand that could fill these gaps, with the soonest due first.
+fn outstanding_for(edit tx: Tx, coordinator: Coordinator, best: [Gap]) -> List<Outstanding> {
+  order_ids = best.map(gap => gap.order_id)
+  in_hand = tx.all<Outstanding>("""
+    select piece.order_id, piece.kind, piece.workshop_id, piece.assignment_id, assignment.due_on,
+      piece.status, piece.timber_batch_id, piece.finish_batch_id, count(*) as count
+    from {access.all_pieces(coordinator)}
+      join {access.all_assignments(coordinator)} on assignment.id = piece.assignment_id
+    where piece.order_id = any({order_ids}) and piece.status in ('assigned', 'delivered', 'rework')
+    group by 1, 2, 3, 4, 5, 6, 7, 8
+    order by due_on, assignment_id, status, timber_batch_id, finish_batch_id
+    """)
+
+  by_order = best.group_by(gap => gap.order_id)
+  in_hand.filter(work => {
+    (by_order.get(work.order_id) else panic("it was asked for")).any(gap => work.could_fill(gap))
+  })
+}
+
+// A piece that was never delivered can still be made in any batches. One that's in rework keeps its
+// timber, but can be refinished.
+fn Outstanding.could_fill(self, gap: Gap) -> Bool {
+  if not gap.missing.any(missing => missing.kind == @kind) { return false }
+  lot = gap.lot else return true
+  match @status {
+    :assigned => true
+    :rework => @timber_batch_id == lot.timber_batch_id
+    :delivered =>
+      @timber_batch_id == lot.timber_batch_id and @finish_batch_id == lot.finish_batch_id
+    :accepted | :withdrawn => false
+  }
+}

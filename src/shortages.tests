@@ -1,0 +1,61 @@
+import keys { KeyChecks }
+import server/scenarios
+import ./helpers { Coop, coordinator, hand_in, place_order, test_keys, with_server }
+
+with scenarios, Keys, KeyChecks = test_keys()
+
+fn ask(query: Str) -> Shortages {
+  json.decode<Shortages>(coordinator().get("/shortages?{query}").body)
+}
+
+test "the nearest set comes first, with who could complete it, and its pieces do free it" {
+  with_server(() => {
+    coop = Coop(3)
+    (tables, chairs) = (coop.tables, coop.chairs)
+    coop.inspect(coop.honey, tables[..1])
+    coop.inspect(coop.honey, chairs[..3])
+    coop.inspect(coop.dark, tables[1..2])
+    coop.inspect(coop.dark, chairs[3..8])
+    coop.inspect(coop.honey, [], rework: chairs[8..9])
+    coop.inspect(coop.pale, [], rework: chairs[9..10])
+    _ = hand_in(coop.bo.client, chairs[10..11], coop.honey)
+
+    one = ask("pieces=3")
+    expect one.ready.is_empty() and one.sets_freed == 1 and one.pieces_missing == 1
+    expect one.sets == [
+      NearlySet {
+        order_id: coop.order,
+        timber_batch_id: coop.dark.timber,
+        finish_batch_id: coop.dark.finish,
+        missing: [Missing { kind: "chair", count: 1 }],
+      },
+    ]
+    expect one.outstanding.map(work => (work.status, work.count))
+      == [(Status.assigned, 7), (Status.rework, 1)]
+    expect one.outstanding.all(work => work.workshop_id == coop.bo.id)
+
+    all_three = ask("")
+    expect all_three.sets_freed == 3 and all_three.pieces_missing == 1 + 3 + 7
+    expect all_three.sets[2].timber_batch_id is none
+
+    coop.inspect(coop.dark, chairs[8..9])
+    expect ask("pieces=2").ready == [Ready { order_id: coop.order, sets: 1 }]
+    expect coop.release().int_at("sets.size") == 1
+    after = ask("pieces=3")
+    expect after.ready.is_empty()
+      and after.sets.map(set => set.finish_batch_id) == [some(coop.honey.finish)]
+  })
+}
+
+test "a tie goes to the order that's due first, and one that was called off is left out" {
+  with_server(() => {
+    (late, soon) = (place_order(1).int_at("id"), place_order(1, due_on: "2027-04-01").int_at("id"))
+    expect ask("pieces=14").sets.map(set => set.order_id) == [soon, late]
+    expect ask("order_id={late}").sets.map(set => set.order_id) == [late]
+    expect ask("pieces=6").sets.is_empty()
+    expect coordinator().get("/shortages?order_id=99").status() == 404
+
+    _ = coordinator().patch("/orders/{soon}", `{"sets":0}`)
+    expect ask("pieces=14").sets.map(set => set.order_id) == [late]
+  })
+}
