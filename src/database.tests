@@ -1,0 +1,83 @@
+// No route sends these statements. They show that a route with a bug couldn't break a rule either.
+import keys { KeyChecks }
+import sql
+import server/db { Db }
+import server/scenarios
+import server/test_db
+import ./helpers { Coop, coordinator, prepare_statement, test_keys, with_server }
+
+with scenarios, Keys, KeyChecks = test_keys()
+
+// Tables 1 and 2 and chairs 3 to 12 are accepted, chair 13 is in rework, and chair 14 is accepted
+// in another finish. Set 1 has pieces 1 and 3 to 8. Statement 1 has chairs 3 to 11, and is paid.
+fn set_up() {
+  coop = Coop(2)
+  coop.inspect(coop.honey, coop.tables)
+  coop.inspect(coop.honey, coop.chairs[..9])
+  expect coop.release().status() == 201
+  expect prepare_statement(coop.bo).status() == 201
+  expect coordinator().post("/statements/1/payment", `{"reference":"cash"}`).status() == 201
+  coop.inspect(coop.honey, coop.chairs[9..10], rework: coop.chairs[10..11])
+  coop.inspect(coop.dark, coop.chairs[11..])
+}
+
+fn expect_refusal(by_rule: Str, write: sql.Statement) {
+  _ = db.execute(write) catch e {
+    expect "{e.detail()}".contains(by_rule)
+    return
+  }
+
+  panic("{by_rule} let a write through")
+}
+
+test "the database refuses a set that's short, too large, mismatched or not ordered" {
+  with_server(() => {
+    set_up()
+    with db.Pool = db.new_pool(), Db = test_db.of_scene() {
+      expect_refusal("set_has_its_pieces", "update piece set set_number = 1 where id = 9")
+      expect_refusal("only_accepted_in_set", "update piece set set_number = 1 where id = 13")
+      expect_refusal("matches_its_set", "update piece set set_number = 1 where id = 14")
+      expect_refusal(
+        "piece_stays_in_its_set",
+        """
+          update piece set set_number = case when id = 9 then 1 end where id in (8, 9)
+          """,
+      )
+      expect_refusal(
+        "set_has_its_pieces",
+        """
+          with counted as (update export_order set released = 2)
+          insert into teak_set (order_id, number, timber_batch_id, finish_batch_id) values (1, 2, 1, 2)
+          """,
+      )
+      expect_refusal("released_within_order", "update export_order set sets = 0")
+      expect_refusal("released_counts_sets", "update export_order set released = 0")
+      expect_refusal("piece_moves_in_order", "update piece set finish_batch_id = 2 where id = 14")
+    }
+  })
+}
+
+test "the database refuses to pay twice, for another's piece or for one that wasn't accepted" {
+  with_server(() => {
+    set_up()
+    with db.Pool = db.new_pool(), Db = test_db.of_scene() {
+      expect_refusal("only_accepted_is_paid", "update piece set statement_id = 1 where id = 13")
+      expect_refusal("pays_its_maker", "update piece set statement_id = 1 where id = 2")
+      expect_refusal("statement_adds_up", "update piece set statement_id = 1 where id = 12")
+      expect_refusal(
+        "statement_adds_up",
+        "insert into statement (workshop_id, total) values (3, 5)",
+      )
+      expect_refusal(
+        "piece_stays_on_its_statement",
+        """
+          update piece set statement_id = case when id = 12 then 1 end where id in (11, 12)
+          """,
+      )
+      expect_refusal("statement_is_paid_once", "update statement set paid_at = null")
+      expect_refusal("rate_is_final", "update assignment set rate = 1 where kind = 'table'")
+      expect_refusal("piece_moves_in_order", "update piece set status = 'rework' where id = 12")
+      expect_refusal("piece_moves_in_order", "update piece set status = 'accepted' where id = 13")
+    }
+  })
+}
