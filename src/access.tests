@@ -1,0 +1,105 @@
+import keys { KeyChecks }
+import server/access_test { Customer }
+import server/request_search
+import server/scenarios
+import server/test_db
+import ./helpers {
+  Pair, Work, coordinator, give_out, hand_in, ids_in, judge, place_order, prepare_statement,
+  register, sign_up, test_keys, with_server,
+}
+
+with scenarios, Keys, KeyChecks = test_keys()
+
+// Takes a workshop's pieces to each stage, so that every route has something to work on.
+fn set_up_workshop(name: Str) -> Customer {
+  workshop = sign_up(name, "workshop")
+  (own, inspector) = (workshop.client, sign_up("inspector of {name}", "inspector").client)
+  pair = Pair {
+    timber: register("timber", name).int_at("id"),
+    finish: register("finish", name).int_at("id"),
+  }
+
+  kind = "stool by {name}"
+  order = place_order(8, "[\{\"kind\":\"{kind}\",\"per_set\":1}]").int_at("id")
+  for quantity in [6, 1] {
+    _ = give_out(order, Work { kind, workshop_ids: [workshop.id], quantity })
+  }
+
+  stools = ids_in(own.get("/pieces"))
+  for at in 0..3 {
+    _ = judge(inspector, hand_in(own, stools[at..at + 1], pair).int_at("id"), stools[at..at + 1])
+    if at < 2 { _ = prepare_statement(workshop) }
+  }
+
+  _ = hand_in(own, stools[3..4], pair)
+  _ = coordinator().post("/orders/{order}/releases", `{"at_most":1}`)
+  spare = sign_up("spare of {name}", "workshop")
+  extra = give_out(order, Work {
+    kind,
+    workshop_ids: [workshop.id, spare.id],
+    quantity: 4,
+    is_extra: true,
+  })
+
+  assignment = extra.int_at("assignments.0.id")
+  late = ids_in(own.get("/pieces?assignment_id={assignment}"))[..1]
+  _ = coordinator()
+    .post("/assignments/{assignment}/withdrawal", json.object().put("piece_ids", late).finish())
+
+  _ = own.get("/workshops/{workshop.id}/earnings")
+  for list in ["/pieces", "/assignments", "/deliveries", "/statements"] {
+    _ = own.get("{list}?after={own.get("{list}?limit=1").text_at("next")}")
+  }
+
+  Customer {
+    people: [own],
+    staff: [coordinator(), inspector],
+    staff_only: [
+      "/accounts/*",
+      "POST /batches",
+      "/orders/*",
+      "POST /assignments/:id/withdrawal",
+      "POST /deliveries/:id/inspection",
+      "POST /workshops/:id/statements",
+      "POST /statements/:id/payment",
+      "/shortages",
+    ],
+    refused: [
+      (inspector, "POST PATCH /* except /deliveries/*"),
+      (inspector, "/assignments/*"),
+      (inspector, "/workshops/*"),
+      (inspector, "/statements/*"),
+      (inspector, "/shortages"),
+    ],
+    never_changes: [
+      ([own], "select id from piece where status = 'accepted' order by id"),
+      ([own, inspector], "select * from statement order by id"),
+    ],
+  }
+}
+
+// This finds each route by itself, including any that's added later.
+test "each route keeps workshops apart, and each role to its own work" {
+  set_time_limit(10m)
+  access_test.run(
+    with_server,
+    set_up_workshop,
+    [
+      :shared("/batches"),
+      :shared_input("POST /deliveries", "timber_batch_id"),
+      :shared_input("POST /deliveries", "finish_batch_id"),
+    ],
+    read_rows: test_db.rows,
+  )
+}
+
+// Only a customer's people send the search's requests.
+fn set_up_everyone(name: Str) -> Customer {
+  customer = set_up_workshop(name)
+  Customer { people: customer.staff + customer.people }
+}
+
+test "no request breaks a rule of the database's, or gets a 500" (seed: request_search.Seed) {
+  set_time_limit(10m)
+  request_search.run(with_server, seed, set_up_everyone, requests: 300)
+}
