@@ -10,7 +10,10 @@ import ./access { Inspector }
 import ./deliveries { Delivery, DeliveryView }
 
 pub fn add_routes(edit router: http.Router<Text>) {
-  router.change("POST /deliveries/:id/inspection", inspect)
+  // There's room for the longest reason on each piece of the largest delivery.
+  router.with(http.Options { max_body: 4 << 20 }, group => {
+    group.change("POST /deliveries/:id/inspection", inspect)
+  })
 }
 
 type Reason = Text

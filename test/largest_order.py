@@ -1,0 +1,124 @@
+#!/usr/bin/env python3
+"""Takes the largest order from assignment to payment, on two copies of the built server that share
+a database. Both are asked at once to release the sets and to prepare each statement.
+
+To try another design, pass a number of sets and then each part's count, as in `20000 1`."""
+import json
+import os
+import subprocess
+import sys
+import time
+import urllib.error
+import urllib.request
+from concurrent.futures import ThreadPoolExecutor
+
+TOKEN = "the-admin-token-for-this-script"
+PORTS = [int(os.environ["PORT"]), int(os.environ["PORT"]) + 1]
+RATE = 1_000_000_000
+SETS, *PER_SET = [int(arg) for arg in sys.argv[1:]] or [2857, 1, 6]
+slowest = {}
+
+
+def call(method, path, body=None, port=PORTS[0]):
+    data = None if body is None else json.dumps(body).encode()
+    headers = {"authorization": f"Bearer {TOKEN}", "content-type": "application/json"}
+    request = urllib.request.Request(f"http://127.0.0.1:{port}{path}", data, headers, method=method)
+    started = time.monotonic()
+    try:
+        reply = urllib.request.urlopen(request, timeout=60)
+    except urllib.error.HTTPError as refusal:
+        reply = refusal
+    text = reply.read()
+    route = method + " " + "".join(c for c in path.split("?")[0] if not c.isdigit())
+    slowest[route] = max(slowest.get(route, 0), time.monotonic() - started)
+    return reply.status, json.loads(text)
+
+
+def ok(method, path, body=None):
+    status, reply = call(method, path, body)
+    assert status in (200, 201), (method, path, status, reply)
+    return reply
+
+
+def race(path, body):
+    """Posts to both copies at once, and returns the reply of the one that has to win."""
+    with ThreadPoolExecutor() as pool:
+        replies = sorted(pool.map(lambda port: call("POST", path, body, port), PORTS), key=lambda r: r[0])
+    assert [status for status, _ in replies] == [201, 409], (path, str(replies)[-500:])
+    return replies[0][1]
+
+
+def listed(path):
+    page = ok("GET", path)
+    items = page["items"]
+    while "next" in page:
+        page = ok("GET", f"{path}&after={page['next']}")
+        items += page["items"]
+    return items
+
+
+def wait_until_up(port):
+    for _ in range(300):
+        try:
+            return urllib.request.urlopen(f"http://127.0.0.1:{port}/healthz", timeout=5)
+        except OSError:
+            time.sleep(0.1)
+    sys.exit("the server didn't start")
+
+
+def deliver(ids, batches, accept):
+    delivery = ok("POST", "/deliveries", {"piece_ids": ids, **batches})
+    rework = [{"piece_id": id, "reason": "é" * 300} for id in ids]
+    ok("POST", f"/deliveries/{delivery['id']}/inspection", {"accepted": ids} if accept else {"rework": rework})
+
+
+def run():
+    workshop = ok("POST", "/accounts", {"name": "Pak Slamet", "role": "workshop"})["id"]
+    batches = {
+        f"{kind}_batch_id": ok("POST", "/batches", {"kind": kind, "code": "1"})["id"]
+        for kind in ["timber", "finish"]
+    }
+    parts = [{"kind": f"part {at}", "per_set": count} for at, count in enumerate(PER_SET)]
+    order = ok("POST", "/orders", {"buyer": "Teak Huis", "due_on": "2027-06-01", "sets": SETS, "parts": parts})
+    path = f"/orders/{order['id']}"
+    for part in parts:
+        work = {"kind": part["kind"], "workshop_ids": [workshop], "rate": RATE, "due_on": "2027-05-01"}
+        ok("POST", f"{path}/assignments", work)
+
+    ids = [piece["id"] for piece in listed(f"/pieces?order_id={order['id']}")]
+    assert len(ids) == SETS * sum(PER_SET)
+    assert ok("GET", "/shortages?pieces=2000")["sets_freed"] == min(SETS, 2000 // sum(PER_SET))
+
+    deliver(ids[:1000], batches, accept=False)
+    for start in range(0, len(ids), 1000):
+        deliver(ids[start : start + 1000], batches, accept=True)
+    assert ok("GET", "/shortages")["ready"] == [{"order_id": order["id"], "sets": SETS}]
+
+    sets = race(f"{path}/releases", {})["sets"]
+    assert len(sets) == SETS and sorted(id for one in sets for id in one["piece_ids"]) == ids
+    assert listed(f"{path}/sets?limit=1000") == sets
+
+    statement = race(f"/workshops/{workshop}/statements", None)
+    assert statement["total"] == len(ids) * RATE
+    assert ok("GET", f"/statements/{statement['id']}") == statement
+    race(f"/statements/{statement['id']}/payment", {"reference": "BRI 1"})
+
+    extra = ok("POST", f"{path}/assignments", {**work, "quantity": 20_000, "is_extra": True})
+    withdrawn = ok("POST", f"/assignments/{extra['assignments'][0]['id']}/withdrawal", {})
+    assert len(withdrawn["piece_ids"]) == 20_000
+
+
+servers = [
+    subprocess.Popen([os.environ["PROGRAM"]], env={**os.environ, "PORT": str(port), "ADMIN_TOKEN": TOKEN})
+    for port in PORTS
+]
+try:
+    for port in PORTS:
+        wait_until_up(port)
+    run()
+finally:
+    for server in servers:
+        server.terminate()
+        server.wait()
+    for route, seconds in slowest.items():
+        print(f"{seconds:6.2f} s  {route}")
