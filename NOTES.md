@@ -14,3 +14,19 @@
 5. A workshop's pay never waits on another workshop's late work.
 6. The missing pieces that the coordinator is shown do free the sets that they're said to, and no other choice of as many pieces frees more.
 7. A workshop can't see or touch another's work or pay, and can't accept its own.
+
+## Other rules
+- An order is for one design. A buyer who wants two gets two orders.
+- An order can be resized, but not below the sets that were released, and that's how one is called off. Its assignments stand, and are paid for, until they're withdrawn.
+- Pieces are divided a set's worth at a time, and workshops that are listed earlier get the larger shares. One whose share is nothing gets no assignment.
+- Giving out more than was ordered needs `is_extra`. Extra pieces are paid for like any others.
+- A rate is whole rupiah, and can't be changed. Nothing is taken off for rework or lateness.
+- Only a piece that's at its workshop, new or in rework, can be withdrawn. It isn't paid for, and the order can give it out again.
+- A delivery is from one workshop, in one pair of batches. It's inspected once, with a verdict on every piece and a reason for each rework.
+- A piece has the batches of its latest delivery, so one that was refinished, remade or wrongly labeled can come back with others.
+- Batch codes that differ only in case or in the spaces around them are the same batch.
+- A release uses the lowest piece numbers first, and can't be undone.
+- Among equal shortages, the order that's due first comes first. They count only accepted pieces as stock.
+- The service moves no money. A payment is a record of one that was made, for a whole statement.
+- Accounts aren't deleted. To shut someone out, replace their token and don't hand it over.
+- An order has up to 20,000 pieces, or 40,000 with extras. A set has up to 20 kinds, and 100 of each. A delivery has up to 1,000 pieces, a rate is at most Rp 1,000,000,000, and the shortages are for up to 2,000 pieces.

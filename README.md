@@ -1,3 +1,74 @@
 # Matching Teak Sets
 
-An HTTP service on Postgres for a furniture cooperative. SPEC.md says what it's for.
+An HTTP service on Postgres for a furniture cooperative. It divides export orders among workshops, records deliveries and inspections, releases the sets whose pieces share a timber batch and a finish batch, and prepares each workshop's pay statement. It also shows the coordinator which few missing pieces would free the most sets.
+
+## Running it
+`stet build` writes the program to tmp/main. It needs Postgres 14 or later at `DATABASE_URL`, and makes its own tables. `ADMIN_TOKEN` is the first coordinator's token, of 16 bytes or more. It listens on `HOST` and `PORT` (127.0.0.1:8080), and `HOSTS` lists any names that it answers to. Several copies can share a database.
+
+To try it on a development database:
+
+    export ADMIN_TOKEN=$(openssl rand -hex 16)
+    kit/bin/with-database tmp/main &
+
+Once it's listening, this takes one set from order to pay. The ids are those of an empty database.
+
+    api() { path=$1; shift; curl -s "127.0.0.1:8080$path" -H "Authorization: Bearer $ADMIN_TOKEN" "$@"; echo; }
+    api /accounts --json '{"name": "Pak Slamet", "role": "workshop"}'
+    api /batches --json '{"kind": "timber", "code": "Blora-7"}'
+    api /batches --json '{"kind": "finish", "code": "Honey-2"}'
+    api /orders --json '{"buyer": "Teak Huis", "due_on": "2027-06-01", "sets": 1,
+      "parts": [{"kind": "table", "per_set": 1}, {"kind": "chair", "per_set": 6}]}'
+    api /orders/1/assignments --json '{"kind": "table", "workshop_ids": [2], "rate": 900000, "due_on": "2027-05-01"}'
+    api /orders/1/assignments --json '{"kind": "chair", "workshop_ids": [2], "rate": 150000, "due_on": "2027-05-01"}'
+    api /deliveries --json '{"piece_ids": [1, 2, 3, 4, 5, 6, 7], "timber_batch_id": 1, "finish_batch_id": 2}'
+    api /deliveries/1/inspection --json '{"accepted": [1, 2, 3, 4, 5, 6], "rework": [{"piece_id": 7, "reason": "loose joint"}]}'
+    api /shortages                        # one chair would free a set, and it's in rework
+    api /workshops/2/statements -X POST   # Rp 1,650,000, for the table and five chairs
+    api /deliveries --json '{"piece_ids": [7], "timber_batch_id": 1, "finish_batch_id": 2}'
+    api /deliveries/2/inspection --json '{"accepted": [7]}'
+    api /orders/1/releases --json '{}'    # set 1, with all seven pieces
+
+## Routes
+A caller sends a bearer token, and is a `workshop`, an `inspector` or a `coordinator`. A coordinator may use every route, and the table says who else may. A workshop only reaches its own work and pay. A `?` marks a field that may be left out.
+
+| Route | Input | Also for |
+|-|-|-|
+| `POST /accounts` | `name`, `role` | |
+| `POST /accounts/:id/token` | None. It returns a new token, and ends the last | |
+| `GET /accounts` | | inspector |
+| `POST /batches` | `kind` (`timber` or `finish`), `code` | |
+| `GET /batches` | | workshop, inspector |
+| `POST /orders` | `buyer`, `due_on`, `sets`, `parts` | |
+| `PATCH /orders/:id` | `sets` | |
+| `GET /orders`, `/orders/:id`, `/orders/:id/sets` | | inspector |
+| `POST /orders/:id/assignments` | `kind`, `workshop_ids`, `rate`, `due_on`, `quantity?` (all that's left), `is_extra?` | |
+| `GET /assignments` | `order_id?`, `workshop_id?` | workshop |
+| `POST /assignments/:id/withdrawal` | `piece_ids?` (all that are at the workshop) | |
+| `GET /pieces` | `order_id?`, `assignment_id?`, `workshop_id?`, `statement_id?`, `status?` | workshop, inspector |
+| `POST /deliveries` | `piece_ids`, `timber_batch_id`, `finish_batch_id` | workshop, inspector |
+| `GET /deliveries`, `/deliveries/:id` | `is_inspected?` | workshop, inspector |
+| `POST /deliveries/:id/inspection` | `accepted?`, `rework?` | inspector |
+| `POST /orders/:id/releases` | `at_most?` (every complete set) | |
+| `GET /shortages` | `pieces?` (20), `order_id?` | |
+| `GET /workshops/:id/earnings` | None. It shows what no statement has yet | workshop |
+| `POST /workshops/:id/statements` | | |
+| `GET /statements`, `/statements/:id` | `workshop_id?`, `is_paid?` | workshop |
+| `POST /statements/:id/payment` | `reference` | |
+
+Each piece gets its number when it's assigned. Its status is `assigned`, `delivered`, `rework`, `accepted` or `withdrawn`. Rework comes back by the same route as a first delivery.
+
+`/shortages` answers "which sets could this many more pieces free?". `sets` lists them, nearest first, each with its batches and what it's `missing`. One with no batches has to be made whole, in any one pair. `outstanding` says which workshops have such pieces in hand, and `ready` counts the sets that can go already.
+
+A list returns `items`, up to `limit` of them. If it has a `next`, pass that as `after`. A write that's repeated with the same `idempotency-key` header is done once, apart from making a token. When many writes collide, one may get 503 with nothing saved, and can be sent again.
+
+## What's proved, checked and tested
+**Proved,** about the calculations:
+- Each set that's assembled has the listed number of each kind of piece, all taken from the given stock, and all of one timber batch and one finish batch. There are never more sets than are wanted. Within one pair of batches, assembly only stops short when some part has too few pieces for another set.
+- The workshops' shares add up to the pieces being divided, and differ by at most one set's worth.
+- The shortages never come to more pieces than were asked about.
+
+**Checked by the database** at every write:
+- A released set has exactly its listed pieces, accepted and of its own batches. A piece is in at most one set, and stays there. An order never has more sets than it's for.
+- A piece is on at most one statement, its maker's, and only once it's accepted. A statement's total is the sum of its pieces' rates, and its payment is recorded once.
+
+**Only tested:** that the routes load and save the right rows, that a release finds every complete set, that every accepted piece gets on a statement whatever other workshops do, that the shortages free the most sets (against a search of every choice, on small stocks), who may see and do what, and races, crashes and retries.
