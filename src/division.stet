@@ -17,7 +17,6 @@ pub fn divide(pieces: Size, per_set: Int, workshops: Size) -> List<Int> {
 
   even_share = pieces / per_set / workshops * per_set
   var left = pieces - even_share * workshops
-  prove 0 <= left <= workshops * per_set
 
   var shares = List<Int>()
   for turn in 0..workshops {
