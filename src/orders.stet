@@ -29,6 +29,8 @@ pub type PerSet = Int where 1 <= it <= 100
 // One line of a set's list of pieces, such as six chairs.
 pub data Part is Json, Row { kind: Name, per_set: PerSet }
 
+pub spec fn lists_each_kind_once(parts: [Part]) -> Bool { parts.all_distinct(part => part.kind) }
+
 pub data Order is Json, Row {
   id: Id<Orders>,
   buyer: Text,
