@@ -65,7 +65,7 @@ A list returns `items`, up to `limit` of them. If it has a `next`, pass that as 
 **Proved,** about the calculations:
 - Each set that's assembled has the listed number of each kind of piece, all taken from the given stock, and all of one timber batch and one finish batch. No piece is in two sets, or twice in one. There are never more sets than are wanted, and there are only fewer when no pair of batches has the pieces for another.
 - The workshops' shares add up to the pieces being divided, and differ by at most one set's worth.
-- The shortages never come to more pieces than were asked about.
+- The shortages never come to more pieces than were asked about. Once those pieces are accepted, each listed set is complete, and its order wants it.
 
 **Checked by the database** at every write:
 - A released set has exactly its listed pieces, accepted and of its own batches. A piece is in at most one set, and stays there. An order never has more sets than it's for.

@@ -3,14 +3,17 @@
 // Think of each lot's stock as dealt into sets, filling the first before the second. No set then
 // lacks fewer pieces than the one before it, and completing one changes no other. So the most sets
 // are freed by completing those that lack the fewest.
+part proofs/gaps
+
 import json { Json }
 import ./matching { Lot }
-import ./orders { Part }
+import ./orders { Part, lists_each_kind_once }
 
 // An order's stock in one lot. It has a count for each of the order's parts.
 pub data Holding { lot: Lot, counts: List<Size> }
 
 pub data OpenOrder { id: Int, parts: List<Part>, unreleased: Size, holdings: List<Holding> }
+  where parts.size >= 1 and every holding in holdings { holding.counts.size == parts.size }
 
 pub data Missing is Json { kind: Text, count: Size }
 
@@ -19,59 +22,172 @@ pub data Gap { order_id: Int, lot: Lot?, missing: List<Missing> }
 
 pub fn Gap.pieces(self) -> Int { @missing.sum(missing => missing.count) }
 
+// ## What the claims mean
+
+// The complete sets that these counts make.
+spec fn sets_in(parts: [Part], counts: [Size]) -> Int {
+  require parts.size >= 1 and counts.size == parts.size
+  claim result >= 0 and every at in 0..parts.size { result * parts[at].per_set <= counts[at] }
+  claim any at in 0..parts.size { counts[at] < (result + 1) * parts[at].per_set }
+
+  last = parts.size - 1
+  of_last = counts[last] / parts[last].per_set
+  if last == 0 { of_last } else { min(sets_in(parts[..last], counts[..last]), of_last) }
+}
+
+spec fn OpenOrder.releasable(self) -> Int {
+  min(@unreleased, @holdings.sum(holding => sets_in(@parts, holding.counts)))
+}
+
+spec fn OpenOrder.has_no_repeats(self) -> Bool {
+  lists_each_kind_once(@parts) and @holdings.all_distinct(holding => holding.lot)
+}
+
+spec fn have_no_repeats(orders: [OpenOrder]) -> Bool {
+  orders.all_distinct(order => order.id) and every order in orders { order.has_no_repeats() }
+}
+
+spec fn lacking(missing: [Missing], kind: Str) -> Int {
+  missing.sum(each => if each.kind == kind { each.count } else { 0 })
+}
+
+spec fn Gap.is_in(self, order_id: Int, lot: Lot) -> Bool {
+  @order_id == order_id and @lot == some(lot)
+}
+
+// True if the gap is in one of the order's lots, or else asks for a whole set.
+spec fn Gap.belongs_to(self, order: OpenOrder) -> Bool {
+  @order_id == order.id
+    and if @lot is some(lot) {
+      any holding in order.holdings { holding.lot == lot }
+    } else {
+      every part in order.parts { lacking(@missing, part.kind) >= part.per_set }
+    }
+}
+
+// True if the order wants a set for each of its gaps, and each lot has one more set for each gap in
+// it once their missing pieces have come.
+spec fn OpenOrder.is_freed_by(self, gaps: [Gap]) -> Bool {
+  @releasable() + gaps.count(gap => gap.order_id == @id) <= @unreleased
+    and every holding in @holdings {
+      in_lot = gaps.filter(gap => gap.is_in(@id, holding.lot))
+      every at, part in @parts {
+        holding.counts[at] + in_lot.sum(gap => lacking(gap.missing, part.kind))
+          >= (sets_in(@parts, holding.counts) + in_lot.size) * part.per_set
+      }
+    }
+}
+
+// ## The search
+
 // Returns the most gaps that `budget` pieces can fill, smallest first. In a tie, the order that's
 // listed first wins.
 pub fn best(orders: [OpenOrder], budget: Size) -> List<Gap> {
   claim result.sum(gap => gap.pieces()) <= budget
 
+  // Each gap frees a set. The tables' keys see to it that no order, kind or lot is listed twice.
+  claim if have_no_repeats(orders) {
+    (every gap in result {
+      any order in orders { gap.belongs_to(order) }
+    }) and every order in orders { order.is_freed_by(result) }
+  }
+
+  all_gaps = orders.flat_map(order => order.gaps(budget))
+  spec by_order = orders.map(order => order.gaps(budget))
+  prove identical(all_gaps, by_order.flat_map(gaps => gaps))
+  sorted = all_gaps.sorted_by(gap => gap.pieces())
   var chosen = List<Gap>(), left = budget
-  for gap in orders.flat_map(order => order.gaps(budget)).sorted_by(gap => gap.pieces()) {
+  for at, gap in sorted {
+    invariant identical(chosen, sorted[..at])
+
     if gap.pieces() > left { break }
     left -= gap.pieces()
     chosen.push(gap)
   }
 
+  prove identical(chosen, sorted[..chosen.size])
+  proof chosen_gaps_free_sets(orders, by_order, sorted, chosen.size)
   chosen
 }
 
 // Returns how many sets could be released now.
 pub fn OpenOrder.ready(self) -> Size {
+  claim result == @releasable()
+
   min(@unreleased, @holdings.sum(holding => complete_sets(@parts, holding)))
 }
 
 fn complete_sets(parts: [Part], holding: Holding) -> Size {
+  require parts.size >= 1 and holding.counts.size == parts.size
+  claim result == sets_in(parts, holding.counts)
+
   List.filled_by(parts.size, at => holding.counts[at] / parts[at].per_set).min()
     else panic("an order has a part")
 }
 
 // Returns the order's smallest gaps, and no more than it has sets to fill.
 fn OpenOrder.gaps(self, budget: Size) -> List<Gap> {
+  claim if @has_no_repeats() {
+    @can_spare(result) and every gap in result { gap.belongs_to(self) }
+  }
+
+  claim result.size <= @unreleased - @releasable()
+
   unfilled = @unreleased - @ready()
   set_size = @parts.sum(part => part.per_set)
-  var gaps = List<Gap>()
-  for holding in @holdings {
-    first = complete_sets(@parts, holding)
-    for nth in first..first + unfilled {
-      gap = Gap { order_id: @id, lot: holding.lot, missing: missing_from(@parts, holding, nth) }
-      if gap.pieces() == set_size or gap.pieces() > budget { break }
-      gaps.push(gap)
-    }
-  }
+  var gaps = @holdings.flat_map(holding => @gaps_in(holding, unfilled, set_size, budget))
+  spec by_lot = @holdings.map(holding => @gaps_in(holding, unfilled, set_size, budget))
+  prove identical(gaps, by_lot.flat_map(each => each))
 
   everything = @parts.map(part => Missing { kind: part.kind, count: part.per_set })
-  for _ in 0..budget / set_size {
-    gaps.push(Gap { order_id: @id, lot: none, missing: everything })
+  proof lacks_everything(@parts, everything)
+  whole = Gap { order_id: @id, lot: none, missing: everything }
+  whole_sets = List.filled(budget / set_size, whole)
+  spec wholes = whole_sets
+  gaps.append(whole_sets)
+  gaps.sort_by(gap => gap.pieces())
+  spec sorted = gaps
+  gaps.truncate(min(unfilled, budget))
+
+  proof kept_gaps_are_spared(self, by_lot, wholes, sorted, gaps.size)
+  gaps
+}
+
+// Returns the gaps of the sets that a lot has some pieces for, nearest first.
+fn OpenOrder.gaps_in(
+  self,
+  holding: Holding,
+  unfilled: Size,
+  set_size: Int,
+  budget: Size,
+) -> List<Gap> {
+  require holding.counts.size == @parts.size
+  claim @follow_on(holding, result)
+
+  first = complete_sets(@parts, holding)
+  var gaps = List<Gap>()
+  for nth in first..first + unfilled {
+    invariant gaps.size == nth - first and @follow_on(holding, gaps)
+
+    gap = Gap { order_id: @id, lot: holding.lot, missing: missing_from(@parts, holding, nth) }
+    if gap.pieces() == set_size or gap.pieces() > budget { break }
+    gaps.push(gap)
   }
 
-  gaps.sort_by(gap => gap.pieces())
-  gaps.truncate(min(unfilled, budget))
   gaps
 }
 
 // Returns what the lot's set that's numbered `nth`, from 0, lacks once the earlier ones are full.
 fn missing_from(parts: [Part], holding: Holding, nth: Size) -> List<Missing> {
+  require holding.counts.size == parts.size
+  claim lists_shortfall(result, parts, holding.counts, nth)
+
   var missing = List<Missing>()
   for at, part in parts {
+    invariant every i in 0..at {
+      lacking(missing, parts[i].kind) >= shortfall(parts[i], holding.counts[i], nth)
+    }
+
     left_over = max(holding.counts[at] - nth * part.per_set, 0)
     if left_over < part.per_set {
       missing.push(Missing { kind: part.kind, count: part.per_set - left_over })
