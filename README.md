@@ -65,10 +65,10 @@ A list returns `items`, up to `limit` of them. If it has a `next`, pass that as 
 **Proved,** about the calculations:
 - Each set that's assembled has the listed number of each kind of piece, all taken from the given stock, and all of one timber batch and one finish batch. No piece is in two sets, or twice in one. There are never more sets than are wanted, and there are only fewer when no pair of batches has the pieces for another.
 - The workshops' shares add up to the pieces being divided, and differ by at most one set's worth.
-- The shortages never come to more pieces than were asked about. Once those pieces are accepted, each listed set is complete, and its order wants it.
+- The shortages never come to more pieces than were asked about. Once those pieces are accepted, each listed set is complete, and its order wants it. No other choice of as many pieces, in any batches, frees more sets.
 
 **Checked by the database** at every write:
 - A released set has exactly its listed pieces, accepted and of its own batches. A piece is in at most one set, and stays there. An order never has more sets than it's for.
 - A piece is on at most one statement, its maker's, and only once it's accepted. A statement's total is the sum of its pieces' rates, and its payment is recorded once.
 
-**Only tested:** that the routes load and save the right rows, that every accepted piece gets on a statement whatever other workshops do, that the shortages free the most sets (against a search of every choice, on small stocks), who may see and do what, and races, crashes and retries.
+**Only tested:** that the routes load and save the right rows, that every accepted piece gets on a statement whatever other workshops do, who may see and do what, and races, crashes and retries.

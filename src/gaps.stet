@@ -3,7 +3,7 @@
 // Think of each lot's stock as dealt into sets, filling the first before the second. No set then
 // lacks fewer pieces than the one before it, and completing one changes no other. So the most sets
 // are freed by completing those that lack the fewest.
-part proofs/gaps
+part proofs/gaps, proofs/most_sets
 
 import json { Json }
 import ./matching { Lot }
@@ -20,7 +20,11 @@ pub data Missing is Json { kind: Text, count: Size }
 // What one set lacks. If it has no lot, it lacks everything, and can be made in any one lot.
 pub data Gap { order_id: Int, lot: Lot?, missing: List<Missing> }
 
-pub fn Gap.pieces(self) -> Int { @missing.sum(missing => missing.count) }
+pub fn Gap.pieces(self) -> Int {
+  claim result == cost(@missing)
+
+  @missing.sum(missing => missing.count)
+}
 
 // ## What the claims mean
 
@@ -51,6 +55,12 @@ spec fn lacking(missing: [Missing], kind: Str) -> Int {
   missing.sum(each => if each.kind == kind { each.count } else { 0 })
 }
 
+spec fn cost(missing: [Missing]) -> Int {
+  claim result >= 0
+
+  missing.sum(each => each.count)
+}
+
 spec fn Gap.is_in(self, order_id: Int, lot: Lot) -> Bool {
   @order_id == order_id and @lot == some(lot)
 }
@@ -78,18 +88,51 @@ spec fn OpenOrder.is_freed_by(self, gaps: [Gap]) -> Bool {
     }
 }
 
+spec fn pieces_in(holdings: [Holding]) -> Int { holdings.sum(holding => holding.counts.sum()) }
+
+// True if `later` has at least the same pieces in each lot. Any lots after those are new.
+spec fn grow_into(holdings: [Holding], later: [Holding]) -> Bool {
+  holdings.size <= later.size and every h, holding in holdings {
+    holding.counts.size == later[h].counts.size
+      and every at, count in holding.counts { count <= later[h].counts[at] }
+  }
+}
+
+spec fn OpenOrder.grows_into(self, later: OpenOrder) -> Bool {
+  identical(later.parts, @parts)
+    and later.unreleased == @unreleased
+    and grow_into(@holdings, later.holdings)
+}
+
+// True if `later` is these orders with up to `budget` more pieces, of any kinds and in any lots.
+spec fn can_become(orders: [OpenOrder], later: [OpenOrder], budget: Int) -> Bool {
+  later.size == orders.size
+    and (every o, order in orders { order.grows_into(later[o]) })
+    and later.sum(order => pieces_in(order.holdings))
+      <= orders.sum(order => pieces_in(order.holdings)) + budget
+}
+
+spec fn releasable_in(orders: [OpenOrder]) -> Int { orders.sum(order => order.releasable()) }
+
 // ## The search
 
 // Returns the most gaps that `budget` pieces can fill, smallest first. In a tie, the order that's
 // listed first wins.
 pub fn best(orders: [OpenOrder], budget: Size) -> List<Gap> {
-  claim result.sum(gap => gap.pieces()) <= budget
+  claim result.sum(gap => cost(gap.missing)) <= budget
 
   // Each gap frees a set. The tables' keys see to it that no order, kind or lot is listed twice.
   claim if have_no_repeats(orders) {
     (every gap in result {
       any order in orders { gap.belongs_to(order) }
     }) and every order in orders { order.is_freed_by(result) }
+  }
+
+  // No other choice of as many pieces frees more.
+  claim every later: List<OpenOrder> {
+    if can_become(orders, later, budget) {
+      releasable_in(later) <= releasable_in(orders) + result.size
+    }
   }
 
   all_gaps = orders.flat_map(order => order.gaps(budget))
@@ -99,6 +142,7 @@ pub fn best(orders: [OpenOrder], budget: Size) -> List<Gap> {
   var chosen = List<Gap>(), left = budget
   for at, gap in sorted {
     invariant identical(chosen, sorted[..at])
+    invariant left == budget - chosen.sum(each => cost(each.missing))
 
     if gap.pieces() > left { break }
     left -= gap.pieces()
@@ -107,6 +151,14 @@ pub fn best(orders: [OpenOrder], budget: Size) -> List<Gap> {
 
   prove identical(chosen, sorted[..chosen.size])
   proof chosen_gaps_free_sets(orders, by_order, sorted, chosen.size)
+  prove every later: List<OpenOrder> {
+    if can_become(orders, later, budget) {
+      releasable_in(later) <= releasable_in(orders) + chosen.size
+    }
+  } by {
+    no_choice_frees_more(orders, later, by_order, sorted, chosen.size, budget)
+  }
+
   chosen
 }
 
@@ -125,6 +177,12 @@ fn complete_sets(parts: [Part], holding: Holding) -> Size {
     else panic("an order has a part")
 }
 
+fn OpenOrder.set_size(self) -> Int {
+  claim result == size_of_set(@parts)
+
+  @parts.sum(part => part.per_set)
+}
+
 // Returns the order's smallest gaps, and no more than it has sets to fill.
 fn OpenOrder.gaps(self, budget: Size) -> List<Gap> {
   claim if @has_no_repeats() {
@@ -132,17 +190,17 @@ fn OpenOrder.gaps(self, budget: Size) -> List<Gap> {
   }
 
   claim result.size <= @unreleased - @releasable()
+  claim @has_no_better(result, budget)
 
   unfilled = @unreleased - @ready()
-  set_size = @parts.sum(part => part.per_set)
-  var gaps = @holdings.flat_map(holding => @gaps_in(holding, unfilled, set_size, budget))
-  spec by_lot = @holdings.map(holding => @gaps_in(holding, unfilled, set_size, budget))
+  var gaps = @holdings.flat_map(holding => @gaps_in(holding, unfilled, budget))
+  spec by_lot = @holdings.map(holding => @gaps_in(holding, unfilled, budget))
   prove identical(gaps, by_lot.flat_map(each => each))
 
   everything = @parts.map(part => Missing { kind: part.kind, count: part.per_set })
   proof lacks_everything(@parts, everything)
   whole = Gap { order_id: @id, lot: none, missing: everything }
-  whole_sets = List.filled(budget / set_size, whole)
+  whole_sets = List.filled(budget / @set_size(), whole)
   spec wholes = whole_sets
   gaps.append(whole_sets)
   gaps.sort_by(gap => gap.pieces())
@@ -150,24 +208,24 @@ fn OpenOrder.gaps(self, budget: Size) -> List<Gap> {
   gaps.truncate(min(unfilled, budget))
 
   proof kept_gaps_are_spared(self, by_lot, wholes, sorted, gaps.size)
+  proof kept_gaps_have_no_better(self, by_lot, wholes, sorted, gaps.size, budget)
   gaps
 }
 
 // Returns the gaps of the sets that a lot has some pieces for, nearest first.
-fn OpenOrder.gaps_in(
-  self,
-  holding: Holding,
-  unfilled: Size,
-  set_size: Int,
-  budget: Size,
-) -> List<Gap> {
+fn OpenOrder.gaps_in(self, holding: Holding, unfilled: Size, budget: Size) -> List<Gap> {
   require holding.counts.size == @parts.size
   claim @follow_on(holding, result)
+  claim are_nearest(result, @parts, holding.counts, unfilled, budget)
 
   first = complete_sets(@parts, holding)
+  set_size = @set_size()
   var gaps = List<Gap>()
   for nth in first..first + unfilled {
     invariant gaps.size == nth - first and @follow_on(holding, gaps)
+    invariant every k, each in gaps {
+      cost(each.missing) == lack(@parts, holding.counts, first + k)
+    }
 
     gap = Gap { order_id: @id, lot: holding.lot, missing: missing_from(@parts, holding, nth) }
     if gap.pieces() == set_size or gap.pieces() > budget { break }
@@ -181,12 +239,16 @@ fn OpenOrder.gaps_in(
 fn missing_from(parts: [Part], holding: Holding, nth: Size) -> List<Missing> {
   require holding.counts.size == parts.size
   claim lists_shortfall(result, parts, holding.counts, nth)
+  claim cost(result) == lack(parts, holding.counts, nth)
 
   var missing = List<Missing>()
   for at, part in parts {
     invariant every i in 0..at {
       lacking(missing, parts[i].kind) >= shortfall(parts[i], holding.counts[i], nth)
     }
+
+    invariant cost(missing)
+      == range_list(0, at).sum(i => shortfall(parts[i], holding.counts[i], nth))
 
     left_over = max(holding.counts[at] - nth * part.per_set, 0)
     if left_over < part.per_set {
