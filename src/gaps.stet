@@ -140,8 +140,7 @@ pub fn best(orders: [OpenOrder], budget: Size) -> List<Gap> {
   prove identical(all_gaps, by_order.flat_map(gaps => gaps))
   sorted = all_gaps.sorted_by(gap => gap.pieces())
   var chosen = List<Gap>(), left = budget
-  for at, gap in sorted {
-    invariant identical(chosen, sorted[..at])
+  for gap in sorted {
     invariant left == budget - chosen.sum(each => cost(each.missing))
 
     if gap.pieces() > left { break }
@@ -149,7 +148,6 @@ pub fn best(orders: [OpenOrder], budget: Size) -> List<Gap> {
     chosen.push(gap)
   }
 
-  prove identical(chosen, sorted[..chosen.size])
   proof chosen_gaps_free_sets(orders, by_order, sorted, chosen.size)
   prove every later: List<OpenOrder> {
     if can_become(orders, later, budget) {
@@ -223,9 +221,6 @@ fn OpenOrder.gaps_in(self, holding: Holding, unfilled: Size, budget: Size) -> Li
   var gaps = List<Gap>()
   for nth in first..first + unfilled {
     invariant gaps.size == nth - first and @follow_on(holding, gaps)
-    invariant every k, each in gaps {
-      cost(each.missing) == lack(@parts, holding.counts, first + k)
-    }
 
     gap = Gap { order_id: @id, lot: holding.lot, missing: missing_from(@parts, holding, nth) }
     if gap.pieces() == set_size or gap.pieces() > budget { break }

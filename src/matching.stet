@@ -120,12 +120,6 @@ fn assemble_lot(parts: [Part], lot: Lot, stock: [Stocked], wanted: Size) -> List
     every pile in piles { has_distinct_ids(pile) }
   }
 
-  prove if lists_each_kind_once(parts) and has_distinct_ids(stock) {
-    every i in 0..piles.size {
-      every j in 0..piles.size { i == j or are_apart(piles[i], piles[j]) }
-    }
-  }
-
   List.filled_by(complete_sets(parts, piles, wanted), nth => TeakSet {
     lot,
     piles: List.filled_by(parts.size, at => share_of(piles[at], parts[at], nth)),

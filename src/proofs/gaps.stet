@@ -100,8 +100,6 @@ proof fn kept_gaps_are_spared(
   claim every gap in sorted[..kept] { gap.belongs_to(order) }
   claim if order.has_no_repeats() { order.can_spare(sorted[..kept]) }
 
-  all_gaps = by_lot.flat_map(gaps => gaps) + wholes
-  prove every gap in all_gaps { gap.belongs_to(order) }
   if not order.has_no_repeats() { return }
   prove every h, holding in order.holdings {
     every at, part in order.parts {
@@ -111,8 +109,6 @@ proof fn kept_gaps_are_spared(
   } by {
     lot_can_spare(order, holding, by_lot[h], at)
     sum_of_one(by_lot, h, gap => gap.counts_on(order.id, holding.lot, part))
-    prove counted_on(wholes, order.id, holding.lot, part) == 0
-    first_sum_to_less(all_gaps, sorted, kept, gap => gap.counts_on(order.id, holding.lot, part))
   }
 }
 
@@ -146,13 +142,9 @@ proof fn order_is_freed(
 
   order = orders[o]
   all_gaps = by_order.flat_map(gaps => gaps)
-  prove every i, gaps in by_order {
-    i == o or every gap in gaps { gap.order_id != order.id }
-  }
 
   prove sorted[..kept].count(gap => gap.order_id == order.id) <= by_order[o].size by {
     sum_of_one(by_order, o, gap => Int(gap.order_id == order.id))
-    first_sum_to_less(all_gaps, sorted, kept, gap => Int(gap.order_id == order.id))
   }
 
   prove every holding in order.holdings {

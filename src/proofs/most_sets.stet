@@ -124,8 +124,6 @@ proof fn wholes_are_within(
   require set_size >= 1, 0 <= sets <= added, wholes >= 0, wholes * set_size <= added
   require price * sets - added <= listed + wholes * (price - set_size)
   claim is_within(sets, added, price, listed, set_size)
-
-  prove wholes <= added / set_size
 }
 
 proof fn pieces_meet_need(parts: [Part], counts: [Size], later: [Size], sets: Int) {
@@ -159,7 +157,6 @@ proof fn lot_is_within(
 
   next_sets_profit(gaps, parts, counts, unfilled, budget, price, sets)
   pieces_meet_need(parts, counts, later, sets_in(parts, counts) + sets)
-  prove profit(gaps[..min(sets, gaps.size)], price) <= profit(gaps, price)
   wholes_are_within(
     sets,
     added,
@@ -178,18 +175,13 @@ proof fn sets_take_their_pieces(parts: [Part], counts: [Size], sets: Int) {
   if parts.size == 0 { return }
   last = parts.size - 1
   sets_take_their_pieces(parts[..last], counts[..last], sets)
-  prove size_of_set(parts) == size_of_set(parts[..last]) + parts[last].per_set
 }
 
 proof fn new_lot_is_within(parts: [Part], counts: [Size], price: Int, sets: Int) {
   require parts.size >= 1, counts.size == parts.size, 0 <= sets <= sets_in(parts, counts)
   claim is_within(sets, counts.sum(), price, 0, size_of_set(parts))
 
-  prove every at in 0..parts.size { sets * parts[at].per_set <= counts[at] }
-
   sets_take_their_pieces(parts, counts, sets)
-
-  wholes_are_within(sets, counts.sum(), price, 0, size_of_set(parts), sets)
 }
 
 // ## One order
@@ -387,10 +379,6 @@ proof fn order_is_within(
     max(price - set_size, 0),
     max(price - set_size, 0),
   )
-  prove added / set_size <= wholes.size
-  prove added / set_size * max(price - set_size, 0) <= profit(wholes, price)
-  prove profit(sorted, price)
-    == profit(by_lot.flat_map(gaps => gaps), price) + profit(wholes, price)
 }
 
 // No choice frees more sets than there are gaps kept, so the dearer ones aren't missed.
@@ -416,7 +404,6 @@ proof fn kept_gaps_have_no_better(
       order_is_within(order, later, by_lot, wholes, sorted, budget, lower)
       if lower == price {
         prove profit(sorted[kept..], price) == 0
-        prove profit(sorted, price) == profit(sorted[..kept], price)
       } else {
         profit_of_first(sorted, kept, lower)
         profit_of_first(sorted[..kept], kept, price)
@@ -455,8 +442,6 @@ proof fn orders_are_within(
   prove orders[last].gains_no_more(later[last], by_order[last], budget, price)
   prove releasable_in(later) == releasable_in(later[..last]) + later[last].releasable()
   prove releasable_in(orders) == releasable_in(orders[..last]) + orders[last].releasable()
-  prove profit(by_order.flat_map(gaps => gaps), price)
-    == profit(by_order[..last].flat_map(gaps => gaps), price) + profit(by_order[last], price)
 }
 
 proof fn no_choice_frees_more(
@@ -480,9 +465,9 @@ proof fn no_choice_frees_more(
 
   price = if kept < sorted.size { min(cost(sorted[kept].missing), budget + 1) } else { budget + 1 }
   prove left <= budget
-  prove every gap in sorted[..kept] { cost(gap.missing) <= budget }
   orders_are_within(orders, later, by_order, budget, price)
   profit_of_first(sorted, kept, price)
-  prove profit(sorted, price) == profit(by_order.flat_map(gaps => gaps), price)
+
+  // Since less than the price is left, no choice earns the price of one more set.
   prove price * (releasable_in(later) - releasable_in(orders)) < price * (kept + 1)
 }
