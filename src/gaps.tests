@@ -1,3 +1,6 @@
+import random
+import ./plain_search { Stock }
+
 type Held = Int where 0 <= it <= 7
 type OneToThree = Int where 1 <= it <= 3
 type Unreleased = Int where 0 <= it <= 6
@@ -61,6 +64,7 @@ test "each gap frees one more set, and no other pieces would free more" (
 
   found = best(open, budget)
   expect ready + found.size == most_sets(drawn, edit added, 0, budget)
+  expect ready + found.size == plain_search.most_sets(open.map(order => stock_of(order)), budget)
   for at, gap in found {
     for missing in gap.missing {
       lot = gap.lot?.timber_batch_id else 2
@@ -70,6 +74,61 @@ test "each gap frees one more set, and no other pieces would free more" (
     }
 
     expect sets_with(drawn, added) == ready + at + 1
+  }
+}
+
+fn stock_of(order: OpenOrder) -> Stock {
+  Stock {
+    per_set: order.parts.map(part => Int(part.per_set)),
+    wanted: order.unreleased,
+    lots: order.holdings.map(holding => holding.counts.map(count => Int(count))),
+  }
+}
+
+// An order of up to 20 kinds, named by their places. Each lot has about as much of one as another,
+// give or take a few pieces, so that some sets are near and some are far.
+fn large_order(edit rng: random.Rng, id: Int) -> OpenOrder {
+  most_per_set = [1, 6, 100][rng.below(3)]
+  parts = List.filled_by(1 + rng.below([4, 20][rng.below(2)]), at => Part {
+    kind: "{at}",
+    per_set: 1 + rng.below(most_per_set),
+  })
+
+  holdings = List.filled_by(rng.below(5), timber_batch_id => {
+    sets = rng.below(6)
+    Holding {
+      lot: Lot { timber_batch_id, finish_batch_id: 9 },
+      counts: parts.map(part => max(sets * part.per_set + rng.below(15) - 7, 0)),
+    }
+  })
+
+  OpenOrder { id, parts, unreleased: rng.below(30), holdings }
+}
+
+type LargeBudget = Int where 1 <= it <= 2_000
+
+test "on large designs and budgets, the gaps free the most sets with the fewest pieces" (
+  seed: u32,
+  budget: LargeBudget,
+) {
+  var rng = random.new(seed)
+  open = List.filled_by(1 + rng.below(4), id => large_order(edit rng, id))
+  var stocks = open.map(order => stock_of(order))
+  (ready, fewest) = (stocks.sum(stock => stock.sets()), plain_search.fewest_pieces(stocks))
+  expect open.sum(order => order.ready()) == ready
+
+  found = best(open, budget)
+  expect ready + found.size == plain_search.most_sets(stocks, budget)
+  for at, gap in found {
+    edit lots = stocks[gap.order_id].lots
+    if gap.lot is none { lots.push(List.filled(open[gap.order_id].parts.size, 0)) }
+    edit lot = lots[gap.lot?.timber_batch_id else lots.size - 1]
+    for missing in gap.missing {
+      lot[missing.kind.to_int() else panic("a kind is its place")] += missing.count
+    }
+
+    expect stocks.sum(stock => stock.sets()) == ready + at + 1
+    expect found[..=at].sum(each => each.pieces()) == fewest[ready + at + 1]
   }
 }
 
