@@ -1,99 +1,250 @@
-// Runs generated days at the cooperative on both the server and a plain model of SPEC.md.
-import json
+// Runs generated days at the cooperative on both the server and the plain model in model.tests.
+import json { Json }
 import keys { KeyChecks }
-import server/scenarios { kill, start }
+import random { Rng }
+import server/scenarios { Reply, TestClient, kill, start }
 import ./helpers {
-  Coop, chair_rate, coordinator, prepare_statement, table_rate, test_keys, with_server,
+  Account, Pair, Work, coordinator, give_out, hand_in, judge, place_order, prepare_statement,
+  register, sign_up, test_keys, with_server,
 }
+import ./model { Model, Order, Part, Piece, Statement }
 
 with scenarios, Keys, KeyChecks = test_keys()
 
-type Look = honey | dark | pale
-type Few = Int where 0 <= it <= 2
+// A delivery that hasn't been inspected.
+data Waiting { id: Int, piece_ids: List<Int> }
 
-// Each visit takes its pieces from the front of a workshop's queue, where rework is put back.
-data Visit { look: Look, tables: Few, chairs: Few, reworked: Few }
-type Action = visit(Visit) | release | pay_ann | pay_bo | crash
-type Actions = List<Action> where it.size <= 14
-
-const ordered_sets = 3
-
-data ModelPiece { id: Int, look: Look, is_shipped: Bool = false, is_paid: Bool = false }
-data Maker { queue: List<Int>, accepted: List<ModelPiece> = [] }
-
-fn Maker.visit(edit self, coop: Coop, look: Look, good: Int, bad: Int) {
-  accepted = copy @queue.first_items(good)
-  @queue.remove_range(0, accepted.size)
-  rework = @queue.first_items(bad)
-  if accepted.is_empty() and rework.is_empty() { return }
-  coop.inspect([coop.honey, coop.dark, coop.pale][Int(look)], accepted, rework)
-  for id in accepted { @accepted.push(ModelPiece { id, look }) }
+data Day {
+  rng: Rng,
+  model: Model,
+  workshops: List<Account>,
+  inspector: TestClient,
+  waiting: List<Waiting> = [],
 }
 
-fn Maker.in_stock(self, look: Look) -> Int {
-  @accepted.count(piece => piece.look == look and not piece.is_shipped)
+fn pick<T: Copy>(edit rng: Rng, choices: [T]) -> T { choices[rng.below(choices.size)] }
+
+fn expect_outcome(reply: Reply, is_allowed: Bool, status: Int) {
+  expect reply.status() == if is_allowed { status } else { 409 }
 }
 
-// Ships those of `ids` that this workshop has in stock with that look, and returns how many.
-fn Maker.ship(edit self, ids: [Int], look: Look) -> Int {
-  before = @in_stock(look)
-  for edit piece in @accepted {
-    if ids.has(piece.id) { piece.is_shipped = true }
+fn items_of<T: Json + Owned>(client: TestClient, path: Str) -> List<T> {
+  json.decode<List<T>>(client.get("{path}?limit=1000").json_at("items"))
+}
+
+// Two orders have tables and chairs in common, and two of the three workshops share each kind.
+fn Day.new(seed: u32) -> Day {
+  timbers = ["T1", "T2"].map(code => register("timber", code).int_at("id"))
+  finishes = ["F1", "F2"].map(code => register("finish", code).int_at("id"))
+  var day = Day {
+    rng: random.new(seed),
+    model: Model {
+      pairs: timbers.flat_map(timber => finishes.map(finish => Pair { timber, finish })),
+    },
+    workshops: ["ann", "bo", "cy"].map(name => sign_up(name, "workshop")),
+    inspector: sign_up("ika", "inspector").client,
   }
 
-  before - @in_stock(look)
+  top = Part { kind: "table", per_set: 1 }
+  day.place([top, Part { kind: "chair", per_set: 6 }], "2027-06-01")
+  day.place(
+    [Part { kind: "chair", per_set: 2 }, Part { kind: "bench", per_set: 1 }, top],
+    "2027-04-01",
+  )
+  day
 }
 
-fn Maker.pay(edit self, account: helpers.Account, rate: Int) {
-  owed = @accepted.count(piece => not piece.is_paid) * rate
-  reply = prepare_statement(account)
-  expect if owed == 0 { reply.status() == 409 } else { reply.int_at("total") == owed }
-  for edit piece in @accepted { piece.is_paid = true }
+fn Day.place(edit self, parts: [Part], due_on: Str) {
+  id = place_order(3, json.encode(parts), due_on).int_at("id")
+  @model.orders.push(Order { id, parts, sets: 3 })
+  for part in parts { @give(id, @work_on(part.kind)) }
 }
 
-fn complete_sets(ann: Maker, bo: Maker) -> Int {
-  Look.all.sum(look => min(ann.in_stock(look), bo.in_stock(look) / 6))
+// ## Actions
+
+fn Day.any_order(edit self) -> Order { pick(edit @rng, @model.orders) }
+
+// One pair is the usual one, so that sets do come together.
+fn Day.any_pair(edit self) -> Pair { @model.pairs[max(@rng.below(7) - 3, 0)] }
+
+fn Day.work_on(edit self, kind: Str) -> Work {
+  var ids = @workshops.map(workshop => workshop.id)
+  @rng.shuffle(edit ids)
+  Work { kind, workshop_ids: copy ids[..2], rate: 1 + @rng.below(1_000_000) }
 }
 
-data Shipped is json.Json { piece_ids: List<Int> }
+fn Day.give(edit self, order_id: Int, work: Work) {
+  expect_outcome(give_out(order_id, work), @model.give_out(order_id, work), 201)
+}
 
-fn release(coop: Coop, edit ann: Maker, edit bo: Maker) {
-  expected = complete_sets(ann, bo)
-  reply = coop.release()
-  if expected == 0 {
-    expect reply.status() == 409
-    return
+fn Day.give_more(edit self) {
+  order = @any_order()
+  var work = @work_on(pick(edit @rng, order.parts).kind)
+  if @rng.below(3) > 0 { work.quantity = 1 + @rng.below(7) }
+  work.is_extra = @rng.below(2) == 0
+  @give(order.id, work)
+}
+
+fn Day.resize(edit self) {
+  (id, sets) = (@any_order().id, @rng.below(6))
+  reply = coordinator().patch("/orders/{id}", json.object().put("sets", sets).finish())
+  expect_outcome(reply, @model.resize(id, sets), 200)
+}
+
+// Withdraws one piece, whatever has become of it, or else all that's left of its assignment.
+fn Day.withdraw(edit self) {
+  chosen = pick(edit @rng, @model.pieces)
+  var ids: List<Int> = [chosen.id], body = json.object().put("piece_ids", [chosen.id]).finish()
+  if @rng.below(3) == 0 {
+    body = `{}`
+    ids = @model.pieces
+      .filter(piece => piece.assignment_id == chosen.assignment_id and piece.is_at_workshop())
+      .map(piece => piece.id)
   }
+
+  reply = coordinator().post("/assignments/{chosen.assignment_id}/withdrawal", body)
+  expect_outcome(reply, @model.withdraw(ids), 200)
+}
+
+fn Day.deliver(edit self, workshop: Account, piece_ids: [Int], pair: Pair) {
+  if piece_ids.is_empty() { return }
+  reply = hand_in(workshop.client, piece_ids, pair)
+  is_allowed = @model.deliver(piece_ids, pair)
+  expect_outcome(reply, is_allowed, 201)
+  if is_allowed { @waiting.push(Waiting { id: reply.int_at("id"), piece_ids }) }
+}
+
+// A workshop hands in a few pieces of either order. Now and then, one isn't at the workshop.
+fn Day.deliver_some(edit self) {
+  (workshop, is_careless) = (pick(edit @rng, @workshops), @rng.below(4) == 0)
+  var own = @model.pieces.filter(piece => {
+    piece.workshop_id == workshop.id and (is_careless or piece.is_at_workshop())
+  })
+
+  @rng.shuffle(edit own)
+  @deliver(workshop, own.first_items(1 + @rng.below(4)).map(piece => piece.id), @any_pair())
+}
+
+// Each workshop hands in its share of a set's worth of pieces, in the same batches.
+fn Day.deliver_a_set(edit self, order: Order, pair: Pair) {
+  var in_hand = @model.pieces.filter(piece => piece.order_id == order.id and piece.is_at_workshop())
+  @rng.shuffle(edit in_hand)
+  chosen = order.parts.flat_map(part => {
+    copy in_hand.filter(piece => piece.kind == part.kind).first_items(part.per_set)
+  })
+
+  for workshop in copy @workshops {
+    own = chosen.filter(piece => piece.workshop_id == workshop.id)
+    @deliver(workshop, own.map(piece => piece.id), pair)
+  }
+}
+
+fn Day.inspect_all(edit self, rework_percent: Int) {
+  for delivery in replace(edit @waiting, []) {
+    var accepted = List<Int>(), rework = List<Int>()
+    for id in delivery.piece_ids {
+      if @rng.below(100) < rework_percent { rework.push(id) } else { accepted.push(id) }
+    }
+
+    expect judge(@inspector, delivery.id, accepted, rework).status() == 201
+    @model.inspect(accepted, rework)
+  }
+}
+
+data Shipped is Json {
+  number: Int,
+  timber_batch_id: Int,
+  finish_batch_id: Int,
+  piece_ids: List<Int>,
+}
+
+// The server may choose which batches go first.
+fn Day.release(edit self, order_id: Int, at_most: Int? = none) {
+  ready = @model.ready(order_id)
+  body = if at_most is some(sets) { "\{\"at_most\":{sets}}" } else { `{}` }
+  reply = coordinator().post("/orders/{order_id}/releases", body)
+  expect_outcome(reply, ready > 0, 201)
+  if ready == 0 { return }
 
   sets = json.decode<List<Shipped>>(reply.json_at("sets"))
-  expect sets.size == expected
+  expect sets.size == min(ready, at_most else ready)
   for set in sets {
-    look =
-      (ann.accepted.first_where(piece => set.piece_ids.has(piece.id)) else panic("no table")).look
-    expect set.piece_ids.size == 7
-    expect ann.ship(set.piece_ids, look) == 1 and bo.ship(set.piece_ids, look) == 6
+    pair = Pair { timber: set.timber_batch_id, finish: set.finish_batch_id }
+    expect @model.release_one(order_id, pair) == some(set.piece_ids)
+    expect set.number == @model.orders[order_id - 1].released
   }
 }
 
-test "sets and pay agree with a plain model" (first: Visit, actions: Actions) {
+fn Day.prepare(edit self, workshop: Account) {
+  expect_outcome(prepare_statement(workshop), @model.prepare(workshop.id), 201)
+}
+
+fn Day.pay(edit self) {
+  if @model.statements.is_empty() { return }
+  (id, reference) = (pick(edit @rng, @model.statements).id, "BRI {@rng.below(1_000)}")
+  body = json.object().put("reference", reference).finish()
+  reply = coordinator().post("/statements/{id}/payment", body)
+  expect_outcome(reply, @model.pay(id, reference), 201)
+}
+
+table Action    | weight: Int {
+  give_more     | 3
+  resize        | 2
+  withdraw      | 2
+  deliver_some  | 3
+  deliver_a_set | 6
+  inspect_all   | 6
+  release       | 3
+  prepare       | 3
+  pay           | 2
+  crash         | 1
+}
+
+fn Day.act(edit self) {
+  match pick(edit @rng, Action.all.flat_map(action => List.filled(action.weight, action))) {
+    :give_more => @give_more()
+    :resize => @resize()
+    :withdraw => @withdraw()
+    :deliver_some => @deliver_some()
+    :deliver_a_set => @deliver_a_set(@any_order(), @any_pair())
+    :inspect_all => @inspect_all(pick(edit @rng, [0, 15, 50]))
+    :release => @release(@any_order().id, pick(edit @rng, [none, some(1), some(2)]))
+    :prepare => @prepare(pick(edit @rng, @workshops))
+    :pay => @pay()
+    :crash => {
+      kill()
+      start([])
+    }
+  }
+}
+
+// ## Checks
+
+// A workshop is shown just its own pieces and pay, and they're as the model has them.
+fn Day.check_workshop(self, workshop: Account) {
+  (id, client) = (workshop.id, workshop.client)
+  expect items_of<Piece>(client, "/pieces")
+    == @model.pieces.filter(piece => piece.workshop_id == id)
+  expect client.get("/workshops/{id}/earnings").int_at("total") == @model.owed(id)
+  expect items_of<Statement>(client, "/statements")
+    == @model.statements.filter(statement => statement.workshop_id == id)
+}
+
+// A generated list of actions is seldom long enough to reach a set, so a seed chooses them.
+test "work, sets and pay agree with a plain model" (seed: u32) {
   set_time_limit(5m)
   with_server(() => {
-    coop = Coop(ordered_sets)
-    var ann = Maker { queue: coop.tables }, bo = Maker { queue: coop.chairs }
-    for action in [Action.visit(first)] + actions + [Action.release, :pay_ann, :pay_bo] {
-      match action {
-        :visit(visit) => {
-          ann.visit(coop, visit.look, visit.tables, visit.reworked)
-          bo.visit(coop, visit.look, visit.chairs * 4, visit.reworked)
-        }
-        :release => release(coop, edit ann, edit bo)
-        :pay_ann => ann.pay(coop.ann, table_rate)
-        :pay_bo => bo.pay(coop.bo, chair_rate)
-        :crash => {
-          kill()
-          start([])
-        }
-      }
+    var day = Day(seed)
+    for _ in 0..40 {
+      day.act()
+      day.check_workshop(pick(edit day.rng, day.workshops))
+    }
+
+    day.inspect_all(0)
+    for order in copy day.model.orders { day.release(order.id) }
+    for workshop in copy day.workshops {
+      day.prepare(workshop)
+      day.check_workshop(workshop)
     }
 
     expect coordinator().get("/shortages").int_at("ready.size") == 0

@@ -1,0 +1,175 @@
+// A plain model of SPEC.md and NOTES.md, which shares no code with the server. It numbers its
+// orders, assignments, pieces and statements from 1, as an empty database does.
+import json { Json }
+import ./helpers { Pair, Work }
+
+pub data Part is Json { kind: Text, per_set: Int }
+pub data Order { id: Int, parts: List<Part>, sets: Int, released: Int = 0 }
+pub data Assignment { id: Int, rate: Int }
+
+pub type Status = assigned | delivered | rework | accepted | withdrawn
+
+// It has the fields that `GET /pieces` shows.
+pub data Piece is Json {
+  id: Int,
+  order_id: Int,
+  assignment_id: Int,
+  workshop_id: Int,
+  kind: Text,
+  status: Status = :assigned,
+  timber_batch_id: Int? = none,
+  finish_batch_id: Int? = none,
+  set_number: Int? = none,
+  statement_id: Int? = none,
+}
+
+pub fn Piece.is_at_workshop(self) -> Bool { @status is :assigned | :rework }
+
+pub fn Piece.is_of(self, pair: Pair) -> Bool {
+  @timber_batch_id == some(pair.timber) and @finish_batch_id == some(pair.finish)
+}
+
+pub data Statement is Json {
+  id: Int,
+  workshop_id: Int,
+  total: Int,
+  payment_reference: Text? = none,
+}
+
+pub data Model {
+  pairs: List<Pair>,
+  orders: List<Order> = [],
+  assignments: List<Assignment> = [],
+  pieces: List<Piece> = [],
+  statements: List<Statement> = [],
+}
+
+// ## Work
+// Each change returns false if it has to be refused.
+
+pub fn Model.resize(edit self, order_id: Int, sets: Int) -> Bool {
+  edit order = @orders[order_id - 1]
+  if sets < order.released { return false }
+  order.sets = sets
+  true
+}
+
+pub fn Model.give_out(edit self, order_id: Int, work: Work) -> Bool {
+  order = @orders[order_id - 1]
+  per_set = order.parts.sum(part => if part.kind == work.kind { part.per_set } else { 0 })
+  left = order.sets * per_set - @pieces.count(piece => {
+    piece.order_id == order_id and piece.kind == work.kind and piece.status != :withdrawn
+  })
+
+  quantity = work.quantity else left
+  if quantity <= 0 or (quantity > left and not work.is_extra) { return false }
+
+  var shares = List.filled(work.workshop_ids.size, 0)
+  for nth in 0..quantity { shares[nth / per_set % shares.size] += 1 }
+  for turn, share in shares {
+    if share > 0 {
+      @assignments.push(Assignment { id: @assignments.size + 1, rate: work.rate })
+    }
+
+    for _ in 0..share {
+      @pieces.push(Piece {
+        id: @pieces.size + 1,
+        order_id,
+        assignment_id: @assignments.size,
+        workshop_id: work.workshop_ids[turn],
+        kind: work.kind,
+      })
+    }
+  }
+
+  true
+}
+
+pub fn Model.withdraw(edit self, ids: [Int]) -> Bool {
+  if not ids.all(id => @pieces[id - 1].is_at_workshop()) { return false }
+  for id in ids { @pieces[id - 1].status = :withdrawn }
+  true
+}
+
+pub fn Model.deliver(edit self, ids: [Int], pair: Pair) -> Bool {
+  if not ids.all(id => @pieces[id - 1].is_at_workshop()) { return false }
+  for id in ids {
+    edit piece = @pieces[id - 1]
+    piece.status = :delivered
+    piece.timber_batch_id = pair.timber
+    piece.finish_batch_id = pair.finish
+  }
+
+  true
+}
+
+pub fn Model.inspect(edit self, accepted: [Int], rework: [Int]) {
+  for id in accepted { @pieces[id - 1].status = :accepted }
+  for id in rework { @pieces[id - 1].status = :rework }
+}
+
+// ## Sets
+
+// Returns the ids of the order's accepted pieces that aren't in a set, lowest first.
+pub fn Model.stock(self, order_id: Int, pair: Pair, kind: Str) -> List<Int> {
+  @pieces
+    .filter(piece => piece.status == :accepted and piece.set_number is none)
+    .filter(piece => piece.order_id == order_id and piece.kind == kind and piece.is_of(pair))
+    .map(piece => piece.id)
+}
+
+// Releases one set in these batches, and returns its pieces.
+pub fn Model.release_one(edit self, order_id: Int, pair: Pair) -> List<Int>? {
+  order = @orders[order_id - 1]
+  if order.released == order.sets { return none }
+
+  var ids = List<Int>()
+  for part in order.parts {
+    stock = @stock(order_id, pair, part.kind)
+    if stock.size < part.per_set { return none }
+    ids.extend(stock[..part.per_set])
+  }
+
+  for id in ids { @pieces[id - 1].set_number = order.released + 1 }
+  @orders[order_id - 1].released += 1
+  ids.sorted()
+}
+
+pub fn Model.ready(self, order_id: Int) -> Int {
+  var trial = copy self, sets = 0
+  for pair in @pairs {
+    while trial.release_one(order_id, pair) is not none { sets += 1 }
+  }
+
+  sets
+}
+
+// ## Pay
+
+// All that the workshop has ever earned, less what its statements come to.
+pub fn Model.owed(self, workshop_id: Int) -> Int {
+  earned = @pieces
+    .filter(piece => piece.workshop_id == workshop_id and piece.status == :accepted)
+    .sum(piece => @assignments[piece.assignment_id - 1].rate)
+  earned - @statements.filter(each => each.workshop_id == workshop_id).sum(each => each.total)
+}
+
+pub fn Model.prepare(edit self, workshop_id: Int) -> Bool {
+  total = @owed(workshop_id)
+  if total == 0 { return false }
+  id = @statements.size + 1
+  @statements.push(Statement { id, workshop_id, total })
+  for edit piece in @pieces {
+    is_earned = piece.workshop_id == workshop_id and piece.status == :accepted
+    if is_earned and piece.statement_id is none { piece.statement_id = id }
+  }
+
+  true
+}
+
+pub fn Model.pay(edit self, statement_id: Int, reference: Str) -> Bool {
+  edit statement = @statements[statement_id - 1]
+  if statement.payment_reference is not none { return false }
+  statement.payment_reference = Text(reference)
+  true
+}
