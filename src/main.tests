@@ -7,7 +7,8 @@ import ./helpers {
   Account, Pair, Work, coordinator, give_out, hand_in, judge, place_order, prepare_statement,
   register, sign_up, test_keys, with_server,
 }
-import ./model { Model, Order, Part, Piece, Statement }
+import ./model { Model, Order, Part, Piece, Statement, Status }
+import ./plain_search { Stock }
 
 with scenarios, Keys, KeyChecks = test_keys()
 
@@ -230,17 +231,131 @@ fn Day.check_workshop(self, workshop: Account) {
     == @model.statements.filter(statement => statement.workshop_id == id)
 }
 
+data Ready is Json { order_id: Int, sets: Int }
+data Missing is Json { kind: Text, count: Int }
+
+data NearlySet is Json {
+  order_id: Int,
+  timber_batch_id: Int?,
+  finish_batch_id: Int?,
+  missing: List<Missing>,
+}
+
+data Outstanding is Json {
+  assignment_id: Int,
+  workshop_id: Int,
+  status: Status,
+  timber_batch_id: Int?,
+  finish_batch_id: Int?,
+  count: Int,
+}
+
+data Shortages is Json {
+  ready: List<Ready>,
+  pieces_missing: Int,
+  sets_freed: Int,
+  sets: List<NearlySet>,
+  outstanding: List<Outstanding>,
+}
+
+fn Model.stock_of(self, order: Order) -> Stock {
+  Stock {
+    per_set: order.parts.map(part => part.per_set),
+    wanted: order.sets - order.released,
+    lots: @pairs.map(pair => order.parts.map(part => Int(@stock(order.id, pair, part.kind).size))),
+  }
+}
+
+fn NearlySet.pair(self) -> Pair? {
+  Pair { timber: try @timber_batch_id, finish: try @finish_batch_id }
+}
+
+// Returns the batches that a piece could still be accepted in, without being made again.
+fn Model.prospects(self, piece: Piece) -> List<Pair> {
+  @pairs.filter(pair => match piece.status {
+    :assigned => true
+    :rework => piece.timber_batch_id == some(pair.timber)
+    :delivered => piece.is_of(pair)
+    :accepted | :withdrawn => false
+  })
+}
+
+fn Model.could_use(self, set: NearlySet, piece: Piece) -> Bool {
+  piece.order_id == set.order_id
+    and set.missing.any(missing => missing.kind == piece.kind)
+    and @prospects(piece).any(pair => (set.pair() else pair) == pair)
+}
+
+fn Outstanding.counts(self, piece: Piece) -> Bool {
+  (@assignment_id, @workshop_id, @status, @timber_batch_id, @finish_batch_id)
+    == (
+      piece.assignment_id,
+      piece.workshop_id,
+      piece.status,
+      piece.timber_batch_id,
+      piece.finish_batch_id,
+    )
+}
+
+// Asks about one order or both, and checks the whole answer.
+fn Day.check_shortages(edit self) -> Shortages {
+  budget = 1 + @rng.below(pick(edit @rng, [6, 20, 60]))
+  var orders = @model.orders.reversed(), path = "/shortages?pieces={budget}"  // soonest due first
+  if @rng.below(3) == 0 {
+    orders = [@any_order()]
+    path += "&order_id={orders[0].id}"
+  }
+
+  shown = json.decode<Shortages>(coordinator().get(path).body)
+  ready = orders.map(order => Ready { order_id: order.id, sets: @model.ready(order.id) })
+  expect shown.ready == ready.filter(each => each.sets > 0)
+
+  stocks = orders.map(order => @model.stock_of(order))
+  most = plain_search.most_sets(stocks, budget)
+  expect shown.sets_freed == most - ready.sum(each => each.sets)
+  expect shown.sets_freed == shown.sets.size
+  expect shown.pieces_missing == plain_search.fewest_pieces(stocks)[most]
+
+  sizes = shown.sets.map(set => set.missing.sum(missing => missing.count))
+  expect shown.pieces_missing == sizes.sum()
+  expect List.filled_by(sizes.size, at => (sizes[at], -shown.sets[at].order_id)).is_sorted()
+
+  useful = @model.pieces.filter(piece => shown.sets.any(set => @model.could_use(set, piece)))
+  expect shown.outstanding.sum(work => work.count) == useful.size
+  expect useful.all(piece => shown.outstanding.any(work => work.counts(piece)))
+  expect shown.outstanding.all(work => work.count == useful.count(piece => work.counts(piece)))
+  shown
+}
+
+// Has just the missing pieces made and accepted, and expects that to free the set.
+fn Day.fill(edit self, set: NearlySet) {
+  (before, first_new) = (@model.ready(set.order_id), @model.pieces.size)
+  (workshop, pair) = (pick(edit @rng, @workshops), set.pair() else @any_pair())
+  for Missing { kind, count } in set.missing {
+    @give(set.order_id, Work { kind, workshop_ids: [workshop.id], quantity: count, is_extra: true })
+  }
+
+  @deliver(workshop, @model.pieces[first_new..].map(piece => piece.id), pair)
+  @inspect_all(0)
+  expect @model.ready(set.order_id) == before + 1
+}
+
 // A generated list of actions is seldom long enough to reach a set, so a seed chooses them.
-test "work, sets and pay agree with a plain model" (seed: u32) {
+test "work, sets, shortages and pay agree with a plain model" (seed: u32) {
   set_time_limit(5m)
   with_server(() => {
     var day = Day(seed)
     for _ in 0..40 {
       day.act()
-      day.check_workshop(pick(edit day.rng, day.workshops))
+      if day.rng.below(2) == 0 {
+        _ = day.check_shortages()
+      } else {
+        day.check_workshop(pick(edit day.rng, day.workshops))
+      }
     }
 
     day.inspect_all(0)
+    for set in day.check_shortages().sets { day.fill(set) }
     for order in copy day.model.orders { day.release(order.id) }
     for workshop in copy day.workshops {
       day.prepare(workshop)
