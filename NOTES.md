@@ -25,8 +25,9 @@
 - A delivery is from one workshop, in one pair of batches. It's inspected once, with a verdict on every piece and a reason for each rework.
 - A piece has the batches of its latest delivery, so one that was refinished, remade or wrongly labeled can come back with others.
 - Batch codes that differ only in case or in the spaces around them are the same batch.
-- A release uses the lowest piece numbers first, and can't be undone.
+- Within a pair of batches, a release uses the lowest piece numbers first. It can't be undone.
 - Among equal shortages, the order that's due first comes first. They count only accepted pieces as stock.
+- A piece in hand is `outstanding` for a set if it's of a missing kind and could be accepted in that set's batches: any that was never delivered, one in rework that has its timber, and a delivered one that has both. For a set with no batches, that's every piece that its order has in hand. The work that's due first comes first.
 - The service moves no money. A payment is a record of one that was made, for a whole statement.
 - Accounts aren't deleted. To shut someone out, replace their token and don't hand it over.
 - An order has up to 20,000 pieces, or 40,000 with extras. A set has up to 20 kinds, and 100 of each. A delivery has up to 1,000 pieces, a rate is at most Rp 1,000,000,000, and the shortages are for up to 2,000 pieces.

@@ -47,6 +47,89 @@ test "the nearest set comes first, with who could complete it, and its pieces do
   })
 }
 
+// Of six chairs, Bo has three waiting for an inspector, one in each pair of batches, and has one in
+// rework and one not begun. The last was withdrawn.
+fn scatter_chairs(coop: Coop) {
+  for at, pair in [coop.honey, coop.dark, coop.pale] {
+    expect hand_in(coop.bo.client, coop.chairs[at..at + 1], pair).status() == 201
+  }
+
+  coop.inspect(coop.pale, [], rework: coop.chairs[3..4])
+  body = json.object().put("piece_ids", coop.chairs[5..]).finish()
+  expect coordinator().post("/assignments/2/withdrawal", body).status() == 200
+}
+
+test "a delivered piece is outstanding only if it has both of the set's batches" {
+  with_server(() => {
+    coop = Coop(1)
+    scatter_chairs(coop)
+    coop.inspect(coop.honey, coop.tables)
+
+    unmade = Outstanding {
+      order_id: coop.order,
+      kind: "chair",
+      workshop_id: coop.bo.id,
+      assignment_id: 2,
+      due_on: Date { year: 2027, month: 5, day: 1 },
+      status: :assigned,
+      timber_batch_id: none,
+      finish_batch_id: none,
+      count: 1,
+    }
+
+    delivered = Outstanding {
+      ..copy unmade,
+      status: :delivered,
+      timber_batch_id: coop.honey.timber,
+      finish_batch_id: coop.honey.finish,
+    }
+
+    expect ask("pieces=6").outstanding == [unmade, delivered]
+  })
+}
+
+test "for a set that has no batches, all of its order's work in hand is outstanding" {
+  with_server(() => {
+    coop = Coop(1)
+    scatter_chairs(coop)
+    expect ask("pieces=6").outstanding.is_empty()
+
+    whole = ask("pieces=7")
+    expect whole.sets == [
+      NearlySet {
+        order_id: coop.order,
+        timber_batch_id: none,
+        finish_batch_id: none,
+        missing: [Missing { kind: "table", count: 1 }, Missing { kind: "chair", count: 6 }],
+      },
+    ]
+    expect whole.outstanding.map(work => "{work.count} {work.kind} {work.status}") == [
+      "1 table assigned",
+      "1 chair assigned",
+      "1 chair delivered",
+      "1 chair delivered",
+      "1 chair delivered",
+      "1 chair rework",
+    ]
+  })
+}
+
+test "outstanding work that's due first is listed first" {
+  with_server(() => {
+    coop = Coop(1)
+    soon = helpers.Work {
+      kind: "chair",
+      workshop_ids: [coop.ann.id],
+      quantity: 1,
+      due_on: "2027-04-01",
+      is_extra: true,
+    }
+
+    expect helpers.give_out(coop.order, soon).status() == 201
+    expect ask("").outstanding.map(work => work.assignment_id) == [3, 1, 2]
+  })
+}
+
 test "a tie goes to the order that's due first, and one that was called off is left out" {
   with_server(() => {
     (late, soon) = (place_order(1).int_at("id"), place_order(1, due_on: "2027-04-01").int_at("id"))
