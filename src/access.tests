@@ -4,7 +4,7 @@ import server/request_search
 import server/scenarios
 import server/test_db
 import ./helpers {
-  Pair, Work, coordinator, give_out, hand_in, ids_in, judge, place_order, prepare_statement,
+  Coop, Pair, Work, coordinator, give_out, hand_in, ids_in, judge, place_order, prepare_statement,
   register, sign_up, test_keys, with_server,
 }
 
@@ -91,6 +91,73 @@ test "each route keeps workshops apart, and each role to its own work" {
     ],
     read_rows: test_db.rows,
   )
+}
+
+fn all_rows() -> List<List<List<Text?>>> {
+  [
+    test_db.rows("select * from piece order by id"),
+    test_db.rows("select * from delivery order by id"),
+    test_db.rows("select * from delivery_line order by delivery_id, piece_id"),
+    test_db.rows("select * from assignment order by id"),
+    test_db.rows("select * from statement order by id"),
+  ]
+}
+
+// What neither an inspection nor a withdrawal may change, given the pieces that it names.
+fn rows_apart_from(piece_ids: [Int]) -> List<List<List<Text?>>> {
+  [
+    test_db.rows("select * from piece where id <> all({piece_ids}) order by id"),
+    test_db.rows("select * from assignment order by id"),
+    test_db.rows("select * from statement order by id"),
+  ]
+}
+
+// Each workshop has a piece on a statement and one that's waiting for an inspector, and the rest in
+// hand. Returns Bo's waiting delivery.
+fn start_work(coop: Coop) -> Int {
+  coop.inspect(coop.honey, coop.tables[..1])
+  coop.inspect(coop.honey, coop.chairs[..1], rework: coop.chairs[1..2])
+  for workshop in [coop.ann, coop.bo] { expect prepare_statement(workshop).status() == 201 }
+  expect hand_in(coop.ann.client, coop.tables[1..2], coop.honey).status() == 201
+  hand_in(coop.bo.client, coop.chairs[2..4], coop.honey).int_at("id")
+}
+
+// The test above can't run its queries around this route or the next, since each only works once.
+test "no workshop can inspect, and an inspection changes no other piece and no pay" {
+  with_server(() => {
+    coop = Coop(3)
+    (delivery, good, bad) = (start_work(coop), coop.chairs[2..3], coop.chairs[3..4])
+    (before, others) = (all_rows(), rows_apart_from(good + bad))
+    for workshop in [coop.bo, coop.ann] {
+      expect judge(workshop.client, delivery, good, bad).status() == 403
+      expect all_rows() == before
+    }
+
+    expect judge(each(coop.inspector, coordinator()), delivery, good, bad).status() == 201
+    expect all_rows() != before and rows_apart_from(good + bad) == others
+
+    // Nor can a verdict be changed afterward.
+    judged = all_rows()
+    expect judge(coop.inspector, delivery, bad, good).status() == 409
+    expect all_rows() == judged
+  })
+}
+
+test "only a coordinator can withdraw, and that changes no other piece and no pay" {
+  with_server(() => {
+    coop = Coop(3)
+    _ = start_work(coop)
+    (path, in_hand) = ("/assignments/2/withdrawal", coop.chairs[1..2] + coop.chairs[4..])
+    body = each(Text(`{}`), json.object().put("piece_ids", in_hand).finish())
+    (before, others) = (all_rows(), rows_apart_from(in_hand))
+    for client in [coop.bo.client, coop.ann.client, coop.inspector] {
+      expect client.post(path, body).status() == 403
+      expect all_rows() == before
+    }
+
+    expect coordinator().post(path, body).json_at("piece_ids") == json.encode(in_hand)
+    expect all_rows() != before and rows_apart_from(in_hand) == others
+  })
 }
 
 // Only a customer's people send the search's requests.
