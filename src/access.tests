@@ -3,6 +3,7 @@ import server/access_test { Customer }
 import server/request_search
 import server/scenarios
 import server/test_db
+import server/two_worlds
 import ./helpers {
   Coop, Pair, Work, coordinator, give_out, hand_in, ids_in, judge, place_order, prepare_statement,
   register, sign_up, test_keys, with_server,
@@ -75,6 +76,7 @@ fn set_up_workshop(name: Str) -> Customer {
       ([own], "select id from piece where status = 'accepted' order by id"),
       ([own, inspector], "select * from statement order by id"),
     ],
+    never_sees: [([own], "select buyer from export_order")],
   }
 }
 
@@ -157,6 +159,48 @@ test "only a coordinator can withdraw, and that changes no other piece and no pa
 
     expect coordinator().post(path, body).json_at("piece_ids") == json.encode(in_hand)
     expect all_rows() != before and rows_apart_from(in_hand) == others
+  })
+}
+
+// Ids come from one counter, so Bo may tell that something was assigned or delivered, but not what.
+test "neither another workshop nor an inspector can tell a workshop's rate or pay" {
+  set_time_limit(10m)
+  two_worlds.run(with_server, worlds => {
+    coop = Coop(3)
+    _ = start_work(coop)
+    (ann, outsiders) = (coop.ann, [coop.bo.client, coop.inspector])
+    extra = Work { kind: "chair", workshop_ids: [ann.id], quantity: 1, is_extra: true }
+    _ = worlds.secretly_either(
+      owner: ann.client,
+      outsiders,
+      () => give_out(coop.order, Work { ..copy extra, rate: 111_111 }),
+      () => give_out(coop.order, Work { ..copy extra, rate: 222_222 }),
+    )
+    coop.inspect(coop.dark, ids_in(ann.client.get("/pieces?assignment_id=3")))
+    expect prepare_statement(ann).status() == 201
+    _ = worlds.secretly(
+      owner: ann.client,
+      outsiders,
+      () => coordinator().post("/statements/1/payment", `{"reference":"BRI 1"}`),
+    )
+  })
+}
+
+test "a workshop can't tell how another's piece was judged" {
+  set_time_limit(10m)
+  two_worlds.run(with_server, worlds => {
+    coop = Coop(1)
+    coop.inspect(coop.honey, coop.chairs[..5])
+    delivery = hand_in(coop.ann.client, coop.tables, coop.honey).int_at("id")
+    _ = worlds.secretly_either(
+      owner: coop.ann.client,
+      outsiders: [coop.bo.client],
+      () => judge(coop.inspector, delivery, coop.tables),
+      () => judge(coop.inspector, delivery, [], coop.tables),
+    )
+
+    // Handing in another's piece is refused in the same words, whatever has become of it.
+    expect hand_in(coop.bo.client, coop.tables, coop.honey).status() == 404
   })
 }
 
