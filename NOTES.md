@@ -5,6 +5,7 @@
 - **May a spare piece fill a set of another order?** We say no, since one buyer's "chair" needn't be another's. It's still paid for.
 - **Can an acceptance be taken back?** We say no, since pay and shipping rest on it. A piece that's damaged later is still paid for, and still counts as stock.
 - **Who picks the workshops?** The coordinator names them and the rate, and the service works out their shares.
+- **Should `POST /accounts/1/token` end `ADMIN_TOKEN`?** We say no, since one lost reply would then lock out the only coordinator. So if `ADMIN_TOKEN` leaks, change the setting and restart every copy.
 
 ## Rules that must always hold
 1. Every released set has exactly the pieces that its order lists, and no piece is in two sets.
@@ -29,5 +30,5 @@
 - Among equal shortages, the order that's due first comes first. They count only accepted pieces as stock.
 - A piece in hand is `outstanding` for a set if it's of a missing kind and could be accepted in that set's batches: any that was never delivered, one in rework that has its timber, and a delivered one that has both. For a set with no batches, that's every piece that its order has in hand. The work that's due first comes first.
 - The service moves no money. A payment is a record of one that was made, for a whole statement.
-- Accounts aren't deleted. To shut someone out, replace their token and don't hand it over.
+- Accounts aren't deleted. To shut someone out, replace their token and don't hand it over. For account 1, change `ADMIN_TOKEN` as well, since neither of its tokens ends the other.
 - An order has up to 20,000 pieces, or 40,000 with extras. A set has up to 20 kinds, and 100 of each. A delivery has up to 1,000 pieces, a rate is at most Rp 1,000,000,000, and the shortages are for up to 2,000 pieces.

@@ -3,7 +3,7 @@
 An HTTP service on Postgres for a furniture cooperative. It divides export orders among workshops, records deliveries and inspections, releases the sets whose pieces share a timber batch and a finish batch, and prepares each workshop's pay statement. It also shows the coordinator which few missing pieces would free the most sets.
 
 ## Running it
-`stet build` writes the program to tmp/main. It needs Postgres 14 or later at `DATABASE_URL`, and makes its own tables. `ADMIN_TOKEN` is the first coordinator's token, of 16 bytes or more. It listens on `HOST` and `PORT` (127.0.0.1:8080), and `HOSTS` lists any names that it answers to. Several copies can share a database.
+`stet build` writes the program to tmp/main. It needs Postgres 14 or later at `DATABASE_URL`, and makes its own tables. `ADMIN_TOKEN` is the first coordinator's token, of 16 bytes or more. It signs in as account 1 until you change the setting and restart every copy, and no route ends it. It listens on `HOST` and `PORT` (127.0.0.1:8080), and `HOSTS` lists any names that it answers to. Several copies can share a database.
 
 To try it on a development database:
 
@@ -34,7 +34,7 @@ A caller sends a bearer token, and is a `workshop`, an `inspector` or a `coordin
 | Route | Input | Also for |
 |-|-|-|
 | `POST /accounts` | `name`, `role` | |
-| `POST /accounts/:id/token` | None. It returns a new token, and ends the last | |
+| `POST /accounts/:id/token` | None. It returns a new token, and ends the last one that it made for that account. It never ends `ADMIN_TOKEN` | |
 | `GET /accounts` | | inspector |
 | `POST /batches` | `kind` (`timber` or `finish`), `code` | |
 | `GET /batches` | | workshop, inspector |

@@ -33,7 +33,8 @@ fn add_account(coordinator: Coordinator, edit tx: Tx, new: NewAccount) -> Create
     """)))
 }
 
-// The account's last token stops working.
+// The last token that this made for the account stops working. ADMIN_TOKEN is a setting, and
+// doesn't.
 fn replace_token(coordinator: Coordinator, edit tx: Tx, id: Int) -> http.Response {
   token = auth.new_token()
   tx.must_change(

@@ -1,6 +1,6 @@
 import keys { KeyChecks }
-import server/scenarios { anonymous }
-import ./helpers { sign_up, coordinator, test_keys, with_server }
+import server/scenarios { anonymous, start }
+import ./helpers { sign_up, coordinator, test_keys, with_server, with_token }
 
 with scenarios, Keys, KeyChecks = test_keys()
 
@@ -12,6 +12,24 @@ test "only a coordinator hands out tokens, and a new token ends the last one" {
     expect account.client.post(path, "").status() == 403
     expect coordinator().post(path, "").status() == 201
     expect account.client.post(path, "").status() == 401
+  })
+}
+
+test "ADMIN_TOKEN outlasts a new token for its account, and ends when the setting is changed" {
+  with_server(() => {
+    issued = ["first", "second"].map(name => {
+      with_token(name, coordinator().post("/accounts/1/token", "").text_at("token"))
+    })
+
+    expect issued.map(client => client.get("/shortages").status()) == [401, 200]
+    expect coordinator().get("/shortages").status() == 200
+
+    replacement = "another token for the admin"
+    Keys.put("ADMIN_TOKEN", replacement)
+    start([])
+    expect coordinator().get("/shortages").status() == 401
+    expect with_token("admin", replacement).get("/shortages").status() == 200
+    expect issued[1].get("/shortages").status() == 200
   })
 }
 
