@@ -221,5 +221,30 @@ pub Migrations is db.Schema {
       "statement",
       "old.paid_at is null and new.total = old.total",
     ),
+    // Sets and pay go by a piece's status, which a workshop's own routes can write. So an accepted
+    // piece has to have a verdict that says so. It's a foreign key and not a rule, since a rule
+    // would run again for each piece that a release or a statement updates.
+    db.step(
+      "accepted_has_verdict",
+      """
+        alter table delivery_line add accepted_id bigint
+          generated always as (case when verdict = 'accepted' then piece_id end) stored unique;
+        alter table piece
+          add accepted_id bigint generated always as (case when status = 'accepted' then id end) stored,
+          add constraint accepted_has_verdict
+            foreign key (accepted_id) references delivery_line (accepted_id)
+        """,
+    ),
+    db_rules.always(
+      "judged_by_staff",
+      "delivery",
+      """
+        exists (select 1 from account where id = delivery.inspector_id and role <> 'workshop')
+        or not exists (
+          select 1 from delivery_line where delivery_id = delivery.id and verdict is not null)
+        """,
+    ),
+    // Otherwise a piece could be deleted, to swap it out of its set or off its statement.
+    db_rules.on_delete("piece_is_kept", "piece", "false"),
   ]
 }

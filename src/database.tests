@@ -4,13 +4,15 @@ import sql
 import server/db { Db }
 import server/scenarios
 import server/test_db
-import ./helpers { Coop, coordinator, prepare_statement, test_keys, with_server }
+import ./helpers {
+  Coop, Work, coordinator, give_out, hand_in, prepare_statement, test_keys, with_server,
+}
 
 with scenarios, Keys, KeyChecks = test_keys()
 
 // Tables 1 and 2 and chairs 3 to 12 are accepted, chair 13 is in rework, and chair 14 is accepted
 // in another finish. Set 1 has pieces 1 and 3 to 8. Statement 1 has chairs 3 to 11, and is paid.
-fn set_up() {
+fn set_up() -> Coop {
   coop = Coop(2)
   coop.inspect(coop.honey, coop.tables)
   coop.inspect(coop.honey, coop.chairs[..9])
@@ -19,6 +21,7 @@ fn set_up() {
   expect coordinator().post("/statements/1/payment", `{"reference":"cash"}`).status() == 201
   coop.inspect(coop.honey, coop.chairs[9..10], rework: coop.chairs[10..11])
   coop.inspect(coop.dark, coop.chairs[11..])
+  coop
 }
 
 fn expect_refusal(by_rule: Str, write: sql.Statement) {
@@ -32,7 +35,7 @@ fn expect_refusal(by_rule: Str, write: sql.Statement) {
 
 test "the database refuses a set that's short, too large, mismatched or not ordered" {
   with_server(() => {
-    set_up()
+    _ = set_up()
     with db.Pool = db.new_pool(), Db = test_db.of_scene() {
       expect_refusal("set_has_its_pieces", "update piece set set_number = 1 where id = 9")
       expect_refusal("only_accepted_in_set", "update piece set set_number = 1 where id = 13")
@@ -59,7 +62,7 @@ test "the database refuses a set that's short, too large, mismatched or not orde
 
 test "the database refuses to pay twice, for another's piece or for one that wasn't accepted" {
   with_server(() => {
-    set_up()
+    _ = set_up()
     with db.Pool = db.new_pool(), Db = test_db.of_scene() {
       expect_refusal("only_accepted_is_paid", "update piece set statement_id = 1 where id = 13")
       expect_refusal("pays_its_maker", "update piece set statement_id = 1 where id = 2")
@@ -77,7 +80,77 @@ test "the database refuses to pay twice, for another's piece or for one that was
       expect_refusal("statement_is_paid_once", "update statement set paid_at = null")
       expect_refusal("rate_is_final", "update assignment set rate = 1 where kind = 'table'")
       expect_refusal("piece_moves_in_order", "update piece set status = 'rework' where id = 12")
-      expect_refusal("piece_moves_in_order", "update piece set status = 'accepted' where id = 13")
+      expect_refusal("accepted_has_verdict", "update piece set status = 'accepted' where id = 13")
+      expect_refusal(
+        "piece_moves_in_order",
+        """
+          with judged as (update delivery_line set verdict = 'accepted' where piece_id = 13)
+          update piece set status = 'accepted' where id = 13
+          """,
+      )
+    }
+  })
+}
+
+// Chair 13 comes back from rework in delivery 5, which gets this verdict from this account.
+fn accept_chair_13(verdict: Str?, inspector_id: Int?) -> sql.Statement {
+  """
+    with judged as (update delivery_line set verdict = {verdict} where delivery_id = 5),
+      signed as (update delivery set inspector_id = {inspector_id} where id = 5)
+    update piece set status = 'accepted' where id = 13
+    """
+}
+
+test "the database only takes a piece as accepted on the verdict of one who isn't a workshop" {
+  with_server(() => {
+    coop = set_up()
+    expect hand_in(coop.bo.client, [13], coop.honey).int_at("id") == 5
+    with db.Pool = db.new_pool(), Db = test_db.of_scene() {
+      inspector_id = 4
+      expect_refusal("accepted_has_verdict", accept_chair_13(none, inspector_id))
+      expect_refusal("accepted_has_verdict", accept_chair_13("rework", inspector_id))
+      expect_refusal("judged_by_staff", accept_chair_13("accepted", none))
+      expect_refusal("judged_by_staff", accept_chair_13("accepted", coop.bo.id))
+      expect_refusal(
+        "accepted_has_verdict",
+        """
+          insert into piece
+            (assignment_id, order_id, workshop_id, kind, status, timber_batch_id, finish_batch_id)
+          values (2, 1, 3, 'chair', 'accepted', 1, 2)
+          """,
+      )
+      _ = db.execute(accept_chair_13("accepted", inspector_id))
+      expect_refusal(
+        "accepted_has_verdict",
+        "update delivery_line set verdict = 'rework' where piece_id = 13",
+      )
+    }
+  })
+}
+
+test "the database refuses to lose a piece, or to take one in twice or without its batches" {
+  with_server(() => {
+    coop = set_up()
+    expect give_out(coop.order, Work {
+      kind: "chair",
+      workshop_ids: [coop.bo.id],
+      quantity: 1,
+      is_extra: true,
+    }).status() == 201
+
+    with db.Pool = db.new_pool(), Db = test_db.of_scene() {
+      expect_refusal(
+        "piece_is_kept",
+        """
+          with forgotten as (delete from delivery_line where piece_id = 12)
+          delete from piece where id = 12
+          """,
+      )
+      expect_refusal(
+        "piece_accepted_once",
+        "insert into delivery_line (delivery_id, piece_id) values (4, 12)",
+      )
+      expect_refusal("delivered_has_batches", "update piece set status = 'delivered' where id = 15")
     }
   })
 }
