@@ -91,3 +91,26 @@ test "late work is withdrawn and given to another workshop, but not work that wa
     expect again.int_at("assignments.0.quantity") == 4
   })
 }
+
+test "of a withdrawal and a delivery at once, one stands, and what was delivered is paid for" {
+  with_server(() => {
+    coop = Coop(1)
+    [withdrawal, delivery] = simulate(only: [], () => tasks.map_index(2, i => {
+      if i == 0 {
+        coordinator().post("/assignments/2/withdrawal", `{}`)
+      } else {
+        hand_in(coop.bo.client, coop.chairs, coop.honey)
+      }
+    })) else panic("there are two")
+
+    withdrawn = ids_in(coop.bo.client.get("/pieces?status=withdrawn"))
+    expect withdrawal.json_at("piece_ids") == json.encode(withdrawn)
+    if delivery.status() == 201 {
+      expect withdrawn.is_empty()
+      expect helpers.judge(coop.inspector, delivery.int_at("id"), coop.chairs).status() == 201
+      expect helpers.prepare_statement(coop.bo).int_at("total") == 6 * helpers.chair_rate
+    } else {
+      expect delivery.text_at("code") == "not_at_workshop" and withdrawn == coop.chairs
+    }
+  })
+}

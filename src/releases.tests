@@ -68,3 +68,20 @@ test "releases at the same time don't share a piece" {
     expect shipped.sorted() == coop.tables + coop.chairs
   })
 }
+
+test "an order that's lowered during a release gets no more sets than it's left with" {
+  with_server(() => {
+    coop = Coop(2)
+    coop.inspect(coop.honey, coop.tables)
+    coop.inspect(coop.honey, coop.chairs)
+    path = "/orders/{coop.order}"
+    [resize, released] = simulate(only: [], () => tasks.map_index(2, i => {
+      if i == 0 { coordinator().patch(path, `{"sets":1}`) } else { coop.release() }
+    })) else panic("there are two")
+
+    sets = released.int_at("sets.size")
+    expect [(200, 1), (409, 2)].has((resize.status(), sets))
+    order = coordinator().get(path)
+    expect order.int_at("sets") == sets and order.int_at("released") == sets
+  })
+}

@@ -81,3 +81,24 @@ test "whatever fails, a retry finds the one statement" {
     expect ids_in(coop.bo.client.get("/statements")).size == 1
   })
 }
+
+test "a piece that's accepted while a statement is prepared is on that one or the next" {
+  with_server(() => {
+    coop = Coop(1)
+    coop.inspect(coop.honey, coop.chairs[..2])
+    id = hand_in(coop.bo.client, coop.chairs[2..], coop.honey).int_at("id")
+    [inspection, statement] = simulate(only: [], () => tasks.map_index(2, i => {
+      if i == 0 {
+        helpers.judge(coop.inspector, id, coop.chairs[2..])
+      } else {
+        prepare_statement(coop.bo)
+      }
+    })) else panic("there are two")
+
+    expect inspection.status() == 201
+    owed = coop.bo.client.get("/workshops/{coop.bo.id}/earnings").int_at("total")
+    expect [(2 * chair_rate, 4 * chair_rate), (6 * chair_rate, 0)].has(
+      (statement.int_at("total"), owed)
+    )
+  })
+}
