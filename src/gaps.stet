@@ -198,7 +198,7 @@ fn OpenOrder.gaps(self, budget: Size) -> List<Gap> {
   everything = @parts.map(part => Missing { kind: part.kind, count: part.per_set })
   proof lacks_everything(@parts, everything)
   whole = Gap { order_id: @id, lot: none, missing: everything }
-  whole_sets = List.filled(budget / @set_size(), whole)
+  whole_sets = List.filled(min(unfilled, budget / @set_size()), whole)
   spec wholes = whole_sets
   gaps.append(whole_sets)
   gaps.sort_by(gap => gap.pieces())

@@ -1,6 +1,7 @@
 #!/usr/bin/env python3
 """Takes the largest order from assignment to payment, on two copies of the built server that share
-a database. Both are asked at once to release the sets and to prepare each statement.
+a database. Both are asked at once to release the sets and to prepare each statement. Last, it asks for
+the shortages of thousands of small orders.
 
 To try another design, pass a number of sets and then each part's count, as in `20000 1`."""
 import json
@@ -108,6 +109,14 @@ def run():
     assert len(withdrawn["piece_ids"]) == 20_000
 
 
+def ask_about_many_orders():
+    """Each of these has far fewer sets than the largest question could free."""
+    order = {"buyer": "Teak Huis", "due_on": "2027-06-01", "sets": 5, "parts": [{"kind": "bench", "per_set": 1}]}
+    for _ in range(3000):
+        ok("POST", "/orders", order)
+    assert ok("GET", "/shortages?pieces=2000")["sets_freed"] == 2000
+
+
 servers = [
     subprocess.Popen([os.environ["PROGRAM"]], env={**os.environ, "PORT": str(port), "ADMIN_TOKEN": TOKEN})
     for port in PORTS
@@ -116,6 +125,7 @@ try:
     for port in PORTS:
         wait_until_up(port)
     run()
+    ask_about_many_orders()
 finally:
     for server in servers:
         server.terminate()

@@ -110,7 +110,7 @@ proof fn next_sets_profit(
 spec fn is_within(sets: Int, added: Int, price: Int, listed: Int, set_size: Int) -> Bool {
   set_size >= 1
     and 0 <= sets <= added
-    and price * sets - added <= listed + added / set_size * max(price - set_size, 0)
+    and price * sets - added <= listed + min(sets, added / set_size) * max(price - set_size, 0)
 }
 
 proof fn wholes_are_within(
@@ -121,7 +121,7 @@ proof fn wholes_are_within(
   set_size: Int,
   wholes: Int,
 ) {
-  require set_size >= 1, 0 <= sets <= added, wholes >= 0, wholes * set_size <= added
+  require set_size >= 1, 0 <= sets <= added, 0 <= wholes <= sets, wholes * set_size <= added
   require price * sets - added <= listed + wholes * (price - set_size)
   claim is_within(sets, added, price, listed, set_size)
 }
@@ -335,7 +335,7 @@ spec fn OpenOrder.gains_no_more(
 
 spec fn OpenOrder.has_gaps(self, by_lot: [List<Gap>], wholes: [Gap], budget: Int) -> Bool {
   by_lot.size == @holdings.size
-    and wholes.size == budget / size_of_set(@parts)
+    and wholes.size == min(@unreleased - @releasable(), budget / size_of_set(@parts))
     and (every gap in wholes { cost(gap.missing) == size_of_set(@parts) })
     and every h, holding in @holdings {
       are_nearest(by_lot[h], @parts, holding.counts, @unreleased - @releasable(), budget)
