@@ -30,5 +30,6 @@
 - Among equal shortages, the order that's due first comes first. They count only accepted pieces as stock.
 - A piece in hand is `outstanding` for a set if it's of a missing kind and could be accepted in that set's batches: any that was never delivered, one in rework that has its timber, and a delivered one that has both. For a set with no batches, that's every piece that its order has in hand. The work that's due first comes first.
 - The service moves no money. A payment is a record of one that was made, for a whole statement.
+- A workshop can tell from gaps in the ids how many pieces, deliveries and statements there have been elsewhere, and sees when its own piece is in a set. It isn't shown who else took part.
 - Accounts aren't deleted. To shut someone out, replace their token and don't hand it over. For account 1, change `ADMIN_TOKEN` as well, since neither of its tokens ends the other.
 - An order has up to 20,000 pieces, or 40,000 with extras. A set has up to 20 kinds, and 100 of each. A delivery has up to 1,000 pieces, a rate is at most Rp 1,000,000,000, and the shortages are for up to 2,000 pieces.

@@ -62,13 +62,20 @@ Each piece gets its number when it's assigned. Its status is `assigned`, `delive
 A list returns `items`, up to `limit` of them. If it has a `next`, pass that as `after`. A write that's repeated with the same `idempotency-key` header is done once, apart from making a token. When many writes collide, one may get 503 with nothing saved, and can be sent again.
 
 ## What's proved, checked and tested
-**Proved,** about the calculations:
+**Proved,** about the calculations, for every call that returns:
 - Each set that's assembled has the listed number of each kind of piece, all taken from the given stock, and all of one timber batch and one finish batch. No piece is in two sets, or twice in one. There are never more sets than are wanted, and there are only fewer when no pair of batches has the pieces for another.
 - The workshops' shares add up to the pieces being divided, and differ by at most one set's worth.
-- The shortages never come to more pieces than were asked about. Once those pieces are accepted, each listed set is complete, and its order wants it. No other choice of as many pieces, in any batches, frees more sets.
+- The shortages never come to more pieces than were asked about. Once those pieces are accepted, each listed set is complete, and its order wants it. No other choice of as many pieces, in any batches, frees more sets. An order's `ready` is the complete sets in its stock, up to those that it still wants.
 
-**Checked by the database** at every write:
+**The proofs stop** at `assemble`, `divide`, `best` and `ready`. Loading their inputs, and saving or sending their answers, is only tested. That no piece is used twice, and that the missing pieces complete their sets, is proved for inputs that list no piece, order, kind or pair of batches twice, which the tables' keys and the queries see to. Nothing about pay or access is proved.
+
+**Checked by the database** at every write, and tested with writes that no route sends:
 - A released set has exactly its listed pieces, accepted and of its own batches. A piece is in at most one set, and stays there. An order never has more sets than it's for.
 - A piece is on at most one statement, its maker's, and only once it's accepted. A statement's total is the sum of its pieces' rates, and its payment is recorded once.
+- A piece is only accepted if a delivery has that verdict for it, recorded in the name of an account that isn't a workshop's. An acceptance isn't taken back, and no piece is deleted.
 
-**Only tested:** that the routes load and save the right rows, that every accepted piece gets on a statement whatever other workshops do, who may see and do what, and races, crashes and retries.
+**Only tested:**
+- Against a plain model, over generated days with two orders, shared kinds, rework, withdrawals, resizes, extras and crashes: that a release sends every complete set, that every accepted piece is paid for at its rate whatever other workshops do, and what `/shortages` shows, including `outstanding`.
+- Against a plain search, on up to 20 kinds and 2,000 pieces: that the shortages ask for no more pieces than they need, nearest set first.
+- Who may see and do what, on every route, and that no reply gives away a workshop's rate or pay to another or to an inspector, or its verdicts to another workshop.
+- Races, retries and the largest order.
