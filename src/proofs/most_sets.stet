@@ -286,7 +286,6 @@ proof fn lots_are_within(
     rest_sets,
   )
   last_profit = if last < holdings.size { profit(by_lot[last], price) } else { 0 }
-  prove profit(by_lot.flat_map(gaps => gaps), price) == rest_profit + last_profit
   within_adds_up(
     (rest_sets, rest_added, rest_profit),
     (sets - rest_sets, added - rest_added, last_profit),
