@@ -1,5 +1,6 @@
 import keys { KeyChecks }
-import server/scenarios { anonymous, start }
+import tasks
+import server/scenarios { anonymous, start, wait }
 import ./helpers { sign_up, coordinator, test_keys, with_server, with_token }
 
 with scenarios, Keys, KeyChecks = test_keys()
@@ -12,6 +13,22 @@ test "only a coordinator hands out tokens, and a new token ends the last one" {
     expect account.client.post(path, "").status() == 403
     expect coordinator().post(path, "").status() == 201
     expect account.client.post(path, "").status() == 401
+  })
+}
+
+test "a coordinator who's shut out gets no new token from a request that was under way" {
+  with_server(() => {
+    dismissed = sign_up("dewi", "coordinator")
+    path = "/accounts/{dismissed.id}/token"
+    (held, shut_out) = tasks.all(
+      () => dismissed.client.with_slow_body(400ms).post(path, `{    }`),
+      () => {
+        wait(100ms)
+        coordinator().post(path, "")
+      },
+    )
+
+    expect shut_out.status() == 201 and held.status() == 401
   })
 }
 
