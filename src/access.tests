@@ -1,7 +1,8 @@
 import keys { KeyChecks }
+import tasks
 import server/access_test { Customer }
 import server/request_search
-import server/scenarios
+import server/scenarios { wait }
 import server/test_db
 import server/two_worlds
 import ./helpers {
@@ -159,6 +160,53 @@ test "only a coordinator can withdraw, and that changes no other piece and no pa
 
     expect coordinator().post(path, body).json_at("piece_ids") == json.encode(in_hand)
     expect all_rows() != before and rows_apart_from(in_hand) == others
+  })
+}
+
+// Each of these would succeed after `start_work`, once the rest of a set has been accepted.
+table Write   | role: Str     | route: Str                       | body: Str {
+  add_account | "coordinator" | "POST /accounts"                 | `{"name":"eko","role":"coordinator"}`
+  new_token   | "coordinator" | "POST /accounts/1/token"         | `{    }`
+  add_batch   | "coordinator" | "POST /batches"                  | `{"kind":"timber","code":"T9"}`
+  add_order   | "coordinator" | "POST /orders"                   | one_stool
+  resize      | "coordinator" | "PATCH /orders/1"                | `{"sets":2}`
+  assign      | "coordinator" | "POST /orders/1/assignments"     | one_more_table
+  withdraw    | "coordinator" | "POST /assignments/2/withdrawal" | `{"piece_ids":[21]}`
+  deliver     | "workshop"    | "POST /deliveries"               | last_chair
+  inspect     | "inspector"   | "POST /deliveries/4/inspection"  | `{"accepted":[6,7]}`
+  release     | "coordinator" | "POST /orders/1/releases"        | `{"at_most":1}`
+  prepare     | "coordinator" | "POST /workshops/3/statements"   | `{    }`
+  pay         | "coordinator" | "POST /statements/1/payment"     | `{"reference":"cash"}`
+}
+
+const one_stool: Str =
+  `{"buyer":"B","due_on":"2027-06-01","sets":1,"parts":[{"kind":"stool","per_set":1}]}`
+
+const one_more_table: Str =
+  `{"kind":"table","workshop_ids":[2],"rate":1,"due_on":"2027-05-01","quantity":1,"is_extra":true}`
+
+const last_chair: Str = `{"piece_ids":[21],"timber_batch_id":1,"finish_batch_id":2}`
+
+test "a write that's under way is refused once its token has been replaced, and only then" {
+  set_time_limit(5m)
+  with_server(() => {
+    (write, is_shut_out) = (each(Write.all), each(true, false))
+    coop = Coop(3)
+    _ = start_work(coop)
+    coop.inspect(coop.honey, coop.chairs[4..9])
+    writer = if write.role == "workshop" { coop.bo } else { sign_up("dewi", write.role) }
+    [method, path] = write.route.words().list() else panic("a route is a method and a path")
+    (held, replaced) = tasks.all(
+      () => writer.client.with_slow_body(400ms).call(method, path, write.body),
+      () => {
+        wait(100ms)
+        id = if is_shut_out { writer.id } else { coop.ann.id }
+        coordinator().post("/accounts/{id}/token", "")
+      },
+    )
+
+    expect replaced.status() == 201
+    expect if is_shut_out { held.status() == 401 } else { held.status() < 300 }
   })
 }
 
