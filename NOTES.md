@@ -15,6 +15,7 @@
 5. A workshop's pay never waits on another workshop's late work.
 6. The missing pieces that the coordinator is shown do free the sets that they're said to, and no other choice of as many pieces frees more.
 7. A workshop can't see or touch another's work or pay, and can't accept its own.
+8. Once a token has been replaced, nothing more is saved with it, even by a request that was already under way.
 
 ## Other rules
 - An order is for one design. A buyer who wants two gets two orders.
@@ -31,5 +32,6 @@
 - A piece in hand is `outstanding` for a set if it's of a missing kind and could be accepted in that set's batches: any that was never delivered, one in rework that has its timber, and a delivered one that has both. For a set with no batches, that's every piece that its order has in hand. The work that's due first comes first.
 - The service moves no money. A payment is a record of one that was made, for a whole statement.
 - A workshop can tell from gaps in the ids how many pieces, deliveries and statements there have been elsewhere, and sees when its own piece is in a set. It isn't shown who else took part.
+- An account's writes take turns, apart from those that use `ADMIN_TOKEN`.
 - Accounts aren't deleted. To shut someone out, replace their token and don't hand it over. For account 1, change `ADMIN_TOKEN` as well, since neither of its tokens ends the other.
 - An order has up to 20,000 pieces, or 40,000 with extras. A set has up to 20 kinds, and 100 of each. A delivery has up to 1,000 pieces, a rate is at most Rp 1,000,000,000, and the shortages are for up to 2,000 pieces.

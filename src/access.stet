@@ -6,7 +6,9 @@ import json { Json }
 import keys
 import sql { Everyone, Row, Rows, Writable }
 import server/auth
-import server/http { SignedIn, Staff }
+import server/db { Tx }
+import server/http { SignedIn }
+import server/row
 import server/row_ids { Id }
 import server/tables
 import server/verbs
@@ -19,44 +21,91 @@ pub type Role = workshop | inspector | coordinator
 pub Role is Json
 pub Role is Row
 
-pub type User = SignedIn<Text>
-
-// An inspector or a coordinator.
-pub type Inspector = Staff<Text>
-
+const inspector_rank = 1
 const coordinator_rank = 2
-expect coordinator_rank == Int(Role.coordinator)
+expect inspector_rank == Int(Role.inspector) and coordinator_rank == Int(Role.coordinator)
 
-pub type Coordinator = verbs.HasRole<Text, coordinator_rank>
-
-// None for an inspector or a coordinator.
-fn own_workshop(user: User) -> Int? {
-  if user.role == Int(Role.workshop) { account_id(user.id) } else { none }
-}
-
-pub fn account_id(caller_id: Str) -> Int {
-  caller_id.to_int() else panic("sign_in only gives out the ids of accounts")
-}
+// Who sent a request, and with which token. ADMIN_TOKEN is a setting, and has no hash.
+pub type Bearer { account_id: Int, token_hash: [u8; 32]? }
 
 // The first migration adds this account, which is a coordinator's.
-const admin_id: Str = "1"
+const admin = Bearer { account_id: 1, token_hash: none }
 
 data TokenOwner is Row { id: Int, role: Role }
 
-// The admin's token is a setting. Every other is stored, as its hash.
-pub fn sign_in(request: http.SignInRequest, admin_token: keys.Key) -> auth.SignIn<Text> {
+pub fn sign_in(request: http.SignInRequest, admin_token: keys.Key) -> auth.SignIn<Bearer> {
   proof = auth.verify_key("ADMIN_TOKEN", request.bearer(), admin_token) catch e {
     return auth.key_unavailable(e)
   }
 
   if proof is not none {
-    return auth.by_proof_lookup(proof, _ => :found(copy admin_id, coordinator_rank))
+    return auth.by_proof_lookup_with_id(proof, _ => :found(admin, coordinator_rank), Bearer.name)
   }
 
-  auth.by_hash(request.bearer(), hash => {
-    owner = Accounts.whole().find_by_token<TokenOwner>("token_hash", hash) else return :unknown
-    :found("{owner.id}", Int(owner.role))
-  })
+  auth.by_hash_with_id(request.bearer(), find_bearer, Bearer.name)
+}
+
+fn Bearer.name(self) -> Text { "{@account_id}" }
+
+fn find_bearer(take hash: [u8; 32]) -> auth.LookupResult<Bearer> {
+  owner = Accounts.whole().find_by_token<TokenOwner>("token_hash", hash) else return :unknown
+  :found(Bearer { account_id: owner.id, token_hash: hash }, Int(owner.role))
+}
+
+pub check User { pub readonly account_id: Int, role: Int }
+
+// An inspector or a coordinator.
+pub check Inspector { pub readonly user: User }
+
+pub check Coordinator { pub readonly user: User }
+
+pub data Sent { request: http.Request }
+
+// A write with a large body is also admitted ahead of that, in a snapshot, which can't take a lock.
+fn is_writing(sent: Sent, edit tx: Tx) -> Bool {
+  sent.request.may_write()
+    and row.required(tx.one<Text>("select current_setting('transaction_read_only')")) == "off"
+}
+
+// A token can be replaced after `sign_in` has seen it. So a write looks again, and holds the
+// account until it commits. That lock isn't a shared one, or a stream of writes could keep a
+// replacement waiting for good.
+fn admit_user(by: SignedIn<Bearer>, sent: Sent, edit tx: Tx) -> User {
+  Bearer { account_id, token_hash } = by.id
+  if token_hash is some(hash) and is_writing(sent, edit tx) {
+    _ = tx.one<Int>("select id from {Accounts.rows()} where token_hash = {hash} for no key update")
+      else fail error.new(401, "That token has been replaced.", code: "token_replaced")
+  }
+
+  User { account_id, role: by.role }
+}
+
+pub User is verbs.Caller<Bearer> {
+  checks = ["token"]
+  fn admit(take by: SignedIn<Bearer>, given: Sent, edit tx: Tx) -> User {
+    admit_user(by, given, edit tx)
+  }
+}
+
+pub Inspector is verbs.Caller<Bearer> {
+  checks = ["token"]
+  role = inspector_rank
+  fn admit(take by: SignedIn<Bearer>, given: Sent, edit tx: Tx) -> Inspector {
+    Inspector { user: admit_user(by, given, edit tx) }
+  }
+}
+
+pub Coordinator is verbs.Caller<Bearer> {
+  checks = ["token"]
+  role = coordinator_rank
+  fn admit(take by: SignedIn<Bearer>, given: Sent, edit tx: Tx) -> Coordinator {
+    Coordinator { user: admit_user(by, given, edit tx) }
+  }
+}
+
+// None for an inspector or a coordinator.
+fn own_workshop(user: User) -> Int? {
+  if user.role == Int(Role.workshop) { user.account_id } else { none }
 }
 
 // ## Accounts

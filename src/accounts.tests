@@ -32,6 +32,18 @@ test "a coordinator who's shut out gets no new token from a request that was und
   })
 }
 
+test "a coordinator can't undo being shut out by renewing their own token at that moment" {
+  with_server(() => {
+    dismissed = sign_up("dewi", "coordinator")
+    path = "/accounts/{dismissed.id}/token"
+    (_, shut_out) = simulate(only: [], () => {
+      tasks.all(() => dismissed.client.post(path, ""), () => coordinator().post(path, ""))
+    })
+
+    expect with_token("successor", shut_out.text_at("token")).get("/shortages").status() == 200
+  })
+}
+
 test "ADMIN_TOKEN outlasts a new token for its account, and ends when the setting is changed" {
   with_server(() => {
     issued = ["first", "second"].map(name => {

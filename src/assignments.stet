@@ -8,13 +8,13 @@ import server/http { Created }
 import server/row
 import server/row_ids { Id }
 import server/verbs { Verbs }
-import ./access { Assignments, Coordinator, User }
+import ./access { Assignments, Bearer, Coordinator, User }
 import ./division
 import ./inputs { Ids, Name, Paging }
 import ./orders { Order, Part, max_pieces }
 import ./pieces { Piece }
 
-pub fn add_routes(edit router: http.Router<Text>) {
+pub fn add_routes(edit router: http.Router<Bearer>) {
   router.read("GET /assignments", list_assignments)
   router.change("POST /orders/:id/assignments", assign)
   router.change("POST /assignments/:id/withdrawal", withdraw)

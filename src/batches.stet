@@ -8,10 +8,10 @@ import server/db { Page, Tx }
 import server/http { Created }
 import server/row_ids { Id }
 import server/verbs { Verbs }
-import ./access { Batches, Coordinator, User }
+import ./access { Batches, Bearer, Coordinator, User }
 import ./inputs { Name, Paging }
 
-pub fn add_routes(edit router: http.Router<Text>) {
+pub fn add_routes(edit router: http.Router<Bearer>) {
   router.read("GET /batches", list_batches)
   router.change("POST /batches", add_batch)
 }

@@ -8,12 +8,12 @@ import server/http { Created }
 import server/row
 import server/row_ids { Id }
 import server/verbs { Verbs }
-import ./access { Deliveries, DeliveryLines, User }
+import ./access { Bearer, Deliveries, DeliveryLines, User }
 import ./batches
 import ./inputs { Ids, Paging }
 import ./pieces { Piece }
 
-pub fn add_routes(edit router: http.Router<Text>) {
+pub fn add_routes(edit router: http.Router<Bearer>) {
   router.read("GET /deliveries", list_deliveries)
   router.query("GET /deliveries/:id", show_delivery)
   router.change("POST /deliveries", deliver)

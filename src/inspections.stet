@@ -6,10 +6,10 @@ import server/db { Tx }
 import server/http { Created }
 import server/row
 import server/verbs { Verbs }
-import ./access { Inspector }
+import ./access { Bearer, Inspector }
 import ./deliveries { Delivery, DeliveryView }
 
-pub fn add_routes(edit router: http.Router<Text>) {
+pub fn add_routes(edit router: http.Router<Bearer>) {
   // There's room for the longest reason on each piece of the largest delivery.
   router.with(http.Options { max_body: 4 << 20 }, group => {
     group.change("POST /deliveries/:id/inspection", inspect)
@@ -64,7 +64,7 @@ fn inspect(
   tx.execute("update {pieces} set status = 'rework' where id = any({rework_ids})")
 
   inspected = row.required(tx.execute_one<Delivery>("""
-    update {rows} set inspected_at = now(), inspector_id = {access.account_id(inspector.id)}
+    update {rows} set inspected_at = now(), inspector_id = {inspector.user.account_id}
     where id = {id} returning *
     """))
   Created(deliveries.view(edit tx, lines.read_only(), inspected))

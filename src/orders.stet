@@ -10,10 +10,10 @@ import server/http { Created }
 import server/row
 import server/row_ids { Id }
 import server/verbs { Verbs }
-import ./access { Coordinator, Inspector, OrderParts, Orders }
+import ./access { Bearer, Coordinator, Inspector, OrderParts, Orders }
 import ./inputs { Name, Paging }
 
-pub fn add_routes(edit router: http.Router<Text>) {
+pub fn add_routes(edit router: http.Router<Bearer>) {
   router.read("GET /orders", list_orders)
   router.query("GET /orders/:id", show_order)
   router.change("POST /orders", add_order)

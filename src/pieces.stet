@@ -5,10 +5,10 @@ import sql { Row }
 import server/db { Page }
 import server/http
 import server/verbs { Verbs }
-import ./access { User }
+import ./access { Bearer, User }
 import ./inputs { Paging }
 
-pub fn add_routes(edit router: http.Router<Text>) { router.read("GET /pieces", list_pieces) }
+pub fn add_routes(edit router: http.Router<Bearer>) { router.read("GET /pieces", list_pieces) }
 
 // A piece goes between `delivered` and `rework` any number of times. The last two are final.
 pub type Status = assigned | delivered | rework | accepted | withdrawn

@@ -5,12 +5,12 @@ import sql { Row, Rows }
 import server/db { Page, Tx }
 import server/http { Created }
 import server/verbs { Verbs }
-import ./access { Coordinator, Inspector }
+import ./access { Bearer, Coordinator, Inspector }
 import ./inputs { Paging }
 import ./matching { Lot, Stocked, TeakSet }
 import ./orders { Order, OrderedSets }
 
-pub fn add_routes(edit router: http.Router<Text>) {
+pub fn add_routes(edit router: http.Router<Bearer>) {
   router.query("GET /orders/:id/sets", list_sets)
   router.change("POST /orders/:id/releases", release)
 }

@@ -6,13 +6,15 @@ import time { Date }
 import server/db { Tx }
 import server/http
 import server/verbs { Verbs }
-import ./access { Coordinator, Orders }
+import ./access { Bearer, Coordinator, Orders }
 import ./gaps { Gap, Holding, Missing, OpenOrder }
 import ./matching { Lot }
 import ./orders { Order, Part, SetCount }
 import ./pieces { Status }
 
-pub fn add_routes(edit router: http.Router<Text>) { router.query("GET /shortages", show_shortages) }
+pub fn add_routes(edit router: http.Router<Bearer>) {
+  router.query("GET /shortages", show_shortages)
+}
 
 // The largest is enough for a whole set of the largest design.
 type Budget = Int where 1 <= it <= 2_000

@@ -10,10 +10,10 @@ import server/http { Created }
 import server/row
 import server/row_ids { Id }
 import server/verbs { Verbs }
-import ./access { Coordinator, Pieces, Statements, User }
+import ./access { Bearer, Coordinator, Pieces, Statements, User }
 import ./inputs { Name, Paging }
 
-pub fn add_routes(edit router: http.Router<Text>) {
+pub fn add_routes(edit router: http.Router<Bearer>) {
   router.query("GET /workshops/:id/earnings", show_earnings)
   router.change("POST /workshops/:id/statements", prepare)
   router.read("GET /statements", list_statements)
@@ -69,7 +69,7 @@ fn show_earnings(user: User, edit tx: Tx, id: Int) -> Earnings {
 }
 
 fn prepare(coordinator: Coordinator, edit tx: Tx, id: Int) -> Created<StatementView> {
-  Earnings { total, lines } = show_earnings(coordinator.caller, edit tx, id)
+  Earnings { total, lines } = show_earnings(coordinator.user, edit tx, id)
   if lines.is_empty() {
     fail error.conflict("Every accepted piece is on a statement.", code: "nothing_to_pay")
   }
