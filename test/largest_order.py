@@ -1,22 +1,24 @@
 #!/usr/bin/env python3
 """Takes the largest order from assignment to payment, on two copies of the built server that share
-a database. Both are asked at once to release the sets and to prepare each statement. Last, it asks for
-the shortages of thousands of small orders.
+a database. Both are asked at once to release the sets and to prepare each statement, while another
+workshop's rework goes on. Last, it asks for the shortages of thousands of small orders.
 
 To try another design, pass a number of sets and then each part's count, as in `20000 1`."""
 import json
 import os
 import subprocess
 import sys
+import threading
 import time
 import urllib.error
 import urllib.request
 from concurrent.futures import ThreadPoolExecutor
+from contextlib import contextmanager
 
 TOKEN = "the-admin-token-for-this-script"
 PORTS = [int(os.environ["PORT"]), int(os.environ["PORT"]) + 1]
 RATE = 1_000_000_000
-SETS, *PER_SET = [int(arg) for arg in sys.argv[1:]] or [2857, 1, 6]
+DESIGNS = [[int(arg) for arg in sys.argv[1:]]] if sys.argv[1:] else [[2857, 1, 6], [10_000, 1, 1]]
 slowest = {}
 
 
@@ -73,33 +75,57 @@ def deliver(ids, batches, accept):
     ok("POST", f"/deliveries/{delivery['id']}/inspection", {"accepted": ids} if accept else {"rework": rework})
 
 
-def run():
+@contextmanager
+def beside_late_work(path, kind, batches):
+    """Another workshop keeps handing in an extra piece of this order, and having it sent back."""
+    late = ok("POST", "/accounts", {"name": "Pak Joko", "role": "workshop"})["id"]
+    work = {"kind": kind, "workshop_ids": [late], "rate": 1, "due_on": "2027-01-01"}
+    ok("POST", f"{path}/assignments", {**work, "quantity": 1, "is_extra": True})
+    ids = [piece["id"] for piece in listed(f"/pieces?workshop_id={late}")]
+    done = threading.Event()
+
+    def rework():
+        while not done.wait(0.05):
+            deliver(ids, batches, accept=False)
+
+    with ThreadPoolExecutor() as pool:
+        reworking = pool.submit(rework)
+        try:
+            yield
+        finally:
+            done.set()
+        reworking.result()
+
+
+def run(ordered, *per_set):
     workshop = ok("POST", "/accounts", {"name": "Pak Slamet", "role": "workshop"})["id"]
     batches = {
-        f"{kind}_batch_id": ok("POST", "/batches", {"kind": kind, "code": "1"})["id"]
+        f"{kind}_batch_id": ok("POST", "/batches", {"kind": kind, "code": str(workshop)})["id"]
         for kind in ["timber", "finish"]
     }
-    parts = [{"kind": f"part {at}", "per_set": count} for at, count in enumerate(PER_SET)]
-    order = ok("POST", "/orders", {"buyer": "Teak Huis", "due_on": "2027-06-01", "sets": SETS, "parts": parts})
+    parts = [{"kind": f"part {at}", "per_set": count} for at, count in enumerate(per_set)]
+    order = ok("POST", "/orders", {"buyer": "Teak Huis", "due_on": "2027-06-01", "sets": ordered, "parts": parts})
     path = f"/orders/{order['id']}"
     for part in parts:
         work = {"kind": part["kind"], "workshop_ids": [workshop], "rate": RATE, "due_on": "2027-05-01"}
         ok("POST", f"{path}/assignments", work)
 
     ids = [piece["id"] for piece in listed(f"/pieces?order_id={order['id']}")]
-    assert len(ids) == SETS * sum(PER_SET)
-    assert ok("GET", "/shortages?pieces=2000")["sets_freed"] == min(SETS, 2000 // sum(PER_SET))
+    assert len(ids) == ordered * sum(per_set)
+    assert ok("GET", "/shortages?pieces=2000")["sets_freed"] == min(ordered, 2000 // sum(per_set))
 
     deliver(ids[:1000], batches, accept=False)
     for start in range(0, len(ids), 1000):
         deliver(ids[start : start + 1000], batches, accept=True)
-    assert ok("GET", "/shortages")["ready"] == [{"order_id": order["id"], "sets": SETS}]
+    assert ok("GET", "/shortages")["ready"] == [{"order_id": order["id"], "sets": ordered}]
 
-    sets = race(f"{path}/releases", {})["sets"]
-    assert len(sets) == SETS and sorted(id for one in sets for id in one["piece_ids"]) == ids
+    with beside_late_work(path, parts[0]["kind"], batches):
+        sets = race(f"{path}/releases", {})["sets"]
+        statement = race(f"/workshops/{workshop}/statements", None)
+
+    assert len(sets) == ordered and sorted(id for one in sets for id in one["piece_ids"]) == ids
     assert listed(f"{path}/sets?limit=1000") == sets
 
-    statement = race(f"/workshops/{workshop}/statements", None)
     assert statement["total"] == len(ids) * RATE
     assert ok("GET", f"/statements/{statement['id']}") == statement
     race(f"/statements/{statement['id']}/payment", {"reference": "BRI 1"})
@@ -124,7 +150,8 @@ servers = [
 try:
     for port in PORTS:
         wait_until_up(port)
-    run()
+    for design in DESIGNS:
+        run(*design)
     ask_about_many_orders()
 finally:
     for server in servers:
