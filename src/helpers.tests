@@ -2,6 +2,7 @@
 // network and clock.
 import json { Json }
 import keys { FakeKeys }
+import sql
 import server/db { Schema }
 import server/scenarios { Reply, TestClient, as_user }
 import server/test_db
@@ -16,6 +17,11 @@ pub fn test_keys() -> FakeKeys {
 }
 
 pub fn with_server(scene: fn()) { test_db.run(server.main, database.Migrations.steps, scene) }
+
+// Runs these statements once the tables are there.
+pub fn with_server_after(inserts: [Sql], scene: fn()) {
+  test_db.run(server.main, database.Migrations.steps, inserts: inserts, scene)
+}
 
 pub fn with_token(name: Str, token: Str) -> TestClient {
   as_user(name).with_header("authorization", "Bearer {token}")

@@ -1,0 +1,62 @@
+// Writes to pieces that come at the same time.
+import keys { KeyChecks }
+import tasks
+import server/scenarios { Reply }
+import server/test_db
+import ./helpers {
+  Coop, Work, coordinator, give_out, hand_in, judge, prepare_statement, test_keys,
+  with_server_after,
+}
+
+with scenarios, Keys, KeyChecks = test_keys()
+
+// Each write to a piece takes a number. One that's rolled back leaves no row for its number.
+const number_the_writes: Sql = """
+  create table written (number bigserial);
+  create function note_write() returns trigger language plpgsql
+    as 'begin insert into written default values; return new; end';
+  create trigger note_write before insert or update on piece
+    for each row execute function note_write()
+  """
+
+fn has_undone_a_write() -> Bool {
+  test_db.rows("select count(*) from written")
+    != test_db.rows("select last_value from written_number_seq")
+}
+
+type OnFinishedWork = pay | release
+type OnLateWork = deliver | accept | send_back | withdraw | replace
+
+test "what happens to late work never makes a statement or a release start again, nor the reverse" {
+  set_time_limit(10m)
+  (finished, late) = (each(OnFinishedWork.all), each(OnLateWork.all))
+  with_server_after([number_the_writes], () => {
+    coop = Coop(3)
+    coop.inspect(coop.honey, coop.chairs[..6])
+    coop.inspect(coop.honey, coop.tables[..1])
+    (waiting, unmade) = (coop.tables[1..2], coop.tables[2..])
+    delivery = hand_in(coop.ann.client, waiting, coop.honey).int_at("id")
+    extra = Work { kind: "table", workshop_ids: [coop.ann.id], quantity: 1, is_extra: true }
+
+    replies = simulate(
+      only: [],
+      () => tasks.all(
+        () => match finished {
+          :pay => prepare_statement(coop.bo)
+          :release => coop.release()
+        },
+        () => match late {
+          :deliver => hand_in(coop.ann.client, unmade, coop.honey)
+          :accept => judge(coop.inspector, delivery, waiting)
+          :send_back => judge(coop.inspector, delivery, [], waiting)
+          :withdraw => coordinator().post("/assignments/1/withdrawal", `{}`)
+          :replace => give_out(coop.order, extra)
+        },
+      ),
+    )
+
+    expect replies.0.status() == 201
+      and replies.1.status() == if late is :withdraw { 200 } else { 201 }
+    expect not has_undone_a_write()
+  })
+}
