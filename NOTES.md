@@ -12,7 +12,7 @@
 2. A released set has only accepted pieces, all of one timber batch and one finish batch.
 3. No order gets more sets than the buyer asked for, and no complete set is held back from one that wants it.
 4. A workshop is paid once for each accepted piece, at the agreed rate, however often it was reworked, and for no other piece.
-5. A workshop's pay never waits on another workshop's late work.
+5. A workshop's pay never waits on another workshop's late work, nor on the requests that record it.
 6. The missing pieces that the coordinator is shown do free the sets that they're said to, and no other choice of as many pieces frees more.
 7. A workshop can't see or touch another's work or pay, and can't accept its own.
 8. Once a token has been replaced, nothing more is saved with it, even by a request that was already under way.

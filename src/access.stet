@@ -192,11 +192,28 @@ Pieces is tables.Shared {
 }
 
 pub fn pieces(_: Inspector) -> Rows<Pieces> { Pieces.rows().read_only() }
-pub fn all_pieces(_: Coordinator) -> Writable<Pieces, Everyone> { Pieces.rows() }
+pub fn all_pieces(_: Coordinator) -> Rows<Pieces> { Pieces.rows().read_only() }
 
-pub fn visible_pieces(user: User) -> Writable<Pieces, Everyone> {
+// It can be added to, but has no rows to change.
+pub fn new_pieces(_: Coordinator) -> Writable<Pieces, Everyone> { Pieces.rows().where("false") }
+
+fn reachable_pieces(user: User) -> Writable<Pieces, Everyone> {
   id = own_workshop(user) else return Pieces.rows()
   Pieces.rows().where("workshop_id = {id}")
+}
+
+pub fn visible_pieces(user: User) -> Rows<Pieces> { reachable_pieces(user).read_only() }
+
+// The only way to change a piece. It returns those that fit `which` now, and nobody else can change
+// them until the commit. They're locked in order, so that two writes can't each wait for the other.
+pub fn lock_pieces(
+  edit tx: Tx,
+  user: User,
+  which: sql.Where<Pieces>,
+) -> Writable<Pieces, Everyone> {
+  wanted = reachable_pieces(user).where(which)
+  ids = tx.all<Int>("select id from {wanted} order by id for no key update")
+  Pieces.rows().where("id = any({ids})")
 }
 
 pub type Deliveries {}
@@ -229,7 +246,6 @@ pub fn visible_lines(user: User) -> Writable<DeliveryLines, sql.Children> {
 }
 
 pub fn deliveries_to_inspect(_: Inspector) -> Writable<Deliveries, Everyone> { Deliveries.rows() }
-pub fn pieces_to_inspect(_: Inspector) -> Writable<Pieces, Everyone> { Pieces.rows() }
 
 pub fn lines_to_inspect(_: Inspector) -> Writable<DeliveryLines, sql.Children> {
   DeliveryLines.under(Deliveries.rows().as_parents()).writable()

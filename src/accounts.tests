@@ -36,9 +36,14 @@ test "a coordinator can't undo being shut out by renewing their own token at tha
   with_server(() => {
     dismissed = sign_up("dewi", "coordinator")
     path = "/accounts/{dismissed.id}/token"
-    (_, shut_out) = simulate(only: [], () => {
-      tasks.all(() => dismissed.client.post(path, ""), () => coordinator().post(path, ""))
-    })
+    head_start = 4ms * each(0..12)
+    (_, shut_out) = tasks.all(
+      () => dismissed.client.post(path, ""),
+      () => {
+        wait(head_start)
+        coordinator().post(path, "")
+      },
+    )
 
     expect with_token("successor", shut_out.text_at("token")).get("/shortages").status() == 200
   })

@@ -132,7 +132,7 @@ fn give(
     returning *
     """))
   tx.execute("""
-    insert into {access.all_pieces(coordinator)} (assignment_id, order_id, workshop_id, kind)
+    insert into {access.new_pieces(coordinator)} (assignment_id, order_id, workshop_id, kind)
     select {assignment.id}, {order_id}, {workshop_id}, {work.kind}
     from generate_series(1, {quantity}::int)
     """)
@@ -149,16 +149,16 @@ data Withdrawn is Json { piece_ids: List<Int> }
 // waiting for an inspector can't be withdrawn, since its workshop may have earned its pay.
 fn withdraw(coordinator: Coordinator, edit tx: Tx, id: Int, wanted: Withdrawal) -> Withdrawn {
   _ = error.found(tx.find<Assignment>(access.all_assignments(coordinator), id))
-  var rows = access.all_pieces(coordinator).where("assignment_id = {id}")
-  if wanted.piece_ids is some(ids) {
-    rows = rows.where("id = any({ids})")
-    found = tx.all<Piece>("select * from {rows} order by id")
-    if found.size != ids.size { fail error.not_found() }
-    for piece in found { pieces.check_at_workshop(piece) }
+  which: sql.Where<access.Pieces> = match wanted.piece_ids {
+    some(ids) => "assignment_id = {id} and id = any({ids})"
+    none => "assignment_id = {id} and status in ('assigned', 'rework')"
   }
 
-  withdrawn = tx.execute_all<Int>(
-    "update {rows} set status = 'withdrawn' where status in ('assigned', 'rework') returning id"
-  )
-  Withdrawn { piece_ids: withdrawn.sorted() }
+  locked = access.lock_pieces(edit tx, coordinator.user, which)
+  found = tx.all<Piece>("select * from {locked} order by id")
+  if wanted.piece_ids is some(ids) and found.size != ids.size { fail error.not_found() }
+  for piece in found { pieces.check_at_workshop(piece) }
+
+  tx.execute("update {locked} set status = 'withdrawn'")
+  Withdrawn { piece_ids: found.map(piece => piece.id) }
 }

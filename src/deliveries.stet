@@ -73,8 +73,8 @@ fn deliver(user: User, edit tx: Tx, new: NewDelivery) -> Created<DeliveryView> {
   batches.check_kind(edit tx, user, "timber_batch_id", new.timber_batch_id, :timber)
   batches.check_kind(edit tx, user, "finish_batch_id", new.finish_batch_id, :finish)
 
-  reachable = access.visible_pieces(user)
-  found = tx.all<Piece>("select * from {reachable} where id = any({new.piece_ids}) order by id")
+  locked = access.lock_pieces(edit tx, user, "id = any({new.piece_ids})")
+  found = tx.all<Piece>("select * from {locked} order by id")
   if found.size != new.piece_ids.size { fail error.not_found() }
   workshop_id = found[0].workshop_id
   for piece in found {
@@ -95,9 +95,8 @@ fn deliver(user: User, edit tx: Tx, new: NewDelivery) -> Created<DeliveryView> {
     found.map(piece => NewLine { piece_id: piece.id }),
   )
   tx.execute("""
-    update {reachable} set status = 'delivered',
+    update {locked} set status = 'delivered',
       timber_batch_id = {new.timber_batch_id}, finish_batch_id = {new.finish_batch_id}
-    where id = any({new.piece_ids})
     """)
   Created(view(edit tx, lines.read_only(), delivery))
 }

@@ -41,9 +41,8 @@ fn inspect(
   }
 
   lines = access.lines_to_inspect(inspector)
-  if not inspection.judges_each_once(
-    tx.all<Int>("select piece_id from {lines} where delivery_id = {id}")
-  ) {
+  piece_ids = tx.all<Int>("select piece_id from {lines} where delivery_id = {id}")
+  if not inspection.judges_each_once(piece_ids) {
     fail error.bad_request(
       "List each of the delivery's pieces once, under accepted or rework.",
       code: "pieces_differ",
@@ -59,7 +58,7 @@ fn inspect(
     where delivery_id = {id}
     """)
 
-  pieces = access.pieces_to_inspect(inspector)
+  pieces = access.lock_pieces(edit tx, inspector.user, "id = any({piece_ids})")
   tx.execute("update {pieces} set status = 'accepted' where id = any({inspection.accepted})")
   tx.execute("update {pieces} set status = 'rework' where id = any({rework_ids})")
 

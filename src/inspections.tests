@@ -49,10 +49,10 @@ test "of two inspections at once, one stands" {
   with_server(() => {
     coop = Coop(1)
     id = hand_in(coop.bo.client, coop.chairs, coop.honey).int_at("id")
-    clients = [coop.inspector, each(coop.inspector, helpers.coordinator())]
-    statuses = tasks.map_index(2, i => {
+    clients = [coop.inspector, each(coop.inspector, helpers.sign_up("joko", "inspector").client)]
+    statuses = simulate(only: [], () => tasks.map_index(2, i => {
       judge(clients[i], id, coop.chairs[..2 + i], coop.chairs[2 + i..]).status()
-    })
+    }))
 
     expect statuses.sorted() == [201, 409]
     accepted = ids_in(coop.bo.client.get("/pieces?status=accepted"))

@@ -1,11 +1,11 @@
 // Writes to pieces that come at the same time.
 import keys { KeyChecks }
 import tasks
-import server/scenarios { Reply }
+import server/scenarios
 import server/test_db
 import ./helpers {
-  Coop, Work, coordinator, give_out, hand_in, judge, prepare_statement, test_keys,
-  with_server_after,
+  Coop, Work, coordinator, give_out, hand_in, ids_in, judge, prepare_statement, test_keys,
+  with_server, with_server_after,
 }
 
 with scenarios, Keys, KeyChecks = test_keys()
@@ -57,6 +57,45 @@ test "what happens to late work never makes a statement or a release start again
 
     expect replies.0.status() == 201
       and replies.1.status() == if late is :withdraw { 200 } else { 201 }
+    expect not has_undone_a_write()
+  })
+}
+
+test "of a delivery and a withdrawal that name the same piece, just one stands, and all of it" {
+  with_server(() => {
+    coop = Coop(1)
+    (handed_in, taken_back) = (coop.chairs[..4], coop.chairs[3..])
+    body = json.object().put("piece_ids", taken_back).finish()
+    (delivery, withdrawal) = simulate(
+      only: [],
+      () => tasks.all(
+        () => hand_in(coop.bo.client, handed_in, coop.honey),
+        () => coordinator().post("/assignments/2/withdrawal", body),
+      ),
+    )
+
+    delivered = ids_in(coop.bo.client.get("/pieces?status=delivered"))
+    withdrawn = ids_in(coop.bo.client.get("/pieces?status=withdrawn"))
+    if delivery.status() == 201 {
+      expect withdrawal.status() == 409 and delivered == handed_in and withdrawn.is_empty()
+    } else {
+      expect delivery.status() == 409 and delivered.is_empty() and withdrawn == taken_back
+    }
+  })
+}
+
+test "pieces that are paid for and released at once end up on the statement and in the set" {
+  with_server_after([number_the_writes], () => {
+    coop = Coop(1)
+    coop.inspect(coop.honey, coop.tables)
+    coop.inspect(coop.honey, coop.chairs)
+    (statement, released) = simulate(only: [], () => {
+      tasks.all(() => prepare_statement(coop.bo), () => coop.release())
+    })
+
+    paid = coop.bo.client.get("/pieces?statement_id={statement.int_at("id")}")
+    expect ids_in(paid) == coop.chairs
+    expect coordinator().get("/orders/1/sets").json_at("items") == released.json_at("sets")
     expect not has_undone_a_write()
   })
 }

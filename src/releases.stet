@@ -48,6 +48,8 @@ fn release(coordinator: Coordinator, edit tx: Tx, id: Int, wanted: Release) -> C
   }
 
   parts = orders.parts_of(edit tx, access.all_order_parts(coordinator).read_only(), id)
+
+  // Only a release takes from the stock, and this one has locked the order.
   stock = tx.all<Stocked>("""
     select id, kind, timber_batch_id, finish_batch_id from {access.all_pieces(coordinator)}
     where order_id = {id} and status = 'accepted' and set_number is null order by id
@@ -86,11 +88,13 @@ fn save(edit tx: Tx, coordinator: Coordinator, order_id: Int, sets: [ReleasedSet
     }),
   )
 
-  pieces = access.all_pieces(coordinator)
-  for set in sets {
-    tx.execute("update {pieces} set set_number = {set.number} where id = any({set.piece_ids})")
-  }
-
+  // width_bucket finds an id's place among the sorted ids.
+  placed = sets.flat_map(set => set.piece_ids.map(id => (id, set.number))).sorted()
+  (ids, numbers) = (placed.map(((id, _)) => id), placed.map(((_, number)) => number))
+  pieces = access.lock_pieces(edit tx, coordinator.user, "id = any({ids})")
+  tx.execute(
+    "update {pieces} set set_number = ({numbers}::bigint[])[width_bucket(id, {ids}::bigint[])]"
+  )
   tx.execute("""
     update {access.all_orders(coordinator)} set released = released + {sets.size} where id = {order_id}
     """)

@@ -61,15 +61,21 @@ fn earned_by(workshop_id: Int) -> sql.Where<Pieces> {
 
 data Earnings is Json { total: Int, lines: List<Line> }
 
-// What a statement would say, if it were prepared now.
-fn show_earnings(user: User, edit tx: Tx, id: Int) -> Earnings {
-  _ = error.found(tx.one<Int>("select id from {access.visible_payees(user)} where id = {id}"))
-  lines = lines_for(edit tx, user, access.visible_pieces(user).where(earned_by(id)).read_only())
+fn earnings_for(edit tx: Tx, user: User, workshop_id: Int, pieces: Rows<Pieces>) -> Earnings {
+  payees = access.visible_payees(user)
+  _ = error.found(tx.one<Int>("select id from {payees} where id = {workshop_id}"))
+  lines = lines_for(edit tx, user, pieces)
   Earnings { total: lines.sum(line => line.amount), lines }
 }
 
+// What a statement would say, if it were prepared now.
+fn show_earnings(user: User, edit tx: Tx, id: Int) -> Earnings {
+  earnings_for(edit tx, user, id, access.visible_pieces(user).where(earned_by(id)))
+}
+
 fn prepare(coordinator: Coordinator, edit tx: Tx, id: Int) -> Created<StatementView> {
-  Earnings { total, lines } = show_earnings(coordinator.user, edit tx, id)
+  earned = access.lock_pieces(edit tx, coordinator.user, earned_by(id))
+  Earnings { total, lines } = earnings_for(edit tx, coordinator.user, id, earned.read_only())
   if lines.is_empty() {
     fail error.conflict("Every accepted piece is on a statement.", code: "nothing_to_pay")
   }
@@ -78,7 +84,6 @@ fn prepare(coordinator: Coordinator, edit tx: Tx, id: Int) -> Created<StatementV
     insert into {access.all_statements(coordinator)} (workshop_id, total) values ({id}, {total})
     returning *
     """))
-  earned = access.all_pieces(coordinator).where(earned_by(id))
   tx.execute("update {earned} set statement_id = {statement.id}")
   Created(StatementView { statement: format.Flat(statement), lines })
 }
@@ -94,7 +99,7 @@ fn list_statements(user: User, filter: Filter, paging: Paging) -> Page<Statement
 
 fn show_statement(user: User, edit tx: Tx, id: Int) -> StatementView {
   statement = error.found(tx.find<Statement>(access.visible_statements(user), id))
-  pieces = access.visible_pieces(user).where("statement_id = {id}").read_only()
+  pieces = access.visible_pieces(user).where("statement_id = {id}")
   StatementView { statement: format.Flat(statement), lines: lines_for(edit tx, user, pieces) }
 }
 

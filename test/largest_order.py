@@ -80,7 +80,7 @@ def beside_late_work(path, kind, batches):
     """Another workshop keeps handing in an extra piece of this order, and having it sent back."""
     late = ok("POST", "/accounts", {"name": "Pak Joko", "role": "workshop"})["id"]
     work = {"kind": kind, "workshop_ids": [late], "rate": 1, "due_on": "2027-01-01"}
-    ok("POST", f"{path}/assignments", {**work, "quantity": 1, "is_extra": True})
+    given = ok("POST", f"{path}/assignments", {**work, "quantity": 1, "is_extra": True})
     ids = [piece["id"] for piece in listed(f"/pieces?workshop_id={late}")]
     done = threading.Event()
 
@@ -95,6 +95,7 @@ def beside_late_work(path, kind, batches):
         finally:
             done.set()
         reworking.result()
+    ok("POST", f"/assignments/{given['assignments'][0]['id']}/withdrawal", {})
 
 
 def run(ordered, *per_set):
