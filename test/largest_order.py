@@ -136,12 +136,17 @@ def run(ordered, *per_set):
     assert len(withdrawn["piece_ids"]) == 20_000
 
 
+def place(sets, **per_set):
+    parts = [{"kind": kind, "per_set": count} for kind, count in per_set.items()]
+    return ok("POST", "/orders", {"buyer": "Teak Huis", "due_on": "2027-06-01", "sets": sets, "parts": parts})["id"]
+
+
 def ask_about_many_orders():
-    """Each of these has far fewer sets than the largest question could free."""
-    order = {"buyer": "Teak Huis", "due_on": "2027-06-01", "sets": 5, "parts": [{"kind": "bench", "per_set": 1}]}
-    for _ in range(3000):
-        ok("POST", "/orders", order)
-    assert ok("GET", "/shortages?pieces=2000")["sets_freed"] == 2000
+    """The first have far fewer sets than the largest question could free, and the rest as many."""
+    for orders, sets in [(3000, 5), (2000, 2000)]:
+        for _ in range(orders):
+            place(sets, bench=1)
+        assert ok("GET", "/shortages?pieces=2000")["sets_freed"] == 2000
 
 
 servers = [
