@@ -1,4 +1,5 @@
 import random
+import tasks
 import ./plain_search { Stock }
 
 type Held = Int where 0 <= it <= 7
@@ -130,6 +131,27 @@ test "on large designs and budgets, the gaps free the most sets with the fewest 
     expect stocks.sum(stock => stock.sets()) == ready + at + 1
     expect found[..=at].sum(each => each.pieces()) == fewest[ready + at + 1]
   }
+}
+
+// Its sets can all be made whole, or else from a heap of its first kind.
+fn order_of_many_sets(edit rng: random.Rng, id: Int) -> OpenOrder {
+  parts = List.filled_by(1 + rng.below(4), at => Part { kind: "{at}", per_set: 1 + rng.below(3) })
+  holdings = List.filled_by(rng.below(3), timber_batch_id => Holding {
+    lot: Lot { timber_batch_id, finish_batch_id: 9 },
+    counts: List.filled_by(parts.size, at => rng.below(if at == 0 { 2_000 } else { 5 })),
+  })
+
+  OpenOrder { id, parts, unreleased: 1_500, holdings }
+}
+
+test "the memory that the gaps take goes by the budget, however many orders there are" (
+  seed: u32,
+  budget: LargeBudget,
+) {
+  var rng = random.new(seed)
+  open = List.filled_by(1_000, id => order_of_many_sets(edit rng, id))
+  limits = tasks.Limits { memory: 8 << 20 }
+  expect tasks.isolated(limits, () => best(open, budget).sum(gap => gap.pieces())) == budget
 }
 
 test "a tie goes to the order that's listed first" {
