@@ -135,10 +135,26 @@ pub fn best(orders: [OpenOrder], budget: Size) -> List<Gap> {
     }
   }
 
-  all_gaps = orders.flat_map(order => order.gaps(budget))
-  spec by_order = orders.map(order => order.gaps(budget))
-  prove identical(all_gaps, by_order.flat_map(gaps => gaps))
-  sorted = all_gaps.sorted_by(gap => gap.pieces())
+  var shortlist = Shortlist(budget)
+  spec var by_order = List<List<Gap>>()
+  for done, order in orders {
+    invariant by_order.size == done and identical(shortlist.gaps, by_order.flat_map(gaps => gaps))
+    invariant shortlist.is_for(budget)
+    invariant every o in 0..done {
+      orders[o].has_no_better(by_order[o], budget, shortlist.too_many)
+    }
+
+    invariant every o in 0..done {
+      if orders[o].has_no_repeats() { orders[o].offers(by_order[o]) }
+    }
+
+    gaps = order.gaps(budget, shortlist.too_many)
+    spec by_order = by_order + [gaps]
+    shortlist.add(gaps, budget)
+  }
+
+  spec too_many = shortlist.too_many
+  sorted = shortlist.gaps.sorted_by(gap => gap.pieces())
   var chosen = List<Gap>(), left = budget
   for gap in sorted {
     invariant left == budget - chosen.sum(each => cost(each.missing))
@@ -154,10 +170,43 @@ pub fn best(orders: [OpenOrder], budget: Size) -> List<Gap> {
       releasable_in(later) <= releasable_in(orders) + chosen.size
     }
   } by {
-    no_choice_frees_more(orders, later, by_order, sorted, chosen.size, budget)
+    no_choice_frees_more(orders, later, by_order, sorted, chosen.size, budget, too_many)
   }
 
   chosen
+}
+
+// The gaps that may be chosen. Those that lack up to `too_many` pieces use up the budget, so a
+// later order needn't list any that lacks as many. That keeps the list short, however many orders
+// there are.
+type Shortlist {
+  gaps: List<Gap> = [],
+  pieces_by_size: List<Int>,  // For each size of gap, what those of that size lack in all.
+  too_many: Size,
+}
+
+fn Shortlist.new(budget: Size) -> Shortlist {
+  claim result.is_for(budget) and result.gaps.is_empty()
+
+  Shortlist { pieces_by_size: List.filled(budget + 1, 0), too_many: budget + 1 }
+}
+
+fn Shortlist.add(edit self, gaps: [Gap], budget: Size) {
+  proved require @is_for(budget) and every gap in gaps { cost(gap.missing) < @too_many }
+  claim @is_for(budget) and @too_many <= old @too_many and identical(@gaps, old @gaps + gaps)
+
+  for at, gap in gaps {
+    invariant @is_for(budget) and identical(@gaps, old @gaps + gaps[..at])
+
+    @pieces_by_size[gap.pieces()] += gap.pieces()
+    @gaps.push(gap)
+  }
+
+  while @pieces_by_size[..@too_many].sum() > budget {
+    invariant @is_for(budget)
+
+    @too_many -= 1
+  }
 }
 
 // Returns how many sets could be released now.
@@ -181,24 +230,27 @@ fn OpenOrder.set_size(self) -> Int {
   @parts.sum(part => part.per_set)
 }
 
-// Returns the order's smallest gaps, and no more than it has sets to fill.
-fn OpenOrder.gaps(self, budget: Size) -> List<Gap> {
+// Returns the order's smallest gaps, and no more than it has sets to fill. None lacks `too_many`
+// pieces.
+fn OpenOrder.gaps(self, budget: Size, too_many: Size) -> List<Gap> {
   claim if @has_no_repeats() {
     @can_spare(result) and every gap in result { gap.belongs_to(self) }
   }
 
   claim result.size <= @unreleased - @releasable()
-  claim @has_no_better(result, budget)
+  claim every gap in result { cost(gap.missing) < too_many }
+  claim @has_no_better(result, budget, too_many)
 
   unfilled = @unreleased - @ready()
-  var gaps = @holdings.flat_map(holding => @gaps_in(holding, unfilled, budget))
-  spec by_lot = @holdings.map(holding => @gaps_in(holding, unfilled, budget))
+  var gaps = @holdings.flat_map(holding => @gaps_in(holding, unfilled, too_many))
+  spec by_lot = @holdings.map(holding => @gaps_in(holding, unfilled, too_many))
   prove identical(gaps, by_lot.flat_map(each => each))
 
   everything = @parts.map(part => Missing { kind: part.kind, count: part.per_set })
   proof lacks_everything(@parts, everything)
   whole = Gap { order_id: @id, lot: none, missing: everything }
-  whole_sets = List.filled(min(unfilled, budget / @set_size()), whole)
+  affordable = if @set_size() < too_many { budget / @set_size() } else { 0 }
+  whole_sets = List.filled(min(unfilled, affordable), whole)
   spec wholes = whole_sets
   gaps.append(whole_sets)
   gaps.sort_by(gap => gap.pieces())
@@ -206,15 +258,16 @@ fn OpenOrder.gaps(self, budget: Size) -> List<Gap> {
   gaps.truncate(min(unfilled, budget))
 
   proof kept_gaps_are_spared(self, by_lot, wholes, sorted, gaps.size)
-  proof kept_gaps_have_no_better(self, by_lot, wholes, sorted, gaps.size, budget)
+  proof kept_gaps_have_no_better(self, by_lot, wholes, sorted, gaps.size, budget, too_many)
   gaps
 }
 
 // Returns the gaps of the sets that a lot has some pieces for, nearest first.
-fn OpenOrder.gaps_in(self, holding: Holding, unfilled: Size, budget: Size) -> List<Gap> {
+fn OpenOrder.gaps_in(self, holding: Holding, unfilled: Size, too_many: Size) -> List<Gap> {
   require holding.counts.size == @parts.size
   claim @follow_on(holding, result)
-  claim are_nearest(result, @parts, holding.counts, unfilled, budget)
+  claim are_nearest(result, @parts, holding.counts, unfilled, too_many)
+  claim every gap in result { cost(gap.missing) < too_many }
 
   first = complete_sets(@parts, holding)
   set_size = @set_size()
@@ -223,7 +276,7 @@ fn OpenOrder.gaps_in(self, holding: Holding, unfilled: Size, budget: Size) -> Li
     invariant gaps.size == nth - first and @follow_on(holding, gaps)
 
     gap = Gap { order_id: @id, lot: holding.lot, missing: missing_from(@parts, holding, nth) }
-    if gap.pieces() == set_size or gap.pieces() > budget { break }
+    if gap.pieces() == set_size or gap.pieces() >= too_many { break }
     gaps.push(gap)
   }
 

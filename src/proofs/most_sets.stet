@@ -48,12 +48,12 @@ spec fn are_nearest(
   parts: [Part],
   counts: [Size],
   unfilled: Int,
-  budget: Int,
+  too_many: Int,
 ) -> Bool {
   if parts.size == 0 or counts.size != parts.size { return false }
   first = sets_in(parts, counts)
   next = lack(parts, counts, first + gaps.size)
-  (gaps.size == unfilled or next == size_of_set(parts) or next > budget)
+  (gaps.size == unfilled or next == size_of_set(parts) or next >= too_many)
     and every k, gap in gaps { cost(gap.missing) == lack(parts, counts, first + k) }
 }
 
@@ -73,31 +73,29 @@ proof fn next_set_lacks_something(parts: [Part], counts: [Size]) {
   claim lack(parts, counts, sets_in(parts, counts)) >= 1
 }
 
-// The sets past the listed gaps each cost a whole set's pieces.
+// The sets past the listed gaps each cost a whole set's pieces, or else make no profit.
 proof fn next_sets_profit(
   gaps: [Gap],
   parts: [Part],
   counts: [Size],
   unfilled: Int,
-  budget: Int,
+  too_many: Int,
   price: Int,
   sets: Int,
 ) {
-  require are_nearest(gaps, parts, counts, unfilled, budget), 0 <= sets <= unfilled
+  require are_nearest(gaps, parts, counts, unfilled, too_many), 0 <= sets <= unfilled
+  require price <= too_many
 
   spec spent = need(parts, counts, sets_in(parts, counts) + sets)
-  spec wholes = max(sets - gaps.size, 0)
-  claim sets <= spent
-  claim if spent <= budget {
-    wholes * size_of_set(parts) <= spent
-      and price * sets - spent
-        <= profit(gaps[..min(sets, gaps.size)], price) + wholes * (price - size_of_set(parts))
-  }
+  spec wholes = if size_of_set(parts) < too_many { max(sets - gaps.size, 0) } else { 0 }
+  claim sets <= spent and wholes * size_of_set(parts) <= spent
+  claim price * sets - spent
+    <= profit(gaps[..min(sets, gaps.size)], price) + wholes * (price - size_of_set(parts))
 
   first = sets_in(parts, counts)
   next_set_lacks_something(parts, counts)
   if sets == 0 { return }
-  next_sets_profit(gaps, parts, counts, unfilled, budget, price, sets - 1)
+  next_sets_profit(gaps, parts, counts, unfilled, too_many, price, sets - 1)
   need_grows_by_lack(parts, counts, first + sets - 1)
   lack_never_falls(parts, counts, first, first + sets - 1)
   if sets > gaps.size {
@@ -141,21 +139,21 @@ proof fn lot_is_within(
   counts: [Size],
   later: [Size],
   unfilled: Int,
-  budget: Int,
+  too_many: Int,
   price: Int,
   sets: Int,
 ) {
-  require are_nearest(gaps, parts, counts, unfilled, budget), later.size == parts.size
+  require are_nearest(gaps, parts, counts, unfilled, too_many), later.size == parts.size
   require every at, count in counts { count <= later[at] }
   require 0 <= sets <= unfilled, sets <= sets_in(parts, later) - sets_in(parts, counts)
 
   spec added = later.sum() - counts.sum()
 
-  require added <= budget
+  require price <= too_many
 
   claim is_within(sets, added, price, profit(gaps, price), size_of_set(parts))
 
-  next_sets_profit(gaps, parts, counts, unfilled, budget, price, sets)
+  next_sets_profit(gaps, parts, counts, unfilled, too_many, price, sets)
   pieces_meet_need(parts, counts, later, sets_in(parts, counts) + sets)
   wholes_are_within(
     sets,
@@ -163,7 +161,7 @@ proof fn lot_is_within(
     price,
     profit(gaps, price),
     size_of_set(parts),
-    max(sets - gaps.size, 0),
+    if size_of_set(parts) < too_many { max(sets - gaps.size, 0) } else { 0 },
   )
 }
 
@@ -226,21 +224,21 @@ proof fn lots_are_within(
   holdings: [Holding],
   later: [Holding],
   unfilled: Int,
-  budget: Int,
+  too_many: Int,
   price: Int,
   sets: Int,
 ) {
   require parts.size >= 1, every holding in later { holding.counts.size == parts.size }
   require grow_into(holdings, later), by_lot.size == holdings.size
   require every h, holding in holdings {
-    are_nearest(by_lot[h], parts, holding.counts, unfilled, budget)
+    are_nearest(by_lot[h], parts, holding.counts, unfilled, too_many)
   }
 
   require 0 <= sets <= unfilled, sets <= sets_held(parts, later) - sets_held(parts, holdings)
 
   spec added = pieces_in(later) - pieces_in(holdings)
 
-  require added <= budget
+  require price <= too_many
 
   claim is_within(
     sets,
@@ -267,7 +265,7 @@ proof fn lots_are_within(
       holdings[last].counts,
       later[last].counts,
       unfilled,
-      budget,
+      too_many,
       price,
       sets - rest_sets,
     )
@@ -281,7 +279,7 @@ proof fn lots_are_within(
     holdings[..rest],
     later[..last],
     unfilled,
-    budget,
+    too_many,
     price,
     rest_sets,
   )
@@ -309,10 +307,10 @@ proof fn profit_of_first(gaps: [Gap], kept: Int, price: Int) {
   }
 }
 
-// True if no pieces within the budget make more than these gaps do, whatever the price.
-spec fn OpenOrder.has_no_better(self, gaps: [Gap], budget: Int) -> Bool {
+// True if no pieces within the budget make more than these gaps do, at any price up to `too_many`.
+spec fn OpenOrder.has_no_better(self, gaps: [Gap], budget: Int, too_many: Int) -> Bool {
   every later: OpenOrder {
-    every price in 0..=budget + 1 { @gains_no_more(later, gaps, budget, price) }
+    every price in 0..=too_many { @gains_no_more(later, gaps, budget, price) }
   }
 }
 
@@ -332,12 +330,19 @@ spec fn OpenOrder.gains_no_more(
   }
 }
 
-spec fn OpenOrder.has_gaps(self, by_lot: [List<Gap>], wholes: [Gap], budget: Int) -> Bool {
+spec fn OpenOrder.has_gaps(
+  self,
+  by_lot: [List<Gap>],
+  wholes: [Gap],
+  budget: Int,
+  too_many: Int,
+) -> Bool {
+  affordable = if size_of_set(@parts) < too_many { budget / size_of_set(@parts) } else { 0 }
   by_lot.size == @holdings.size
-    and wholes.size == min(@unreleased - @releasable(), budget / size_of_set(@parts))
+    and wholes.size == min(@unreleased - @releasable(), affordable)
     and (every gap in wholes { cost(gap.missing) == size_of_set(@parts) })
     and every h, holding in @holdings {
-      are_nearest(by_lot[h], @parts, holding.counts, @unreleased - @releasable(), budget)
+      are_nearest(by_lot[h], @parts, holding.counts, @unreleased - @releasable(), too_many)
     }
 }
 
@@ -348,15 +353,16 @@ proof fn order_is_within(
   wholes: [Gap],
   sorted: [Gap],
   budget: Int,
+  too_many: Int,
   price: Int,
 ) {
-  require order.has_gaps(by_lot, wholes, budget), order.grows_into(later)
+  require order.has_gaps(by_lot, wholes, budget, too_many), order.grows_into(later)
   require is_permutation(sorted, by_lot.flat_map(gaps => gaps) + wholes)
 
   spec sets = later.releasable() - order.releasable()
   spec added = pieces_in(later.holdings) - pieces_in(order.holdings)
 
-  require added <= budget
+  require added <= budget, price <= too_many
 
   claim 0 <= sets <= added and price * sets - added <= profit(sorted, price)
 
@@ -368,7 +374,7 @@ proof fn order_is_within(
     order.holdings,
     later.holdings,
     order.unreleased - order.releasable(),
-    budget,
+    too_many,
     price,
     sets,
   )
@@ -388,19 +394,20 @@ proof fn kept_gaps_have_no_better(
   sorted: [Gap],
   kept: Int,
   budget: Int,
+  too_many: Int,
 ) {
-  require budget >= 0, order.has_gaps(by_lot, wholes, budget)
+  require budget >= 0, order.has_gaps(by_lot, wholes, budget, too_many)
   require is_permutation(sorted, by_lot.flat_map(gaps => gaps) + wholes), is_cheapest_first(sorted)
   require kept == min(sorted.size, min(order.unreleased - order.releasable(), budget))
-  claim order.has_no_better(sorted[..kept], budget)
+  claim order.has_no_better(sorted[..kept], budget, too_many)
 
   prove every later: OpenOrder {
-    every price in 0..=budget + 1 { order.gains_no_more(later, sorted[..kept], budget, price) }
+    every price in 0..=too_many { order.gains_no_more(later, sorted[..kept], budget, price) }
   } by {
     sets = later.releasable() - order.releasable()
     if order.grows_into(later) and pieces_in(later.holdings) - pieces_in(order.holdings) <= budget {
       lower = if kept < sorted.size { min(price, cost(sorted[kept].missing)) } else { price }
-      order_is_within(order, later, by_lot, wholes, sorted, budget, lower)
+      order_is_within(order, later, by_lot, wholes, sorted, budget, too_many, lower)
       if lower == price {
         prove profit(sorted[kept..], price) == 0
       } else {
@@ -413,17 +420,35 @@ proof fn kept_gaps_have_no_better(
 }
 
 // ## All orders
+// The price is never over the shortlist's `too_many`, so the gaps that it left out make no profit.
+
+// What the gaps that lack fewer than `size` pieces lack in all.
+spec fn cost_under(gaps: [Gap], size: Int) -> Int {
+  gaps.sum(gap => if cost(gap.missing) < size { cost(gap.missing) } else { 0 })
+}
+
+// True if the budget runs out before one more gap of this size would have its turn.
+spec fn is_out_of_reach(gaps: [Gap], size: Int, budget: Int) -> Bool {
+  size > budget or cost_under(gaps, size + 1) > budget
+}
+
+spec fn Shortlist.is_for(self, budget: Int) -> Bool {
+  @too_many <= @pieces_by_size.size
+    and is_out_of_reach(@gaps, @too_many, budget)
+    and every size in 0..=@too_many { @pieces_by_size[..size].sum() == cost_under(@gaps, size) }
+}
 
 proof fn orders_are_within(
   orders: [OpenOrder],
   later: [OpenOrder],
   by_order: [List<Gap>],
   budget: Int,
+  too_many: Int,
   price: Int,
 ) {
-  require later.size == orders.size, by_order.size == orders.size, 0 <= price <= budget + 1
+  require later.size == orders.size, by_order.size == orders.size, 0 <= price <= too_many
   require every o, order in orders {
-    order.grows_into(later[o]) and order.has_no_better(by_order[o], budget)
+    order.grows_into(later[o]) and order.has_no_better(by_order[o], budget, too_many)
   }
 
   spec added =
@@ -436,7 +461,7 @@ proof fn orders_are_within(
 
   if orders.size == 0 { return }
   last = orders.size - 1
-  orders_are_within(orders[..last], later[..last], by_order[..last], budget, price)
+  orders_are_within(orders[..last], later[..last], by_order[..last], budget, too_many, price)
   growth_loses_nothing(orders[last].parts, orders[last].holdings, later[last].holdings)
   prove orders[last].gains_no_more(later[last], by_order[last], budget, price)
   prove releasable_in(later) == releasable_in(later[..last]) + later[last].releasable()
@@ -450,11 +475,12 @@ proof fn no_choice_frees_more(
   sorted: [Gap],
   kept: Int,
   budget: Int,
+  too_many: Int,
 ) {
   require can_become(orders, later, budget), by_order.size == orders.size
-  require every o, order in orders { order.has_no_better(by_order[o], budget) }
+  require every o, order in orders { order.has_no_better(by_order[o], budget, too_many) }
   require is_permutation(sorted, by_order.flat_map(gaps => gaps)), is_cheapest_first(sorted)
-  require 0 <= kept <= sorted.size
+  require 0 <= kept <= sorted.size, is_out_of_reach(sorted, too_many, budget)
 
   spec left = budget - sorted[..kept].sum(gap => cost(gap.missing))
 
@@ -464,7 +490,12 @@ proof fn no_choice_frees_more(
 
   price = if kept < sorted.size { min(cost(sorted[kept].missing), budget + 1) } else { budget + 1 }
   prove left <= budget
-  orders_are_within(orders, later, by_order, budget, price)
+  prove price <= too_many by {
+    prove cost_under(sorted[..kept], too_many + 1) <= sorted[..kept].sum(gap => cost(gap.missing))
+    prove if price > too_many { cost_under(sorted[kept..], too_many + 1) == 0 }
+  }
+
+  orders_are_within(orders, later, by_order, budget, too_many, price)
   profit_of_first(sorted, kept, price)
 
   // Since less than the price is left, no choice earns the price of one more set.
