@@ -43,6 +43,10 @@ def ok(method, path, body=None):
     return reply
 
 
+def sql(statements):
+    subprocess.run(["psql", "-Xq", os.environ["DATABASE_URL"], "-c", statements], check=True)
+
+
 def race(path, body):
     """Posts to both copies at once, and returns the reply of the one that has to win."""
     with ThreadPoolExecutor() as pool:
@@ -98,12 +102,26 @@ def beside_late_work(path, kind, batches):
     ok("POST", f"/assignments/{given['assignments'][0]['id']}/withdrawal", {})
 
 
-def run(ordered, *per_set):
+def open_workshop():
+    """Returns a new workshop, and a pair of batches for it."""
     workshop = ok("POST", "/accounts", {"name": "Pak Slamet", "role": "workshop"})["id"]
     batches = {
         f"{kind}_batch_id": ok("POST", "/batches", {"kind": kind, "code": str(workshop)})["id"]
         for kind in ["timber", "finish"]
     }
+    return workshop, batches
+
+
+def make(order, kind, quantity, workshop, batches):
+    work = {"kind": kind, "workshop_ids": [workshop], "rate": RATE, "due_on": "2027-05-01", "quantity": quantity}
+    [given] = ok("POST", f"/orders/{order}/assignments", work)["assignments"]
+    ids = [piece["id"] for piece in listed(f"/pieces?assignment_id={given['id']}")]
+    for start in range(0, len(ids), 1000):
+        deliver(ids[start : start + 1000], batches, accept=True)
+
+
+def run(ordered, *per_set):
+    workshop, batches = open_workshop()
     parts = [{"kind": f"part {at}", "per_set": count} for at, count in enumerate(per_set)]
     order = ok("POST", "/orders", {"buyer": "Teak Huis", "due_on": "2027-06-01", "sets": ordered, "parts": parts})
     path = f"/orders/{order['id']}"
@@ -141,6 +159,24 @@ def place(sets, **per_set):
     return ok("POST", "/orders", {"buyer": "Teak Huis", "due_on": "2027-06-01", "sets": sets, "parts": parts})["id"]
 
 
+def ask_about_scattered_work():
+    """2,000 sets lack a chair, and none of the order's 38,000 other assignments is for one."""
+    table, chair = "é" * 99 + "t", "é" * 99 + "c"
+    (workshop, batches), order = open_workshop(), place(10_000, **{table: 1, chair: 1})
+    make(order, table, 2000, workshop, batches)
+    sql(f"""
+        with given as (
+          insert into assignment (order_id, workshop_id, kind, quantity, rate, due_on)
+          select order_id, workshop_id, kind, 1, rate, due_on
+          from assignment, generate_series(1, 38000) where order_id = {order} returning *)
+        insert into piece (assignment_id, order_id, workshop_id, kind)
+        select id, order_id, workshop_id, kind from given;
+        analyze assignment, piece""")
+    shown = ok("GET", f"/shortages?pieces=2000&order_id={order}")
+    assert shown["sets_freed"] == 2000 and shown["outstanding"] == []
+    ok("PATCH", f"/orders/{order}", {"sets": 0})
+
+
 def ask_about_many_orders():
     """The first have far fewer sets than the largest question could free, and the rest as many."""
     for orders, sets in [(3000, 5), (2000, 2000)]:
@@ -156,6 +192,7 @@ servers = [
 try:
     for port in PORTS:
         wait_until_up(port)
+    ask_about_scattered_work()
     for design in DESIGNS:
         run(*design)
     ask_about_many_orders()
