@@ -126,22 +126,43 @@ fn outstanding_for(edit tx: Tx, coordinator: Coordinator, best: [Gap]) -> List<O
     order by due_on, assignment_id, status, timber_batch_id, finish_batch_id
     """)
 
-  by_order = best.group_by(gap => gap.order_id)
+  var wanted = Map<(Int, Text), Wanted>()
+  for gap in best {
+    for missing in gap.missing {
+      wanted.get_or_insert((gap.order_id, missing.kind), Wanted {}).add(gap.lot)
+    }
+  }
+
   in_hand.filter(work => {
-    (by_order.get(work.order_id) else panic("it was asked for")).any(gap => work.could_fill(gap))
+    wanted.get((work.order_id, work.kind)) is some(batches) and work.could_fill(batches)
   })
+}
+
+// The batches in which an order lacks one kind of piece.
+data Wanted { in_any: Bool = false, timbers: Set<Int> = Set(), lots: Set<Lot> = Set() }
+
+fn Wanted.add(edit self, lot: Lot?) {
+  if lot is some(batches) {
+    @timbers.add(batches.timber_batch_id)
+    @lots.add(batches)
+  } else {
+    @in_any = true
+  }
 }
 
 // A piece that was never delivered can still be made in any batches. One that's in rework keeps its
 // timber, but can be refinished.
-fn Outstanding.could_fill(self, gap: Gap) -> Bool {
-  if not gap.missing.any(missing => missing.kind == @kind) { return false }
-  lot = gap.lot else return true
+fn Outstanding.could_fill(self, wanted: Wanted) -> Bool {
   match @status {
     :assigned => true
-    :rework => @timber_batch_id == lot.timber_batch_id
-    :delivered =>
-      @timber_batch_id == lot.timber_batch_id and @finish_batch_id == lot.finish_batch_id
+    :rework => wanted.in_any or wanted.timbers.has(@lot().timber_batch_id)
+    :delivered => wanted.in_any or wanted.lots.has(@lot())
     :accepted | :withdrawn => false
   }
+}
+
+fn Outstanding.lot(self) -> Lot {
+  (some(timber_batch_id), some(finish_batch_id)) = (@timber_batch_id, @finish_batch_id)
+    else panic("a piece that has been delivered has its batches")
+  Lot { timber_batch_id, finish_batch_id }
 }
