@@ -159,6 +159,18 @@ def place(sets, **per_set):
     return ok("POST", "/orders", {"buyer": "Teak Huis", "due_on": "2027-06-01", "sets": sets, "parts": parts})["id"]
 
 
+def begin_with_small_orders():
+    """Postgres plans by its last sample of a table, so a large order can find it expecting small ones."""
+    workshop, batches = open_workshop()
+    for _ in range(9):
+        order = place(1, table=1, chair=6)
+        make(order, "table", 1, workshop, batches)
+        make(order, "chair", 6, workshop, batches)
+        ok("POST", f"/orders/{order}/releases", {})
+    for table in ["piece", "teak_set", "assignment", "delivery", "delivery_line"]:
+        sql(f"alter table {table} set (autovacuum_enabled = false); analyze {table}")
+
+
 def ask_about_scattered_work():
     """2,000 sets lack a chair, and none of the order's 38,000 other assignments is for one."""
     table, chair = "é" * 99 + "t", "é" * 99 + "c"
@@ -170,8 +182,7 @@ def ask_about_scattered_work():
           select order_id, workshop_id, kind, 1, rate, due_on
           from assignment, generate_series(1, 38000) where order_id = {order} returning *)
         insert into piece (assignment_id, order_id, workshop_id, kind)
-        select id, order_id, workshop_id, kind from given;
-        analyze assignment, piece""")
+        select id, order_id, workshop_id, kind from given""")
     shown = ok("GET", f"/shortages?pieces=2000&order_id={order}")
     assert shown["sets_freed"] == 2000 and shown["outstanding"] == []
     ok("PATCH", f"/orders/{order}", {"sets": 0})
@@ -192,10 +203,13 @@ servers = [
 try:
     for port in PORTS:
         wait_until_up(port)
+    begin_with_small_orders()
     ask_about_scattered_work()
     for design in DESIGNS:
         run(*design)
     ask_about_many_orders()
+    slow_reads = [route for route, seconds in slowest.items() if route.startswith("GET") and seconds > 5]
+    assert not slow_reads, slow_reads
 finally:
     for server in servers:
         server.terminate()
