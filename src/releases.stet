@@ -16,23 +16,36 @@ pub fn add_routes(edit router: http.Router<Bearer>) {
 }
 
 // An order's sets are numbered from 1.
-data ReleasedSet is Json, Row {
+data ReleasedSet is Json {
   number: Int,
   timber_batch_id: Int,
   finish_batch_id: Int,
   piece_ids: List<Int>,
 }
 
+data SavedSet is Row { number: Int, lot: Lot }
+data InSet is Row { id: Int, set_number: Int? }
+
+// The page's pieces are read all at once. In a subquery, Postgres may read the whole order for each
+// set.
 fn list_sets(inspector: Inspector, edit tx: Tx, id: Int, paging: Paging) -> Page<ReleasedSet> {
   _ = error.found(tx.find<Order>(access.orders(inspector), id))
-  rows: Rows<ReleasedSet> = """
-    select number, timber_batch_id, finish_batch_id,
-      array(select piece.id from {access.pieces(inspector)}
-        where piece.order_id = teak_set.order_id and piece.set_number = teak_set.number
-        order by piece.id) as piece_ids
-    from {access.sets(inspector)} where order_id = {id}
-    """
-  tx.page<ReleasedSet>(rows, "number", paging.page())
+  page = tx.page<SavedSet>(access.sets(inspector).where("order_id = {id}"), "number", paging.page())
+  numbers = page.items.map(set => set.number)
+  by_set = tx.all<InSet>("""
+    select id, set_number from {access.pieces(inspector)}
+    where order_id = {id} and set_number = any({numbers}) order by id
+    """)
+    .group_by(piece => piece.set_number)
+
+  items = page.items.map(set => ReleasedSet {
+    number: set.number,
+    timber_batch_id: set.lot.timber_batch_id,
+    finish_batch_id: set.lot.finish_batch_id,
+    piece_ids: (by_set.get(set.number) else panic("a set has its pieces")).map(piece => piece.id),
+  })
+
+  Page { items, next: page.next }
 }
 
 // A container may have room for only some of the sets. A null isn't taken to mean all of them.
