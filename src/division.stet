@@ -15,7 +15,14 @@ pub fn divide(pieces: Size, per_set: Int, workshops: Size) -> List<Int> {
     every b in result { a - b <= per_set }
   }
 
+  // No set's worth is split between two workshops.
+  claim result.count(share => share % per_set != 0) <= 1
+
+  // Those that are listed earlier get the larger shares.
+  claim every turn in 1..result.size { result[turn - 1] >= result[turn] }
+
   even_share = pieces / per_set / workshops * per_set
+  prove even_share % per_set == 0 and (even_share + per_set) % per_set == 0
   var left = pieces - even_share * workshops
 
   var shares = List<Int>()
@@ -24,6 +31,7 @@ pub fn divide(pieces: Size, per_set: Int, workshops: Size) -> List<Int> {
       and shares.sum() + left == pieces - even_share * (workshops - turn)
     invariant 0 <= left <= (workshops - turn) * per_set
     invariant every share in shares { even_share <= share <= even_share + per_set }
+    invariant shares.count(share => share % per_set != 0) <= if left == 0 { 1 } else { 0 }
 
     extra = min(left, per_set)
     shares.push(even_share + extra)
