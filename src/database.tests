@@ -60,6 +60,33 @@ test "the database refuses a set that's short, too large, mismatched or not orde
   })
 }
 
+test "the database refuses to move a piece to another order's set, or to another rate" {
+  with_server(() => {
+    coop = Coop(1)
+    other = helpers.place_order(1).int_at("id")
+    for kind in ["table", "chair"] {
+      _ = give_out(other, Work { kind, workshop_ids: [coop.bo.id] })
+    }
+
+    coop.inspect(coop.honey, coop.tables)
+    coop.inspect(coop.honey, helpers.ids_in(coop.bo.client.get("/pieces")))
+    for id in [coop.order, other] {
+      expect coordinator().post("/orders/{id}/releases", `{}`).status() == 201
+    }
+
+    // Chair 7 is of order 1 and assignment 2, and chair 14 is of order 2 and assignment 4.
+    with db.Pool = db.new_pool(), Db = test_db.of_scene() {
+      expect_refusal(
+        "piece_keeps_its_assignment",
+        """
+          update piece set order_id = 3 - order_id, assignment_id = 6 - assignment_id
+          where id in (7, 14)
+          """,
+      )
+    }
+  })
+}
+
 test "the database refuses to pay twice, for another's piece or for one that wasn't accepted" {
   with_server(() => {
     _ = set_up()
