@@ -72,7 +72,7 @@ A list returns `items`, up to `limit` of them. If it has a `next`, pass that as 
 **Checked by the database** at every write, and tested with writes that no route sends:
 - A released set has exactly its listed pieces, accepted and of its own batches. A piece is in at most one set, and stays there. An order never has more sets than it's for.
 - A piece is on at most one statement, its maker's, and only once it's accepted. A statement's total is the sum of its pieces' rates, and its payment is recorded once.
-- A piece is only accepted if a delivery has that verdict for it, recorded in the name of an account that isn't a workshop's. An acceptance isn't taken back, and no piece is deleted.
+- A piece is only accepted if a delivery has that verdict for it, recorded in the name of an account that isn't a workshop's. An acceptance isn't taken back, and no piece is deleted, or moved to another order, maker or rate.
 
 **Only tested:**
 - Against a plain model, over generated days with two orders, shared kinds, rework, withdrawals, resizes, extras and crashes: that a release sends every complete set, that every accepted piece is paid for at its rate whatever other workshops do, and what `/shortages` shows, including `outstanding`.

@@ -246,5 +246,11 @@ pub Migrations is db.Schema {
     ),
     // Otherwise a piece could be deleted, to swap it out of its set or off its statement.
     db_rules.on_delete("piece_is_kept", "piece", "false"),
+    // Its assignment settles its order, maker, kind and rate.
+    db_rules.on_update(
+      "piece_keeps_its_assignment",
+      "piece",
+      "new.assignment_id = old.assignment_id",
+    ),
   ]
 }
