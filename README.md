@@ -59,13 +59,13 @@ Each piece gets its number when it's assigned. Its status is `assigned`, `delive
 
 `/shortages` answers "which sets could this many more pieces free?". `sets` lists them, nearest first, each with its batches and what it's `missing`. One with no batches has to be made whole, in any one pair. `outstanding` says which workshops have such pieces in hand, and `ready` counts the sets that can go already.
 
-A list returns `items`, up to `limit` of them. If it has a `next`, pass that as `after`. A write that's repeated with the same `idempotency-key` header is done once, apart from making a token. When many writes collide, one may get 503 with nothing saved, and can be sent again.
+A list returns `items`, up to `limit` of them. If it has a `next`, pass that as `after`. A write that's repeated with the same `idempotency-key` header within a day is done once, apart from making a token. The repeat gets the first reply, or 409 `already_done` if that was over 1 MiB. Writes to the same order, delivery or pieces take turns.
 
 ## What's proved, checked and tested
 **Proved,** about the calculations, for every call that returns:
 - Each set that's assembled has the listed number of each kind of piece, all taken from the given stock, and all of one timber batch and one finish batch. No piece is in two sets, or twice in one. There are never more sets than are wanted, and there are only fewer when no pair of batches has the pieces for another.
-- The workshops' shares add up to the pieces being divided, and differ by at most one set's worth.
-- The shortages never come to more pieces than were asked about. Once those pieces are accepted, each listed set is complete, and its order wants it. No other choice of as many pieces, in any batches, frees more sets. An order's `ready` is the complete sets in its stock, up to those that it still wants.
+- The workshops' shares add up to the pieces being divided, and differ by at most one set's worth, with the larger ones first. All but at most one are whole sets' worth.
+- The shortages never come to more pieces than were asked about. Once all of those pieces are accepted, each listed set is complete, and its order wants it. No other choice of as many pieces, in any batches, frees more sets. An order's `ready` is the complete sets in its stock, up to those that it still wants.
 
 **The proofs stop** at `assemble`, `divide`, `best` and `ready`. Loading their inputs, and saving or sending their answers, is only tested. That no piece is used twice, and that the missing pieces complete their sets, is proved for inputs that list no piece, order, kind or pair of batches twice, which the tables' keys and the queries see to. Nothing about pay or access is proved.
 
@@ -77,5 +77,7 @@ A list returns `items`, up to `limit` of them. If it has a `next`, pass that as 
 **Only tested:**
 - Against a plain model, over generated days with two orders, shared kinds, rework, withdrawals, resizes, extras and crashes: that a release sends every complete set, that every accepted piece is paid for at its rate whatever other workshops do, and what `/shortages` shows, including `outstanding`.
 - Against a plain search, on up to 20 kinds and 2,000 pieces: that the shortages ask for no more pieces than they need, nearest set first.
-- Who may see and do what, on every route, and that no reply gives away a workshop's rate or pay to another or to an inspector, or its verdicts to another workshop.
-- Races, retries and the largest order.
+- Who may see and do what, on every route, and that no reply gives away a workshop's rate or the amount of its pay to another or to an inspector, or its verdicts to another workshop.
+- That a write is refused once its token has been replaced.
+- Races and retries, and that another workshop's late work never makes a statement or a release start again.
+- The largest order, and the shortages of thousands of orders. That script needs `psql`.

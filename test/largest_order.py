@@ -1,7 +1,7 @@
 #!/usr/bin/env python3
 """Takes the largest order from assignment to payment, on two copies of the built server that share
 a database. Both are asked at once to release the sets and to prepare each statement, while another
-workshop's rework goes on. Last, it asks for the shortages of thousands of small orders.
+workshop's rework goes on. It also asks for the shortages of scattered work and of thousands of orders.
 
 To try another design, pass a number of sets and then each part's count, as in `20000 1`."""
 import json
