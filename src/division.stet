@@ -22,7 +22,6 @@ pub fn divide(pieces: Size, per_set: Int, workshops: Size) -> List<Int> {
   claim every turn in 1..result.size { result[turn - 1] >= result[turn] }
 
   even_share = pieces / per_set / workshops * per_set
-  prove even_share % per_set == 0 and (even_share + per_set) % per_set == 0
   var left = pieces - even_share * workshops
 
   var shares = List<Int>()

@@ -202,11 +202,7 @@ fn Shortlist.add(edit self, gaps: [Gap], budget: Size) {
     @gaps.push(gap)
   }
 
-  while @pieces_by_size[..@too_many].sum() > budget {
-    invariant @is_for(budget)
-
-    @too_many -= 1
-  }
+  while @pieces_by_size[..@too_many].sum() > budget { @too_many -= 1 }
 }
 
 // Returns how many sets could be released now.

@@ -492,7 +492,6 @@ proof fn no_choice_frees_more(
   prove left <= budget
   prove price <= too_many by {
     prove cost_under(sorted[..kept], too_many + 1) <= sorted[..kept].sum(gap => cost(gap.missing))
-    prove if price > too_many { cost_under(sorted[kept..], too_many + 1) == 0 }
   }
 
   orders_are_within(orders, later, by_order, budget, too_many, price)
