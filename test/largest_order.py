@@ -4,47 +4,14 @@ a database. Both are asked at once to release the sets and to prepare each state
 workshop's rework goes on. It also asks for the shortages of scattered work and of thousands of orders.
 
 To try another design, pass a number of sets and then each part's count, as in `20000 1`."""
-import json
-import os
-import subprocess
 import sys
 import threading
-import time
-import urllib.error
-import urllib.request
 from concurrent.futures import ThreadPoolExecutor
 from contextlib import contextmanager
 
-TOKEN = "the-admin-token-for-this-script"
-PORTS = [int(os.environ["PORT"]), int(os.environ["PORT"]) + 1]
-RATE = 1_000_000_000
+from service import PORTS, RATE, call, deliver, listed, make, ok, open_workshop, place, print_slowest, serving, slowest, sql
+
 DESIGNS = [[int(arg) for arg in sys.argv[1:]]] if sys.argv[1:] else [[2857, 1, 6], [10_000, 1, 1]]
-slowest = {}
-
-
-def call(method, path, body=None, port=PORTS[0]):
-    data = None if body is None else json.dumps(body).encode()
-    headers = {"authorization": f"Bearer {TOKEN}", "content-type": "application/json"}
-    request = urllib.request.Request(f"http://127.0.0.1:{port}{path}", data, headers, method=method)
-    started = time.monotonic()
-    try:
-        reply = urllib.request.urlopen(request, timeout=60)
-    except urllib.error.HTTPError as refusal:
-        reply = refusal
-    text = reply.read()
-    route = method + " " + "".join(c for c in path.split("?")[0] if not c.isdigit())
-    slowest[route] = max(slowest.get(route, 0), time.monotonic() - started)
-    return reply.status, json.loads(text)
-
-
-def ok(method, path, body=None):
-    status, reply = call(method, path, body)
-    assert status in (200, 201), (method, path, status, reply)
-    return reply
-
-
-def sql(statements):
-    subprocess.run(["psql", "-Xq", os.environ["DATABASE_URL"], "-c", statements], check=True)
 
 
 def race(path, body):
@@ -53,30 +20,6 @@ def race(path, body):
         replies = sorted(pool.map(lambda port: call("POST", path, body, port), PORTS), key=lambda r: r[0])
     assert [status for status, _ in replies] == [201, 409], (path, str(replies)[-500:])
     return replies[0][1]
-
-
-def listed(path):
-    page = ok("GET", path)
-    items = page["items"]
-    while "next" in page:
-        page = ok("GET", f"{path}&after={page['next']}")
-        items += page["items"]
-    return items
-
-
-def wait_until_up(port):
-    for _ in range(300):
-        try:
-            return urllib.request.urlopen(f"http://127.0.0.1:{port}/healthz", timeout=5)
-        except OSError:
-            time.sleep(0.1)
-    sys.exit("the server didn't start")
-
-
-def deliver(ids, batches, accept):
-    delivery = ok("POST", "/deliveries", {"piece_ids": ids, **batches})
-    rework = [{"piece_id": id, "reason": "é" * 300} for id in ids]
-    ok("POST", f"/deliveries/{delivery['id']}/inspection", {"accepted": ids} if accept else {"rework": rework})
 
 
 @contextmanager
@@ -100,24 +43,6 @@ def beside_late_work(path, kind, batches):
             done.set()
         reworking.result()
     ok("POST", f"/assignments/{given['assignments'][0]['id']}/withdrawal", {})
-
-
-def open_workshop():
-    """Returns a new workshop, and a pair of batches for it."""
-    workshop = ok("POST", "/accounts", {"name": "Pak Slamet", "role": "workshop"})["id"]
-    batches = {
-        f"{kind}_batch_id": ok("POST", "/batches", {"kind": kind, "code": str(workshop)})["id"]
-        for kind in ["timber", "finish"]
-    }
-    return workshop, batches
-
-
-def make(order, kind, quantity, workshop, batches):
-    work = {"kind": kind, "workshop_ids": [workshop], "rate": RATE, "due_on": "2027-05-01", "quantity": quantity}
-    [given] = ok("POST", f"/orders/{order}/assignments", work)["assignments"]
-    ids = [piece["id"] for piece in listed(f"/pieces?assignment_id={given['id']}")]
-    for start in range(0, len(ids), 1000):
-        deliver(ids[start : start + 1000], batches, accept=True)
 
 
 def run(ordered, *per_set):
@@ -152,11 +77,6 @@ def run(ordered, *per_set):
     extra = ok("POST", f"{path}/assignments", {**work, "quantity": 20_000, "is_extra": True})
     withdrawn = ok("POST", f"/assignments/{extra['assignments'][0]['id']}/withdrawal", {})
     assert len(withdrawn["piece_ids"]) == 20_000
-
-
-def place(sets, **per_set):
-    parts = [{"kind": kind, "per_set": count} for kind, count in per_set.items()]
-    return ok("POST", "/orders", {"buyer": "Teak Huis", "due_on": "2027-06-01", "sets": sets, "parts": parts})["id"]
 
 
 def begin_with_small_orders():
@@ -196,23 +116,14 @@ def ask_about_many_orders():
         assert ok("GET", "/shortages?pieces=2000")["sets_freed"] == 2000
 
 
-servers = [
-    subprocess.Popen([os.environ["PROGRAM"]], env={**os.environ, "PORT": str(port), "ADMIN_TOKEN": TOKEN})
-    for port in PORTS
-]
 try:
-    for port in PORTS:
-        wait_until_up(port)
-    begin_with_small_orders()
-    ask_about_scattered_work()
-    for design in DESIGNS:
-        run(*design)
-    ask_about_many_orders()
+    with serving(PORTS):
+        begin_with_small_orders()
+        ask_about_scattered_work()
+        for design in DESIGNS:
+            run(*design)
+        ask_about_many_orders()
     slow_reads = [route for route, seconds in slowest.items() if route.startswith("GET") and seconds > 5]
     assert not slow_reads, slow_reads
 finally:
-    for server in servers:
-        server.terminate()
-        server.wait()
-    for route, seconds in slowest.items():
-        print(f"{seconds:6.2f} s  {route}")
+    print_slowest()
