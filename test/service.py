@@ -36,7 +36,8 @@ def ok(method, path, body=None):
 
 
 def sql(statements):
-    subprocess.run(["psql", "-Xq", os.environ["DATABASE_URL"], "-c", statements], check=True)
+    command = ["psql", "-XqAt", os.environ["DATABASE_URL"], "-c", statements]
+    return subprocess.run(command, check=True, stdout=subprocess.PIPE, text=True).stdout.strip()
 
 
 def listed(path):
