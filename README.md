@@ -3,7 +3,7 @@
 An HTTP service on Postgres for a furniture cooperative. It divides export orders among workshops, records deliveries and inspections, releases the sets whose pieces share a timber batch and a finish batch, and prepares each workshop's pay statement. It also shows the coordinator which few missing pieces would free the most sets.
 
 ## Running it
-`stet build` writes the program to tmp/main. It needs Postgres 14 or later at `DATABASE_URL`, and makes its own tables. `ADMIN_TOKEN` is the first coordinator's token, of 16 bytes or more. It signs in as account 1 until you change the setting and restart every copy, and no route ends it. It listens on `HOST` and `PORT` (127.0.0.1:8080), and `HOSTS` lists any names that it answers to. Several copies can share a database.
+`stet build` writes the program to tmp/main. It needs Postgres 14 or later at `DATABASE_URL`, and makes its own tables. `ADMIN_TOKEN` is the first coordinator's token, of 16 bytes or more. It signs in as account 1 until you change the setting and restart every copy, and no route ends it. It listens on `HOST` and `PORT` (127.0.0.1:8080), and `HOSTS` lists any names that it answers to. Several copies can share a database. To upgrade, stop them all first, since an older build may not fit the new tables.
 
 To try it on a development database:
 
@@ -80,4 +80,4 @@ A list returns `items`, up to `limit` of them. If it has a `next`, pass that as 
 - Who may see and do what, on every route, and that no reply gives away a workshop's rate or the amount of its pay to another or to an inspector, or its verdicts to another workshop.
 - That a write is refused once its token has been replaced.
 - Races and retries, and that another workshop's late work never makes a statement or a release start again.
-- The largest order, and the shortages of thousands of orders. That script needs `psql`.
+- The largest order, the shortages of thousands of orders, and that a new order's writes cost no more for what was paid before. Those scripts need `psql`.

@@ -188,7 +188,7 @@ pub type Pieces {}
 
 Pieces is tables.Shared {
   name = "piece"
-  fixed = ["assignment_id", "order_id", "workshop_id", "kind"]
+  fixed = ["assignment_id", "order_id", "workshop_id", "kind", "rate"]
 }
 
 pub fn pieces(_: Inspector) -> Rows<Pieces> { Pieces.rows().read_only() }

@@ -132,8 +132,8 @@ fn give(
     returning *
     """))
   tx.execute("""
-    insert into {access.new_pieces(coordinator)} (assignment_id, order_id, workshop_id, kind)
-    select {assignment.id}, {order_id}, {workshop_id}, {work.kind}
+    insert into {access.new_pieces(coordinator)} (assignment_id, order_id, workshop_id, kind, rate)
+    select {assignment.id}, {order_id}, {workshop_id}, {work.kind}, {work.rate}
     from generate_series(1, {quantity}::int)
     """)
   assignment

@@ -252,5 +252,31 @@ pub Migrations is db.Schema {
       "piece",
       "new.assignment_id = old.assignment_id",
     ),
+    // A rule is checked after a write to any table that it reads, and through a join that can mean
+    // adding up every statement. So a piece has its rate, which its foreign key keeps equal to its
+    // assignment's, and the rule reads only the pieces. An older build couldn't add a piece.
+    db.step(
+      "add_piece_rate",
+      """
+        alter table piece
+          add rate bigint,
+          drop constraint piece_assignment_id_order_id_workshop_id_kind_fkey;
+        update piece set rate = assignment.rate from assignment where assignment.id = assignment_id;
+        alter table assignment
+          drop constraint assignment_id_order_id_workshop_id_kind_key,
+          add constraint assignment_terms unique (id, order_id, workshop_id, kind, rate);
+        alter table piece
+          alter rate set not null,
+          add constraint matches_its_assignment
+            foreign key (assignment_id, order_id, workshop_id, kind, rate)
+            references assignment (id, order_id, workshop_id, kind, rate)
+        """,
+    ).block_rollback(),
+    db_rules.always(
+      "statement_adds_up_its_pieces",
+      "statement",
+      "total = (select sum(rate) from piece where statement_id = statement.id)",
+    ),
+    db_rules.drop("statement_adds_up"),
   ]
 }

@@ -7,6 +7,7 @@ import server/test_db
 import ./helpers {
   Coop, Work, coordinator, give_out, hand_in, prepare_statement, test_keys, with_server,
 }
+import ./main as server
 
 with scenarios, Keys, KeyChecks = test_keys()
 
@@ -79,7 +80,8 @@ test "the database refuses to move a piece to another order's set, or to another
       expect_refusal(
         "piece_keeps_its_assignment",
         """
-          update piece set order_id = 3 - order_id, assignment_id = 6 - assignment_id
+          update piece set order_id = 3 - order_id, assignment_id = 6 - assignment_id,
+            rate = 250000 - rate
           where id in (7, 14)
           """,
       )
@@ -105,7 +107,28 @@ test "the database refuses to pay twice, for another's piece or for one that was
           """,
       )
       expect_refusal("statement_is_paid_once", "update statement set paid_at = null")
-      expect_refusal("rate_is_final", "update assignment set rate = 1 where kind = 'table'")
+      expect_refusal(
+        "matches_its_assignment",
+        "update assignment set rate = 1 where kind = 'table'",
+      )
+      expect_refusal("matches_its_assignment", "update piece set rate = 1 where id = 12")
+      expect_refusal(
+        "rate_is_final",
+        """
+          with agreed as (update assignment set rate = 1 where kind = 'table')
+          update piece set rate = 1 where kind = 'table'
+          """,
+      )
+      expect_refusal(
+        "statement_adds_up",
+        """
+          with dropped as (delete from assignment where id = 2 returning *),
+            added as (
+              insert into assignment (id, order_id, workshop_id, kind, quantity, rate, due_on)
+              select id, order_id, workshop_id, kind, quantity, 1, due_on from dropped)
+          update piece set rate = 1 where assignment_id = 2
+          """,
+      )
       expect_refusal("piece_moves_in_order", "update piece set status = 'rework' where id = 12")
       expect_refusal("accepted_has_verdict", "update piece set status = 'accepted' where id = 13")
       expect_refusal(
@@ -142,8 +165,8 @@ test "the database only takes a piece as accepted on the verdict of one who isn'
         "accepted_has_verdict",
         """
           insert into piece
-            (assignment_id, order_id, workshop_id, kind, status, timber_batch_id, finish_batch_id)
-          values (2, 1, 3, 'chair', 'accepted', 1, 2)
+            (assignment_id, order_id, workshop_id, kind, rate, status, timber_batch_id, finish_batch_id)
+          values (2, 1, 3, 'chair', 150000, 'accepted', 1, 2)
           """,
       )
       _ = db.execute(accept_chair_13("accepted", inspector_id))
@@ -179,5 +202,32 @@ test "the database refuses to lose a piece, or to take one in twice or without i
       )
       expect_refusal("delivered_has_batches", "update piece set status = 'delivered' where id = 15")
     }
+  })
+}
+
+// Ann's two stools have different rates. Both are accepted, and the first is on a statement.
+const rows_without_rates: Sql = """
+  insert into account (name, role) values ('ann', 'workshop');
+  insert into batch (kind, code, code_key) values ('timber', 't', 't'), ('finish', 'f', 'f');
+  insert into export_order (buyer, due_on, sets) values ('Teak Huis', '2027-06-01', 2);
+  insert into order_part values (1, 0, 'stool', 1);
+  insert into assignment (order_id, workshop_id, kind, quantity, rate, due_on)
+    values (1, 2, 'stool', 1, 70, '2027-05-01'), (1, 2, 'stool', 1, 90, '2027-05-01');
+  insert into delivery (workshop_id, timber_batch_id, finish_batch_id, inspected_at, inspector_id)
+    values (2, 1, 2, now(), 1);
+  with prepared as (insert into statement (workshop_id, total) values (2, 70)),
+    judged as (
+      insert into delivery_line (delivery_id, piece_id, verdict)
+      values (1, 1, 'accepted'), (1, 2, 'accepted'))
+  insert into piece (
+    assignment_id, order_id, workshop_id, kind, status, timber_batch_id, finish_batch_id, statement_id)
+  values (1, 1, 2, 'stool', 'accepted', 1, 2, 1), (2, 1, 2, 'stool', 'accepted', 1, 2, null)
+  """
+
+test "pieces that were saved without a rate get their assignments', and are paid as before" {
+  test_db.run(server.main, Migrations.steps[..22], inserts: [rows_without_rates], () => {
+    expect coordinator().get("/statements/1").int_at("lines.0.amount") == 70
+    expect coordinator().post("/workshops/2/statements", "").int_at("total") == 90
+    expect coordinator().post("/orders/1/releases", `{}`).int_at("sets.size") == 2
   })
 }
