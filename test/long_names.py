@@ -1,0 +1,30 @@
+#!/usr/bin/env python3
+"""Asks for the shortages of the largest design with the longest names, and with all the stock that
+an order can have."""
+from service import RATE, deliver, listed, ok, open_workshop, place, print_slowest, serving
+
+KINDS = ["🪑" * 99 + chr(0x1F600 + at) for at in range(20)]
+
+
+def stock_in_40_pairs():
+    order = place(1000, **{kind: 1 for kind in KINDS})
+    for _ in range(40):
+        workshop, batches = open_workshop()
+        work = {"kind": KINDS[0], "workshop_ids": [workshop], "rate": RATE, "due_on": "2027-05-01"}
+        ok("POST", f"/orders/{order}/assignments", {**work, "quantity": 1000, "is_extra": True})
+        deliver([piece["id"] for piece in listed(f"/pieces?workshop_id={workshop}")], batches, accept=True)
+    return order
+
+
+def check_shortages(order):
+    for query, sets, pieces in [("", 1, 19), ("&pieces=2000", 105, 1995)]:
+        shown = ok("GET", f"/shortages?order_id={order}{query}")
+        assert (shown["sets_freed"], shown["pieces_missing"]) == (sets, pieces)
+        assert [one["missing"] for one in shown["sets"]] == sets * [[{"kind": kind, "count": 1} for kind in KINDS[1:]]]
+
+
+try:
+    with serving():
+        check_shortages(stock_in_40_pairs())
+finally:
+    print_slowest()
