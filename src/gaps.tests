@@ -154,6 +154,39 @@ test "the memory that the gaps take goes by the budget, however many orders ther
   expect tasks.isolated(limits, () => best(open, budget).sum(gap => gap.pieces())) == budget
 }
 
+// It has the longest names, and all the sets and stock that an order may have. Each lot has pieces
+// of one kind, so none has a complete set.
+fn order_at_the_limits(edit rng: random.Rng, id: Int, lots: Int) -> OpenOrder {
+  most_per_set = [1, 6, 100][rng.below(3)]
+  parts = List.filled_by(20 - rng.below([1, 19][rng.below(2)]), at => Part {
+    kind: "🪑".repeat(98) + at.zero_pad(2),
+    per_set: 1 + rng.below(most_per_set),
+  })
+
+  holdings = List.filled_by(lots, timber_batch_id => {
+    held = rng.below(parts.size)
+    Holding {
+      lot: Lot { timber_batch_id, finish_batch_id: 9 },
+      counts: List.filled_by(parts.size, at => if at == held { 40_000 / lots } else { 0 }),
+    }
+  })
+
+  OpenOrder { id, parts, unreleased: 20_000 / parts.sum(part => part.per_set), holdings }
+}
+
+test "the gaps of any orders within the limits take under a quarter of a request's memory" (
+  seed: u32,
+) {
+  set_time_limit(120s)
+  var rng = random.new(seed)
+  open = List.filled_by(1 + rng.below(3), id => {
+    order_at_the_limits(edit rng, id, [1, 40, 1_000, 40_000][rng.below(4)])
+  })
+
+  limits = tasks.Limits { memory: 64 << 20 }
+  expect tasks.isolated(limits, () => best(open, 2_000).size) > 0
+}
+
 test "a tie goes to the order that's listed first" {
   order = Drawn { desks: 1, chairs: 2, unreleased: 1, held: [0, 2, 0, 0] }
   expect best([order.open_order(7), order.open_order(3)], 1).map(gap => gap.order_id) == [7]
