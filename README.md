@@ -80,4 +80,4 @@ A list returns `items`, up to `limit` of them. If it has a `next`, pass that as 
 - Who may see and do what, on every route, and that no reply gives away a workshop's rate or the amount of its pay to another or to an inspector, or its verdicts to another workshop.
 - That a write is refused once its token has been replaced.
 - Races and retries, and that another workshop's late work never makes a statement or a release start again.
-- The largest order, the shortages of thousands of orders, and that a new order's writes cost no more for what was paid before. Those scripts need `psql`.
+- The largest order, the shortages of thousands of orders and of one with the most stock and the longest names, and that a new order's writes cost no more for what was paid before. Those scripts need `psql`.

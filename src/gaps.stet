@@ -5,7 +5,6 @@
 // are freed by completing those that lack the fewest.
 part proofs/gaps, proofs/most_sets
 
-import json { Json }
 import ./matching { Lot }
 import ./orders { Part, lists_each_kind_once }
 
@@ -15,7 +14,8 @@ pub data Holding { lot: Lot, counts: List<Size> }
 pub data OpenOrder { id: Int, parts: List<Part>, unreleased: Size, holdings: List<Holding> }
   where parts.size >= 1 and every holding in holdings { holding.counts.size == parts.size }
 
-pub data Missing is Json { kind: Text, count: Size }
+// It borrows the kind's name, since an order can have a gap for each of its pieces in stock.
+pub data Missing { kind: Str, count: Size }
 
 // What one set lacks. If it has no lot, it lacks everything, and can be made in any one lot.
 pub data Gap { order_id: Int, lot: Lot?, missing: List<Missing> }
@@ -192,6 +192,8 @@ fn Shortlist.new(budget: Size) -> Shortlist {
 }
 
 fn Shortlist.add(edit self, gaps: [Gap], budget: Size) {
+  from gaps
+
   proved require @is_for(budget) and every gap in gaps { cost(gap.missing) < @too_many }
   claim @is_for(budget) and @too_many <= old @too_many and identical(@gaps, old @gaps + gaps)
 
@@ -199,7 +201,7 @@ fn Shortlist.add(edit self, gaps: [Gap], budget: Size) {
     invariant @is_for(budget) and identical(@gaps, old @gaps + gaps[..at])
 
     @pieces_by_size[gap.pieces()] += gap.pieces()
-    @gaps.push(gap)
+    @gaps.push(copy gap)
   }
 
   while @pieces_by_size[..@too_many].sum() > budget { @too_many -= 1 }

@@ -7,7 +7,7 @@ import server/db { Tx }
 import server/http
 import server/verbs { Verbs }
 import ./access { Bearer, Coordinator, Orders }
-import ./gaps { Gap, Holding, Missing, OpenOrder }
+import ./gaps { Gap, Holding, OpenOrder }
 import ./matching { Lot }
 import ./orders { Order, Part, SetCount }
 import ./pieces { Status }
@@ -22,6 +22,8 @@ type Budget = Int where 1 <= it <= 2_000
 data Question is http.Query { pieces: Budget = 20, order_id: Int? = none }
 
 data Ready is Json { order_id: Int, sets: Int }
+
+data Missing is Json { kind: Text, count: Size }
 
 data NearlySet is Json {
   order_id: Int,
@@ -70,7 +72,7 @@ fn show_shortages(coordinator: Coordinator, edit tx: Tx, question: Question) -> 
       order_id: gap.order_id,
       timber_batch_id: gap.lot?.timber_batch_id,
       finish_batch_id: gap.lot?.finish_batch_id,
-      missing: gap.missing,
+      missing: gap.missing.map(missing => Missing { kind: missing.kind, count: missing.count }),
     }),
     outstanding: outstanding_for(edit tx, coordinator, best),
   }

@@ -1,7 +1,7 @@
 #!/usr/bin/env python3
 """Asks for the shortages of the largest design with the longest names, and with all the stock that
 an order can have."""
-from service import RATE, deliver, listed, ok, open_workshop, place, print_slowest, serving
+from service import RATE, deliver, listed, ok, open_workshop, place, print_slowest, serving, sql
 
 KINDS = ["🪑" * 99 + chr(0x1F600 + at) for at in range(20)]
 
@@ -16,6 +16,24 @@ def stock_in_40_pairs():
     return order
 
 
+def stock_in_40_000_pairs():
+    """That would take 80,000 requests, so each piece's delivery and verdict are written directly."""
+    order, (workshop, batches) = place(1000, **{kind: 1 for kind in KINDS}), open_workshop()
+    work = {"kind": KINDS[0], "workshop_ids": [workshop], "rate": RATE, "due_on": "2027-05-01"}
+    for _ in range(2):
+        ok("POST", f"/orders/{order}/assignments", {**work, "quantity": 20_000, "is_extra": True})
+    sql(f"""
+        create temporary table own as select id, {order} * 1000000 + id as number from piece where order_id = {order};
+        insert into batch (id, kind, code, code_key) select number, 'timber', number, number from own;
+        insert into delivery (id, workshop_id, timber_batch_id, finish_batch_id, inspected_at, inspector_id)
+          select number, {workshop}, number, {batches['finish_batch_id']}, now(), 1 from own;
+        insert into delivery_line (delivery_id, piece_id, verdict) select number, id, 'accepted' from own;
+        update piece set status = 'delivered', timber_batch_id = number, finish_batch_id = {batches['finish_batch_id']}
+          from own where piece.id = own.id;
+        update piece set status = 'accepted' where order_id = {order}""")
+    return order
+
+
 def check_shortages(order):
     for query, sets, pieces in [("", 1, 19), ("&pieces=2000", 105, 1995)]:
         shown = ok("GET", f"/shortages?order_id={order}{query}")
@@ -26,5 +44,6 @@ def check_shortages(order):
 try:
     with serving():
         check_shortages(stock_in_40_pairs())
+        check_shortages(stock_in_40_000_pairs())
 finally:
     print_slowest()
