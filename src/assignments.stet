@@ -44,7 +44,7 @@ fn list_assignments(user: User, filter: Filter, paging: Paging) -> Page<Assignme
 
 type Quantity = Int where 1 <= it <= max_pieces
 
-data Work is Json {
+data Work {
   kind: Name,
   workshop_ids: Ids,
   rate: Rate,
@@ -52,6 +52,8 @@ data Work is Json {
   quantity: Quantity? = none,  // If it's left out, all that the order still has to give out.
   is_extra: Bool = false,  // Allows more than that, to replace pieces whose batches don't match.
 }
+
+Work is Json { null_is_none = false }  // A blank in a form mustn't give out all that's left.
 
 data Assigned is Json { assignments: List<Assignment> }
 

@@ -48,6 +48,17 @@ test "work has to be one of the order's parts, and go to workshops" {
   })
 }
 
+test "a null quantity is refused, and gives out nothing" {
+  with_server(() => {
+    (ann, order) = (sign_up("ann", "workshop").id, place_order(1).int_at("id"))
+    path = "/orders/{order}/assignments"
+    work = `"kind":"chair","rate":150000,"due_on":"2027-05-01","workshop_ids":` + "[{ann}]"
+    expect coordinator().post(path, "\{{work},\"quantity\":null}").status() == 400
+    expect ids_in(coordinator().get("/pieces")).is_empty()
+    expect coordinator().post(path, "\{{work}}").int_at("assignments.0.quantity") == 6
+  })
+}
+
 test "extras have a limit too" {
   extra = Work {
     kind: "chair",
