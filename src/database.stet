@@ -278,5 +278,20 @@ pub Migrations is db.Schema {
       "total = (select sum(rate) from piece where statement_id = statement.id)",
     ),
     db_rules.drop("statement_adds_up"),
+    // A piece is written off if it has a reason. An older build would take it for stock.
+    db.step(
+      "add_write_off",
+      """
+        alter table piece
+          add write_off_reason text,
+          add constraint only_stock_is_written_off
+            check (write_off_reason is null or (status = 'accepted' and set_number is null))
+        """,
+    ).block_rollback(),
+    db_rules.on_update(
+      "write_off_is_final",
+      "piece",
+      "old.write_off_reason is null or new.write_off_reason = old.write_off_reason",
+    ),
   ]
 }

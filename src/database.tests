@@ -142,6 +142,45 @@ test "the database refuses to pay twice, for another's piece or for one that was
   })
 }
 
+test "the database keeps a piece that's written off out of every set, for good" {
+  with_server(() => {
+    coop = set_up()
+    coop.inspect(coop.honey, [13])
+    expect give_out(coop.order, Work {
+      kind: "chair",
+      workshop_ids: [coop.bo.id],
+      quantity: 2,
+      is_extra: true,
+    }).status() == 201
+
+    coop.inspect(coop.honey, [15])
+
+    with db.Pool = db.new_pool(), Db = test_db.of_scene() {
+      for id in [8, 16] {
+        expect_refusal(
+          "only_stock_is_written_off",
+          "update piece set write_off_reason = 'cracked' where id = {id}",
+        )
+      }
+
+      // But for chair 9, this would be a complete set.
+      _ = db.execute("update piece set write_off_reason = 'cracked' where id = 9")
+      expect_refusal(
+        "only_stock_is_written_off",
+        """
+          with counted as (update export_order set released = 2),
+            added as (
+              insert into teak_set (order_id, number, timber_batch_id, finish_batch_id)
+              values (1, 2, 1, 2))
+          update piece set set_number = 2 where id in (2, 9, 10, 11, 12, 13, 15)
+          """,
+      )
+      expect_refusal("write_off_is_final", "update piece set write_off_reason = null")
+      expect_refusal("write_off_is_final", "update piece set write_off_reason = 'wet' where id = 9")
+    }
+  })
+}
+
 // Chair 13 comes back from rework in delivery 5, which gets this verdict from this account.
 fn accept_chair_13(verdict: Str?, inspector_id: Int?) -> sql.Statement {
   """
