@@ -48,6 +48,7 @@ A caller sends a bearer token, and is a `workshop`, an `inspector` or a `coordin
 | `POST /deliveries` | `piece_ids`, `timber_batch_id`, `finish_batch_id` | workshop, inspector |
 | `GET /deliveries`, `/deliveries/:id` | `is_inspected?` | workshop, inspector |
 | `POST /deliveries/:id/inspection` | `accepted?`, `rework?` | inspector |
+| `POST /write-offs` | `piece_ids`, `reason` | |
 | `POST /orders/:id/releases` | `at_most?` (every complete set) | |
 | `GET /shortages` | `pieces?` (20), `order_id?` | |
 | `GET /workshops/:id/earnings` | None. It shows what no statement has yet | workshop |
@@ -56,6 +57,8 @@ A caller sends a bearer token, and is a `workshop`, an `inspector` or a `coordin
 | `POST /statements/:id/payment` | `reference` | |
 
 Each piece gets its number when it's assigned. Its status is `assigned`, `delivered`, `rework`, `accepted` or `withdrawn`. Rework comes back by the same route as a first delivery.
+
+A piece that's spoiled after it was accepted can be written off, until it's in a set. It stays `accepted` and is paid for, but has a `write_off_reason` and is no longer stock. Its replacement needs no `is_extra`.
 
 `/shortages` answers "which sets could this many more pieces free?". `sets` lists them, nearest first, each with its batches and what it's `missing`. One with no batches has to be made whole, in any one pair. `outstanding` says which workshops have such pieces in hand, and `ready` counts the sets that can go already.
 

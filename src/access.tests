@@ -7,7 +7,7 @@ import server/test_db
 import server/two_worlds
 import ./helpers {
   Coop, Pair, Work, coordinator, give_out, hand_in, ids_in, judge, place_order, prepare_statement,
-  register, sign_up, test_keys, with_server,
+  register, sign_up, spoil, test_keys, with_server,
 }
 
 with scenarios, Keys, KeyChecks = test_keys()
@@ -48,6 +48,7 @@ fn set_up_workshop(name: Str) -> Customer {
   _ = coordinator()
     .post("/assignments/{assignment}/withdrawal", json.object().put("piece_ids", late).finish())
 
+  _ = spoil(stools[1..2], "cracked by {name}")
   _ = own.get("/workshops/{workshop.id}/earnings")
   for list in ["/pieces", "/assignments", "/deliveries", "/statements"] {
     _ = own.get("{list}?after={own.get("{list}?limit=1").text_at("next")}")
@@ -62,6 +63,7 @@ fn set_up_workshop(name: Str) -> Customer {
       "/orders/*",
       "POST /assignments/:id/withdrawal",
       "POST /deliveries/:id/inspection",
+      "POST /write-offs",
       "POST /workshops/:id/statements",
       "POST /statements/:id/payment",
       "/shortages",
@@ -174,6 +176,7 @@ table Write   | role: Str     | route: Str                       | body: Str {
   withdraw    | "coordinator" | "POST /assignments/2/withdrawal" | `{"piece_ids":[21]}`
   deliver     | "workshop"    | "POST /deliveries"               | last_chair
   inspect     | "inspector"   | "POST /deliveries/4/inspection"  | `{"accepted":[6,7]}`
+  write_off   | "coordinator" | "POST /write-offs"               | `{"piece_ids":[4],"reason":"cracked"}`
   release     | "coordinator" | "POST /orders/1/releases"        | `{"at_most":1}`
   prepare     | "coordinator" | "POST /workshops/3/statements"   | `{    }`
   pay         | "coordinator" | "POST /statements/1/payment"     | `{"reference":"cash"}`

@@ -85,13 +85,14 @@ fn check_workshops(edit tx: Tx, coordinator: Coordinator, ids: [Int]) {
   }
 }
 
-// How many of an order's pieces are with workshops or were accepted.
+// How many of an order's pieces are with workshops, or were accepted and haven't been written off.
 data Given is Row { of_kind: Size, in_all: Size }
 
 fn given_out(edit tx: Tx, coordinator: Coordinator, order_id: Int, part: Part) -> Given {
   row.required(tx.one<Given>("""
     select count(*) filter (where kind = {part.kind}) as of_kind, count(*) as in_all
-    from {access.all_pieces(coordinator)} where order_id = {order_id} and status <> 'withdrawn'
+    from {access.all_pieces(coordinator)}
+    where order_id = {order_id} and status <> 'withdrawn' and write_off_reason is null
     """))
 }
 

@@ -75,7 +75,7 @@ pub fn hand_in(client: TestClient, piece_ids: [Int], batches: Pair) -> Reply {
 }
 
 // Where most scenes begin: an order for sets of a table and six chairs, with all of the tables
-// assigned to Ann and all of the chairs to Bo.
+// assigned to Ann and all of the chairs to Bo, or else to Ann too.
 pub data Coop {
   ann: Account,
   bo: Account,
@@ -91,19 +91,20 @@ pub data Coop {
 pub const table_rate = 900_000
 pub const chair_rate = 150_000
 
-pub fn Coop.new(sets: Int) -> Coop {
+pub fn Coop.new(sets: Int, has_one_maker: Bool = false) -> Coop {
   (ann, bo) = (sign_up("ann", "workshop"), sign_up("bo", "workshop"))
   order = place_order(sets).int_at("id")
   _ = give_out(order, Work { kind: "table", workshop_ids: [ann.id], rate: table_rate })
-  _ = give_out(order, Work { kind: "chair", workshop_ids: [bo.id], rate: chair_rate })
+  chair_maker = if has_one_maker { ann.id } else { bo.id }
+  _ = give_out(order, Work { kind: "chair", workshop_ids: [chair_maker], rate: chair_rate })
   honey = Pair {
     timber: register("timber", "T1").int_at("id"),
     finish: register("finish", "F1").int_at("id"),
   }
 
   Coop {
-    tables: ids_in(ann.client.get("/pieces")),
-    chairs: ids_in(bo.client.get("/pieces")),
+    tables: ids_in(coordinator().get("/pieces?assignment_id=1")),
+    chairs: ids_in(coordinator().get("/pieces?assignment_id=2")),
     ann,
     bo,
     inspector: sign_up("ika", "inspector").client,
@@ -130,6 +131,11 @@ pub fn Coop.inspect(self, batches: Pair, accepted: [Int], rework: [Int] = []) {
 
 pub fn Coop.release(self, body: Str = `{}`) -> Reply {
   coordinator().post("/orders/{@order}/releases", body)
+}
+
+pub fn spoil(piece_ids: [Int], reason: Str = "cracked") -> Reply {
+  body = json.object().put("piece_ids", piece_ids).put("reason", reason).finish()
+  coordinator().post("/write-offs", body)
 }
 
 pub fn prepare_statement(workshop: Account) -> Reply {

@@ -1,13 +1,13 @@
 // An inspector accepts some of a delivery's pieces, and sends the others back for rework.
 import error
 import json { Json }
-import unicode
 import server/db { Tx }
 import server/http { Created }
 import server/row
 import server/verbs { Verbs }
 import ./access { Bearer, Inspector }
 import ./deliveries { Delivery, DeliveryView }
+import ./inputs { Reason }
 
 pub fn add_routes(edit router: http.Router<Bearer>) {
   // There's room for the longest reason on each piece of the largest delivery.
@@ -15,10 +15,6 @@ pub fn add_routes(edit router: http.Router<Bearer>) {
     group.change("POST /deliveries/:id/inspection", inspect)
   })
 }
-
-type Reason = Text
-  where it.char_count() <= 300 and not unicode.trim(it).is_empty(),
-    "must have 1 to 300 characters, and not be blank"
 
 data Rework is Json { piece_id: Int, reason: Reason }
 

@@ -23,6 +23,7 @@ import ./deliveries
 import ./pieces
 import ./assignments
 import ./orders
+import ./write_offs
 
 fn add_routes(edit router: http.Router<Bearer>) {
   accounts.add_routes(edit router)
@@ -32,6 +33,7 @@ fn add_routes(edit router: http.Router<Bearer>) {
   pieces.add_routes(edit router)
   deliveries.add_routes(edit router)
   inspections.add_routes(edit router)
+  write_offs.add_routes(edit router)
   releases.add_routes(edit router)
   statements.add_routes(edit router)
   shortages.add_routes(edit router)

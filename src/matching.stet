@@ -5,7 +5,7 @@ import ./orders { Part, lists_each_kind_once }
 // Two pieces match if they're of the same lot.
 pub data Lot is Row { timber_batch_id: Int, finish_batch_id: Int }
 
-// A piece that has been accepted, and isn't in a set yet.
+// A piece that has been accepted, and is neither in a set nor written off.
 pub data Stocked is Row { id: Int, kind: Text, lot: Lot }
 
 // It has a pile for each of the order's parts, such as one of a table and one of six chairs.

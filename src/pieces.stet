@@ -5,7 +5,7 @@ import sql { Row }
 import server/db { Page }
 import server/http
 import server/verbs { Verbs }
-import ./access { Bearer, User }
+import ./access { Bearer, Pieces, User }
 import ./inputs { Paging }
 
 pub fn add_routes(edit router: http.Router<Bearer>) { router.read("GET /pieces", list_pieces) }
@@ -26,6 +26,12 @@ pub data Piece is Json, Row {
   finish_batch_id: Int?,
   set_number: Int?,
   statement_id: Int?,
+  write_off_reason: Text?,  // A piece that's written off is still accepted.
+}
+
+// The pieces that a set could be made from.
+pub fn in_stock() -> sql.Fragment<Pieces> {
+  "status = 'accepted' and set_number is null and write_off_reason is null"
 }
 
 pub fn check_at_workshop(piece: Piece) {

@@ -9,6 +9,7 @@ import ./access { Bearer, Coordinator, Inspector }
 import ./inputs { Paging }
 import ./matching { Lot, Stocked, TeakSet }
 import ./orders { Order, OrderedSets }
+import ./pieces
 
 pub fn add_routes(edit router: http.Router<Bearer>) {
   router.query("GET /orders/:id/sets", list_sets)
@@ -62,10 +63,10 @@ fn release(coordinator: Coordinator, edit tx: Tx, id: Int, wanted: Release) -> C
 
   parts = orders.parts_of(edit tx, access.all_order_parts(coordinator).read_only(), id)
 
-  // Only a release takes from the stock, and this one has locked the order.
+  // Only a release or a write-off takes from the stock, and each locks the order first.
   stock = tx.all<Stocked>("""
     select id, kind, timber_batch_id, finish_batch_id from {access.all_pieces(coordinator)}
-    where order_id = {id} and status = 'accepted' and set_number is null order by id
+    where order_id = {id} and {pieces.in_stock()} order by id
     """)
 
   unreleased = order.sets - order.released
@@ -104,9 +105,9 @@ fn save(edit tx: Tx, coordinator: Coordinator, order_id: Int, sets: [ReleasedSet
   // width_bucket finds an id's place among the sorted ids.
   placed = sets.flat_map(set => set.piece_ids.map(id => (id, set.number))).sorted()
   (ids, numbers) = (placed.map(((id, _)) => id), placed.map(((_, number)) => number))
-  pieces = access.lock_pieces(edit tx, coordinator.user, "id = any({ids})")
+  locked = access.lock_pieces(edit tx, coordinator.user, "id = any({ids})")
   tx.execute(
-    "update {pieces} set set_number = ({numbers}::bigint[])[width_bucket(id, {ids}::bigint[])]"
+    "update {locked} set set_number = ({numbers}::bigint[])[width_bucket(id, {ids}::bigint[])]"
   )
   tx.execute("""
     update {access.all_orders(coordinator)} set released = released + {sets.size} where id = {order_id}

@@ -95,7 +95,7 @@ fn open_orders(edit tx: Tx, coordinator: Coordinator, rows: Rows<Orders>) -> Lis
   stock = tx.all<Tally>("""
     select order_id, timber_batch_id, finish_batch_id, kind, count(*) as count
     from {access.all_pieces(coordinator)}
-    where order_id = any({ids}) and status = 'accepted' and set_number is null
+    where order_id = any({ids}) and {pieces.in_stock()}
     group by order_id, timber_batch_id, finish_batch_id, kind
     order by timber_batch_id, finish_batch_id
     """)

@@ -1,0 +1,104 @@
+import keys { KeyChecks }
+import server/scenarios { Reply }
+import ./helpers {
+  Coop, Work, chair_rate, coordinator, give_out, hand_in, ids_in, place_order, prepare_statement,
+  register, sign_up, spoil, table_rate, test_keys, with_server,
+}
+
+with scenarios, Keys, KeyChecks = test_keys()
+
+// An order for one set, whose table is piece 1 and whose chairs are 2 to 7. Ann made them all, and
+// all are accepted in the same batches.
+fn one_set_in_stock() -> Coop {
+  coop = Coop(1, has_one_maker: true)
+  coop.inspect(coop.honey, [1, 2, 3, 4, 5, 6, 7])
+  coop
+}
+
+fn written_off() -> List<Int> {
+  json.decode<List<pieces.Piece>>(coordinator().get("/pieces").json_at("items"))
+    .filter(piece => piece.write_off_reason is not none)
+    .map(piece => piece.id)
+}
+
+fn is_not_in_stock(reply: Reply) -> Bool {
+  reply.status() == 409 and reply.text_at("code") == "not_in_stock"
+}
+
+test "a piece that's written off is paid for but isn't stock, and its replacement is paid for too" {
+  with_server(() => {
+    coop = one_set_in_stock()
+    reply = spoil([3], "cracked leg")
+    expect reply.status() == 201 and reply.body == `{"piece_ids":[3]}`
+    for client in [coop.ann.client, coop.inspector, coordinator()] {
+      shown = client.get("/pieces")
+      expect shown.text_at("items.2.status") == "accepted"
+      expect shown.text_at("items.2.write_off_reason") == "cracked leg"
+      expect shown.body.count("write_off_reason") == 1
+    }
+
+    shortages = coordinator().get("/shortages")
+    expect shortages.int_at("ready.size") == 0 and shortages.int_at("sets.size") == 1
+    expect shortages.json_at("sets.0.missing") == `[{"kind":"chair","count":1}]`
+    expect coop.release().text_at("code") == "no_complete_set"
+    expect prepare_statement(coop.ann).int_at("total") == 1_800_000
+
+    again = Work { kind: "chair", workshop_ids: [coop.ann.id], rate: chair_rate }
+    expect give_out(coop.order, again).int_at("assignments.0.quantity") == 1
+    coop.inspect(coop.honey, [8])
+    expect coop.release().json_at("sets.0.piece_ids") == "[1,2,4,5,6,7,8]"
+    expect prepare_statement(coop.ann).int_at("total") == 150_000
+  })
+}
+
+test "a statement that has been paid reads as before, once its pieces are written off" {
+  with_server(() => {
+    coop = one_set_in_stock()
+    expect prepare_statement(coop.ann).int_at("total") == 1_800_000
+    expect coordinator().post("/statements/1/payment", `{"reference":"BRI 1"}`).status() == 201
+    before = coop.ann.client.get("/statements/1").body
+
+    reply = spoil([7, 1])
+    expect reply.status() == 201 and reply.json_at("piece_ids") == "[1,7]"
+    expect coop.ann.client.get("/statements/1").body == before
+    expect coop.ann.client.get("/workshops/{coop.ann.id}/earnings").int_at("total") == 0
+  })
+}
+
+test "a write-off that's refused changes no piece" {
+  with_server(() => {
+    coop = one_set_in_stock()
+    for client in [coop.ann.client, coop.inspector] {
+      expect client.post("/write-offs", `{"piece_ids":[2],"reason":"cracked"}`).status() == 403
+    }
+
+    for reason in [Text(""), " \n", "é".repeat(301)] { expect spoil([2], reason).status() == 400 }
+    wrong: List<List<Int>> = [[], [2, 2], List.filled_by(1_001, at => at + 1)]
+    for ids in wrong { expect spoil(ids).status() == 400 }
+    expect spoil([2, 999]).status() == 404
+
+    expect spoil([3], "é".repeat(300)).status() == 201
+    expect is_not_in_stock(spoil([2, 3]))
+    expect spoil([3, 999]).status() == 404
+
+    // Piece 8 is assigned, 9 is delivered, 10 is in rework and 11 is withdrawn.
+    extra = Work { kind: "chair", workshop_ids: [coop.ann.id], quantity: 4, is_extra: true }
+    expect give_out(coop.order, extra).status() == 201
+    expect hand_in(coop.ann.client, [9], coop.honey).status() == 201
+    coop.inspect(coop.honey, [], rework: [10])
+    expect coordinator().post("/assignments/3/withdrawal", `{"piece_ids":[11]}`).status() == 200
+    for id in 8..=11 {
+      expect is_not_in_stock(spoil([id])) and is_not_in_stock(spoil([2, id]))
+    }
+
+    expect written_off() == [3]
+    expect spoil([2]).status() == 201
+  })
+}
+
+test "a piece that's in a set can't be written off" {
+  with_server(() => {
+    expect one_set_in_stock().release().status() == 201
+    expect is_not_in_stock(spoil([2])) and written_off().is_empty()
+  })
+}
