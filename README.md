@@ -78,7 +78,7 @@ A list returns `items`, up to `limit` of them. If it has a `next`, pass that as 
 - A piece is only accepted if a delivery has that verdict for it, recorded in the name of an account that isn't a workshop's. An acceptance isn't taken back, and no piece is deleted, or moved to another order, maker or rate.
 
 **Only tested:**
-- Against a plain model, over generated days with two orders, shared kinds, rework, withdrawals, resizes, extras and crashes: that a release sends every complete set, that every accepted piece is paid for at its rate whatever other workshops do, and what `/shortages` shows, including `outstanding`.
+- Against a plain model, over generated days with two orders, shared kinds, rework, withdrawals, write-offs, resizes, extras and crashes: that a release sends every complete set, that every accepted piece is paid for at its rate whatever other workshops do, and what `/shortages` shows, including `outstanding`.
 - Against a plain search, on up to 20 kinds and 2,000 pieces: that the shortages ask for no more pieces than they need, nearest set first.
 - Who may see and do what, on every route, and that no reply gives away a workshop's rate or the amount of its pay to another or to an inspector, or its verdicts to another workshop.
 - That a write is refused once its token has been replaced.

@@ -5,7 +5,7 @@ import random { Rng }
 import server/scenarios { Reply, TestClient, kill, start }
 import ./helpers {
   Account, Pair, Work, coordinator, give_out, hand_in, judge, place_order, prepare_statement,
-  register, sign_up, test_keys, with_server,
+  register, sign_up, spoil, test_keys, with_server,
 }
 import ./model { Model, Order, Part, Piece, Statement, Status }
 import ./plain_search { Stock }
@@ -152,6 +152,17 @@ fn Day.inspect_all(edit self, rework_percent: Int) {
   }
 }
 
+// Writes off a few pieces of any orders and workshops. Now and then, one isn't in stock.
+fn Day.write_off(edit self) {
+  var chosen = @model.pieces.filter(piece => piece.is_in_stock())
+  @rng.shuffle(edit chosen)
+  var ids = chosen.first_items(1 + @rng.below(3)).map(piece => piece.id)
+  if ids.is_empty() or @rng.below(4) == 0 { ids.push_unique(pick(edit @rng, @model.pieces).id) }
+
+  reason = "crack {@rng.below(1_000)}"
+  expect_outcome(spoil(ids, reason), @model.write_off(ids, reason), 201)
+}
+
 data Shipped is Json {
   number: Int,
   timber_batch_id: Int,
@@ -195,6 +206,7 @@ table Action    | weight: Int {
   deliver_some  | 3
   deliver_a_set | 6
   inspect_all   | 6
+  write_off     | 3
   release       | 3
   prepare       | 3
   pay           | 2
@@ -209,6 +221,7 @@ fn Day.act(edit self) {
     :deliver_some => @deliver_some()
     :deliver_a_set => @deliver_a_set(@any_order(), @any_pair())
     :inspect_all => @inspect_all(pick(edit @rng, [0, 15, 50]))
+    :write_off => @write_off()
     :release => @release(@any_order().id, pick(edit @rng, [none, some(1), some(2)]))
     :prepare => @prepare(pick(edit @rng, @workshops))
     :pay => @pay()
@@ -363,5 +376,7 @@ test "work, sets, shortages and pay agree with a plain model" (seed: u32) {
     }
 
     expect coordinator().get("/shortages").int_at("ready.size") == 0
+    expect items_of<Piece>(coordinator(), "/pieces")
+      .all(piece => piece.write_off_reason is none or piece.set_number is none)
   })
 }

@@ -21,9 +21,14 @@ pub data Piece is Json {
   finish_batch_id: Int? = none,
   set_number: Int? = none,
   statement_id: Int? = none,
+  write_off_reason: Text? = none,
 }
 
 pub fn Piece.is_at_workshop(self) -> Bool { @status is :assigned | :rework }
+
+pub fn Piece.is_in_stock(self) -> Bool {
+  @status == :accepted and @set_number is none and @write_off_reason is none
+}
 
 pub fn Piece.is_of(self, pair: Pair) -> Bool {
   @timber_batch_id == some(pair.timber) and @finish_batch_id == some(pair.finish)
@@ -58,7 +63,8 @@ pub fn Model.give_out(edit self, order_id: Int, work: Work) -> Bool {
   order = @orders[order_id - 1]
   per_set = order.parts.sum(part => if part.kind == work.kind { part.per_set } else { 0 })
   left = order.sets * per_set - @pieces.count(piece => {
-    piece.order_id == order_id and piece.kind == work.kind and piece.status != :withdrawn
+    is_gone = piece.status == :withdrawn or piece.write_off_reason is not none
+    piece.order_id == order_id and piece.kind == work.kind and not is_gone
   })
 
   quantity = work.quantity else left
@@ -108,12 +114,18 @@ pub fn Model.inspect(edit self, accepted: [Int], rework: [Int]) {
   for id in rework { @pieces[id - 1].status = :rework }
 }
 
+pub fn Model.write_off(edit self, ids: [Int], reason: Str) -> Bool {
+  if not ids.all(id => @pieces[id - 1].is_in_stock()) { return false }
+  for id in ids { @pieces[id - 1].write_off_reason = Text(reason) }
+  true
+}
+
 // ## Sets
 
-// Returns the ids of the order's accepted pieces that aren't in a set, lowest first.
+// Returns the ids of the order's pieces in stock, lowest first.
 pub fn Model.stock(self, order_id: Int, pair: Pair, kind: Str) -> List<Int> {
   @pieces
-    .filter(piece => piece.status == :accepted and piece.set_number is none)
+    .filter(piece => piece.is_in_stock())
     .filter(piece => piece.order_id == order_id and piece.kind == kind and piece.is_of(pair))
     .map(piece => piece.id)
 }
