@@ -108,7 +108,7 @@ fn all_rows() -> List<List<List<Text?>>> {
   ]
 }
 
-// What neither an inspection nor a withdrawal may change, given the pieces that it names.
+// What no inspection, withdrawal or write-off may change, given the pieces that it names.
 fn rows_apart_from(piece_ids: [Int]) -> List<List<List<Text?>>> {
   [
     test_db.rows("select * from piece where id <> all({piece_ids}) order by id"),
@@ -127,7 +127,8 @@ fn start_work(coop: Coop) -> Int {
   hand_in(coop.bo.client, coop.chairs[2..4], coop.honey).int_at("id")
 }
 
-// The test above can't run its queries around this route or the next, since each only works once.
+// The test above can't run its queries around this route or the next two, since each only works
+// once.
 test "no workshop can inspect, and an inspection changes no other piece and no pay" {
   with_server(() => {
     coop = Coop(3)
@@ -162,6 +163,23 @@ test "only a coordinator can withdraw, and that changes no other piece and no pa
 
     expect coordinator().post(path, body).json_at("piece_ids") == json.encode(in_hand)
     expect all_rows() != before and rows_apart_from(in_hand) == others
+  })
+}
+
+test "only a coordinator can write off, and that changes no other piece and no pay" {
+  with_server(() => {
+    coop = Coop(3)
+    _ = start_work(coop)
+    spoiled = coop.chairs[..1]
+    body = json.object().put("piece_ids", spoiled).put("reason", "cracked leg").finish()
+    (before, others) = (all_rows(), rows_apart_from(spoiled))
+    for client in [coop.bo.client, coop.ann.client, coop.inspector] {
+      expect client.post("/write-offs", body).status() == 403
+      expect all_rows() == before
+    }
+
+    expect coordinator().post("/write-offs", body).status() == 201
+    expect all_rows() != before and rows_apart_from(spoiled) == others
   })
 }
 
@@ -252,6 +270,16 @@ test "a workshop can't tell how another's piece was judged" {
 
     // Handing in another's piece is refused in the same words, whatever has become of it.
     expect hand_in(coop.bo.client, coop.tables, coop.honey).status() == 404
+  })
+}
+
+test "a workshop can't tell that another's piece was written off" {
+  set_time_limit(10m)
+  two_worlds.run(with_server, worlds => {
+    coop = Coop(1)
+    coop.inspect(coop.honey, coop.chairs)
+    coop.inspect(coop.honey, coop.tables)
+    _ = worlds.secretly(owner: coop.ann.client, [coop.bo.client], () => spoil(coop.tables))
   })
 }
 

@@ -1,4 +1,5 @@
 import keys { KeyChecks }
+import tasks
 import server/scenarios { Reply }
 import ./helpers {
   Coop, Work, chair_rate, coordinator, give_out, hand_in, ids_in, place_order, prepare_statement,
@@ -100,5 +101,60 @@ test "a piece that's in a set can't be written off" {
   with_server(() => {
     expect one_set_in_stock().release().status() == 201
     expect is_not_in_stock(spoil([2])) and written_off().is_empty()
+  })
+}
+
+test "of a write-off and a release at once, the answers are as if one came first" {
+  set_time_limit(5m)
+  with_server(() => {
+    (coop, has_a_spare) = (one_set_in_stock(), each(false, true))
+    if has_a_spare {
+      spare = Work { kind: "chair", workshop_ids: [coop.bo.id], quantity: 1, is_extra: true }
+      expect give_out(coop.order, spare).status() == 201
+      coop.inspect(coop.honey, [8])
+    }
+
+    (spoiled, released) =
+      simulate(only: [], () => { tasks.all(() => spoil([2]), () => coop.release()) })
+
+    if spoiled.status() != 201 {
+      expect is_not_in_stock(spoiled) and written_off().is_empty()
+      expect released.json_at("sets.0.piece_ids") == "[1,2,3,4,5,6,7]"
+    } else if has_a_spare {
+      expect written_off() == [2] and released.json_at("sets.0.piece_ids") == "[1,3,4,5,6,7,8]"
+    } else {
+      expect written_off() == [2] and released.text_at("code") == "no_complete_set"
+    }
+  })
+}
+
+test "of two write-offs at once that share a piece, just one stands, across orders and workshops" {
+  with_server(() => {
+    coop = one_set_in_stock()
+    other = place_order(1).int_at("id")
+    expect give_out(other, Work { kind: "chair", workshop_ids: [coop.bo.id] }).status() == 201
+    coop.inspect(coop.dark, [8, 9])
+
+    (first, second) =
+      simulate(only: [], () => { tasks.all(() => spoil([2, 3, 8]), () => spoil([9, 4, 3])) })
+
+    if first.status() == 201 {
+      expect is_not_in_stock(second) and written_off() == [2, 3, 8]
+    } else {
+      expect is_not_in_stock(first) and second.status() == 201 and written_off() == [3, 4, 9]
+    }
+  })
+}
+
+test "a piece that's written off while a statement is prepared is on that statement" {
+  with_server(() => {
+    coop = one_set_in_stock()
+    (spoiled, statement) = simulate(only: [], () => {
+      tasks.all(() => spoil([7, 1]), () => prepare_statement(coop.ann))
+    })
+
+    expect spoiled.status() == 201 and written_off() == [1, 7]
+    expect statement.int_at("total") == 1_800_000
+    expect prepare_statement(coop.ann).text_at("code") == "nothing_to_pay"
   })
 }
