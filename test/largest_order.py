@@ -1,7 +1,8 @@
 #!/usr/bin/env python3
 """Takes the largest order from assignment to payment, on two copies of the built server that share
 a database. Both are asked at once to release the sets and to prepare each statement, while another
-workshop's rework goes on. It also asks for the shortages of scattered work and of thousands of orders.
+workshop's rework goes on, and then to write off the same spares. It also asks for the shortages of
+scattered work and of thousands of orders.
 
 To try another design, pass a number of sets and then each part's count, as in `20000 1`."""
 import sys
@@ -45,6 +46,17 @@ def beside_late_work(path, kind, batches):
     ok("POST", f"/assignments/{given['assignments'][0]['id']}/withdrawal", {})
 
 
+def write_off_spares(path, work, batches):
+    """It's the largest write-off, with the longest reason."""
+    [given] = ok("POST", f"{path}/assignments", {**work, "quantity": 1000, "is_extra": True})["assignments"]
+    ids = [piece["id"] for piece in listed(f"/pieces?assignment_id={given['id']}")]
+    deliver(ids, batches, accept=True)
+    reason = "🪑" * 300
+    assert race("/write-offs", {"piece_ids": ids[::-1], "reason": reason}) == {"piece_ids": ids}
+    shown = listed(f"/pieces?limit=1000&assignment_id={given['id']}")
+    assert [piece["write_off_reason"] for piece in shown] == [reason] * 1000
+
+
 def run(ordered, *per_set):
     workshop, batches = open_workshop()
     parts = [{"kind": f"part {at}", "per_set": count} for at, count in enumerate(per_set)]
@@ -74,6 +86,9 @@ def run(ordered, *per_set):
     assert ok("GET", f"/statements/{statement['id']}") == statement
     race(f"/statements/{statement['id']}/payment", {"reference": "BRI 1"})
 
+    write_off_spares(path, work, batches)
+
+    # Those don't count toward the order's limit.
     extra = ok("POST", f"{path}/assignments", {**work, "quantity": 20_000, "is_extra": True})
     withdrawn = ok("POST", f"/assignments/{extra['assignments'][0]['id']}/withdrawal", {})
     assert len(withdrawn["piece_ids"]) == 20_000

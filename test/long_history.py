@@ -10,7 +10,7 @@ import time
 
 from service import RATE, deliver, listed, make, ok, open_workshop, place, serving, sql
 
-CHAIRS_EACH = 4  # two for a set, and two that are withdrawn
+CHAIRS_EACH = 4  # two for a set, one that's written off and one that's withdrawn
 READS_PER_PIECE = 40  # It takes about 20.
 rng = random.Random(sys.argv[1] if sys.argv[1:] else 0)
 
@@ -31,7 +31,8 @@ def take_an_order_through(workshops, batches):
     for given in ok("POST", f"/orders/{order}/assignments", work)["assignments"]:
         ids = [piece["id"] for piece in listed(f"/pieces?assignment_id={given['id']}")]
         deliver(ids[:2], batches, accept=False)
-        deliver(ids[:2], batches, accept=True)
+        deliver(ids[:3], batches, accept=True)
+        ok("POST", "/write-offs", {"piece_ids": ids[:1], "reason": "cracked"})
         ok("POST", f"/assignments/{given['id']}/withdrawal", {})
         ok("POST", f"/orders/{order}/releases", {})
         statement = ok("POST", f"/workshops/{given['workshop_id']}/statements")
