@@ -56,6 +56,8 @@ A caller sends a bearer token, and is a `workshop`, an `inspector` or a `coordin
 | `GET /statements`, `/statements/:id` | `workshop_id?`, `is_paid?` | workshop |
 | `POST /statements/:id/payment` | `reference` | |
 
+`GET /healthz` needs no token, and only says that the service is running. It answers 200 even while the database is down, when the other routes answer 503.
+
 Each piece gets its number when it's assigned. Its status is `assigned`, `delivered`, `rework`, `accepted` or `withdrawn`. Rework comes back by the same route as a first delivery.
 
 A piece that's spoiled after it was accepted can be written off, until it's in a set. It stays `accepted` and is paid for, but has a `write_off_reason` and is no longer stock. Its replacement needs no `is_extra`.
@@ -74,13 +76,14 @@ A list returns `items`, up to `limit` of them. If it has a `next`, pass that as 
 
 **Checked by the database** at every write, and tested with writes that no route sends:
 - A released set has exactly its listed pieces, accepted and of its own batches. A piece is in at most one set, and stays there. An order never has more sets than it's for.
+- A piece that's written off is an accepted one that's in no set, and it stays so.
 - A piece is on at most one statement, its maker's, and only once it's accepted. A statement's total is the sum of its pieces' rates, and its payment is recorded once.
 - A piece is only accepted if a delivery has that verdict for it, recorded in the name of an account that isn't a workshop's. An acceptance isn't taken back, and no piece is deleted, or moved to another order, maker or rate.
 
 **Only tested:**
-- Against a plain model, over generated days with two orders, shared kinds, rework, withdrawals, write-offs, resizes, extras and crashes: that a release sends every complete set, that every accepted piece is paid for at its rate whatever other workshops do, and what `/shortages` shows, including `outstanding`.
+- Against a plain model, over generated days with two orders, shared kinds, rework, withdrawals, write-offs, resizes, extras and crashes: that a release sends every complete set, that a piece that's written off isn't counted as stock or as given out, that every accepted piece is paid for at its rate whatever other workshops do and even if it's written off, and what `/shortages` shows, including `outstanding`.
 - Against a plain search, on up to 20 kinds and 2,000 pieces: that the shortages ask for no more pieces than they need, nearest set first.
-- Who may see and do what, on every route, and that no reply gives away a workshop's rate or the amount of its pay to another or to an inspector, or its verdicts to another workshop.
+- Who may see and do what, on every route, and that no reply gives away a workshop's rate or the amount of its pay to another or to an inspector, or its verdicts and write-offs to another workshop.
 - That a write is refused once its token has been replaced.
-- Races and retries, and that another workshop's late work never makes a statement or a release start again.
+- Races and retries, including a write-off with a release, and that another workshop's late work never makes a statement or a release start again.
 - The largest order, the shortages of thousands of orders and of one with the most stock and the longest names, and that a new order's writes cost no more for what was paid before. Those scripts need `psql`.
