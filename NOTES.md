@@ -14,6 +14,9 @@ None.
 8. Once a token has been replaced, nothing more is saved with it, even by a request that was already under way.
 9. A piece that's written off is never in a released set.
 10. Every statement's total is the sum of its pieces' rates.
+11. Work that names its batches is never delivered or accepted in any others.
+12. Once all that an order's outlook has coming, and all of its `to_give_out`, is accepted as shown, every set that the order still wants can be released.
+13. Undecided work aside, no fewer new pieces would do that, in any batches.
 
 ## Other rules
 - An order is for one design. A buyer who wants two gets two orders.
@@ -22,11 +25,13 @@ None.
 - An order can be resized, but not below the sets that were released, and that's how one is called off. Its assignments stand, and are paid for, until they're withdrawn.
 - The coordinator picks the workshops and the rate. Pieces are divided a set's worth at a time, and workshops that are listed earlier get the larger shares. One whose share is nothing gets no assignment.
 - Giving out more than was ordered needs `is_extra`. Extra pieces are paid for like any others.
+- Work names a timber batch and a finish batch, or neither. One alone, a null or an id that isn't a batch of that kind gets 400. They apply to every assignment that the request makes, and can't be changed, so work that's wanted in others is withdrawn and given out again.
 - A null is refused for an assignment's `quantity`, a release's `at_most` and a withdrawal's `piece_ids`. Only leaving one out means all.
 - A rate is whole rupiah, and can't be changed. Nothing is taken off for rework or lateness.
 - Only a piece that's at its workshop, new or in rework, can be withdrawn. It isn't paid for, and the order can give it out again.
 - A delivery is from one workshop, in one pair of batches. It's inspected once, with a verdict on every piece and a reason for each rework.
-- A piece has the batches of its latest delivery, so one that was refinished, remade or wrongly labeled can come back with others.
+- A piece has the batches of its latest delivery, so one that was refinished, remade or wrongly labeled can come back with others, unless its work names its batches.
+- A delivery gets 409 `wrong_batches` only if there's no other reason to refuse any of its pieces.
 - An acceptance is never taken back, but the coordinator can write off a piece that's accepted, in no set and not yet written off. That's final, and its reason has up to 300 characters, as one for rework does.
 - A write-off takes all of its pieces or none. It gets 404 if any doesn't exist, and otherwise 409 `not_in_stock` if any can't be written off.
 - A piece that's written off isn't stock, and no longer counts as given out, even toward the limit on an order's pieces. Its replacement is another piece, and is paid for too.
@@ -34,7 +39,10 @@ None.
 - Batch codes that differ only in case or in the spaces around them are the same batch.
 - Within a pair of batches, a release uses the lowest piece numbers first. It can't be undone.
 - Among equal shortages, the order that's due first comes first. They count only accepted pieces as stock, and not those that are written off.
-- A piece in hand is `outstanding` for a set if it's of a missing kind and could be accepted in that set's batches: any that was never delivered, one in rework that has its timber, and a delivered one that has both. For a set with no batches, that's every piece that its order has in hand. The work that's due first comes first.
+- A piece in hand is `outstanding` for a set if it's of a missing kind and could be accepted in that set's batches: one with named batches if they're the set's, and of the rest, any that was never delivered, one in rework that has its timber, and a delivered one that has both. For a set with no batches, that's every piece that its order has in hand. The work that's due first comes first.
+- In the outlook, a piece is coming if it's waiting for inspection, or is at its workshop with named batches. One that's at its workshop with none named is undecided, even in rework, and counts toward neither `sets_expected` nor `to_give_out`.
+- `to_give_out` completes first the sets that lack the fewest pieces, and among equals those with the lower timber id and then the lower finish id. It lists all that's needed, even where giving that out would need `is_extra` or pass the limit on an order's pieces.
+- The outlook's lines go by timber id, then finish id, then kind as the order lists them. Those with no batches come last.
 - The service moves no money. A payment is a record of one that was made, for a whole statement.
 - A workshop sees when its own piece is in a set. It isn't shown who else took part, though gaps in the ids may show how much work there is elsewhere.
 - An inspector sees which statement a piece is on, but not its amount or whether it's paid.
