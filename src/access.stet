@@ -188,7 +188,10 @@ pub type Pieces {}
 
 Pieces is tables.Shared {
   name = "piece"
-  fixed = ["assignment_id", "order_id", "workshop_id", "kind", "rate"]
+  fixed = [
+    "assignment_id", "order_id", "workshop_id", "kind", "rate", "named_timber_batch_id",
+    "named_finish_batch_id",
+  ]
 }
 
 pub fn pieces(_: Inspector) -> Rows<Pieces> { Pieces.rows().read_only() }

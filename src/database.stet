@@ -293,5 +293,38 @@ pub Migrations is db.Schema {
       "piece",
       "old.write_off_reason is null or new.write_off_reason = old.write_off_reason",
     ),
+    // A piece has the batches that its assignment names, as it has its rate. A foreign key skips a
+    // row with a null, so it compares them as an array, in which one null equals another. The check
+    // passes a piece that names none or was never delivered. An older build wouldn't heed them.
+    db.step(
+      "add_named_batches",
+      """
+        alter table piece
+          add named_timber_batch_id bigint,
+          add named_finish_batch_id bigint,
+          add named_batches bigint[]
+            generated always as (array[named_timber_batch_id, named_finish_batch_id]) stored,
+          add constraint delivered_as_named
+            check (timber_batch_id = named_timber_batch_id and finish_batch_id = named_finish_batch_id),
+          drop constraint matches_its_assignment;
+        alter table assignment
+          add timber_batch_id bigint references batch,
+          add finish_batch_id bigint references batch,
+          add named_batches bigint[] generated always as (array[timber_batch_id, finish_batch_id]) stored,
+          add constraint names_both_or_neither
+            check ((timber_batch_id is null) = (finish_batch_id is null)),
+          drop constraint assignment_terms,
+          add constraint assignment_terms unique (id, order_id, workshop_id, kind, rate, named_batches);
+        alter table piece
+          add constraint matches_its_assignment
+            foreign key (assignment_id, order_id, workshop_id, kind, rate, named_batches)
+            references assignment (id, order_id, workshop_id, kind, rate, named_batches)
+        """,
+    ).block_rollback(),
+    db_rules.on_update(
+      "named_batches_are_final",
+      "assignment",
+      "new.named_batches = old.named_batches",
+    ),
   ]
 }

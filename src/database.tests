@@ -5,7 +5,7 @@ import server/db { Db }
 import server/scenarios
 import server/test_db
 import ./helpers {
-  Coop, Work, coordinator, give_out, hand_in, prepare_statement, test_keys, with_server,
+  Coop, Pair, Work, coordinator, give_out, hand_in, prepare_statement, test_keys, with_server,
 }
 import ./main as server
 
@@ -240,6 +240,61 @@ test "the database refuses to lose a piece, or to take one in twice or without i
         "insert into delivery_line (delivery_id, piece_id) values (4, 12)",
       )
       expect_refusal("delivered_has_batches", "update piece set status = 'delivered' where id = 15")
+    }
+  })
+}
+
+// Assignment 3 is for a chair in timber 1 and finish 2.
+const named_assignment: Sql = """
+  insert into assignment
+    (order_id, workshop_id, kind, quantity, rate, due_on, timber_batch_id, finish_batch_id)
+  values (1, 3, 'chair', 1, 70, '2027-05-01', 1, 2)
+  """
+
+fn add_named_chair(timber: Int?, finish: Int?) -> sql.Statement {
+  """
+    insert into piece
+      (id, assignment_id, order_id, workshop_id, kind, rate, named_timber_batch_id, named_finish_batch_id)
+    values (8, 3, 1, 3, 'chair', 70, {timber}, {finish})
+    """
+}
+
+fn deliver_named_chair(pair: Pair) -> sql.Statement {
+  """
+    update piece set status = 'delivered', timber_batch_id = {pair.timber}, finish_batch_id = {pair.finish}
+    where id = 8
+    """
+}
+
+test "the database holds a piece to the batches that its assignment names, for good" {
+  with_server(() => {
+    coop = Coop(1)
+    with db.Pool = db.new_pool(), Db = test_db.of_scene() {
+      _ = db.execute("{named_assignment}")
+      expect_refusal("matches_its_assignment", add_named_chair(none, none))
+      expect_refusal("matches_its_assignment", add_named_chair(1, none))
+      expect_refusal("matches_its_assignment", add_named_chair(1, coop.dark.finish))
+      _ = db.execute(add_named_chair(1, 2))
+
+      // It's tried when it's new, and again in rework.
+      for _ in 0..2 {
+        expect_refusal("delivered_as_named", deliver_named_chair(coop.dark))
+        expect_refusal("delivered_as_named", deliver_named_chair(coop.pale))
+        _ = db.execute(deliver_named_chair(coop.honey))
+        _ = db.execute("update piece set status = 'rework' where id = 8")
+      }
+
+      expect_refusal(
+        "names_both_or_neither",
+        "update assignment set finish_batch_id = null where id = 3",
+      )
+      expect_refusal(
+        "named_batches_are_final",
+        """
+          with freed as (update assignment set timber_batch_id = null, finish_batch_id = null)
+          update piece set named_timber_batch_id = null, named_finish_batch_id = null
+          """,
+      )
     }
   })
 }
