@@ -41,6 +41,8 @@ fn set_up_workshop(name: Str) -> Customer {
     workshop_ids: [workshop.id, spare.id],
     quantity: 4,
     is_extra: true,
+    timber_batch_id: pair.timber,
+    finish_batch_id: pair.finish,
   })
 
   assignment = extra.int_at("assignments.0.id")

@@ -9,6 +9,7 @@ import server/row
 import server/row_ids { Id }
 import server/verbs { Verbs }
 import ./access { Assignments, Bearer, Coordinator, User }
+import ./batches
 import ./division
 import ./inputs { Ids, Name, Paging }
 import ./orders { Order, Part, max_pieces }
@@ -31,6 +32,8 @@ data Assignment is Json, Row {
   quantity: Int,
   rate: Int,
   due_on: Date,
+  timber_batch_id: Int?,  // It names both or neither. With neither, it can be delivered in any.
+  finish_batch_id: Int?,
 }
 
 data Filter is http.Query { order_id: Int? = none, workshop_id: Int? = none }
@@ -51,9 +54,12 @@ data Work {
   due_on: Date,
   quantity: Quantity? = none,  // If it's left out, all that the order still has to give out.
   is_extra: Bool = false,  // Allows more than that, to replace pieces whose batches don't match.
+  timber_batch_id: Int? = none,
+  finish_batch_id: Int? = none,
 }
 
-Work is Json { null_is_none = false }  // A blank in a form mustn't give out all that's left.
+// A blank in a form mustn't give out all that's left, or leave the batches to the workshop.
+Work is Json { null_is_none = false }
 
 data Assigned is Json { assignments: List<Assignment> }
 
@@ -64,6 +70,7 @@ fn assign(coordinator: Coordinator, edit tx: Tx, id: Int, work: Work) -> Created
     """)
   part = error.check_field("kind", found, "isn't one of the order's parts")
   check_workshops(edit tx, coordinator, work.workshop_ids)
+  check_batches(edit tx, coordinator, work)
 
   quantity =
     quantity_to_give(work, order.sets * part.per_set, given_out(edit tx, coordinator, id, part))
@@ -83,6 +90,14 @@ fn check_workshops(edit tx: Tx, coordinator: Coordinator, ids: [Int]) {
   if known != ids.size {
     fail error.bad_request("Each of workshop_ids has to be a workshop's.", code: "not_a_workshop")
   }
+}
+
+fn check_batches(edit tx: Tx, coordinator: Coordinator, work: Work) {
+  if work.timber_batch_id is none and work.finish_batch_id is none { return }
+  timber = error.check_field("timber_batch_id", work.timber_batch_id, "is needed with a finish")
+  finish = error.check_field("finish_batch_id", work.finish_batch_id, "is needed with a timber")
+  batches.check_kind(edit tx, coordinator.user, "timber_batch_id", timber, :timber)
+  batches.check_kind(edit tx, coordinator.user, "finish_batch_id", finish, :finish)
 }
 
 // How many of an order's pieces are with workshops, or were accepted and haven't been written off.
@@ -130,13 +145,16 @@ fn give(
 ) -> Assignment {
   assignment = row.required(tx.execute_one<Assignment>("""
     insert into {access.all_assignments(coordinator)}
-      (order_id, workshop_id, kind, quantity, rate, due_on)
-    values ({order_id}, {workshop_id}, {work.kind}, {quantity}, {work.rate}, {work.due_on})
+      (order_id, workshop_id, kind, quantity, rate, due_on, timber_batch_id, finish_batch_id)
+    values ({order_id}, {workshop_id}, {work.kind}, {quantity}, {work.rate}, {work.due_on},
+      {work.timber_batch_id}, {work.finish_batch_id})
     returning *
     """))
   tx.execute("""
-    insert into {access.new_pieces(coordinator)} (assignment_id, order_id, workshop_id, kind, rate)
-    select {assignment.id}, {order_id}, {workshop_id}, {work.kind}, {work.rate}
+    insert into {access.new_pieces(coordinator)}
+      (assignment_id, order_id, workshop_id, kind, rate, named_timber_batch_id, named_finish_batch_id)
+    select {assignment.id}, {order_id}, {workshop_id}, {work.kind}, {work.rate},
+      {work.timber_batch_id}, {work.finish_batch_id}
     from generate_series(1, {quantity}::int)
     """)
   assignment

@@ -59,6 +59,52 @@ test "a null quantity is refused, and gives out nothing" {
   })
 }
 
+test "each assignment of a request shows the batches that it names, and its pieces don't" {
+  with_server(() => {
+    coop = Coop(1)
+    workshop_ids: List<Int> = [coop.ann.id, coop.bo.id]
+    extra = helpers.Work { kind: "chair", workshop_ids, quantity: 12, is_extra: true }
+    given = give_out(coop.order, extra.in_batches(coop.dark))
+    for at, workshop in [coop.ann, coop.bo] {
+      expect given.int_at("assignments.{at}.timber_batch_id") == coop.dark.timber
+      expect given.int_at("assignments.{at}.finish_batch_id") == coop.dark.finish
+
+      listed = workshop.client.get("/assignments")
+      expect not listed.json_at("items.0").contains("batch")
+      expect listed.json_at("items.1") == given.json_at("assignments.{at}")
+      expect not workshop.client.get("/pieces").body.contains("batch")
+    }
+
+    expect not give_out(coop.order, extra).body.contains("batch")
+  })
+}
+
+test "work names a batch of each kind or none, and named work is held to what was ordered" {
+  with_server(() => {
+    coop = Coop(1)  // Batch 1 is a timber, and 2 is a finish.
+    path = "/orders/{coop.order}/assignments"
+    work = `"kind":"chair","rate":1,"due_on":"2027-05-01","workshop_ids":[2],"quantity":1`
+    for named in [
+      `"timber_batch_id":1`,
+      `"finish_batch_id":2`,
+      `"timber_batch_id":null`,
+      `"timber_batch_id":1,"finish_batch_id":null`,
+      `"timber_batch_id":null,"finish_batch_id":2`,
+      `"timber_batch_id":null,"finish_batch_id":null`,
+      `"timber_batch_id":1,"finish_batch_id":1`,
+      `"timber_batch_id":2,"finish_batch_id":2`,
+      `"timber_batch_id":99,"finish_batch_id":2`,
+      `"timber_batch_id":1,"finish_batch_id":99`,
+    ] {
+      expect coordinator().post(path, "\{{work},{named},\"is_extra\":true}").status() == 400
+    }
+
+    named = `"timber_batch_id":1,"finish_batch_id":2`
+    expect coordinator().post(path, "\{{work},{named}}").text_at("code") == "over_ordered"
+    expect ids_in(coordinator().get("/pieces")).size == 7
+  })
+}
+
 test "extras have a limit too" {
   extra = Work {
     kind: "chair",

@@ -11,7 +11,8 @@ import server/verbs { Verbs }
 import ./access { Bearer, Deliveries, DeliveryLines, User }
 import ./batches
 import ./inputs { Ids, Paging }
-import ./pieces { Piece }
+import ./matching { Lot }
+import ./pieces { Named, Piece }
 
 pub fn add_routes(edit router: http.Router<Bearer>) {
   router.read("GET /deliveries", list_deliveries)
@@ -67,6 +68,7 @@ fn show_delivery(user: User, edit tx: Tx, id: Int) -> DeliveryView {
 
 data NewDelivery is Json { piece_ids: Ids, timber_batch_id: Int, finish_batch_id: Int }
 data NewLine is Row { piece_id: Int }
+data HandedIn is Row { piece: Piece, named: Named }
 
 // Staff may record it for a workshop that brings its pieces in person.
 fn deliver(user: User, edit tx: Tx, new: NewDelivery) -> Created<DeliveryView> {
@@ -74,15 +76,23 @@ fn deliver(user: User, edit tx: Tx, new: NewDelivery) -> Created<DeliveryView> {
   batches.check_kind(edit tx, user, "finish_batch_id", new.finish_batch_id, :finish)
 
   locked = access.lock_pieces(edit tx, user, "id = any({new.piece_ids})")
-  found = tx.all<Piece>("select * from {locked} order by id")
+  found = tx.all<HandedIn>("select * from {locked} order by id")
   if found.size != new.piece_ids.size { fail error.not_found() }
-  workshop_id = found[0].workshop_id
-  for piece in found {
+  workshop_id = found[0].piece.workshop_id
+  for HandedIn { piece, .. } in found {
     if piece.workshop_id != workshop_id {
       fail error.bad_request("A delivery comes from one workshop.", code: "mixed_workshops")
     }
 
     pieces.check_at_workshop(piece)
+  }
+
+  // This comes after the other refusals, whichever pieces those are for.
+  lot = Lot { timber_batch_id: new.timber_batch_id, finish_batch_id: new.finish_batch_id }
+  for HandedIn { piece, named } in found {
+    if named.lot() is some(named_lot) and named_lot != lot {
+      fail error.conflict("Piece {piece.id} was given out in other batches.", code: "wrong_batches")
+    }
   }
 
   delivery = row.required(tx.execute_one<Delivery>("""
@@ -92,7 +102,7 @@ fn deliver(user: User, edit tx: Tx, new: NewDelivery) -> Created<DeliveryView> {
   lines = access.visible_lines(user)
   _ = tx.insert_all(
     lines.under_parent(delivery.id),
-    found.map(piece => NewLine { piece_id: piece.id }),
+    found.map(handed_in => NewLine { piece_id: handed_in.piece.id }),
   )
   tx.execute("""
     update {locked} set status = 'delivered',

@@ -1,7 +1,7 @@
 import keys { KeyChecks }
 import tasks
 import server/scenarios
-import ./helpers { Coop, Pair, hand_in, ids_in, test_keys, with_server }
+import ./helpers { Coop, Pair, coordinator, hand_in, ids_in, test_keys, with_server }
 
 with scenarios, Keys, KeyChecks = test_keys()
 
@@ -43,5 +43,62 @@ test "when a workshop and an inspector both record a delivery, it counts once" {
     statuses = tasks.map_index(2, i => hand_in(clients[i], coop.chairs, coop.honey).status())
     expect statuses.sorted() == [201, 409]
     expect ids_in(coop.inspector.get("/deliveries")).size == 1
+  })
+}
+
+test "named work is only taken in its batches, new or reworked, whoever records it" {
+  with_server(() => {
+    coop = Coop(1)
+    named = coop.name_chairs(2, coop.honey)
+    with_others = coop.chairs + named
+    for _ in 0..2 {
+      before = coop.bo.client.get("/pieces").body
+      for client in [coop.bo.client, coop.inspector, coordinator()] {
+        for pair in [coop.dark, coop.pale] {
+          refused = hand_in(client, with_others, pair)
+          expect refused.status() == 409 and refused.text_at("code") == "wrong_batches"
+        }
+      }
+
+      expect coop.bo.client.get("/pieces").body == before
+      coop.inspect(coop.honey, [], rework: with_others)
+    }
+
+    expect ids_in(coop.inspector.get("/deliveries")).size == 2
+    coop.inspect(coop.pale, coop.chairs)
+  })
+}
+
+test "a delivery in the wrong batches gets any other refusal first, even for a later piece" {
+  with_server(() => {
+    coop = Coop(1)
+    [named, waiting] = coop.name_chairs(2, coop.honey) else panic("there are two")
+    expect hand_in(coop.bo.client, [waiting], coop.honey).status() == 201
+    extra = helpers.Work { kind: "table", workshop_ids: [coop.ann.id], quantity: 1, is_extra: true }
+    expect helpers.give_out(coop.order, extra).status() == 201
+
+    expect hand_in(coop.ann.client, [named], coop.dark).status() == 404
+    expect hand_in(coop.bo.client, [named, 99], coop.dark).status() == 404
+    expect hand_in(coop.bo.client, [named], Pair { timber: 99, finish: 99 }).status() == 400
+    expect hand_in(coop.inspector, [named, waiting + 1], coop.dark).text_at("code")
+      == "mixed_workshops"
+    expect hand_in(coop.bo.client, [named, waiting], coop.dark).text_at("code") == "not_at_workshop"
+  })
+}
+
+test "of two deliveries of named work at once, the one in its batches stands" {
+  with_server(() => {
+    coop = Coop(1)
+    named = coop.name_chairs(2, coop.honey)
+    (wrong, right) = simulate(
+      only: [],
+      () => tasks.all(
+        () => hand_in(coop.inspector, named, coop.dark),
+        () => hand_in(coop.bo.client, named, coop.honey),
+      ),
+    )
+
+    expect wrong.status() == 409 and right.status() == 201
+    expect ids_in(coop.inspector.get("/deliveries")) == [right.int_at("id")]
   })
 }

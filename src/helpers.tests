@@ -56,6 +56,12 @@ pub data Work is Json {
   rate: Int = 100_000,
   due_on: Text = "2027-05-01",
   is_extra: Bool = false,
+  timber_batch_id: Int? = none,
+  finish_batch_id: Int? = none,
+}
+
+pub fn Work.in_batches(self, pair: Pair) -> Work {
+  Work { ..copy self, timber_batch_id: pair.timber, finish_batch_id: pair.finish }
 }
 
 pub fn give_out(order_id: Int, work: Work) -> Reply {
@@ -113,6 +119,13 @@ pub fn Coop.new(sets: Int, has_one_maker: Bool = false) -> Coop {
     dark: Pair { ..honey, finish: register("finish", "F2").int_at("id") },
     pale: Pair { ..honey, timber: register("timber", "T2").int_at("id") },
   }
+}
+
+// Gives Bo some extra chairs in these batches, and returns their ids.
+pub fn Coop.name_chairs(self, quantity: Int, batches: Pair) -> List<Int> {
+  work = Work { kind: "chair", workshop_ids: [@bo.id], quantity, is_extra: true }
+  id = give_out(@order, work.in_batches(batches)).int_at("assignments.0.id")
+  ids_in(coordinator().get("/pieces?assignment_id={id}"))
 }
 
 data SentBack is Json { piece_id: Int, reason: Text }

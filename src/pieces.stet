@@ -7,6 +7,7 @@ import server/http
 import server/verbs { Verbs }
 import ./access { Bearer, Pieces, User }
 import ./inputs { Paging }
+import ./matching { Lot }
 
 pub fn add_routes(edit router: http.Router<Bearer>) { router.read("GET /pieces", list_pieces) }
 
@@ -27,6 +28,13 @@ pub data Piece is Json, Row {
   set_number: Int?,
   statement_id: Int?,
   write_off_reason: Text?,  // A piece that's written off is still accepted.
+}
+
+// The batches that a piece's assignment names, if any. A piece doesn't show them.
+pub data Named is Row { named_timber_batch_id: Int?, named_finish_batch_id: Int? }
+
+pub fn Named.lot(self) -> Lot? {
+  Lot { timber_batch_id: try @named_timber_batch_id, finish_batch_id: try @named_finish_batch_id }
 }
 
 // The pieces that a set could be made from.
