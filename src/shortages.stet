@@ -10,7 +10,7 @@ import ./access { Bearer, Coordinator, Orders }
 import ./gaps { Gap, Holding, OpenOrder }
 import ./matching { Lot }
 import ./orders { Order, Part, SetCount }
-import ./pieces { Status }
+import ./pieces { Named, Status }
 
 pub fn add_routes(edit router: http.Router<Bearer>) {
   router.query("GET /shortages", show_shortages)
@@ -115,16 +115,19 @@ fn holdings_of(parts: [Part], tallies: [Tally]) -> List<Holding> {
   })
 }
 
+data InHand is Row { work: Outstanding, named: Named }
+
 // Returns the work in hand that could fill these gaps, with the soonest due first.
 fn outstanding_for(edit tx: Tx, coordinator: Coordinator, best: [Gap]) -> List<Outstanding> {
   order_ids = best.map(gap => gap.order_id)
-  in_hand = tx.all<Outstanding>("""
+  in_hand = tx.all<InHand>("""
     select piece.order_id, piece.kind, piece.workshop_id, piece.assignment_id, assignment.due_on,
-      piece.status, piece.timber_batch_id, piece.finish_batch_id, count(*) as count
+      piece.status, piece.timber_batch_id, piece.finish_batch_id,
+      piece.named_timber_batch_id, piece.named_finish_batch_id, count(*) as count
     from {access.all_pieces(coordinator)}
       join {access.all_assignments(coordinator)} on assignment.id = piece.assignment_id
     where piece.order_id = any({order_ids}) and piece.status in ('assigned', 'delivered', 'rework')
-    group by 1, 2, 3, 4, 5, 6, 7, 8
+    group by 1, 2, 3, 4, 5, 6, 7, 8, 9, 10
     order by due_on, assignment_id, status, timber_batch_id, finish_batch_id
     """)
 
@@ -135,9 +138,11 @@ fn outstanding_for(edit tx: Tx, coordinator: Coordinator, best: [Gap]) -> List<O
     }
   }
 
-  in_hand.filter(work => {
-    wanted.get((work.order_id, work.kind)) is some(batches) and work.could_fill(batches)
-  })
+  in_hand
+    .filter(held => {
+      wanted.get((held.work.order_id, held.work.kind)) is some(batches) and held.could_fill(batches)
+    })
+    .map(held => held.work)
 }
 
 // The batches in which an order lacks one kind of piece.
@@ -152,13 +157,14 @@ fn Wanted.add(edit self, lot: Lot?) {
   }
 }
 
-// A piece that was never delivered can still be made in any batches. One that's in rework keeps its
-// timber, but can be refinished.
-fn Outstanding.could_fill(self, wanted: Wanted) -> Bool {
-  match @status {
+// Unless its batches are named, a piece that was never delivered can still be made in any. One
+// that's in rework keeps its timber, but can be refinished.
+fn InHand.could_fill(self, wanted: Wanted) -> Bool {
+  if @named.lot() is some(lot) { return wanted.in_any or wanted.lots.has(lot) }
+  match @work.status {
     :assigned => true
-    :rework => wanted.in_any or wanted.timbers.has(@lot().timber_batch_id)
-    :delivered => wanted.in_any or wanted.lots.has(@lot())
+    :rework => wanted.in_any or wanted.timbers.has(@work.lot().timber_batch_id)
+    :delivered => wanted.in_any or wanted.lots.has(@work.lot())
     :accepted | :withdrawn => false
   }
 }

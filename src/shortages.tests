@@ -114,6 +114,22 @@ test "for a set that has no batches, all of its order's work in hand is outstand
   })
 }
 
+test "named work is outstanding only for a set in that very pair, or one with no batches" {
+  with_server(() => {
+    coop = Coop(2)
+    coop.inspect(coop.honey, coop.tables[..1])
+    for pair in [coop.honey, coop.dark, coop.pale] {
+      coop.inspect(pair, [], rework: coop.name_chairs(2, pair)[..1])
+    }
+
+    in_honey = ask("pieces=6").outstanding
+    expect in_honey.map(work => "{work.assignment_id} {work.status}")
+      == ["2 assigned", "3 assigned", "3 rework"]
+    expect in_honey.map(work => work.timber_batch_id) == [none, none, some(coop.honey.timber)]
+    expect ask("pieces=13").outstanding.map(work => work.assignment_id) == [1, 2, 3, 3, 4, 4, 5, 5]
+  })
+}
+
 test "outstanding work that's due first is listed first" {
   with_server(() => {
     coop = Coop(1)
