@@ -71,7 +71,8 @@ fn Day.any_pair(edit self) -> Pair { @model.pairs[max(@rng.below(7) - 3, 0)] }
 fn Day.work_on(edit self, kind: Str) -> Work {
   var ids = @workshops.map(workshop => workshop.id)
   @rng.shuffle(edit ids)
-  Work { kind, workshop_ids: copy ids[..2], rate: 1 + @rng.below(1_000_000) }
+  work = Work { kind, workshop_ids: copy ids[..2], rate: 1 + @rng.below(1_000_000) }
+  if @rng.below(3) == 0 { work.in_batches(@any_pair()) } else { work }
 }
 
 fn Day.give(edit self, order_id: Int, work: Work) {
@@ -115,20 +116,26 @@ fn Day.deliver(edit self, workshop: Account, piece_ids: [Int], pair: Pair) {
   if is_allowed { @waiting.push(Waiting { id: reply.int_at("id"), piece_ids }) }
 }
 
-// A workshop hands in a few pieces of either order. Now and then, one isn't at the workshop.
+// A workshop hands in a few pieces of either order. Now and then, one isn't at the workshop, or
+// has other batches named.
 fn Day.deliver_some(edit self) {
   (workshop, is_careless) = (pick(edit @rng, @workshops), @rng.below(4) == 0)
+  (pair, is_unheeding) = (@any_pair(), @rng.below(2) == 0)
   var own = @model.pieces.filter(piece => {
-    piece.workshop_id == workshop.id and (is_careless or piece.is_at_workshop())
+    fits = if is_unheeding { piece.is_at_workshop() } else { @model.can_deliver(piece, pair) }
+    piece.workshop_id == workshop.id and (is_careless or fits)
   })
 
   @rng.shuffle(edit own)
-  @deliver(workshop, own.first_items(1 + @rng.below(4)).map(piece => piece.id), @any_pair())
+  @deliver(workshop, own.first_items(1 + @rng.below(4)).map(piece => piece.id), pair)
 }
 
 // Each workshop hands in its share of a set's worth of pieces, in the same batches.
 fn Day.deliver_a_set(edit self, order: Order, pair: Pair) {
-  var in_hand = @model.pieces.filter(piece => piece.order_id == order.id and piece.is_at_workshop())
+  var in_hand = @model.pieces.filter(piece => {
+    piece.order_id == order.id and @model.can_deliver(piece, pair)
+  })
+
   @rng.shuffle(edit in_hand)
   chosen = order.parts.flat_map(part => {
     copy in_hand.filter(piece => piece.kind == part.kind).first_items(part.per_set)
@@ -285,6 +292,7 @@ fn NearlySet.pair(self) -> Pair? {
 
 // Returns the batches that a piece could still be accepted in, without being made again.
 fn Model.prospects(self, piece: Piece) -> List<Pair> {
+  if piece.is_at_workshop() and @named(piece) is some(pair) { return [pair] }
   @pairs.filter(pair => match piece.status {
     :assigned => true
     :rework => piece.timber_batch_id == some(pair.timber)

@@ -5,7 +5,7 @@ import ./helpers { Pair, Work }
 
 pub data Part is Json { kind: Text, per_set: Int }
 pub data Order { id: Int, parts: List<Part>, sets: Int, released: Int = 0 }
-pub data Assignment { id: Int, rate: Int }
+pub data Assignment { id: Int, rate: Int, named: Pair? }
 
 pub type Status = assigned | delivered | rework | accepted | withdrawn
 
@@ -72,9 +72,13 @@ pub fn Model.give_out(edit self, order_id: Int, work: Work) -> Bool {
 
   var shares = List.filled(work.workshop_ids.size, 0)
   for nth in 0..quantity { shares[nth / per_set % shares.size] += 1 }
+  named = @pairs.first_where(pair => {
+    work.timber_batch_id == some(pair.timber) and work.finish_batch_id == some(pair.finish)
+  })
+
   for turn, share in shares {
     if share > 0 {
-      @assignments.push(Assignment { id: @assignments.size + 1, rate: work.rate })
+      @assignments.push(Assignment { id: @assignments.size + 1, rate: work.rate, named })
     }
 
     for _ in 0..share {
@@ -97,8 +101,14 @@ pub fn Model.withdraw(edit self, ids: [Int]) -> Bool {
   true
 }
 
+pub fn Model.named(self, piece: Piece) -> Pair? { @assignments[piece.assignment_id - 1].named }
+
+pub fn Model.can_deliver(self, piece: Piece, pair: Pair) -> Bool {
+  piece.is_at_workshop() and (@named(piece) else pair) == pair
+}
+
 pub fn Model.deliver(edit self, ids: [Int], pair: Pair) -> Bool {
-  if not ids.all(id => @pieces[id - 1].is_at_workshop()) { return false }
+  if not ids.all(id => @can_deliver(@pieces[id - 1], pair)) { return false }
   for id in ids {
     edit piece = @pieces[id - 1]
     piece.status = :delivered
