@@ -304,3 +304,34 @@ fn missing_from(parts: [Part], holding: Holding, nth: Size) -> List<Missing> {
 
   missing
 }
+
+// ## Completing an order
+
+// New pieces for an order. It has a top-up for each of the order's holdings, in the same lot. Each
+// whole set can be made in any one lot.
+pub data Plan { top_ups: List<Holding>, whole_sets: Size }
+
+// Returns the fewest pieces that complete every set that the order wants. In a tie, the lot that's
+// listed first wins.
+pub fn OpenOrder.plan(self) -> Plan {
+  // That's enough to make every set whole, so no gap is left out for its cost.
+  budget = (@unreleased - @ready()) * @set_size()
+  by_lot = @gaps(budget, @set_size() + 1).group_by(gap => gap.lot)
+  Plan {
+    top_ups: @holdings.map(
+      holding => top_up(@parts, holding, by_lot.get(holding.lot)?.size else 0)
+    ),
+    whole_sets: by_lot.get(none)?.size else 0,
+  }
+}
+
+// Returns what a lot lacks for this many sets beyond its complete ones.
+fn top_up(parts: [Part], holding: Holding, more_sets: Size) -> Holding {
+  require parts.size >= 1 and holding.counts.size == parts.size
+
+  sets = complete_sets(parts, holding) + more_sets
+  Holding {
+    lot: holding.lot,
+    counts: List.filled_by(parts.size, at => max(sets * parts[at].per_set - holding.counts[at], 0)),
+  }
+}

@@ -193,3 +193,44 @@ test "a tie goes to the order that's listed first" {
 }
 
 expect best([], 5).is_empty()
+
+test "a plan completes the order, and no fewer pieces would" (seed: u32) {
+  var rng = random.new(seed)
+  order = large_order(edit rng, 0)
+  (plan, before) = (order.plan(), stock_of(order))
+  expect plan.top_ups.map(added => added.lot) == order.holdings.map(holding => holding.lot)
+
+  var after = copy before
+  for lot, added in plan.top_ups {
+    for at, count in added.counts { after.lots[lot][at] += count }
+  }
+
+  // Each whole set is made in any one lot, which may be a new one.
+  after.lots.push(List.filled(order.parts.size, 0))
+  for _ in 0..plan.whole_sets {
+    edit lot = after.lots[rng.below(after.lots.size)]
+    for at, part in order.parts { lot[at] += part.per_set }
+  }
+
+  expect after.sets() == order.unreleased
+  expect after.lots.sum(lot => lot.sum()) - before.lots.sum(lot => lot.sum())
+    == plain_search.fewest_pieces([before])[order.unreleased]
+}
+
+test "a plan completes the nearest sets first, and in a tie those of the lot that's listed first" {
+  tied = Drawn { desks: 1, chairs: 2, unreleased: 1, held: [0, 2, 1, 1] }
+  expect tied.open_order(0).plan().top_ups.map(added => added.counts) == [[1, 0], [0, 0]]
+
+  nearer = Drawn { ..tied, held: [1, 0, 1, 1] }
+  expect nearer.open_order(0).plan().top_ups.map(added => added.counts) == [[0, 0], [0, 1]]
+}
+
+test "the plan for any order within the limits takes under a quarter of a request's memory" (
+  seed: u32,
+) {
+  set_time_limit(120s)
+  var rng = random.new(seed)
+  order = order_at_the_limits(edit rng, 0, [1, 40, 1_000, 40_000][rng.below(4)])
+  limits = tasks.Limits { memory: 64 << 20 }
+  expect tasks.isolated(limits, () => order.plan().top_ups.size) == order.holdings.size
+}
