@@ -76,6 +76,7 @@ fn set_up_workshop(name: Str) -> Customer {
       (inspector, "/workshops/*"),
       (inspector, "/statements/*"),
       (inspector, "/shortages"),
+      (inspector, "/orders/:id/outlook"),
     ],
     never_changes: [
       ([own], "select id from piece where status = 'accepted' order by id"),

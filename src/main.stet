@@ -23,6 +23,7 @@ import ./deliveries
 import ./pieces
 import ./assignments
 import ./orders
+import ./outlook
 import ./write_offs
 
 fn add_routes(edit router: http.Router<Bearer>) {
@@ -37,6 +38,7 @@ fn add_routes(edit router: http.Router<Bearer>) {
   releases.add_routes(edit router)
   statements.add_routes(edit router)
   shortages.add_routes(edit router)
+  outlook.add_routes(edit router)
   router.health("/healthz", () => true)
 }
 

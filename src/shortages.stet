@@ -80,7 +80,7 @@ fn show_shortages(coordinator: Coordinator, edit tx: Tx, question: Question) -> 
 
 data Unfilled is Row { id: Int, unreleased: SetCount }
 data ListedPart is Row { order_id: Int, part: Part }
-data Tally is Row { order_id: Int, lot: Lot, kind: Text, count: Size }
+pub data Tally is Row { order_id: Int, lot: Lot, kind: Text, count: Size }
 
 // Returns those of `rows` that still want sets, with the soonest due first.
 fn open_orders(edit tx: Tx, coordinator: Coordinator, rows: Rows<Orders>) -> List<OpenOrder> {
@@ -108,7 +108,8 @@ fn open_orders(edit tx: Tx, coordinator: Coordinator, rows: Rows<Orders>) -> Lis
   })
 }
 
-fn holdings_of(parts: [Part], tallies: [Tally]) -> List<Holding> {
+// The holdings are in the order of the tallies.
+pub fn holdings_of(parts: [Part], tallies: [Tally]) -> List<Holding> {
   tallies.group_by(tally => tally.lot).map((lot, of_lot) => Holding {
     lot,
     counts: parts.map(part => of_lot.first_where(tally => tally.kind == part.kind)?.count else 0),

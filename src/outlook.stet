@@ -1,0 +1,104 @@
+// Shows the coordinator how an order will come out, and what's still to give out.
+import error
+import json { Json }
+import sql { Row }
+import server/db { Tx }
+import server/http
+import server/verbs { Verbs }
+import ./access { Bearer, Coordinator }
+import ./gaps { OpenOrder, Plan }
+import ./matching { Lot }
+import ./orders { Order, Part }
+import ./pieces
+import ./shortages { Tally }
+
+pub fn add_routes(edit router: http.Router<Bearer>) {
+  router.query("GET /orders/:id/outlook", show_outlook)
+}
+
+data Supply is Json, Row {
+  timber_batch_id: Int,
+  finish_batch_id: Int,
+  kind: Text,
+  in_stock: Size,
+  coming: Size,
+}
+
+data Undecided is Json, Row { kind: Text, count: Size }
+
+// A line with no batches is for sets that have to be made whole.
+data Needed is Json { timber_batch_id: Int?, finish_batch_id: Int?, kind: Text, count: Size }
+
+data Outlook is Json {
+  pieces: List<Supply>,
+  undecided: List<Undecided>,
+  sets_expected: Int,
+  to_give_out: List<Needed>,
+}
+
+fn show_outlook(coordinator: Coordinator, edit tx: Tx, id: Int) -> Outlook {
+  order = error.found(tx.find<Order>(access.all_orders(coordinator), id))
+  parts = orders.parts_of(edit tx, access.all_order_parts(coordinator).read_only(), id)
+  supplies = supplies_of(edit tx, coordinator, id)
+
+  // The order as it would be if all that's coming were accepted.
+  holdings = shortages.holdings_of(parts, supplies.map(supply => supply.tally(id)))
+  expected = OpenOrder { id, parts, unreleased: order.sets - order.released, holdings }
+  Outlook {
+    pieces: supplies,
+    undecided: undecided_of(edit tx, coordinator, id),
+    sets_expected: expected.ready(),
+    to_give_out: lines_of(expected.plan(), expected.parts),
+  }
+}
+
+// A piece that names its batches has no others once it's delivered. The lots' order here also
+// breaks the plan's ties.
+fn supplies_of(edit tx: Tx, coordinator: Coordinator, order_id: Int) -> List<Supply> {
+  tx.all<Supply>("""
+    select coalesce(named_timber_batch_id, timber_batch_id) as timber_batch_id,
+      coalesce(named_finish_batch_id, finish_batch_id) as finish_batch_id, kind,
+      count(*) filter (where status = 'accepted') as in_stock,
+      count(*) filter (where status <> 'accepted') as coming
+    from {access.all_pieces(coordinator)} join {access.all_order_parts(coordinator)} using (order_id, kind)
+    where order_id = {order_id} and ({pieces.in_stock()} or status = 'delivered'
+      or (status in ('assigned', 'rework') and named_timber_batch_id is not null))
+    group by 1, 2, position, kind
+    order by 1, 2, position
+    """)
+}
+
+fn undecided_of(edit tx: Tx, coordinator: Coordinator, order_id: Int) -> List<Undecided> {
+  tx.all<Undecided>("""
+    select kind, count(*) as count
+    from {access.all_pieces(coordinator)} join {access.all_order_parts(coordinator)} using (order_id, kind)
+    where order_id = {order_id} and status in ('assigned', 'rework') and named_timber_batch_id is null
+    group by position, kind
+    order by position
+    """)
+}
+
+fn Supply.tally(self, order_id: Int) -> Tally {
+  lot = Lot { timber_batch_id: @timber_batch_id, finish_batch_id: @finish_batch_id }
+  Tally { order_id, lot, kind: @kind, count: @in_stock + @coming }
+}
+
+fn lines_of(plan: Plan, parts: [Part]) -> List<Needed> {
+  plan.top_ups.flat_map(top_up => lines_in(top_up.lot, parts, top_up.counts))
+    + lines_in(none, parts, parts.map(part => plan.whole_sets * part.per_set))
+}
+
+fn lines_in(lot: Lot?, parts: [Part], counts: [Size]) -> List<Needed> {
+  var lines = List<Needed>()
+  for at, part in parts {
+    if counts[at] == 0 { continue }
+    lines.push(Needed {
+      timber_batch_id: lot?.timber_batch_id,
+      finish_batch_id: lot?.finish_batch_id,
+      kind: part.kind,
+      count: counts[at],
+    })
+  }
+
+  lines
+}
