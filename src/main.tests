@@ -7,7 +7,7 @@ import ./helpers {
   Account, Pair, Work, coordinator, give_out, hand_in, judge, place_order, prepare_statement,
   register, sign_up, spoil, test_keys, with_server,
 }
-import ./model { Model, Order, Part, Piece, Statement, Status }
+import ./model { Model, Order, Outlook, Part, Piece, Statement, Status }
 import ./plain_search { Stock }
 
 with scenarios, Keys, KeyChecks = test_keys()
@@ -361,13 +361,49 @@ fn Day.fill(edit self, set: NearlySet) {
   expect @model.ready(set.order_id) == before + 1
 }
 
+fn Day.check_outlook(self, order: Order) -> Outlook {
+  shown = json.decode_strict<Outlook>(coordinator().get("/orders/{order.id}/outlook").body)
+  expect shown == @model.outlook(order)
+  shown
+}
+
+// Has just what's coming and what's to give out accepted, and expects that to complete the order.
+fn Day.complete(edit self, order: Order) {
+  for_whole_sets = @any_pair()
+  for line in @check_outlook(order).to_give_out {
+    @give(order.id, Work {
+      ..@work_on(line.kind),
+      quantity: line.count,
+      is_extra: true,
+      timber_batch_id: line.timber_batch_id else for_whole_sets.timber,
+      finish_batch_id: line.finish_batch_id else for_whole_sets.finish,
+    })
+  }
+
+  for workshop in copy @workshops {
+    for pair in copy @model.pairs {
+      coming = @model.pieces.filter(piece => {
+        is_own = piece.order_id == order.id and piece.workshop_id == workshop.id
+        is_own and piece.is_at_workshop() and @model.is_coming(piece, pair)
+      })
+
+      @deliver(workshop, coming.map(piece => piece.id), pair)
+    }
+  }
+
+  @inspect_all(0)
+  @release(order.id)
+  expect coordinator().get("/orders/{order.id}").int_at("released") == order.sets
+}
+
 // A generated list of actions is seldom long enough to reach a set, so a seed chooses them.
-test "work, sets, shortages and pay agree with a plain model" (seed: u32) {
+test "work, sets, shortages, outlooks and pay agree with a plain model" (seed: u32) {
   set_time_limit(5m)
   with_server(() => {
     var day = Day(seed)
     for _ in 0..40 {
       day.act()
+      _ = day.check_outlook(day.any_order())
       if day.rng.below(2) == 0 {
         _ = day.check_shortages()
       } else {
@@ -386,5 +422,14 @@ test "work, sets, shortages and pay agree with a plain model" (seed: u32) {
     expect coordinator().get("/shortages").int_at("ready.size") == 0
     expect items_of<Piece>(coordinator(), "/pieces")
       .all(piece => piece.write_off_reason is none or piece.set_number is none)
+  })
+}
+
+test "following its outlook completes an order, whatever the day has brought" (seed: u32) {
+  set_time_limit(5m)
+  with_server(() => {
+    var day = Day(seed)
+    for _ in 0..day.rng.below(30) { day.act() }
+    for order in copy day.model.orders { day.complete(order) }
   })
 }

@@ -166,6 +166,100 @@ pub fn Model.ready(self, order_id: Int) -> Int {
   sets
 }
 
+// ## The outlook
+
+pub data Supply {
+  timber_batch_id: Int,
+  finish_batch_id: Int,
+  kind: Text,
+  in_stock: Int,
+  coming: Int,
+}
+
+pub data Undecided { kind: Text, count: Int }
+pub data Needed { timber_batch_id: Int?, finish_batch_id: Int?, kind: Text, count: Int }
+
+pub data Outlook is Json {
+  pieces: List<Supply> = [],
+  undecided: List<Undecided> = [],
+  sets_expected: Int = 0,
+  to_give_out: List<Needed> = [],
+}
+
+pub fn Model.is_coming(self, piece: Piece, pair: Pair) -> Bool {
+  (piece.status == :delivered and piece.is_of(pair))
+    or (piece.is_at_workshop() and @named(piece) == some(pair))
+}
+
+// What one pair, or else no pair, has left and has to be given, of each of an order's parts.
+data Pile { pair: Pair?, left: List<Int>, needed: List<Int> }
+
+fn Pile.lacks(self, parts: [Part]) -> List<Int> {
+  List.filled_by(parts.size, at => max(parts[at].per_set - @left[at], 0))
+}
+
+pub fn Model.outlook(self, order: Order) -> Outlook {
+  var outlook = Outlook {}
+  own = order.parts.map(part => {
+    @pieces.filter(piece => piece.order_id == order.id and piece.kind == part.kind)
+  })
+
+  for at, part in order.parts {
+    count = own[at].count(piece => piece.is_at_workshop() and @named(piece) is none)
+    if count > 0 { outlook.undecided.push(Undecided { kind: part.kind, count }) }
+  }
+
+  var piles = List<Pile>()
+  nothing: List<Int> = List.filled(order.parts.size, 0)
+  for pair in @pairs.sorted_by(each => (each.timber, each.finish)) {
+    supplies = List.filled_by(order.parts.size, at => Supply {
+      timber_batch_id: pair.timber,
+      finish_batch_id: pair.finish,
+      kind: order.parts[at].kind,
+      in_stock: @stock(order.id, pair, order.parts[at].kind).size,
+      coming: own[at].count(piece => @is_coming(piece, pair)),
+    })
+
+    outlook.pieces.append(supplies.filter(line => line.in_stock + line.coming > 0))
+    piles.push(Pile {
+      pair,
+      left: supplies.map(line => line.in_stock + line.coming),
+      needed: nothing,
+    })
+  }
+
+  // Each set in turn comes from the first pile that lacks the least for one.
+  piles.push(Pile { pair: none, left: nothing, needed: nothing })
+  for _ in order.released..order.sets {
+    var nearest = piles.size - 1
+    for at, pile in reverse piles {
+      is_as_near = pile.lacks(order.parts).sum() <= piles[nearest].lacks(order.parts).sum()
+      if pile.left != nothing and is_as_near { nearest = at }
+    }
+
+    edit pile = piles[nearest]
+    lacks = pile.lacks(order.parts)
+    if lacks == nothing { outlook.sets_expected += 1 }
+    for at, part in order.parts {
+      pile.needed[at] += lacks[at]
+      pile.left[at] -= part.per_set - lacks[at]
+    }
+  }
+
+  for Pile { pair, needed, .. } in piles {
+    lines = List.filled_by(needed.size, at => Needed {
+      timber_batch_id: pair?.timber,
+      finish_batch_id: pair?.finish,
+      kind: order.parts[at].kind,
+      count: needed[at],
+    })
+
+    outlook.to_give_out.append(lines.filter(line => line.count > 0))
+  }
+
+  outlook
+}
+
 // ## Pay
 
 // All that the workshop has ever earned, less what its statements come to.

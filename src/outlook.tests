@@ -1,4 +1,5 @@
 import keys { KeyChecks }
+import tasks
 import server/scenarios
 import ./helpers {
   Account, Coop, Pair, Work, coordinator, give_out, hand_in, ids_in, judge, place_order, register,
@@ -227,5 +228,32 @@ test "all that's needed is listed, however many pieces that is" {
     expect give_out(order, Work { ..tables, kind: "chair" }).status() == 201
     after = ask(order)
     expect after.to_give_out.is_empty() and after.sets_expected == 10_000
+  })
+}
+
+// Each of these changes two things that the outlook reads in different statements.
+test "an outlook shows the order as it was before a write or after it, and never between" {
+  set_time_limit(5m)
+  is_release = each(true, false)
+  with_server(() => {
+    coop = Coop(2)
+    coop.inspect(coop.honey, coop.tables[..1])
+    coop.inspect(coop.honey, coop.chairs[..6])
+    before = ask()
+    (during, written) = simulate(
+      only: [],
+      () => tasks.all(
+        () => ask(),
+        () => if is_release {
+          coop.release()
+        } else {
+          hand_in(coop.bo.client, coop.chairs[6..], coop.dark)
+        },
+      ),
+    )
+
+    after = ask()
+    expect written.status() == 201 and after != before
+    expect during == before or during == after
   })
 }
