@@ -13,7 +13,10 @@ import ./pieces
 import ./shortages { Tally }
 
 pub fn add_routes(edit router: http.Router<Bearer>) {
-  router.query("GET /orders/:id/outlook", show_outlook)
+  // The largest answer has some 60,000 lines, and takes about all of the usual limit.
+  router.with(http.Options { cpu: 2s }, group => {
+    group.query("GET /orders/:id/outlook", show_outlook)
+  })
 }
 
 data Supply is Json, Row {

@@ -1,8 +1,8 @@
 #!/usr/bin/env python3
 """Takes the largest order from assignment to payment, on two copies of the built server that share
 a database. Both are asked at once to release the sets and to prepare each statement, while another
-workshop's rework goes on, and then to write off the same spares. It also asks for the shortages of
-scattered work and of thousands of orders.
+workshop's rework goes on, and then to write off the same spares. It also asks for the order's
+outlook along the way, and for the shortages of scattered work and of thousands of orders.
 
 To try another design, pass a number of sets and then each part's count, as in `20000 1`."""
 import sys
@@ -57,14 +57,25 @@ def write_off_spares(path, work, batches):
     assert [piece["write_off_reason"] for piece in shown] == [reason] * 1000
 
 
+def outlook(path):
+    """Returns the sets that are expected, and how many pieces are undecided and to give out."""
+    shown = ok("GET", f"{path}/outlook")
+    return shown["sets_expected"], *(sum(line["count"] for line in shown[name]) for name in ["undecided", "to_give_out"])
+
+
 def run(ordered, *per_set):
     workshop, batches = open_workshop()
     parts = [{"kind": f"part {at}", "per_set": count} for at, count in enumerate(per_set)]
     order = ok("POST", "/orders", {"buyer": "Teak Huis", "due_on": "2027-06-01", "sets": ordered, "parts": parts})
     path = f"/orders/{order['id']}"
+    assert outlook(path) == (0, 0, ordered * sum(per_set))
+
+    # The last part's work names its batches, and the rest is undecided.
     for part in parts:
         work = {"kind": part["kind"], "workshop_ids": [workshop], "rate": RATE, "due_on": "2027-05-01"}
-        ok("POST", f"{path}/assignments", work)
+        ok("POST", f"{path}/assignments", {**work, **batches} if part is parts[-1] else work)
+    undecided = ordered * sum(per_set[:-1])
+    assert outlook(path) == (0 if undecided else ordered, undecided, undecided)
 
     ids = [piece["id"] for piece in listed(f"/pieces?order_id={order['id']}")]
     assert len(ids) == ordered * sum(per_set)
@@ -74,6 +85,7 @@ def run(ordered, *per_set):
     for start in range(0, len(ids), 1000):
         deliver(ids[start : start + 1000], batches, accept=True)
     assert ok("GET", "/shortages")["ready"] == [{"order_id": order["id"], "sets": ordered}]
+    assert outlook(path) == (ordered, 0, 0)
 
     with beside_late_work(path, parts[0]["kind"], batches):
         sets = race(f"{path}/releases", {})["sets"]
@@ -120,6 +132,7 @@ def ask_about_scattered_work():
         select id, order_id, workshop_id, kind, rate from given""")
     shown = ok("GET", f"/shortages?pieces=2000&order_id={order}")
     assert shown["sets_freed"] == 2000 and shown["outstanding"] == []
+    assert outlook(f"/orders/{order}") == (0, 38_000, 2000 + 8000 * 2)
     ok("PATCH", f"/orders/{order}", {"sets": 0})
 
 

@@ -1,6 +1,6 @@
 #!/usr/bin/env python3
-"""Asks for the shortages of the largest design with the longest names, and with all the stock that
-an order can have."""
+"""Asks for the shortages and the outlook of the largest design with the longest names, and with all
+the stock that an order can have."""
 from service import RATE, deliver, listed, ok, open_workshop, place, print_slowest, serving, sql
 
 KINDS = ["🪑" * 99 + chr(0x1F600 + at) for at in range(20)]
@@ -41,9 +41,26 @@ def check_shortages(order):
         assert [one["missing"] for one in shown["sets"]] == sets * [[{"kind": kind, "count": 1} for kind in KINDS[1:]]]
 
 
+def check_outlook(order, pairs):
+    """Every set lacks as much as another, so the lowest pairs are completed."""
+    shown = ok("GET", f"/orders/{order}/outlook")
+    held = [{name: line[name] for name in ["timber_batch_id", "finish_batch_id"]} for line in shown["pieces"]]
+    timbers = [pair["timber_batch_id"] for pair in held]
+    assert len(held) == pairs and timbers == sorted(set(timbers))
+    each = 40_000 // pairs
+    assert shown == {
+        "pieces": [{**pair, "kind": KINDS[0], "in_stock": each, "coming": 0} for pair in held],
+        "undecided": [],
+        "sets_expected": 0,
+        "to_give_out": [{**pair, "kind": kind, "count": each} for pair in held[: 1000 // each] for kind in KINDS[1:]],
+    }
+
+
 try:
     with serving():
-        check_shortages(stock_in_40_pairs())
-        check_shortages(stock_in_40_000_pairs())
+        for stock, pairs in [(stock_in_40_pairs, 40), (stock_in_40_000_pairs, 40_000)]:
+            order = stock()
+            check_shortages(order)
+            check_outlook(order, pairs)
 finally:
     print_slowest()
