@@ -3,7 +3,7 @@
 // Think of each lot's stock as dealt into sets, filling the first before the second. No set then
 // lacks fewer pieces than the one before it, and completing one changes no other. So the most sets
 // are freed by completing those that lack the fewest.
-part proofs/gaps, proofs/most_sets
+part proofs/gaps, proofs/most_sets, proofs/plan
 
 import ./matching { Lot }
 import ./orders { Part, lists_each_kind_once }
@@ -236,6 +236,10 @@ fn OpenOrder.gaps(self, budget: Size, too_many: Size) -> List<Gap> {
   }
 
   claim result.size <= @unreleased - @releasable()
+  claim if size_of_set(@parts) < too_many {
+    result.size >= min(@unreleased - @releasable(), budget / size_of_set(@parts))
+  }
+
   claim every gap in result { cost(gap.missing) < too_many }
   claim @has_no_better(result, budget, too_many)
 
@@ -311,23 +315,97 @@ fn missing_from(parts: [Part], holding: Holding, nth: Size) -> List<Missing> {
 // whole set can be made in any one lot.
 pub data Plan { top_ups: List<Holding>, whole_sets: Size }
 
+spec fn Plan.is_for(self, order: OpenOrder) -> Bool {
+  @top_ups.size == order.holdings.size and every h, top_up in @top_ups {
+    top_up.lot == order.holdings[h].lot and top_up.counts.size == order.parts.size
+  }
+}
+
+spec fn Plan.pieces(self, parts: [Part]) -> Int {
+  pieces_in(@top_ups) + @whole_sets * size_of_set(parts)
+}
+
+// True if `later` has the order's pieces and the plan's. `wholes` says how many of the whole sets
+// were made in each of its lots.
+spec fn OpenOrder.follows(self, plan: Plan, wholes: [Size], later: OpenOrder) -> Bool {
+  plan.is_for(self)
+    and @grows_into(later)
+    and wholes.size == later.holdings.size
+    and wholes.sum() == plan.whole_sets
+    and every h, holding in later.holdings {
+      every at, part in @parts {
+        topped_up = if h < @holdings.size {
+          @holdings[h].counts[at] + plan.top_ups[h].counts[at]
+        } else {
+          0
+        }
+
+        holding.counts[at] >= topped_up + wholes[h] * part.per_set
+      }
+    }
+}
+
 // Returns the fewest pieces that complete every set that the order wants. In a tie, the lot that's
 // listed first wins.
 pub fn OpenOrder.plan(self) -> Plan {
+  claim result.is_for(self)
+
+  // With these pieces, every set can be released, wherever the whole ones are made.
+  claim every later: OpenOrder {
+    every wholes: List<Size> {
+      if @has_no_repeats() and @follows(result, wholes, later) { later.releasable() == @unreleased }
+    }
+  }
+
+  // No fewer would do that, in any lots.
+  claim every later: OpenOrder {
+    if @has_no_repeats() and @grows_into(later) and later.releasable() == @unreleased {
+      pieces_in(later.holdings) - pieces_in(@holdings) >= result.pieces(@parts)
+    }
+  }
+
   // That's enough to make every set whole, so no gap is left out for its cost.
   budget = (@unreleased - @ready()) * @set_size()
-  by_lot = @gaps(budget, @set_size() + 1).group_by(gap => gap.lot)
-  Plan {
-    top_ups: @holdings.map(
-      holding => top_up(@parts, holding, by_lot.get(holding.lot)?.size else 0)
-    ),
+  gaps = @gaps(budget, @set_size() + 1)
+  by_lot = gaps.group_by(gap => gap.lot)
+  plan = Plan {
+    top_ups: @holdings.map(holding => {
+      top_up(@parts, holding, by_lot.get(holding.lot)?.size else 0)
+    }),
     whole_sets: by_lot.get(none)?.size else 0,
   }
+
+  prove gaps.size == @unreleased - @releasable()
+  prove every lot: Lot? { (by_lot.get(lot)?.size else 0) == gaps_of(gaps, lot).size }
+  prove plan.fills(self, gaps)
+  prove every later: OpenOrder {
+    every wholes: List<Size> {
+      if @has_no_repeats() and @follows(plan, wholes, later) { later.releasable() == @unreleased }
+    }
+  } by {
+    if @has_no_repeats() and @follows(plan, wholes, later) {
+      plan_completes(self, gaps, plan, wholes, later)
+    }
+  }
+
+  prove every later: OpenOrder {
+    if @has_no_repeats() and @grows_into(later) and later.releasable() == @unreleased {
+      pieces_in(later.holdings) - pieces_in(@holdings) >= plan.pieces(@parts)
+    }
+  } by {
+    if @has_no_repeats() and @grows_into(later) and later.releasable() == @unreleased {
+      plan_costs_its_gaps(self, gaps, plan)
+      no_fewer_complete(self, gaps, later)
+    }
+  }
+
+  plan
 }
 
 // Returns what a lot lacks for this many sets beyond its complete ones.
 fn top_up(parts: [Part], holding: Holding, more_sets: Size) -> Holding {
   require parts.size >= 1 and holding.counts.size == parts.size
+  claim tops_up(result, parts, holding, more_sets)
 
   sets = complete_sets(parts, holding) + more_sets
   Holding {
