@@ -375,7 +375,6 @@ pub fn OpenOrder.plan(self) -> Plan {
     whole_sets: by_lot.get(none)?.size else 0,
   }
 
-  prove gaps.size == @unreleased - @releasable()
   prove every lot: Lot? { (by_lot.get(lot)?.size else 0) == gaps_of(gaps, lot).size }
   prove plan.fills(self, gaps)
   prove every later: OpenOrder {

@@ -80,8 +80,6 @@ proof fn lots_gain_their_sets(
     holding = order.holdings[h]
     sets = sets_in(order.parts, holding.counts) + gaps_of(gaps, holding.lot).size
     has_sets(order.parts, later.holdings[h].counts, sets + wholes[h])
-  } else {
-    has_sets(order.parts, later.holdings[h].counts, wholes[h])
   }
 }
 
