@@ -1,6 +1,6 @@
 # Matching Teak Sets
 
-An HTTP service on Postgres for a furniture cooperative. It divides export orders among workshops, records deliveries and inspections, releases the sets whose pieces share a timber batch and a finish batch, and prepares each workshop's pay statement. It also shows the coordinator which few missing pieces would free the most sets.
+An HTTP service on Postgres for a furniture cooperative. It divides export orders among workshops, records deliveries and inspections, releases the sets whose pieces share a timber batch and a finish batch, and prepares each workshop's pay statement. It also shows the coordinator which few missing pieces would free the most sets, and how an order will come out.
 
 ## Running it
 `stet build` writes the program to tmp/main. It needs Postgres 14 or later at `DATABASE_URL`, and makes its own tables. `ADMIN_TOKEN` is the first coordinator's token, of 16 bytes or more. It signs in as account 1 until you change the setting and restart every copy, and no route ends it. It listens on `HOST` and `PORT` (127.0.0.1:8080), and `HOSTS` lists any names that it answers to. Several copies can share a database. To upgrade, stop them all first, since an older build may not fit the new tables.
@@ -41,7 +41,7 @@ A caller sends a bearer token, and is a `workshop`, an `inspector` or a `coordin
 | `POST /orders` | `buyer`, `due_on`, `sets`, `parts` | |
 | `PATCH /orders/:id` | `sets` | |
 | `GET /orders`, `/orders/:id`, `/orders/:id/sets` | | inspector |
-| `POST /orders/:id/assignments` | `kind`, `workshop_ids`, `rate`, `due_on`, `quantity?` (all that's left), `is_extra?` | |
+| `POST /orders/:id/assignments` | `kind`, `workshop_ids`, `rate`, `due_on`, `quantity?` (all that's left), `is_extra?`, `timber_batch_id?` and `finish_batch_id?` (both or neither) | |
 | `GET /assignments` | `order_id?`, `workshop_id?` | workshop |
 | `POST /assignments/:id/withdrawal` | `piece_ids?` (all that are at the workshop) | |
 | `GET /pieces` | `order_id?`, `assignment_id?`, `workshop_id?`, `statement_id?`, `status?` | workshop, inspector |
@@ -51,6 +51,7 @@ A caller sends a bearer token, and is a `workshop`, an `inspector` or a `coordin
 | `POST /write-offs` | `piece_ids`, `reason` | |
 | `POST /orders/:id/releases` | `at_most?` (every complete set) | |
 | `GET /shortages` | `pieces?` (20), `order_id?` | |
+| `GET /orders/:id/outlook` | | |
 | `GET /workshops/:id/earnings` | None. It shows what no statement has yet | workshop |
 | `POST /workshops/:id/statements` | | |
 | `GET /statements`, `/statements/:id` | `workshop_id?`, `is_paid?` | workshop |
@@ -60,9 +61,13 @@ A caller sends a bearer token, and is a `workshop`, an `inspector` or a `coordin
 
 Each piece gets its number when it's assigned. Its status is `assigned`, `delivered`, `rework`, `accepted` or `withdrawn`. Rework comes back by the same route as a first delivery.
 
+An assignment that names its batches shows them, and a delivery of its pieces in any others is refused whole, with 409 `wrong_batches`. One that names none can be delivered in any. A piece shows only the batches of its latest delivery.
+
 A piece that's spoiled after it was accepted can be written off, until it's in a set. It stays `accepted` and is paid for, but has a `write_off_reason` and is no longer stock. Its replacement needs no `is_extra`.
 
 `/shortages` answers "which sets could this many more pieces free?". `sets` lists them, nearest first, each with its batches and what it's `missing`. One with no batches has to be made whole, in any one pair. `outstanding` says which workshops have such pieces in hand, and `ready` counts the sets that can go already.
+
+An order's outlook answers "what's still to give out?". `pieces` has what's `in_stock` and `coming` of each kind in each pair of batches, and `undecided` counts what's at a workshop with no batches named. `sets_expected` is how many more sets could go if all that's coming were accepted, and `to_give_out` is the fewest new pieces that would complete the rest. Its lines with no batches are for sets that have to be made whole, each in any one pair.
 
 A list returns `items`, up to `limit` of them. If it has a `next`, pass that as `after`. A write that's repeated with the same `idempotency-key` header within a day is done once, apart from making a token. The repeat gets the first reply, or 409 `already_done` if that was over 1 MiB. Writes to the same order, delivery or pieces take turns.
 
@@ -71,19 +76,21 @@ A list returns `items`, up to `limit` of them. If it has a `next`, pass that as 
 - Each set that's assembled has the listed number of each kind of piece, all taken from the given stock, and all of one timber batch and one finish batch. No piece is in two sets, or twice in one. There are never more sets than are wanted, and there are only fewer when no pair of batches has the pieces for another.
 - The workshops' shares add up to the pieces being divided, and differ by at most one set's worth, with the larger ones first. All but at most one are whole sets' worth.
 - The shortages never come to more pieces than were asked about. Once all of those pieces are accepted, each listed set is complete, and its order wants it. No other choice of as many pieces, in any batches, frees more sets. An order's `ready` is the complete sets in its stock, up to those that it still wants.
+- Given what an order has in stock and coming, `sets_expected` is the complete sets in that, up to those that it still wants. With the pieces that are worked out for `to_give_out`, it has every set that it wants, in whichever pairs the whole sets are made. No fewer new pieces would do that, in any batches.
 
-**The proofs stop** at `assemble`, `divide`, `best` and `ready`. Loading their inputs, and saving or sending their answers, is only tested. That no piece is used twice, and that the missing pieces complete their sets, is proved for inputs that list no piece, order, kind or pair of batches twice, which the tables' keys and the queries see to. Nothing about pay or access is proved.
+**The proofs stop** at `assemble`, `divide`, `best`, `ready` and `plan`. Loading their inputs, and saving or sending their answers, is only tested. That includes finding what's coming, and turning a plan into the lines of `to_give_out`. That no piece is used twice, that the missing pieces complete their sets, and that a plan is enough and the fewest, is proved for inputs that list no piece, order, kind or pair of batches twice, which the tables' keys and the queries see to. Nothing about pay or access is proved.
 
 **Checked by the database** at every write, and tested with writes that no route sends:
 - A released set has exactly its listed pieces, accepted and of its own batches. A piece is in at most one set, and stays there. An order never has more sets than it's for.
+- A piece whose assignment names its batches never has any others, and an assignment's batches aren't changed.
 - A piece that's written off is an accepted one that's in no set, and it stays so.
 - A piece is on at most one statement, its maker's, and only once it's accepted. A statement's total is the sum of its pieces' rates, and its payment is recorded once.
 - A piece is only accepted if a delivery has that verdict for it, recorded in the name of an account that isn't a workshop's. An acceptance isn't taken back, and no piece is deleted, or moved to another order, maker or rate.
 
 **Only tested:**
-- Against a plain model, over generated days with two orders, shared kinds, rework, withdrawals, write-offs, resizes, extras and crashes: that a release sends every complete set, that a piece that's written off isn't counted as stock or as given out, that every accepted piece is paid for at its rate whatever other workshops do and even if it's written off, and what `/shortages` shows, including `outstanding`.
+- Against a plain model, over generated days with two orders, shared kinds, named batches, rework, withdrawals, write-offs, resizes, extras and crashes: that a release sends every complete set, that a piece that's written off isn't counted as stock or as given out, that every accepted piece is paid for at its rate whatever other workshops do and even if it's written off, what `/shortages` shows, including `outstanding`, and all of an outlook, including its ties and the order of its lines. Following an outlook then has to complete the order.
 - Against a plain search, on up to 20 kinds and 2,000 pieces: that the shortages ask for no more pieces than they need, nearest set first.
 - Who may see and do what, on every route, and that no reply gives away a workshop's rate or the amount of its pay to another or to an inspector, or its verdicts and write-offs to another workshop.
 - That a write is refused once its token has been replaced.
-- Races and retries, including a write-off with a release, and that another workshop's late work never makes a statement or a release start again.
-- The largest order, the shortages of thousands of orders and of one with the most stock and the longest names, and that a new order's writes cost no more for what was paid before. Those scripts need `psql`.
+- Races and retries, including a write-off with a release and an outlook with a write, and that another workshop's late work never makes a statement or a release start again.
+- The largest order, the shortages of thousands of orders, the shortages and outlook of one with the most stock and the longest names, and that a new order's writes cost no more for what was paid before. Those scripts need `psql`.
