@@ -1,13 +1,13 @@
 # Notes
 
 ## Open questions
-None.
+- Should a corrected rate reach pieces that are already on a statement? The ticket doesn't say, and changing their rate would break rule 10, unless the statement were rewritten too. For now they keep the rate that they were put on it at, even if it isn't paid yet, and the correction still gets 200 and applies to the assignment's other pieces. The difference for those pieces has to be settled outside the service.
 
 ## Rules that must always hold
 1. Every released set has exactly the pieces that its order lists, and no piece is in two sets.
 2. A released set has only accepted pieces, all of one timber batch and one finish batch.
 3. No order gets more sets than the buyer asked for, and no complete set is held back from one that wants it.
-4. A workshop is paid once for each accepted piece, at the agreed rate, however often it was reworked and whether or not it's written off, and for no other piece.
+4. A workshop is paid once for each accepted piece, at the agreed rate, however often it was reworked and whether or not it's written off, and for no other piece. That's the rate that its assignment has when the piece goes on a statement.
 5. A workshop's pay never waits on another workshop's late work, nor on the requests that record it.
 6. The missing pieces that the coordinator is shown do free the sets that they're said to, and no other choice of as many pieces frees more.
 7. A workshop can't see or touch another's work or pay, and can't accept its own.
@@ -17,6 +17,8 @@ None.
 11. Work that names its batches is never delivered or accepted in any others.
 12. Once all that an order's outlook has coming, and all of its `to_give_out`, is accepted as shown, every set that the order still wants can be released.
 13. Undecided work aside, no fewer new pieces would do that, in any batches.
+14. Only the coordinator can correct a rate.
+15. A correction changes no other assignment's pay, and no piece's number, status, batches or set.
 
 ## Other rules
 - An order is for one design. A buyer who wants two gets two orders.
@@ -27,7 +29,10 @@ None.
 - Giving out more than was ordered needs `is_extra`. Extra pieces are paid for like any others.
 - Work names a timber batch and a finish batch, or neither. One alone, a null or an id that isn't a batch of that kind gets 400. They apply to every assignment that the request makes, and can't be changed, so work that's wanted in others is withdrawn and given out again.
 - A null is refused for an assignment's `quantity`, a release's `at_most` and a withdrawal's `piece_ids`. Only leaving one out means all.
-- A rate is whole rupiah, and can't be changed. Nothing is taken off for rework or lateness.
+- A rate is whole rupiah. Nothing is taken off for rework or lateness.
+- An assignment's rate can be corrected up or down, any number of times, whatever has become of its pieces. Others that the same request made keep theirs.
+- A correction applies to each of the assignment's pieces that no statement has yet, even one that's accepted, in a set or written off. A statement that has been prepared reads as before, and no later one makes up the difference.
+- A correction and a statement at the same moment are answered as if one came first.
 - Only a piece that's at its workshop, new or in rework, can be withdrawn. It isn't paid for, and the order can give it out again.
 - A delivery is from one workshop, in one pair of batches. It's inspected once, with a verdict on every piece and a reason for each rework.
 - A piece has the batches of its latest delivery, so one that was refinished, remade or wrongly labeled can come back with others, unless its work names its batches.
