@@ -189,7 +189,7 @@ pub type Pieces {}
 Pieces is tables.Shared {
   name = "piece"
   fixed = [
-    "assignment_id", "order_id", "workshop_id", "kind", "rate", "named_timber_batch_id",
+    "assignment_id", "order_id", "workshop_id", "kind", "named_timber_batch_id",
     "named_finish_batch_id",
   ]
 }

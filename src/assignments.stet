@@ -152,8 +152,8 @@ fn give(
     """))
   tx.execute("""
     insert into {access.new_pieces(coordinator)}
-      (assignment_id, order_id, workshop_id, kind, rate, named_timber_batch_id, named_finish_batch_id)
-    select {assignment.id}, {order_id}, {workshop_id}, {work.kind}, {work.rate},
+      (assignment_id, order_id, workshop_id, kind, named_timber_batch_id, named_finish_batch_id)
+    select {assignment.id}, {order_id}, {workshop_id}, {work.kind},
       {work.timber_batch_id}, {work.finish_batch_id}
     from generate_series(1, {quantity}::int)
     """)

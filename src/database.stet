@@ -326,5 +326,40 @@ pub Migrations is db.Schema {
       "assignment",
       "new.named_batches = old.named_batches",
     ),
+    // A piece now has no rate until it goes on a statement, and then keeps the one that its
+    // assignment has at that moment. An older build couldn't add a piece.
+    db.step(
+      "rate_pieces_on_statements",
+      """
+        alter table piece alter rate drop not null, drop constraint matches_its_assignment;
+        update piece set rate = null where statement_id is null;
+        set constraints all immediate;
+        alter table assignment
+          drop constraint assignment_terms,
+          add constraint assignment_terms unique (id, order_id, workshop_id, kind, named_batches);
+        alter table piece
+          add constraint rated_on_statement check ((rate is null) = (statement_id is null)),
+          add constraint matches_its_assignment
+            foreign key (assignment_id, order_id, workshop_id, kind, named_batches)
+            references assignment (id, order_id, workshop_id, kind, named_batches)
+        """,
+    ).block_rollback(),
+    // It's a trigger and not a rule, since a rule that read the assignment would have all writes to
+    // its pieces take turns, and so a release or a statement could wait on late work.
+    db.step(
+      "piece_gets_agreed_rate",
+      """
+        create function piece_gets_agreed_rate() returns trigger language plpgsql as $$
+          begin
+            if new.rate = (select rate from assignment where id = new.assignment_id) then
+              return null;
+            end if;
+            raise check_violation using constraint = 'piece_gets_agreed_rate';
+          end $$;
+        create trigger piece_gets_agreed_rate after insert or update of rate on piece
+          for each row when (new.rate is not null) execute function piece_gets_agreed_rate()
+        """,
+    ),
+    db_rules.on_update("piece_keeps_its_rate", "piece", "old.rate is null or new.rate = old.rate"),
   ]
 }

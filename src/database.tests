@@ -80,8 +80,7 @@ test "the database refuses to move a piece to another order's set, or to another
       expect_refusal(
         "piece_keeps_its_assignment",
         """
-          update piece set order_id = 3 - order_id, assignment_id = 6 - assignment_id,
-            rate = 250000 - rate
+          update piece set order_id = 3 - order_id, assignment_id = 6 - assignment_id
           where id in (7, 14)
           """,
       )
@@ -89,13 +88,17 @@ test "the database refuses to move a piece to another order's set, or to another
   })
 }
 
+fn add_to_statement_1(piece_id: Int, rate: Int?) -> sql.Statement {
+  "update piece set statement_id = 1, rate = {rate} where id = {piece_id}"
+}
+
 test "the database refuses to pay twice, for another's piece or for one that wasn't accepted" {
   with_server(() => {
     _ = set_up()
     with db.Pool = db.new_pool(), Db = test_db.of_scene() {
-      expect_refusal("only_accepted_is_paid", "update piece set statement_id = 1 where id = 13")
-      expect_refusal("pays_its_maker", "update piece set statement_id = 1 where id = 2")
-      expect_refusal("statement_adds_up", "update piece set statement_id = 1 where id = 12")
+      expect_refusal("only_accepted_is_paid", add_to_statement_1(13, 150_000))
+      expect_refusal("pays_its_maker", add_to_statement_1(2, 900_000))
+      expect_refusal("statement_adds_up", add_to_statement_1(12, 150_000))
       expect_refusal(
         "statement_adds_up",
         "insert into statement (workshop_id, total) values (3, 5)",
@@ -103,32 +106,12 @@ test "the database refuses to pay twice, for another's piece or for one that was
       expect_refusal(
         "piece_stays_on_its_statement",
         """
-          update piece set statement_id = case when id = 12 then 1 end where id in (11, 12)
+          update piece set statement_id = case when id = 12 then 1 end,
+            rate = case when id = 12 then 150000 end
+          where id in (11, 12)
           """,
       )
       expect_refusal("statement_is_paid_once", "update statement set paid_at = null")
-      expect_refusal(
-        "matches_its_assignment",
-        "update assignment set rate = 1 where kind = 'table'",
-      )
-      expect_refusal("matches_its_assignment", "update piece set rate = 1 where id = 12")
-      expect_refusal(
-        "rate_is_final",
-        """
-          with agreed as (update assignment set rate = 1 where kind = 'table')
-          update piece set rate = 1 where kind = 'table'
-          """,
-      )
-      expect_refusal(
-        "statement_adds_up",
-        """
-          with dropped as (delete from assignment where id = 2 returning *),
-            added as (
-              insert into assignment (id, order_id, workshop_id, kind, quantity, rate, due_on)
-              select id, order_id, workshop_id, kind, quantity, 1, due_on from dropped)
-          update piece set rate = 1 where assignment_id = 2
-          """,
-      )
       expect_refusal("piece_moves_in_order", "update piece set status = 'rework' where id = 12")
       expect_refusal("accepted_has_verdict", "update piece set status = 'accepted' where id = 13")
       expect_refusal(
@@ -136,6 +119,70 @@ test "the database refuses to pay twice, for another's piece or for one that was
         """
           with judged as (update delivery_line set verdict = 'accepted' where piece_id = 13)
           update piece set status = 'accepted' where id = 13
+          """,
+      )
+    }
+  })
+}
+
+// Puts chair 12 on a statement of its own, which adds up.
+fn pay_for_chair_12(rate: Int) -> sql.Statement {
+  """
+    with prepared as (insert into statement (workshop_id, total) values (3, {rate}) returning id)
+    update piece set statement_id = (select id from prepared), rate = {rate} where id = 12
+    """
+}
+
+test "the database only puts a piece on a statement at its assignment's rate, which it then keeps" {
+  with_server(() => {
+    _ = set_up()
+    with db.Pool = db.new_pool(), Db = test_db.of_scene() {
+      expect_refusal("rated_on_statement", add_to_statement_1(12, none))
+      expect_refusal("rated_on_statement", "update piece set rate = 150000 where id = 12")
+      expect_refusal("piece_gets_agreed_rate", pay_for_chair_12(1))
+      expect_refusal(
+        "piece_gets_agreed_rate",
+        """
+          with prepared as (insert into statement (workshop_id, total) values (3, 1) returning id),
+            judged as (insert into delivery_line (delivery_id, piece_id, verdict) values (4, 15, 'accepted'))
+          insert into piece (
+            assignment_id, order_id, workshop_id, kind, status, timber_batch_id, finish_batch_id,
+            statement_id, rate)
+          select 2, 1, 3, 'chair', 'accepted', 1, 2, id, 1 from prepared
+          """,
+      )
+      _ = db.execute(pay_for_chair_12(150_000))
+
+      expect_refusal("rate_is_final", "update assignment set rate = 1 where kind = 'table'")
+      expect_refusal("piece_gets_agreed_rate", "update piece set rate = 1 where id = 12")
+      expect_refusal(
+        "statement_adds_up",
+        """
+          with dropped as (delete from assignment where id = 2 returning *),
+            added as (
+              insert into assignment (id, order_id, workshop_id, kind, quantity, rate, due_on)
+              select id, order_id, workshop_id, kind, quantity, 1, due_on from dropped)
+          update piece set rate = 1 where statement_id is not null
+          """,
+      )
+    }
+  })
+}
+
+test "the database refuses to change the rates on a statement, even if it would still add up" {
+  with_server(() => {
+    coop = Coop(1, has_one_maker: true)
+    coop.inspect(coop.honey, coop.tables[..1] + coop.chairs[..1])
+    expect prepare_statement(coop.ann).status() == 201
+    with db.Pool = db.new_pool(), Db = test_db.of_scene() {
+      expect_refusal(
+        "piece_keeps_its_rate",
+        """
+          with dropped as (delete from assignment returning *),
+            added as (
+              insert into assignment (id, order_id, workshop_id, kind, quantity, rate, due_on)
+              select id, order_id, workshop_id, kind, quantity, 1050000 - rate, due_on from dropped)
+          update piece set rate = 1050000 - rate where statement_id = 1
           """,
       )
     }
@@ -204,8 +251,8 @@ test "the database only takes a piece as accepted on the verdict of one who isn'
         "accepted_has_verdict",
         """
           insert into piece
-            (assignment_id, order_id, workshop_id, kind, rate, status, timber_batch_id, finish_batch_id)
-          values (2, 1, 3, 'chair', 150000, 'accepted', 1, 2)
+            (assignment_id, order_id, workshop_id, kind, status, timber_batch_id, finish_batch_id)
+          values (2, 1, 3, 'chair', 'accepted', 1, 2)
           """,
       )
       _ = db.execute(accept_chair_13("accepted", inspector_id))
@@ -254,8 +301,8 @@ const named_assignment: Sql = """
 fn add_named_chair(timber: Int?, finish: Int?) -> sql.Statement {
   """
     insert into piece
-      (id, assignment_id, order_id, workshop_id, kind, rate, named_timber_batch_id, named_finish_batch_id)
-    values (8, 3, 1, 3, 'chair', 70, {timber}, {finish})
+      (id, assignment_id, order_id, workshop_id, kind, named_timber_batch_id, named_finish_batch_id)
+    values (8, 3, 1, 3, 'chair', {timber}, {finish})
     """
 }
 

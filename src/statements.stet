@@ -43,13 +43,15 @@ data Line is Json, Row {
 data StatementView is Json { statement: format.Flat<Statement>, lines: List<Line> }
 StatementView is row_ids.Searchable { skip lines }
 
-// Returns the pay for these pieces, with a line for each assignment.
+// Returns the pay for these pieces, with a line for each assignment. A piece that's on a statement
+// has a rate of its own.
 fn lines_for(edit tx: Tx, user: User, pieces: Rows<Pieces>) -> List<Line> {
   tx.all<Line>("""
-    select assignment.id as assignment_id, assignment.order_id, assignment.kind,
-      count(*) as pieces, assignment.rate, count(*) * assignment.rate as amount
+    select assignment.id as assignment_id, assignment.order_id, assignment.kind, count(*) as pieces,
+      coalesce(piece.rate, assignment.rate) as rate,
+      count(*) * coalesce(piece.rate, assignment.rate) as amount
     from {pieces} join {access.visible_assignments(user)} on assignment.id = piece.assignment_id
-    group by assignment.id, assignment.order_id, assignment.kind, assignment.rate
+    group by assignment.id, assignment.order_id, assignment.kind, assignment.rate, piece.rate
     order by assignment.id
     """)
 }
@@ -84,7 +86,10 @@ fn prepare(coordinator: Coordinator, edit tx: Tx, id: Int) -> Created<StatementV
     insert into {access.all_statements(coordinator)} (workshop_id, total) values ({id}, {total})
     returning *
     """))
-  tx.execute("update {earned} set statement_id = {statement.id}")
+  tx.execute("""
+    update {earned} set statement_id = {statement.id},
+      rate = (select rate from {access.all_assignments(coordinator)} where id = piece.assignment_id)
+    """)
   Created(StatementView { statement: format.Flat(statement), lines })
 }
 

@@ -128,8 +128,8 @@ def ask_about_scattered_work():
           insert into assignment (order_id, workshop_id, kind, quantity, rate, due_on)
           select order_id, workshop_id, kind, 1, rate, due_on
           from assignment, generate_series(1, 38000) where order_id = {order} returning *)
-        insert into piece (assignment_id, order_id, workshop_id, kind, rate)
-        select id, order_id, workshop_id, kind, rate from given""")
+        insert into piece (assignment_id, order_id, workshop_id, kind)
+        select id, order_id, workshop_id, kind from given""")
     shown = ok("GET", f"/shortages?pieces=2000&order_id={order}")
     assert shown["sets_freed"] == 2000 and shown["outstanding"] == []
     assert outlook(f"/orders/{order}") == (0, 38_000, 2000 + 8000 * 2)
