@@ -6,8 +6,8 @@ import server/scenarios { wait }
 import server/test_db
 import server/two_worlds
 import ./helpers {
-  Coop, Pair, Work, coordinator, give_out, hand_in, ids_in, judge, place_order, prepare_statement,
-  register, sign_up, spoil, test_keys, with_server,
+  Coop, Pair, Work, coordinator, correct, give_out, hand_in, ids_in, judge, place_order,
+  prepare_statement, register, sign_up, spoil, test_keys, with_server,
 }
 
 with scenarios, Keys, KeyChecks = test_keys()
@@ -50,6 +50,7 @@ fn set_up_workshop(name: Str) -> Customer {
   _ = coordinator()
     .post("/assignments/{assignment}/withdrawal", json.object().put("piece_ids", late).finish())
 
+  _ = correct(assignment, 150_000)
   _ = spoil(stools[1..2], "cracked by {name}")
   _ = own.get("/workshops/{workshop.id}/earnings")
   for list in ["/pieces", "/assignments", "/deliveries", "/statements"] {
@@ -63,6 +64,7 @@ fn set_up_workshop(name: Str) -> Customer {
       "/accounts/*",
       "POST /batches",
       "/orders/*",
+      "PATCH /assignments/:id",
       "POST /assignments/:id/withdrawal",
       "POST /deliveries/:id/inspection",
       "POST /write-offs",

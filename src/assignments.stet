@@ -18,6 +18,7 @@ import ./pieces { Piece }
 pub fn add_routes(edit router: http.Router<Bearer>) {
   router.read("GET /assignments", list_assignments)
   router.change("POST /orders/:id/assignments", assign)
+  router.change("PATCH /assignments/:id", correct_rate)
   router.change("POST /assignments/:id/withdrawal", withdraw)
 }
 
@@ -31,6 +32,7 @@ data Assignment is Json, Row {
   kind: Text,
   quantity: Int,
   rate: Int,
+  first_rate: Int?,  // The rate that it was given out at, if that differs.
   due_on: Date,
   timber_batch_id: Int?,  // It names both or neither. With neither, it can be delivered in any.
   finish_batch_id: Int?,
@@ -158,6 +160,17 @@ fn give(
     from generate_series(1, {quantity}::int)
     """)
   assignment
+}
+
+data Correction is Json { rate: Rate }
+
+// It touches no piece. Those on a statement have their own rates, and the rest go by this one.
+fn correct_rate(coordinator: Coordinator, edit tx: Tx, id: Int, wanted: Correction) -> Assignment {
+  error.found(tx.execute_one<Assignment>("""
+    update {access.all_assignments(coordinator)}
+    set rate = {wanted.rate}, first_rate = nullif(coalesce(first_rate, rate), {wanted.rate})
+    where id = {id} returning *
+    """))
 }
 
 // With no ids, it's for every piece that's still at the workshop. A null isn't taken to mean that.

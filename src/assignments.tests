@@ -1,8 +1,9 @@
 import keys { KeyChecks }
 import tasks
-import server/scenarios
+import server/scenarios { Reply, TestClient }
 import ./helpers {
-  Coop, coordinator, give_out, hand_in, ids_in, place_order, sign_up, test_keys, with_server,
+  Account, Coop, Pair, coordinator, correct, give_out, hand_in, ids_in, judge, place_order,
+  prepare_statement, register, sign_up, spoil, test_keys, with_server,
 }
 
 with scenarios, Keys, KeyChecks = test_keys()
@@ -169,5 +170,166 @@ test "of a withdrawal and a delivery at once, one stands, and what was delivered
     } else {
       expect delivery.text_at("code") == "not_at_workshop" and withdrawn == coop.chairs
     }
+  })
+}
+
+// ## Correcting a rate
+
+// Order 1 is for two sets, and its chairs went out at 15,000 in one request. X has assignment 1
+// and pieces 1 to 6, and Y has assignment 2 and pieces 7 to 12.
+data Slip { x: Account, y: Account, inspector: TestClient, pair: Pair }
+
+fn Slip.new() -> Slip {
+  (x, y) = (sign_up("x", "workshop"), sign_up("y", "workshop"))
+  chairs = helpers.Work { kind: "chair", workshop_ids: [x.id, y.id], rate: 15_000 }
+  expect give_out(place_order(2).int_at("id"), chairs).status() == 201
+  Slip {
+    x,
+    y,
+    inspector: sign_up("ika", "inspector").client,
+    pair: Pair {
+      timber: register("timber", "T1").int_at("id"),
+      finish: register("finish", "F1").int_at("id"),
+    },
+  }
+}
+
+fn Slip.inspect(self, maker: Account, accepted: [Int], rework: [Int] = []) {
+  id = hand_in(maker.client, accepted + rework, @pair).int_at("id")
+  expect judge(@inspector, id, accepted, rework).status() == 201
+}
+
+fn Slip.accept_all_chairs(self) {
+  @inspect(@x, [1, 2, 3, 4, 5, 6])
+  @inspect(@y, [7, 8, 9, 10, 11, 12])
+}
+
+fn earnings(workshop: Account) -> Reply { workshop.client.get("/workshops/{workshop.id}/earnings") }
+
+fn is_one_line(pay: Reply, count: Int, rate: Int) -> Bool {
+  ["lines.size", "lines.0.pieces", "lines.0.rate", "lines.0.amount", "total"].map(
+    path => pay.int_at(path)
+  ) == [1, count, rate, count * rate, count * rate]
+}
+
+test "a correction shows both rates, and leaves the request's other assignment as it was" {
+  with_server(() => {
+    slip = Slip()
+    before = coordinator().get("/assignments")
+    reply = correct(1, 150_000)
+    expect reply.status() == 200
+    expect reply.body
+      == before.json_at("items.0").replace(`"rate":15000,`, `"rate":150000,"first_rate":15000,`)
+    expect slip.x.client.get("/assignments").json_at("items") == "[{reply.body}]"
+
+    other = slip.y.client.get("/assignments")
+    expect other.json_at("items.0") == before.json_at("items.1")
+    expect other.int_at("items.0.rate") == 15_000 and not other.body.contains("first_rate")
+
+    slip.accept_all_chairs()
+    expect [slip.x, slip.y].map(maker => earnings(maker).int_at("total")) == [900_000, 90_000]
+  })
+}
+
+test "pieces that were accepted before a correction are paid at the corrected rate" {
+  with_server(() => {
+    slip = Slip()
+    slip.inspect(slip.x, [1, 2, 3, 4], rework: [5])
+    expect earnings(slip.x).int_at("total") == 60_000
+    expect correct(1, 150_000).status() == 200
+    expect is_one_line(earnings(slip.x), 4, 150_000)
+
+    slip.inspect(slip.x, [5, 6])
+    expect is_one_line(prepare_statement(slip.x), 6, 150_000)
+  })
+}
+
+test "a correction reaches pieces in a set or written off, and changes nothing of the order's" {
+  with_server(() => {
+    (slip, z) = (Slip(), sign_up("z", "workshop"))
+    top = helpers.Work { kind: "table", workshop_ids: [z.id], quantity: 1, rate: 9_000_000 }
+    expect give_out(1, top).status() == 201
+    slip.accept_all_chairs()
+    slip.inspect(z, [13])
+    expect coordinator().post("/orders/1/releases", `{}`).int_at("sets.size") == 1
+    expect spoil([12]).status() == 201
+
+    paths = ["/pieces?order_id=1", "/orders/1/sets", "/orders/1/outlook"]
+    before = paths.map(path => coordinator().get(path).body)
+    for at, rate in [150_000, 140_000, 900_000] { expect correct(at + 1, rate).status() == 200 }
+    expect [slip.x, slip.y, z].map(maker => earnings(maker).int_at("total"))
+      == [900_000, 840_000, 900_000]
+    expect paths.map(path => coordinator().get(path).body) == before
+  })
+}
+
+test "the first rate outlasts any corrections, and is only shown while it differs" {
+  with_server(() => {
+    _ = Slip()
+    before = coordinator().get("/assignments").json_at("items.0")
+    expect correct(1, 15_000).body == before
+    for rate in [150_000, 160_000, 160_000] {
+      reply = correct(1, rate)
+      expect reply.status() == 200
+      expect reply.int_at("rate") == rate and reply.int_at("first_rate") == 15_000
+    }
+
+    expect correct(1, 15_000).body == before
+    expect coordinator().get("/assignments").json_at("items.0") == before
+  })
+}
+
+test "a correction takes a rate within the limits and nothing else, from a coordinator alone" {
+  with_server(() => {
+    slip = Slip()
+    before = coordinator().get("/assignments").body
+    for body in [
+      `{"rate":0}`,
+      `{"rate":1000000001}`,
+      `{"rate":1.5}`,
+      `{"rate":null}`,
+      `{}`,
+      `{"rate":150000,"due_on":"2027-05-01"}`,
+      `{"rate":150000,"first_rate":15000}`,
+    ] {
+      expect coordinator().patch("/assignments/1", body).status() == 400
+    }
+
+    for client in [slip.x.client, slip.y.client, slip.inspector] {
+      expect client.patch("/assignments/1", `{"rate":150000}`).status() == 403
+    }
+
+    expect correct(999, 150_000).status() == 404
+    expect coordinator().get("/assignments").body == before
+    for rate in [1, 1_000_000_000] {
+      reply = correct(1, rate)
+      expect reply.status() == 200 and reply.int_at("rate") == rate
+    }
+  })
+}
+
+test "a statement reads as before after a correction, paid or not, and the next has the new rate" {
+  with_server(() => {
+    (slip, is_paid, rate) = (Slip(), each(false, true), each(150_000, 1_500))
+    slip.inspect(slip.x, [1, 2])
+    expect is_one_line(prepare_statement(slip.x), 2, 15_000)
+    if is_paid {
+      expect coordinator().post("/statements/1/payment", `{"reference":"BRI 1"}`).status() == 201
+    }
+
+    first = slip.x.client.get("/statements/1").body
+    slip.inspect(slip.x, [3])
+    expect correct(1, rate).status() == 200
+    expect is_one_line(earnings(slip.x), 1, rate)
+    slip.inspect(slip.x, [4, 5, 6])
+    second = prepare_statement(slip.x)
+    expect is_one_line(second, 4, rate)
+
+    // Now every piece is on a statement.
+    expect correct(1, 7).int_at("rate") == 7
+    expect slip.x.client.get("/statements/1").body == first
+    expect slip.x.client.get("/statements/2").body == second.body
+    expect earnings(slip.x).body == `{"total":0,"lines":[]}`
+    expect prepare_statement(slip.x).text_at("code") == "nothing_to_pay"
   })
 }

@@ -361,5 +361,20 @@ pub Migrations is db.Schema {
         """,
     ),
     db_rules.on_update("piece_keeps_its_rate", "piece", "old.rate is null or new.rate = old.rate"),
+    // An assignment has the rate that it was given out at in first_rate, while its rate differs.
+    db.step(
+      "add_first_rate",
+      """
+        alter table assignment
+          add first_rate bigint,
+          add constraint first_rate_differs check (first_rate <> rate)
+        """,
+    ),
+    db_rules.on_update(
+      "first_rate_is_final",
+      "assignment",
+      "coalesce(new.first_rate, new.rate) = coalesce(old.first_rate, old.rate)",
+    ),
+    db_rules.drop("rate_is_final"),
   ]
 }

@@ -153,7 +153,6 @@ test "the database only puts a piece on a statement at its assignment's rate, wh
       )
       _ = db.execute(pay_for_chair_12(150_000))
 
-      expect_refusal("rate_is_final", "update assignment set rate = 1 where kind = 'table'")
       expect_refusal("piece_gets_agreed_rate", "update piece set rate = 1 where id = 12")
       expect_refusal(
         "statement_adds_up",
@@ -185,6 +184,22 @@ test "the database refuses to change the rates on a statement, even if it would 
           update piece set rate = 1050000 - rate where statement_id = 1
           """,
       )
+    }
+  })
+}
+
+test "the database keeps the rate that work was given out at, and pays only the corrected one" {
+  with_server(() => {
+    _ = set_up()
+    with db.Pool = db.new_pool(), Db = test_db.of_scene() {
+      expect_refusal("first_rate_is_final", "update assignment set rate = 1 where kind = 'table'")
+      expect_refusal("first_rate_differs", "update assignment set first_rate = rate")
+      _ = db.execute("update assignment set rate = 1, first_rate = rate where kind = 'chair'")
+      expect_refusal("first_rate_is_final", "update assignment set first_rate = null")
+      expect_refusal("first_rate_is_final", "update assignment set first_rate = 2")
+
+      expect_refusal("piece_gets_agreed_rate", pay_for_chair_12(150_000))
+      _ = db.execute(pay_for_chair_12(1))
     }
   })
 }
@@ -370,5 +385,15 @@ test "pieces that were saved without a rate get their assignments', and are paid
     expect coordinator().get("/statements/1").int_at("lines.0.amount") == 70
     expect coordinator().post("/workshops/2/statements", "").int_at("total") == 90
     expect coordinator().post("/orders/1/releases", `{}`).int_at("sets.size") == 2
+  })
+}
+
+test "work that an older build saved can be corrected, and its statements read as before" {
+  test_db.run(server.main, Migrations.steps[..22], inserts: [rows_without_rates], () => {
+    expect not coordinator().get("/assignments").body.contains("first_rate")
+    expect helpers.correct(1, 700).int_at("first_rate") == 70
+    expect helpers.correct(2, 900).int_at("first_rate") == 90
+    expect coordinator().get("/statements/1").int_at("lines.0.amount") == 70
+    expect coordinator().post("/workshops/2/statements", "").int_at("total") == 900
   })
 }

@@ -154,3 +154,7 @@ pub fn spoil(piece_ids: [Int], reason: Str = "cracked") -> Reply {
 pub fn prepare_statement(workshop: Account) -> Reply {
   coordinator().post("/workshops/{workshop.id}/statements", "")
 }
+
+pub fn correct(assignment_id: Int, rate: Int) -> Reply {
+  coordinator().patch("/assignments/{assignment_id}", json.object().put("rate", rate).finish())
+}

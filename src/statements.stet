@@ -77,6 +77,13 @@ fn show_earnings(user: User, edit tx: Tx, id: Int) -> Earnings {
 
 fn prepare(coordinator: Coordinator, edit tx: Tx, id: Int) -> Created<StatementView> {
   earned = access.lock_pieces(edit tx, coordinator.user, earned_by(id))
+
+  // This holds off a correction of their rates, and nothing that records work.
+  assignments = access.all_assignments(coordinator)
+  _ = tx.all<Int>(
+    "select id from {assignments} where id in (select assignment_id from {earned}) for share"
+  )
+
   Earnings { total, lines } = earnings_for(edit tx, coordinator.user, id, earned.read_only())
   if lines.is_empty() {
     fail error.conflict("Every accepted piece is on a statement.", code: "nothing_to_pay")
@@ -88,7 +95,7 @@ fn prepare(coordinator: Coordinator, edit tx: Tx, id: Int) -> Created<StatementV
     """))
   tx.execute("""
     update {earned} set statement_id = {statement.id},
-      rate = (select rate from {access.all_assignments(coordinator)} where id = piece.assignment_id)
+      rate = (select rate from {assignments} where id = piece.assignment_id)
     """)
   Created(StatementView { statement: format.Flat(statement), lines })
 }
