@@ -4,10 +4,10 @@ import keys { KeyChecks }
 import random { Rng }
 import server/scenarios { Reply, TestClient, kill, start }
 import ./helpers {
-  Account, Pair, Work, coordinator, give_out, hand_in, judge, place_order, prepare_statement,
-  register, sign_up, spoil, test_keys, with_server,
+  Account, Pair, Work, coordinator, correct, give_out, hand_in, judge, place_order,
+  prepare_statement, register, sign_up, spoil, test_keys, with_server,
 }
-import ./model { Model, Order, Outlook, Part, Piece, Statement, Status }
+import ./model { Line, Model, Order, Outlook, Part, Piece, Statement, Status }
 import ./plain_search { Stock }
 
 with scenarios, Keys, KeyChecks = test_keys()
@@ -194,6 +194,22 @@ fn Day.release(edit self, order_id: Int, at_most: Int? = none) {
   }
 }
 
+data Rates is Json { rate: Int, first_rate: Int? }
+
+// The rate may be a new one, the one that it has, or the one that it was given out at.
+fn Day.correct_rate(edit self) {
+  work = pick(edit @rng, @model.assignments)
+  rate = pick(edit @rng, [
+    1 + @rng.below(1_000),
+    1 + @rng.below(1_000_000_000),
+    work.rate,
+    work.given_at,
+  ])
+  first_rate: Int? = if rate == work.given_at { none } else { work.given_at }
+  expect json.decode<Rates>(correct(work.id, rate).body) == Rates { rate, first_rate }
+  @model.correct(work.id, rate)
+}
+
 fn Day.prepare(edit self, workshop: Account) {
   expect_outcome(prepare_statement(workshop), @model.prepare(workshop.id), 201)
 }
@@ -215,6 +231,7 @@ table Action    | weight: Int {
   inspect_all   | 6
   write_off     | 3
   release       | 3
+  correct_rate  | 4
   prepare       | 3
   pay           | 2
   crash         | 1
@@ -230,6 +247,7 @@ fn Day.act(edit self) {
     :inspect_all => @inspect_all(pick(edit @rng, [0, 15, 50]))
     :write_off => @write_off()
     :release => @release(@any_order().id, pick(edit @rng, [none, some(1), some(2)]))
+    :correct_rate => @correct_rate()
     :prepare => @prepare(pick(edit @rng, @workshops))
     :pay => @pay()
     :crash => {
@@ -241,14 +259,21 @@ fn Day.act(edit self) {
 
 // ## Checks
 
+fn lines_in(pay: Reply) -> List<Line> { json.decode<List<Line>>(pay.json_at("lines")) }
+
 // A workshop is shown just its own pieces and pay, and they're as the model has them.
 fn Day.check_workshop(self, workshop: Account) {
   (id, client) = (workshop.id, workshop.client)
   expect items_of<Piece>(client, "/pieces")
     == @model.pieces.filter(piece => piece.workshop_id == id)
-  expect client.get("/workshops/{id}/earnings").int_at("total") == @model.owed(id)
-  expect items_of<Statement>(client, "/statements")
-    == @model.statements.filter(statement => statement.workshop_id == id)
+  earnings = client.get("/workshops/{id}/earnings")
+  expect earnings.int_at("total") == @model.owed(id) and lines_in(earnings) == @model.earnings(id)
+
+  own = @model.statements.filter(statement => statement.workshop_id == id)
+  expect items_of<Statement>(client, "/statements") == own
+  for statement in own {
+    expect lines_in(client.get("/statements/{statement.id}")) == @model.lines[statement.id - 1]
+  }
 }
 
 data Ready is Json { order_id: Int, sets: Int }
@@ -401,7 +426,7 @@ test "work, sets, shortages, outlooks and pay agree with a plain model" (seed: u
   set_time_limit(5m)
   with_server(() => {
     var day = Day(seed)
-    for _ in 0..40 {
+    for _ in 0..45 {
       day.act()
       _ = day.check_outlook(day.any_order())
       if day.rng.below(2) == 0 {
@@ -429,7 +454,7 @@ test "following its outlook completes an order, whatever the day has brought" (s
   set_time_limit(5m)
   with_server(() => {
     var day = Day(seed)
-    for _ in 0..day.rng.below(30) { day.act() }
+    for _ in 0..day.rng.below(34) { day.act() }
     for order in copy day.model.orders { day.complete(order) }
   })
 }

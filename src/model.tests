@@ -5,7 +5,7 @@ import ./helpers { Pair, Work }
 
 pub data Part is Json { kind: Text, per_set: Int }
 pub data Order { id: Int, parts: List<Part>, sets: Int, released: Int = 0 }
-pub data Assignment { id: Int, rate: Int, named: Pair? }
+pub data Assignment { id: Int, rate: Int, given_at: Int, named: Pair? }
 
 pub type Status = assigned | delivered | rework | accepted | withdrawn
 
@@ -41,12 +41,15 @@ pub data Statement is Json {
   payment_reference: Text? = none,
 }
 
+pub data Line is Json { assignment_id: Int, pieces: Int, rate: Int, amount: Int }
+
 pub data Model {
   pairs: List<Pair>,
   orders: List<Order> = [],
   assignments: List<Assignment> = [],
   pieces: List<Piece> = [],
   statements: List<Statement> = [],
+  lines: List<List<Line>> = [],  // of each statement, as it was prepared
 }
 
 // ## Work
@@ -78,7 +81,12 @@ pub fn Model.give_out(edit self, order_id: Int, work: Work) -> Bool {
 
   for turn, share in shares {
     if share > 0 {
-      @assignments.push(Assignment { id: @assignments.size + 1, rate: work.rate, named })
+      @assignments.push(Assignment {
+        id: @assignments.size + 1,
+        rate: work.rate,
+        given_at: work.rate,
+        named,
+      })
     }
 
     for _ in 0..share {
@@ -262,19 +270,32 @@ pub fn Model.outlook(self, order: Order) -> Outlook {
 
 // ## Pay
 
-// All that the workshop has ever earned, less what its statements come to.
-pub fn Model.owed(self, workshop_id: Int) -> Int {
-  earned = @pieces
-    .filter(piece => piece.workshop_id == workshop_id and piece.status == :accepted)
-    .sum(piece => @assignments[piece.assignment_id - 1].rate)
-  earned - @statements.filter(each => each.workshop_id == workshop_id).sum(each => each.total)
+pub fn Model.correct(edit self, assignment_id: Int, rate: Int) {
+  @assignments[assignment_id - 1].rate = rate
 }
+
+// The workshop's accepted pieces that no statement has, at the rates that they have now.
+pub fn Model.earnings(self, workshop_id: Int) -> List<Line> {
+  earned = @pieces.filter(piece => {
+    piece.workshop_id == workshop_id and piece.status == :accepted and piece.statement_id is none
+  })
+
+  lines = @assignments.map(work => {
+    pieces = earned.count(piece => piece.assignment_id == work.id)
+    Line { assignment_id: work.id, pieces, rate: work.rate, amount: pieces * work.rate }
+  })
+
+  lines.filter(line => line.pieces > 0)
+}
+
+pub fn Model.owed(self, workshop_id: Int) -> Int { @earnings(workshop_id).sum(line => line.amount) }
 
 pub fn Model.prepare(edit self, workshop_id: Int) -> Bool {
   total = @owed(workshop_id)
   if total == 0 { return false }
   id = @statements.size + 1
   @statements.push(Statement { id, workshop_id, total })
+  @lines.push(@earnings(workshop_id))
   for edit piece in @pieces {
     is_earned = piece.workshop_id == workshop_id and piece.status == :accepted
     if is_earned and piece.statement_id is none { piece.statement_id = id }
