@@ -103,12 +103,12 @@ test "each route keeps workshops apart, and each role to its own work" {
   )
 }
 
-fn all_rows() -> List<List<List<Text?>>> {
+fn all_rows(but_assignment: Int? = none) -> List<List<List<Text?>>> {
   [
     test_db.rows("select * from piece order by id"),
     test_db.rows("select * from delivery order by id"),
     test_db.rows("select * from delivery_line order by delivery_id, piece_id"),
-    test_db.rows("select * from assignment order by id"),
+    test_db.rows("select * from assignment where id is distinct from {but_assignment} order by id"),
     test_db.rows("select * from statement order by id"),
   ]
 }
@@ -188,6 +188,23 @@ test "only a coordinator can write off, and that changes no other piece and no p
   })
 }
 
+test "only a coordinator can correct a rate, and that changes no piece and no other pay" {
+  with_server(() => {
+    coop = Coop(3)
+    _ = start_work(coop)
+    (before, others) = (all_rows(), all_rows(but_assignment: 2))
+    for client in [coop.bo.client, coop.ann.client, coop.inspector] {
+      expect client.patch("/assignments/2", `{"rate":7}`).status() == 403
+      expect all_rows() == before
+    }
+
+    dewi = sign_up("dewi", "coordinator").client
+    expect dewi.patch("/assignments/2", `{"rate":7}`).status() == 200
+    expect all_rows() != before
+    expect all_rows(but_assignment: 2) == others
+  })
+}
+
 // Each of these would succeed after `start_work`, once the rest of a set has been accepted.
 table Write   | role: Str     | route: Str                       | body: Str {
   add_account | "coordinator" | "POST /accounts"                 | `{"name":"eko","role":"coordinator"}`
@@ -196,6 +213,7 @@ table Write   | role: Str     | route: Str                       | body: Str {
   add_order   | "coordinator" | "POST /orders"                   | one_stool
   resize      | "coordinator" | "PATCH /orders/1"                | `{"sets":2}`
   assign      | "coordinator" | "POST /orders/1/assignments"     | one_more_table
+  correct     | "coordinator" | "PATCH /assignments/2"           | `{"rate":7}`
   withdraw    | "coordinator" | "POST /assignments/2/withdrawal" | `{"piece_ids":[21]}`
   deliver     | "workshop"    | "POST /deliveries"               | last_chair
   inspect     | "inspector"   | "POST /deliveries/4/inspection"  | `{"accepted":[6,7]}`
@@ -257,6 +275,20 @@ test "neither another workshop nor an inspector can tell a workshop's rate or pa
       outsiders,
       () => coordinator().post("/statements/1/payment", `{"reference":"BRI 1"}`),
     )
+  })
+}
+
+test "neither another workshop nor an inspector can tell that a rate was corrected" {
+  set_time_limit(10m)
+  two_worlds.run(with_server, worlds => {
+    coop = Coop(1)
+    coop.inspect(coop.honey, coop.tables)
+    _ = worlds.secretly(
+      owner: coop.ann.client,
+      [coop.bo.client, coop.inspector],
+      () => correct(1, 111_111),
+    )
+    expect prepare_statement(coop.ann).status() == 201
   })
 }
 

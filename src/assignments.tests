@@ -1,6 +1,6 @@
 import keys { KeyChecks }
 import tasks
-import server/scenarios { Reply, TestClient }
+import server/scenarios { Reply, TestClient, wait }
 import ./helpers {
   Account, Coop, Pair, coordinator, correct, give_out, hand_in, ids_in, judge, place_order,
   prepare_statement, register, sign_up, spoil, test_keys, with_server,
@@ -331,5 +331,57 @@ test "a statement reads as before after a correction, paid or not, and the next 
     expect slip.x.client.get("/statements/2").body == second.body
     expect earnings(slip.x).body == `{"total":0,"lines":[]}`
     expect prepare_statement(slip.x).text_at("code") == "nothing_to_pay"
+  })
+}
+
+test "of a correction and a statement at once, the answers are as if one came first" {
+  set_time_limit(5m)
+  with_server(() => {
+    slip = Slip()
+    slip.inspect(slip.x, [1, 2, 3, 4])
+
+    // The correction is tried at each point of the statement's transaction.
+    delay = 1ms * each(0..60)
+    (shown, statement) = tasks.all(
+      () => {
+        wait(delay)
+        expect correct(1, 150_000).status() == 200
+        earnings(slip.x)
+      },
+      () => prepare_statement(slip.x),
+    )
+
+    // Once the workshop has been shown the corrected pay, it can't get the old.
+    if shown.int_at("total") == 0 {
+      expect is_one_line(statement, 4, 15_000) or is_one_line(statement, 4, 150_000)
+    } else {
+      expect is_one_line(shown, 4, 150_000) and is_one_line(statement, 4, 150_000)
+    }
+
+    expect slip.x.client.get("/statements/1").body == statement.body
+  })
+}
+
+test "of two corrections at once, one stands, and both show the first rate" {
+  with_server(() => {
+    _ = Slip()
+    (one, other) = simulate(only: [], () => {
+      tasks.all(() => correct(1, 150_000), () => correct(1, 160_000))
+    })
+
+    expect one.int_at("rate") == 150_000 and other.int_at("rate") == 160_000
+    expect [one, other].all(reply => reply.int_at("first_rate") == 15_000)
+    expect [one.body, other.body].has(coordinator().get("/assignments").json_at("items.0"))
+  })
+}
+
+test "a correction that's repeated with its key doesn't undo a later one" {
+  with_server(() => {
+    _ = Slip()
+    client = coordinator().with_header("idempotency-key", "the slip")
+    first = client.patch("/assignments/1", `{"rate":150000}`)
+    expect correct(1, 160_000).status() == 200
+    expect client.patch("/assignments/1", `{"rate":150000}`).body == first.body
+    expect coordinator().get("/assignments").int_at("items.0.rate") == 160_000
   })
 }
