@@ -81,7 +81,7 @@ fn prepare(coordinator: Coordinator, edit tx: Tx, id: Int) -> Created<StatementV
   // This holds off a correction of their rates, and nothing that records work.
   assignments = access.all_assignments(coordinator)
   _ = tx.all<Int>(
-    "select id from {assignments} where id in (select assignment_id from {earned}) for share"
+    "select id from {assignments} where id = any(array(select assignment_id from {earned})) for share"
   )
 
   Earnings { total, lines } = earnings_for(edit tx, coordinator.user, id, earned.read_only())
