@@ -32,6 +32,7 @@ def take_an_order_through(workshops, batches):
         ids = [piece["id"] for piece in listed(f"/pieces?assignment_id={given['id']}")]
         deliver(ids[:2], batches, accept=False)
         deliver(ids[:3], batches, accept=True)
+        ok("PATCH", f"/assignments/{given['id']}", {"rate": RATE // 2})
         ok("POST", "/write-offs", {"piece_ids": ids[:1], "reason": "cracked"})
         ok("POST", f"/assignments/{given['id']}/withdrawal", {})
         ok("POST", f"/orders/{order}/releases", {})
