@@ -43,6 +43,7 @@ A caller sends a bearer token, and is a `workshop`, an `inspector` or a `coordin
 | `GET /orders`, `/orders/:id`, `/orders/:id/sets` | | inspector |
 | `POST /orders/:id/assignments` | `kind`, `workshop_ids`, `rate`, `due_on`, `quantity?` (all that's left), `is_extra?`, `timber_batch_id?` and `finish_batch_id?` (both or neither) | |
 | `GET /assignments` | `order_id?`, `workshop_id?` | workshop |
+| `PATCH /assignments/:id` | `rate` | |
 | `POST /assignments/:id/withdrawal` | `piece_ids?` (all that are at the workshop) | |
 | `GET /pieces` | `order_id?`, `assignment_id?`, `workshop_id?`, `statement_id?`, `status?` | workshop, inspector |
 | `POST /deliveries` | `piece_ids`, `timber_batch_id`, `finish_batch_id` | workshop, inspector |
@@ -62,6 +63,8 @@ A caller sends a bearer token, and is a `workshop`, an `inspector` or a `coordin
 Each piece gets its number when it's assigned. Its status is `assigned`, `delivered`, `rework`, `accepted` or `withdrawn`. Rework comes back by the same route as a first delivery.
 
 An assignment that names its batches shows them, and a delivery of its pieces in any others is refused whole, with 409 `wrong_batches`. One that names none can be delivered in any. A piece shows only the batches of its latest delivery.
+
+An assignment's rate can be corrected. While it differs from the one that the work was given out at, the assignment shows that one as `first_rate`. The workshop's earnings and its next statement have the corrected rate, even for pieces that were accepted before. Pieces that are already on a statement keep the rate that it shows.
 
 A piece that's spoiled after it was accepted can be written off, until it's in a set. It stays `accepted` and is paid for, but has a `write_off_reason` and is no longer stock. Its replacement needs no `is_extra`.
 
@@ -85,12 +88,14 @@ A list returns `items`, up to `limit` of them. If it has a `next`, pass that as 
 - A piece whose assignment names its batches never has any others, and an assignment's batches aren't changed.
 - A piece that's written off is an accepted one that's in no set, and it stays so.
 - A piece is on at most one statement, its maker's, and only once it's accepted. A statement's total is the sum of its pieces' rates, and its payment is recorded once.
-- A piece is only accepted if a delivery has that verdict for it, recorded in the name of an account that isn't a workshop's. An acceptance isn't taken back, and no piece is deleted, or moved to another order, maker or rate.
+- A piece goes on a statement at the rate that its assignment then has, and keeps that rate. No correction loses the rate that the work was given out at.
+- A piece is only accepted if a delivery has that verdict for it, recorded in the name of an account that isn't a workshop's. An acceptance isn't taken back, and no piece is deleted, or moved to another order, maker or assignment.
 
 **Only tested:**
-- Against a plain model, over generated days with two orders, shared kinds, named batches, rework, withdrawals, write-offs, resizes, extras and crashes: that a release sends every complete set, that a piece that's written off isn't counted as stock or as given out, that every accepted piece is paid for at its rate whatever other workshops do and even if it's written off, what `/shortages` shows, including `outstanding`, and all of an outlook, including its ties and the order of its lines. Following an outlook then has to complete the order.
+- Against a plain model, over generated days with two orders, shared kinds, named batches, rework, withdrawals, write-offs, corrected rates, resizes, extras and crashes: that a release sends every complete set, that a piece that's written off isn't counted as stock or as given out, that every accepted piece is paid for at its rate whatever other workshops do and even if it's written off, that a statement's lines stay as they were prepared, what `/shortages` shows, including `outstanding`, and all of an outlook, including its ties and the order of its lines. Following an outlook then has to complete the order.
 - Against a plain search, on up to 20 kinds and 2,000 pieces: that the shortages ask for no more pieces than they need, nearest set first.
 - Who may see and do what, on every route, and that no reply gives away a workshop's rate or the amount of its pay to another or to an inspector, or its verdicts and write-offs to another workshop.
+- That only a coordinator can correct a rate, and that a correction changes no piece, no statement and no other assignment.
 - That a write is refused once its token has been replaced.
-- Races and retries, including a write-off with a release and an outlook with a write, and that another workshop's late work never makes a statement or a release start again.
-- The largest order, the shortages of thousands of orders, the shortages and outlook of one with the most stock and the longest names, and that a new order's writes cost no more for what was paid before. Those scripts need `psql`.
+- Races and retries, including a write-off with a release, a correction with a statement and an outlook with a write, and that another workshop's late work never makes a statement or a release start again.
+- The largest order, the largest correction, that a correction doesn't wait for late work, the shortages of thousands of orders, the shortages and outlook of one with the most stock and the longest names, and that a new order's writes cost no more for what was paid before. Those scripts need `psql`.
