@@ -75,13 +75,13 @@ An order's outlook answers "what's still to give out?". `pieces` has what's `in_
 A list returns `items`, up to `limit` of them. If it has a `next`, pass that as `after`. A write that's repeated with the same `idempotency-key` header within a day is done once, apart from making a token. The repeat gets the first reply, or 409 `already_done` if that was over 1 MiB. Writes to the same order, delivery or pieces take turns.
 
 ## What's proved, checked and tested
-**Proved,** about the calculations, for every call that returns:
-- Each set that's assembled has the listed number of each kind of piece, all taken from the given stock, and all of one timber batch and one finish batch. No piece is in two sets, or twice in one. There are never more sets than are wanted, and there are only fewer when no pair of batches has the pieces for another.
-- The workshops' shares add up to the pieces being divided, and differ by at most one set's worth, with the larger ones first. All but at most one are whole sets' worth.
-- The shortages never come to more pieces than were asked about. Once all of those pieces are accepted, each listed set is complete, and its order wants it. No other choice of as many pieces, in any batches, frees more sets. An order's `ready` is the complete sets in its stock, up to those that it still wants.
-- Given what an order has in stock and coming, `sets_expected` is the complete sets in that, up to those that it still wants. With the pieces that are worked out for `to_give_out`, it has every set that it wants, in whichever pairs the whole sets are made. No fewer new pieces would do that, in any batches.
+**Proved,** about four calculations, whenever they give an answer:
+- **Making up sets.** Each set has the listed number of each kind of piece, all from the order's stock, and all of one timber batch and one finish batch. No piece is used twice. There are never more sets than are wanted, and there are only fewer when no pair of batches has the pieces for another.
+- **Dividing work.** The workshops' shares add up to the pieces being divided. They differ by at most one set's worth, and the larger ones come first. At most one workshop gets part of a set's worth.
+- **Shortages.** They never come to more pieces than were asked about. Once all of those are accepted in the batches shown, each listed set is complete, and its order wants it. No other choice of as many pieces, in any batches, frees more sets. An order's `ready` is the complete sets in its stock, up to the number that it still wants.
+- **The outlook.** It supposes that every piece that's coming is accepted, and it leaves out `undecided` work. On those terms, `sets_expected` is the complete sets that the order would have, up to the number that it still wants. The new pieces that are worked out would complete all the rest, and no fewer would, in any batches. So fewer may do once the undecided work arrives.
 
-**The proofs stop** at `assemble`, `divide`, `best`, `ready` and `plan`. Loading their inputs, and saving or sending their answers, is only tested. That includes finding what's coming, and turning a plan into the lines of `to_give_out`. That no piece is used twice, that the missing pieces complete their sets, and that a plan is enough and the fewest, is proved for inputs that list no piece, order, kind or pair of batches twice, which the tables' keys and the queries see to. Nothing about pay or access is proved.
+**Where the proofs stop.** Nothing about pay or access is proved. Reading each calculation's input from the database, and saving or sending its answer, is only tested. That includes finding what's in stock or coming, and listing the new pieces as `to_give_out`. Some of the proofs suppose that the input lists no piece, order, kind or pair of batches twice, which the tables' keys and the queries see to. The proved functions are `assemble`, `divide`, `best`, `ready` and `plan`.
 
 **Checked by the database** at every write, and tested with writes that no route sends:
 - A released set has exactly its listed pieces, accepted and of its own batches. A piece is in at most one set, and stays there. An order never has more sets than it's for.
