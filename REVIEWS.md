@@ -34,3 +34,32 @@ README.md or NOTES.md names each of these. Each was tried, and could hurt someon
 - The counts in `/shortages` and the outlook, against a separate full search on 150 pairs of small orders.
 - An upgrade from 1410d83 with 14,000 pieces, some released, on a statement or written off. Database connections cut while the server ran.
 - An order of 40,000 pieces through every step, large releases after several kinds of history, and the shortages of 400 orders with 20 kinds in 25 pairs of batches (0.6 s).
+
+## 2027-01-07, a second review, of e72c137
+The code is the same as in the review above, whose findings stand and weren't tried again. This one found one small bug, and no lost data, wrong pay or leak.
+
+### Bug
+**1. A written-off piece's replacement is refused without `is_extra`, if the order has had an extra of that kind.** It's minor, since sending `is_extra` works.
+- Input:
+  1. Order one set of a table and six chairs, and give it all out. Accept the table and five chairs in one pair of batches, and the sixth chair in another.
+  2. Give out one more chair with `is_extra`, and accept it in the first pair.
+  3. Write off one of the first five chairs. The outlook now has one chair to give out.
+  4. Send `POST /orders/:id/assignments` for chairs without `is_extra`, with `quantity` 1 or with none.
+- Right answer: 201, with one chair. README.md says of a piece that's written off, with no exception, "Its replacement needs no `is_extra`", as did the ticket for write-offs (316f11f).
+- It did: 409 `over_ordered`, "0 are left to give out".
+- NOTES.md also says that giving out more than was ordered needs `is_extra`. The two rules meet here, so the owner may prefer to change README.md's sentence.
+
+### For the owner to decide
+Each was tried, and could hurt someone. README.md or NOTES.md names the first three.
+1. **A payment that's recorded on the wrong statement can't be taken back.** X's transfer, "BRI 1", was recorded on Y's statement of Rp 900,000, and then on X's own. Both got 201. Y then had no unpaid statement and no earnings, though it had been sent nothing, and recording its real transfer got 409 `already_paid`. Should a coordinator be able to undo the record?
+2. **A workshop can't tell that an order was called off.** With 12 chairs given out at 150,000, the order was resized to no sets. The reply didn't mention that work, and the workshop's assignment and pieces read just as before. It delivered them, and earned Rp 1,800,000. Withdrawing them prevents that, but even then the assignment shows `quantity` 12, and only the pieces show the change. Should the resize say what's still out?
+3. **A piece that's spoiled between its release and shipping can't be swapped out.** Its write-off got 409 `not_in_stock`, and no route undoes a release, so the set still lists it and counts toward the order.
+4. **A limit that's sent in the wrong place is ignored, on writes that can't be undone.** With the body `{}`, `POST /orders/:id/releases?at_most=1` released all three sets, and `POST /assignments/:id/withdrawal?piece_ids=27` withdrew all 12 pieces. `POST /workshops/:id/statements` with `{"order_id": 7}` got 201, with two orders' pieces. A misspelled field in a release's or a withdrawal's body does get 400. README.md doesn't say which inputs go in the body. Should these be refused too?
+
+### Tried, and found right
+- **Database outages,** by a proxy, under six callers who retried by key: 12 s refused, 40 s silent, and 607 replies to commits lost. Every failure was a 503, and the server recovered by itself. Each of 823 orders was placed, delivered, released and paid exactly once. With no key, a write whose commit's reply was lost said that it may have been done.
+- **Upgrades** from c7a04b0, 4416f12 and 3a143f9, each with 117,600 pieces, killed three times on the way and then started as two copies. Pieces, assignments, statements, earnings, sets and shortages read as before, an old key got its first reply, and corrections worked. Each old build then refused to start. One upgrade stopped, with a clear message, because another session had a transaction open in that database, and passed when it was run alone.
+- **A dump and a restore** into another database. An order then went through to pay, and the database still refused to change a set or a statement.
+- **Large inputs.** An order of about 20,000 pieces after each of 42 drawn histories, using a workshop's and an inspector's tokens (3.5 s at worst). A release from 2,000 pairs of batches, and a statement of 20,000 lines, both with the longest names. `/shortages` listed 160,000 assignments with those names as `outstanding`, and got 500 for its CPU limit at 200,000, which no cooperative would have.
+- **Busy callers.** 100 stalled uploads held up neither a statement nor a new token. While Y sent up to 120 deliveries of 1,000 pieces at once, X's statement took 0.4 s in place of 0.01 s, and that didn't grow with the queue. Two coordinators replaced each other's tokens at once 40 times, and just one stood each time.
+- A key used again by another caller, on another path and after a refusal. Empty, null, doubled and form bodies. Kinds and reasons such as `NULL`, `{x,y}` and quotes, from the order to the statement.
