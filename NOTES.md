@@ -1,8 +1,5 @@
 # Notes
 
-## Open questions
-- Should a corrected rate reach pieces that are already on a statement? The ticket doesn't say, and changing their rate would break rule 10, unless the statement were rewritten too. For now they keep the rate that they were put on it at, even if it isn't paid yet, and the correction still gets 200 and applies to the assignment's other pieces. The difference for those pieces has to be settled outside the service.
-
 ## Rules that must always hold
 1. Every released set has exactly the pieces that its order lists, and no piece is in two sets.
 2. A released set has only accepted pieces, all of one timber batch and one finish batch.
@@ -13,12 +10,15 @@
 7. A workshop can't see or touch another's work or pay, and can't accept its own.
 8. Once a token has been replaced, nothing more is saved with it, even by a request that was already under way.
 9. A piece that's written off is never in a released set.
-10. Every statement's total is the sum of its pieces' rates.
+10. A statement's total is the sum of its pieces' rates. One that's canceled has no pieces, and keeps the total and the lines that it was prepared with.
 11. Work that names its batches is never delivered or accepted in any others.
 12. Once all that an order's outlook has coming, and all of its `to_give_out`, is accepted as shown, every set that the order still wants can be released.
 13. Undecided work aside, no fewer new pieces would do that, in any batches.
 14. Only the coordinator can correct a rate.
 15. A correction changes no other assignment's pay, and no piece's number, status, batches or set.
+16. Every accepted piece is either in its workshop's earnings or on exactly one statement that isn't canceled.
+17. No statement is both paid and canceled, and no record of a payment is ever lost.
+18. A reversal or a cancellation changes no other statement, and no piece's status, batches or set.
 
 ## Other rules
 - An order is for one design. A buyer who wants two gets two orders.
@@ -31,7 +31,7 @@
 - A null is refused for an assignment's `quantity`, a release's `at_most` and a withdrawal's `piece_ids`. Only leaving one out means all.
 - A rate is whole rupiah. Nothing is taken off for rework or lateness.
 - An assignment's rate can be corrected up or down, any number of times, whatever has become of its pieces. Others that the same request made keep theirs.
-- A correction applies to each of the assignment's pieces that no statement has yet, even one that's accepted, in a set or written off. A statement that has been prepared reads as before, and no later one makes up the difference.
+- A correction applies to each of the assignment's pieces that no statement has yet, even one that's accepted, in a set or written off. A piece keeps its rate while it's on a statement, paid or not, and no later statement makes up the difference.
 - A correction and a statement at the same moment are answered as if one came first.
 - Only a piece that's at its workshop, new or in rework, can be withdrawn. It isn't paid for, and the order can give it out again.
 - A delivery is from one workshop, in one pair of batches. It's inspected once, with a verdict on every piece and a reason for each rework.
@@ -49,6 +49,10 @@
 - `to_give_out` completes first the sets that lack the fewest pieces, and among equals those with the lower timber id and then the lower finish id. It lists all that's needed, even where giving that out would need `is_extra` or pass the limit on an order's pieces.
 - The outlook's lines go by timber id, then finish id, then kind as the order lists them. Those with no batches come last.
 - The service moves no money. A payment is a record of one that was made, for a whole statement.
+- A reversal's `reference` has to be the payment's exactly, with its capitals and spaces. One on a canceled statement gets 409 `no_such_payment`. A reference that was reversed can be recorded again, on any statement.
+- A statement shows no `reversed_payments` until it has one, and a list of statements never does. Its workshop sees their references and reasons.
+- A cancellation can't be undone.
+- A reversal, a cancellation, a payment and a new statement at the same moment are answered as if they came one at a time.
 - A workshop sees when its own piece is in a set. It isn't shown who else took part, though gaps in the ids may show how much work there is elsewhere.
 - An inspector sees which statement a piece is on, but not its amount or whether it's paid.
 - An account's writes take turns, apart from those that use `ADMIN_TOKEN`.
