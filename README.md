@@ -66,7 +66,7 @@ An assignment that names its batches shows them, and a delivery of its pieces in
 
 An assignment's rate can be corrected. While it differs from the one that the work was given out at, the assignment shows that one as `first_rate`. The workshop's earnings and its next statement have the corrected rate, even for pieces that were accepted before. Pieces that are already on a statement keep the rate that it shows.
 
-A piece that's spoiled after it was accepted can be written off, until it's in a set. It stays `accepted` and is paid for, but has a `write_off_reason` and is no longer stock. Its replacement needs no `is_extra`.
+A piece that's spoiled after it was accepted can be written off, until it's in a set. It stays `accepted` and is paid for, but has a `write_off_reason` and is no longer stock. It no longer counts as given out, so its replacement only needs `is_extra` where earlier extras already fill the order.
 
 `/shortages` answers "which sets could this many more pieces free?". `sets` lists them, nearest first, each with its batches and what it's `missing`. One with no batches has to be made whole, in any one pair. `outstanding` says which workshops have such pieces in hand, and `ready` counts the sets that can go already.
 

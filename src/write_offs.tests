@@ -158,3 +158,18 @@ test "a piece that's written off while a statement is prepared is on that statem
     expect prepare_statement(coop.ann).text_at("code") == "nothing_to_pay"
   })
 }
+
+test "a replacement needs is_extra where earlier extras already fill the order" {
+  with_server(() => {
+    coop = one_set_in_stock()
+    chair = Work { kind: "chair", workshop_ids: [coop.ann.id], quantity: 1 }
+    extra = Work { ..copy chair, is_extra: true }
+    expect give_out(coop.order, extra).status() == 201
+    coop.inspect(coop.honey, [8])
+    expect spoil([3]).status() == 201
+
+    refusal = give_out(coop.order, chair)
+    expect refusal.status() == 409 and refusal.text_at("code") == "over_ordered"
+    expect give_out(coop.order, extra).status() == 201
+  })
+}
