@@ -2,11 +2,11 @@ import keys { KeyChecks }
 import tasks
 import server/access_test { Customer }
 import server/request_search
-import server/scenarios { wait }
+import server/scenarios { served_routes, wait }
 import server/test_db
 import server/two_worlds
 import ./helpers {
-  Coop, Pair, Work, coordinator, correct, give_out, hand_in, ids_in, judge, place_order,
+  Account, Coop, Pair, Work, coordinator, correct, give_out, hand_in, ids_in, judge, place_order,
   prepare_statement, register, sign_up, spoil, test_keys, with_server,
 }
 
@@ -205,7 +205,7 @@ test "only a coordinator can correct a rate, and that changes no piece and no ot
   })
 }
 
-// Each of these would succeed after `start_work`, once the rest of a set has been accepted.
+// Each of these would succeed after `ready_for_writes`.
 table Write   | role: Str     | route: Str                       | body: Str {
   add_account | "coordinator" | "POST /accounts"                 | `{"name":"eko","role":"coordinator"}`
   new_token   | "coordinator" | "POST /accounts/1/token"         | `{    }`
@@ -231,15 +231,71 @@ const one_more_table: Str =
 
 const last_chair: Str = `{"piece_ids":[21],"timber_batch_id":1,"finish_batch_id":2}`
 
+fn ready_for_writes() -> Coop {
+  coop = Coop(3)
+  _ = start_work(coop)
+  coop.inspect(coop.honey, coop.chairs[4..9])
+  coop
+}
+
+fn Write.sender(self, coop: Coop) -> Account {
+  if @role == "workshop" { coop.bo } else { sign_up("dewi", @role) }
+}
+
+fn Write.method_and_path(self) -> (Text, Text) {
+  [method, path] = @route.words().list() else panic("a route is a method and a path")
+  (method, path)
+}
+
+test "the table of writes has every route that writes" {
+  with_server(() => {
+    listed = Write.all.map(write => {
+      (method, path) = write.method_and_path()
+      (
+        method,
+        path.split('/').map(part => if part.to_int() is none { part } else { ":id" }).join("/"),
+      )
+    })
+
+    expect listed.sorted() == served_routes().filter(((method, _)) => method != "GET").sorted()
+  })
+}
+
+fn every_row() -> List<List<Text?>> {
+  test_db.rows("select schema_to_xml('public', true, false, '')::text")
+}
+
+test "a write with anything that it doesn't take gets 400, and changes nothing" {
+  set_time_limit(5m)
+  with_server(() => {
+    write = each(Write.all)
+    (client, (method, path)) = (write.sender(ready_for_writes()).client, write.method_and_path())
+    before = every_row()
+    for query in ["at_most=1", "limit=", "piece_ids", "id=1&rate=7", "=1"] {
+      expect client.call(method, "{path}?{query}", write.body).status() == 400
+    }
+
+    rest = if write.body.contains(":") { ",{write.body[1..]}" } else { "}" }
+    for field in [`"order_id":1`, `"id":1`, `"note":null`, `"":{}`] {
+      expect client.call(method, path, "\{{field}{rest}").status() == 400
+    }
+
+    for body in ["[1]", "1", "order_id=1", `{}{"order_id":1}`] {
+      expect client.call(method, path, body).status() == 400
+    }
+
+    expect every_row() == before
+    expect client.call(method, path, write.body).status() < 300
+    expect every_row() != before
+  })
+}
+
 test "a write that's under way is refused once its token has been replaced, and only then" {
   set_time_limit(5m)
   with_server(() => {
     (write, is_shut_out) = (each(Write.all), each(true, false))
-    coop = Coop(3)
-    _ = start_work(coop)
-    coop.inspect(coop.honey, coop.chairs[4..9])
-    writer = if write.role == "workshop" { coop.bo } else { sign_up("dewi", write.role) }
-    [method, path] = write.route.words().list() else panic("a route is a method and a path")
+    coop = ready_for_writes()
+    (writer, (method, path)) = (write.sender(coop), write.method_and_path())
     (held, replaced) = tasks.all(
       () => writer.client.with_slow_body(400ms).call(method, path, write.body),
       () => {
