@@ -31,6 +31,8 @@ Once it's listening, this takes one set from order to pay. The ids are those of 
 ## Routes
 A caller sends a bearer token, and is a `workshop`, an `inspector` or a `coordinator`. A coordinator may use every route, and the table says who else may. A workshop only reaches its own work and pay. A `?` marks a field that may be left out.
 
+A `GET` takes its inputs in the query string. A `POST` or a `PATCH` takes them in a JSON body, and gets 400 and changes nothing if it has any query parameter, or a field that it doesn't take. One that takes no input accepts `{}` or no body.
+
 | Route | Input | Also for |
 |-|-|-|
 | `POST /accounts` | `name`, `role` | |
@@ -96,6 +98,6 @@ A list returns `items`, up to `limit` of them. If it has a `next`, pass that as 
 - Against a plain search, on up to 20 kinds and 2,000 pieces: that the shortages ask for no more pieces than they need, nearest set first.
 - Who may see and do what, on every route, and that no reply gives away a workshop's rate or the amount of its pay to another or to an inspector, or its verdicts and write-offs to another workshop.
 - That only a coordinator can correct a rate, and that a correction changes no piece, no statement and no other assignment.
-- That a write is refused once its token has been replaced.
+- That each write is refused once its token has been replaced, or if it has an input that it doesn't take.
 - Races and retries, including a write-off with a release, a correction with a statement and an outlook with a write, and that another workshop's late work never makes a statement or a release start again.
 - The largest order, the largest correction, that a correction doesn't wait for late work, the shortages of thousands of orders, the shortages and outlook of one with the most stock and the longest names, and that a new order's writes cost no more for what was paid before. Those scripts need `psql`.

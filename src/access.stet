@@ -77,7 +77,17 @@ fn admit_user(by: SignedIn<Bearer>, sent: Sent, edit tx: Tx) -> User {
       else fail error.new(401, "That token has been replaced.", code: "token_replaced")
   }
 
+  refuse_query_on_write(sent.request)
   User { account_id, role: by.role }
+}
+
+// The library would ignore it, and the write would go ahead without the limit that it was meant to
+// have. It's checked here because every route admits a caller.
+fn refuse_query_on_write(request: http.Request) {
+  (_, query) = request.target().cut('?')
+  if request.may_write() and query is some(text) and not text.is_empty() {
+    fail error.bad_request("A write takes no query parameters. Its inputs go in the body.")
+  }
 }
 
 pub User is verbs.Caller<Bearer> {

@@ -35,7 +35,8 @@ fn add_account(coordinator: Coordinator, edit tx: Tx, new: NewAccount) -> Create
 
 // The last token that this made for the account stops working. ADMIN_TOKEN is a setting, and
 // doesn't.
-fn replace_token(coordinator: Coordinator, edit tx: Tx, id: Int) -> http.Response {
+fn replace_token(coordinator: Coordinator, edit tx: Tx, id: Int, body: http.Body) -> http.Response {
+  inputs.check_empty(body)
   token = auth.new_token()
   tx.must_change(
     "update {access.all_accounts(coordinator)} set token_hash = {token.hash} where id = {id}"

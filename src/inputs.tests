@@ -27,3 +27,33 @@ test "a limit that's sent in the wrong place is refused, and changes nothing" {
     expect prepare_statement(coop.ann).int_at("total") == 5_400_000
   })
 }
+
+test "a write that takes no input accepts an empty object, however it's labeled, or no body" {
+  with_server(() => {
+    coop = Coop(1)
+    coop.inspect(coop.honey, coop.tables)
+    (body, body_type) = (each("", `{}`, "\{ }\n"), each(scenarios.BodyType.json, :form))
+    for path in ["/workshops/2/statements", "/accounts/2/token"] {
+      expect coordinator().post(path, body, body_type).status() == 201
+    }
+  })
+}
+
+test "a read ignores a query parameter that it doesn't take" {
+  with_server(() => {
+    _ = Coop(1)
+    path = each("/pieces", "/orders/1", "/workshops/2/earnings")
+    expect coordinator().get("{path}?at_most=1").body == coordinator().get(path).body
+  })
+}
+
+test "a field that isn't taken is refused inside a list too" {
+  with_server(() => {
+    coop = Coop(1)
+    expect place_order(1, `[{"kind":"stool","per_set":1,"rate":7}]`).status() == 400
+
+    id = helpers.hand_in(coop.ann.client, coop.tables, coop.honey).int_at("id")
+    verdicts = `{"rework":[{"piece_id":1,"reason":"loose joint","due_on":"2027-05-01"}]}`
+    expect coop.inspector.post("/deliveries/{id}/inspection", verdicts).status() == 400
+  })
+}

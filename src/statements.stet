@@ -75,7 +75,13 @@ fn show_earnings(user: User, edit tx: Tx, id: Int) -> Earnings {
   earnings_for(edit tx, user, id, access.visible_pieces(user).where(earned_by(id)))
 }
 
-fn prepare(coordinator: Coordinator, edit tx: Tx, id: Int) -> Created<StatementView> {
+fn prepare(
+  coordinator: Coordinator,
+  edit tx: Tx,
+  id: Int,
+  body: http.Body,
+) -> Created<StatementView> {
+  inputs.check_empty(body)
   earned = access.lock_pieces(edit tx, coordinator.user, earned_by(id))
 
   // This holds off a correction of their rates, and nothing that records work.
