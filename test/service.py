@@ -14,9 +14,9 @@ RATE = 1_000_000_000
 slowest = {}
 
 
-def call(method, path, body=None, port=PORTS[0]):
+def call(method, path, body=None, port=PORTS[0], token=TOKEN):
     data = None if body is None else json.dumps(body).encode()
-    headers = {"authorization": f"Bearer {TOKEN}", "content-type": "application/json"}
+    headers = {"authorization": f"Bearer {token}", "content-type": "application/json"}
     request = urllib.request.Request(f"http://127.0.0.1:{port}{path}", data, headers, method=method)
     started = time.monotonic()
     try:
