@@ -100,4 +100,4 @@ A list returns `items`, up to `limit` of them. If it has a `next`, pass that as 
 - That only a coordinator can correct a rate, and that a correction changes no piece, no statement and no other assignment.
 - That each write is refused once its token has been replaced, or if it has an input that it doesn't take.
 - Races and retries, including a write-off with a release, a correction with a statement and an outlook with a write, and that another workshop's late work never makes a statement or a release start again.
-- The largest order, the largest correction, that a correction doesn't wait for late work, the shortages of thousands of orders, the shortages and outlook of one with the most stock and the longest names, and that a new order's writes cost no more for what was paid before. Those scripts need `psql`.
+- The largest order, the largest correction, that a correction doesn't wait for late work, the shortages of thousands of orders, the shortages and outlook of one with the most stock and the longest names, that a new order's writes cost no more for what was paid before, and that a workshop reads its own work and pay for the largest order within a second. Those scripts need `psql`.

@@ -44,15 +44,16 @@ data StatementView is Json { statement: format.Flat<Statement>, lines: List<Line
 StatementView is row_ids.Searchable { skip lines }
 
 // Returns the pay for these pieces, with a line for each assignment. A piece that's on a statement
-// has a rate of its own.
+// has a rate of its own, and the others' is looked up for each line. In a join, Postgres may take a
+// workshop that's new to it to have few rows, and compare each piece with each assignment.
 fn lines_for(edit tx: Tx, user: User, pieces: Rows<Pieces>) -> List<Line> {
+  assignments = access.visible_assignments(user)
   tx.all<Line>("""
-    select assignment.id as assignment_id, assignment.order_id, assignment.kind, count(*) as pieces,
-      coalesce(piece.rate, assignment.rate) as rate,
-      count(*) * coalesce(piece.rate, assignment.rate) as amount
-    from {pieces} join {access.visible_assignments(user)} on assignment.id = piece.assignment_id
-    group by assignment.id, assignment.order_id, assignment.kind, assignment.rate, piece.rate
-    order by assignment.id
+    select *, pieces * rate as amount from (
+      select assignment_id, order_id, kind, count(*) as pieces,
+        coalesce(rate, (select rate from {assignments} where id = piece.assignment_id)) as rate
+      from {pieces} group by assignment_id, order_id, kind, piece.rate) line
+    order by assignment_id
     """)
 }
 
