@@ -49,6 +49,25 @@ test "work has to be one of the order's parts, and go to workshops" {
   })
 }
 
+test "a kind is given out whatever its capitals and spaces, and shows the order's spelling" {
+  with_server(() => {
+    ann = sign_up("ann", "workshop")
+    order = place_order(1, `[{"kind":"Chair ","per_set":6}]`).int_at("id")
+    two = helpers.Work { kind: "chair", workshop_ids: [ann.id], quantity: 2 }
+    rest = helpers.Work { kind: "Chair", workshop_ids: [ann.id] }
+    for work in [two, helpers.Work { ..copy two, kind: " CHAIR" }, rest] {
+      given = give_out(order, work)
+      expect given.status() == 201 and given.int_at("assignments.0.quantity") == 2
+      expect given.text_at("assignments.0.kind") == "Chair "
+    }
+
+    expect ann.client.get("/pieces").body.count(`"kind":"Chair "`) == 6
+    one = helpers.Work { ..copy two, quantity: 1 }
+    expect give_out(order, one).text_at("code") == "over_ordered"
+    expect give_out(order, helpers.Work { ..one, kind: "chairs" }).status() == 400
+  })
+}
+
 test "a null quantity is refused, and gives out nothing" {
   with_server(() => {
     (ann, order) = (sign_up("ann", "workshop").id, place_order(1).int_at("id"))
