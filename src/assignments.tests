@@ -5,6 +5,7 @@ import ./helpers {
   Account, Coop, Pair, coordinator, correct, give_out, hand_in, ids_in, judge, place_order,
   prepare_statement, register, sign_up, spoil, test_keys, with_server,
 }
+import ./model
 
 with scenarios, Keys, KeyChecks = test_keys()
 
@@ -65,6 +66,38 @@ test "a kind is given out whatever its capitals and spaces, and shows the order'
     one = helpers.Work { ..copy two, quantity: 1 }
     expect give_out(order, one).text_at("code") == "over_ordered"
     expect give_out(order, helpers.Work { ..one, kind: "chairs" }).status() == 400
+  })
+}
+
+// Some differ only in case, in the spaces around them or in how an accent was typed.
+const spellings: List<Text> = [
+  "chair",
+  "Chair ",
+  "\u{a0}CHAIR\t",
+  "chairs",
+  "ch air",
+  "étagère",
+  "E\u{301}TAGE\u{300}RE",
+  "etagere",
+  "Fußbank",
+  "FUSSBANK",
+]
+
+fn parts_named(kinds: [Text]) -> Text {
+  json.encode(kinds.map(kind => model.Part { kind, per_set: 1 }))
+}
+
+test "work is for one of an order's parts just when the order would count the two as one kind" {
+  with_server(() => {
+    (ann, listed) = (sign_up("ann", "workshop").id, each(spellings))
+    order = place_order(1, parts_named(["table", listed])).int_at("id")
+    for kind in spellings {
+      is_one_kind = place_order(1, parts_named([listed, kind])).status() == 400
+      given =
+        give_out(order, helpers.Work { kind, workshop_ids: [ann], quantity: 1, is_extra: true })
+      expect given.status() == if is_one_kind { 201 } else { 400 }
+      if is_one_kind { expect given.text_at("assignments.0.kind") == listed }
+    }
   })
 }
 
