@@ -42,6 +42,7 @@
 - A piece that's written off isn't stock, and no longer counts as given out, even toward the limit on an order's pieces. Its replacement is another piece, and is paid for too.
 - A write-off and a release at the same moment are answered as if one came first.
 - Batch codes that differ only in case or in the spaces around them are the same batch.
+- Kinds that differ only in those ways are one kind, both in an order's parts and when work is given out. Replies show the order's spelling.
 - Within a pair of batches, a release uses the lowest piece numbers first. It can't be undone.
 - Among equal shortages, the order that's due first comes first. They count only accepted pieces as stock, and not those that are written off.
 - A piece in hand is `outstanding` for a set if it's of a missing kind and could be accepted in that set's batches: one with named batches if they're the set's, and of the rest, any that was never delivered, one in rework that has its timber, and a delivered one that has both. For a set with no batches, that's every piece that its order has in hand. The work that's due first comes first.

@@ -67,9 +67,8 @@ data Assigned is Json { assignments: List<Assignment> }
 
 fn assign(coordinator: Coordinator, edit tx: Tx, id: Int, work: Work) -> Created<Assigned> {
   order = error.found(tx.find_for_update<Order>(access.all_orders(coordinator), id))
-  found = tx.one<Part>("""
-    select * from {access.all_order_parts(coordinator)} where order_id = {id} and kind = {work.kind}
-    """)
+  parts = orders.parts_of(edit tx, access.all_order_parts(coordinator).read_only(), id)
+  found = orders.part_named(parts, work.kind)
   part = error.check_field("kind", found, "isn't one of the order's parts")
   check_workshops(edit tx, coordinator, work.workshop_ids)
   check_batches(edit tx, coordinator, work)
@@ -79,7 +78,7 @@ fn assign(coordinator: Coordinator, edit tx: Tx, id: Int, work: Work) -> Created
   var assignments = List<Assignment>()
   for turn, share in division.divide(quantity, part.per_set, work.workshop_ids.size) {
     if share == 0 { continue }
-    assignments.push(give(edit tx, coordinator, id, work, work.workshop_ids[turn], share))
+    assignments.push(give(edit tx, coordinator, id, part, work, work.workshop_ids[turn], share))
   }
 
   Created(Assigned { assignments })
@@ -141,6 +140,7 @@ fn give(
   edit tx: Tx,
   coordinator: Coordinator,
   order_id: Int,
+  part: Part,
   work: Work,
   workshop_id: Int,
   quantity: Int,
@@ -148,14 +148,14 @@ fn give(
   assignment = row.required(tx.execute_one<Assignment>("""
     insert into {access.all_assignments(coordinator)}
       (order_id, workshop_id, kind, quantity, rate, due_on, timber_batch_id, finish_batch_id)
-    values ({order_id}, {workshop_id}, {work.kind}, {quantity}, {work.rate}, {work.due_on},
+    values ({order_id}, {workshop_id}, {part.kind}, {quantity}, {work.rate}, {work.due_on},
       {work.timber_batch_id}, {work.finish_batch_id})
     returning *
     """))
   tx.execute("""
     insert into {access.new_pieces(coordinator)}
       (assignment_id, order_id, workshop_id, kind, named_timber_batch_id, named_finish_batch_id)
-    select {assignment.id}, {order_id}, {workshop_id}, {work.kind},
+    select {assignment.id}, {order_id}, {workshop_id}, {part.kind},
       {work.timber_batch_id}, {work.finish_batch_id}
     from generate_series(1, {quantity}::int)
     """)

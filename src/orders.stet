@@ -58,8 +58,15 @@ fn show_order(inspector: Inspector, edit tx: Tx, id: Int) -> OrderView {
   }
 }
 
+// Spellings that have the same key are one kind.
+fn kind_key(kind: Str) -> Text { unicode.name_key(kind) }
+
 fn has_distinct_kinds(parts: [Part]) -> Bool {
-  Set.of(parts.map(part => unicode.name_key(part.kind))).size == parts.size
+  Set.of(parts.map(part => kind_key(part.kind))).size == parts.size
+}
+
+pub fn part_named(parts: [Part], kind: Str) -> Part? {
+  parts.first_where(part => kind_key(part.kind) == kind_key(kind))
 }
 
 type Parts = List<Part>
