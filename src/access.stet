@@ -294,8 +294,26 @@ pub Statements is row_ids.Table {
 
 pub fn all_statements(_: Coordinator) -> Writable<Statements, Everyone> { Statements.rows() }
 
-pub fn visible_statements(user: User) -> Rows<Statements> {
+fn reachable_statements(user: User) -> Writable<Statements, Everyone> {
   refuse_inspector(user)
-  id = own_workshop(user) else return Statements.rows().read_only()
-  Statements.rows().where("workshop_id = {id}").read_only()
+  id = own_workshop(user) else return Statements.rows()
+  Statements.rows().where("workshop_id = {id}")
+}
+
+pub fn visible_statements(user: User) -> Rows<Statements> { reachable_statements(user).read_only() }
+
+pub type ReversedPayments {}
+
+ReversedPayments is tables.OfParent {
+  Parent = Statements
+  name = "reversed_payment"
+  parent_column = "statement_id"
+}
+
+pub fn all_reversed_payments(_: Coordinator) -> Writable<ReversedPayments, sql.Children> {
+  ReversedPayments.under(Statements.rows().as_parents()).writable()
+}
+
+pub fn visible_reversed_payments(user: User) -> Rows<ReversedPayments> {
+  ReversedPayments.under(reachable_statements(user).as_parents()).readable()
 }

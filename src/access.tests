@@ -50,6 +50,11 @@ fn set_up_workshop(name: Str) -> Customer {
   _ = coordinator()
     .post("/assignments/{assignment}/withdrawal", json.object().put("piece_ids", late).finish())
 
+  paid = ids_in(own.get("/statements"))[0]
+  _ = helpers.pay(paid, "slip for {name}")
+  _ = helpers.take_back(paid, "slip for {name}", "not for {name}")
+  _ = helpers.pay(paid, "transfer to {name}")
+
   _ = correct(assignment, 150_000)
   _ = spoil(stools[1..2], "cracked by {name}")
   _ = own.get("/workshops/{workshop.id}/earnings")
@@ -70,6 +75,7 @@ fn set_up_workshop(name: Str) -> Customer {
       "POST /write-offs",
       "POST /workshops/:id/statements",
       "POST /statements/:id/payment",
+      "POST /statements/:id/reversal",
       "/shortages",
     ],
     refused: [
@@ -83,6 +89,7 @@ fn set_up_workshop(name: Str) -> Customer {
     never_changes: [
       ([own], "select id from piece where status = 'accepted' order by id"),
       ([own, inspector], "select * from statement order by id"),
+      ([own, inspector], "select * from reversed_payment order by id"),
     ],
     never_sees: [([own], "select buyer from export_order")],
   }
@@ -221,6 +228,7 @@ table Write   | role: Str     | route: Str                       | body: Str {
   release     | "coordinator" | "POST /orders/1/releases"        | `{"at_most":1}`
   prepare     | "coordinator" | "POST /workshops/3/statements"   | `{    }`
   pay         | "coordinator" | "POST /statements/1/payment"     | `{"reference":"cash"}`
+  take_back   | "coordinator" | "POST /statements/2/reversal"    | `{"reference":"BRI 1","reason":"slip"}`
 }
 
 const one_stool: Str =
@@ -235,6 +243,7 @@ fn ready_for_writes() -> Coop {
   coop = Coop(3)
   _ = start_work(coop)
   coop.inspect(coop.honey, coop.chairs[4..9])
+  expect helpers.pay(2, "BRI 1").status() == 201
   coop
 }
 

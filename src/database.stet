@@ -376,5 +376,32 @@ pub Migrations is db.Schema {
       "coalesce(new.first_rate, new.rate) = coalesce(old.first_rate, old.rate)",
     ),
     db_rules.drop("rate_is_final"),
+    // A payment can only be taken off its statement by moving it here, where it stays.
+    db.step(
+      "create_reversed_payment",
+      """
+        create table reversed_payment (
+          id bigserial primary key,
+          statement_id bigint not null references statement,
+          reference text not null,
+          paid_at timestamptz not null,
+          reason text not null,
+          reversed_at timestamptz not null);
+        create index reversed_payment_by_statement on reversed_payment (statement_id, id)
+        """,
+    ),
+    db_rules.on_update("reversal_is_final", "reversed_payment", "false"),
+    db_rules.on_delete("reversal_is_kept", "reversed_payment", "false"),
+    db_rules.on_update(
+      "payment_is_kept",
+      "statement",
+      """
+        old.paid_at is null or (new.paid_at is null and exists (
+          select 1 from reversed_payment
+          where statement_id = old.id and reference = old.payment_reference and paid_at = old.paid_at))
+        """,
+    ),
+    db_rules.on_update("total_is_final", "statement", "new.total = old.total"),
+    db_rules.drop("statement_is_paid_once"),
   ]
 }

@@ -111,7 +111,7 @@ test "the database refuses to pay twice, for another's piece or for one that was
           where id in (11, 12)
           """,
       )
-      expect_refusal("statement_is_paid_once", "update statement set paid_at = null")
+      expect_refusal("payment_is_kept", "update statement set paid_at = null")
       expect_refusal("piece_moves_in_order", "update piece set status = 'rework' where id = 12")
       expect_refusal("accepted_has_verdict", "update piece set status = 'accepted' where id = 13")
       expect_refusal(
@@ -119,6 +119,39 @@ test "the database refuses to pay twice, for another's piece or for one that was
         """
           with judged as (update delivery_line set verdict = 'accepted' where piece_id = 13)
           update piece set status = 'accepted' where id = 13
+          """,
+      )
+    }
+  })
+}
+
+// Takes the payment off statement 1, with a record that has this reference and is this much later.
+fn reverse_as(reference: Str, later: Duration) -> sql.Statement {
+  """
+    with kept as (
+      insert into reversed_payment (statement_id, reference, paid_at, reason, reversed_at)
+      select id, {reference}, paid_at + {later}, 'slip', now() from statement where id = 1)
+    update statement set paid_at = null, payment_reference = null where id = 1
+    """
+}
+
+test "the database only takes a payment off its statement if it's kept, for good" {
+  with_server(() => {
+    _ = set_up()
+    with db.Pool = db.new_pool(), Db = test_db.of_scene() {
+      expect_refusal("payment_is_kept", "update statement set payment_reference = 'BRI 1'")
+      expect_refusal("payment_is_kept", "update statement set paid_at = now()")
+      expect_refusal("payment_is_kept", reverse_as("BRI 1", 0s))
+      expect_refusal("payment_is_kept", reverse_as("cash", 1s))
+      _ = db.execute(reverse_as("cash", 0s))
+
+      expect_refusal("reversal_is_final", "update reversed_payment set reference = 'BRI 1'")
+      expect_refusal("reversal_is_kept", "delete from reversed_payment")
+      expect_refusal(
+        "total_is_final",
+        """
+          with added as (update piece set statement_id = 1, rate = 150000 where id = 12)
+          update statement set total = total + 150000
           """,
       )
     }

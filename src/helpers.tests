@@ -158,3 +158,13 @@ pub fn prepare_statement(workshop: Account) -> Reply {
 pub fn correct(assignment_id: Int, rate: Int) -> Reply {
   coordinator().patch("/assignments/{assignment_id}", json.object().put("rate", rate).finish())
 }
+
+pub fn pay(statement_id: Int, reference: Str) -> Reply {
+  body = json.object().put("reference", reference).finish()
+  coordinator().post("/statements/{statement_id}/payment", body)
+}
+
+pub fn take_back(statement_id: Int, reference: Str, reason: Str = "wrong statement") -> Reply {
+  body = json.object().put("reference", reference).put("reason", reason).finish()
+  coordinator().post("/statements/{statement_id}/reversal", body)
+}

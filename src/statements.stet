@@ -11,7 +11,7 @@ import server/row
 import server/row_ids { Id }
 import server/verbs { Verbs }
 import ./access { Bearer, Coordinator, Pieces, Statements, User }
-import ./inputs { Name, Paging }
+import ./inputs { Name, Paging, Reason }
 
 pub fn add_routes(edit router: http.Router<Bearer>) {
   router.query("GET /workshops/:id/earnings", show_earnings)
@@ -19,6 +19,7 @@ pub fn add_routes(edit router: http.Router<Bearer>) {
   router.read("GET /statements", list_statements)
   router.query("GET /statements/:id", show_statement)
   router.change("POST /statements/:id/payment", record_payment)
+  router.change("POST /statements/:id/reversal", reverse_payment)
 }
 
 // Amounts are in rupiah.
@@ -40,8 +41,23 @@ data Line is Json, Row {
   amount: Int,
 }
 
-data StatementView is Json { statement: format.Flat<Statement>, lines: List<Line> }
-StatementView is row_ids.Searchable { skip lines }
+data ReversedPayment is Json, Row {
+  reference: Text,
+  paid_at: Moment,
+  reason: Text,
+  reversed_at: Moment,
+}
+
+data StatementView is Json {
+  statement: format.Flat<Statement>,
+  lines: List<Line>,
+  reversed_payments: List<ReversedPayment>? = none,  // It's left out until there's one.
+}
+
+StatementView is row_ids.Searchable {
+  skip lines
+  skip reversed_payments
+}
 
 // Returns the pay for these pieces, with a line for each assignment. A piece that's on a statement
 // has a rate of its own, and the others' is looked up for each line. In a join, Postgres may take a
@@ -119,12 +135,21 @@ fn list_statements(user: User, filter: Filter, paging: Paging) -> Page<Statement
 fn show_statement(user: User, edit tx: Tx, id: Int) -> StatementView {
   statement = error.found(tx.find<Statement>(access.visible_statements(user), id))
   pieces = access.visible_pieces(user).where("statement_id = {id}")
-  StatementView { statement: format.Flat(statement), lines: lines_for(edit tx, user, pieces) }
+  reversed = tx.all<ReversedPayment>(
+    "select * from {access.visible_reversed_payments(user)} where statement_id = {id} order by id"
+  )
+  StatementView {
+    statement: format.Flat(statement),
+    lines: lines_for(edit tx, user, pieces),
+    reversed_payments: if reversed.is_empty() { none } else { reversed },
+  }
 }
 
 // The reference is the bank transfer's or the receipt's. The service itself moves no money.
 data Payment is Json { reference: Name }
 
+// Its time is taken once it holds the statement, as a reversal's is. Otherwise one that had waited
+// for the other could show as the earlier.
 fn record_payment(
   coordinator: Coordinator,
   edit tx: Tx,
@@ -134,8 +159,35 @@ fn record_payment(
   rows = access.all_statements(coordinator)
   _ = error.found(tx.find_for_update<Statement>(rows, id))
   paid = tx.execute_one<Statement>("""
-    update {rows} set paid_at = now(), payment_reference = {payment.reference}
+    update {rows} set paid_at = statement_timestamp(), payment_reference = {payment.reference}
     where id = {id} and paid_at is null returning *
     """)
   Created(paid else fail error.conflict("That statement has been paid.", code: "already_paid"))
+}
+
+data Reversal is Json { reference: Name, reason: Reason }
+
+// It names the payment, so that a request that's late or repeated can't take back another.
+fn reverse_payment(
+  coordinator: Coordinator,
+  edit tx: Tx,
+  id: Int,
+  wanted: Reversal,
+) -> StatementView {
+  rows = access.all_statements(coordinator)
+  statement = error.found(tx.find_for_update<Statement>(rows, id))
+  if statement.payment_reference != some(wanted.reference) {
+    fail error.conflict(
+      "That statement has no payment with that reference.",
+      code: "no_such_payment",
+    )
+  }
+
+  tx.execute("""
+    insert into {access.all_reversed_payments(coordinator).under_parent(id)}
+      (reference, paid_at, reason, reversed_at)
+    values ({wanted.reference}, {statement.paid_at}, {wanted.reason}, statement_timestamp())
+    """)
+  tx.execute("update {rows} set paid_at = null, payment_reference = null where id = {id}")
+  show_statement(coordinator.user, edit tx, id)
 }

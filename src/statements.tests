@@ -1,9 +1,9 @@
 import keys { KeyChecks }
 import tasks
-import server/scenarios
+import server/scenarios { Reply, wait }
 import ./helpers {
-  Coop, chair_rate, coordinator, give_out, hand_in, ids_in, prepare_statement, table_rate,
-  test_keys, with_server,
+  Coop, chair_rate, coordinator, give_out, hand_in, ids_in, pay, prepare_statement, table_rate,
+  take_back, test_keys, with_server,
 }
 
 with scenarios, Keys, KeyChecks = test_keys()
@@ -61,9 +61,7 @@ test "coordinators who act at the same time prepare one statement, and pay it on
     expect tasks.map_index(3, _ => prepare_statement(coop.bo).status()).sorted() == [201, 409, 409]
 
     [id] = ids_in(coordinator().get("/statements?is_paid=false")) else panic("there's one")
-    pay = "/statements/{id}/payment"
-    statuses = tasks.map_index(2, _ => coordinator().post(pay, `{"reference":"BRI 1"}`).status())
-    expect statuses.sorted() == [201, 409]
+    expect tasks.map_index(2, _ => pay(id, "BRI 1").status()).sorted() == [201, 409]
     expect coop.bo.client.get("/statements?is_paid=true").text_at("items.0.payment_reference")
       == "BRI 1"
   })
@@ -101,4 +99,106 @@ test "a piece that's accepted while a statement is prepared is on that one or th
       (statement.int_at("total"), owed)
     )
   })
+}
+
+// ## Reversing a payment
+
+// Statement 1 is Ann's, for a table.
+fn one_statement() -> Coop {
+  coop = Coop(1)
+  coop.inspect(coop.honey, coop.tables)
+  expect prepare_statement(coop.ann).int_at("id") == 1
+  coop
+}
+
+fn is_refused(reply: Reply, code: Str) -> Bool {
+  reply.status() == 409 and reply.text_at("code") == code
+}
+
+test "a payment on the wrong statement is reversed, and the right one can then be recorded" {
+  with_server(() => {
+    ann = one_statement().ann
+    paid_at = pay(1, "BRI 1").text_at("paid_at")
+    expect not ann.client.get("/statements/1").body.contains("reversed_payments")
+    for other in ["BRI 2", "bri 1", "BRI 1 "] {
+      expect is_refused(take_back(1, other), "no_such_payment")
+    }
+
+    wait(1h)
+    reply = take_back(1, "BRI 1", "X's transfer")
+    expect reply.status() == 200 and reply.body == ann.client.get("/statements/1").body
+    expect reply.int_at("total") == 900_000 and reply.int_at("reversed_payments.size") == 1
+    expect reply.body.count("paid_at") == 1 and not reply.body.contains("payment_reference")
+    expect ["reference", "paid_at", "reason"].map(
+      name => reply.text_at("reversed_payments.0.{name}")
+    ) == ["BRI 1", paid_at, "X's transfer"]
+    expect reply.is_time_near("reversed_payments.0.reversed_at", 0s)
+
+    expect ids_in(ann.client.get("/statements?is_paid=false")) == [1]
+    expect ids_in(ann.client.get("/pieces?statement_id=1")) == [1]
+    expect ann.client.get("/workshops/{ann.id}/earnings").int_at("total") == 0
+
+    expect pay(1, "BRI 2").status() == 201
+    expect is_refused(take_back(1, "BRI 1"), "no_such_payment")
+    shown = ann.client.get("/statements/1")
+    expect shown.text_at("payment_reference") == "BRI 2"
+    expect shown.json_at("reversed_payments") == reply.json_at("reversed_payments")
+  })
+}
+
+test "a reversal needs a statement that's paid, and a reason of up to 300 characters" {
+  with_server(() => {
+    _ = one_statement()
+    expect take_back(999, "BRI 1").status() == 404
+    expect is_refused(take_back(1, "BRI 1"), "no_such_payment")
+
+    expect pay(1, "BRI 1").status() == 201
+    expect coordinator().post("/statements/1/reversal", `{"reference":"BRI 1"}`).status() == 400
+    for reason in ["", " ", "é".repeat(301)] {
+      expect take_back(1, "BRI 1", reason).status() == 400
+    }
+
+    expect take_back(1, "BRI 1", "é".repeat(300)).status() == 200
+  })
+}
+
+test "a reversal that's repeated with its key doesn't take back a later payment" {
+  with_server(() => {
+    _ = one_statement()
+    client = coordinator().with_header("idempotency-key", "the slip")
+    body = `{"reference":"BRI 1","reason":"too early"}`
+    for _ in 0..2 {
+      expect pay(1, "BRI 1").status() == 201
+      expect client.post("/statements/1/reversal", body).int_at("reversed_payments.size") == 1
+    }
+
+    expect ids_in(coordinator().get("/statements?is_paid=true")) == [1]
+  })
+}
+
+test "of two reversals and a payment at once, one reversal stands, and no payment is lost" {
+  with_server(() => {
+    _ = one_statement()
+    expect pay(1, "BRI 1").status() == 201
+    [one, other, payment] = simulate(only: [], () => tasks.map_index(3, i => {
+      if i < 2 { take_back(1, "BRI 1") } else { pay(1, "BRI 2") }
+    })) else panic("there are three")
+
+    expect [one.status(), other.status()].sorted() == [200, 409]
+    shown = json.decode<Payments>(coordinator().get("/statements/1").body)
+    [reversed] = shown.reversed_payments else panic("there's one")
+    expect reversed.reference == "BRI 1"
+    if payment.status() == 201 {
+      expect shown.payment_reference == some("BRI 2")
+      expect shown.paid_at is some(paid_at) and paid_at >= reversed.reversed_at
+    } else {
+      expect is_refused(payment, "already_paid") and shown.payment_reference is none
+    }
+  })
+}
+
+data Payments is Json {
+  paid_at: Moment?,
+  payment_reference: Text?,
+  reversed_payments: List<ReversedPayment>,
 }
