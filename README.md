@@ -60,6 +60,7 @@ A `GET` takes its inputs in the query string. A `POST` or a `PATCH` takes them i
 | `GET /statements`, `/statements/:id` | `workshop_id?`, `is_paid?` | workshop |
 | `POST /statements/:id/payment` | `reference` | |
 | `POST /statements/:id/reversal` | `reference`, `reason` | |
+| `POST /statements/:id/cancellation` | | |
 
 `GET /healthz` needs no token, and only says that the service is running. It answers 200 even while the database is down, when the other routes answer 503.
 
@@ -67,9 +68,11 @@ Each piece gets its number when it's assigned. Its status is `assigned`, `delive
 
 An assignment that names its batches shows them, and a delivery of its pieces in any others is refused whole, with 409 `wrong_batches`. One that names none can be delivered in any. A piece shows only the batches of its latest delivery.
 
-An assignment's rate can be corrected. While it differs from the one that the work was given out at, the assignment shows that one as `first_rate`. The workshop's earnings and its next statement have the corrected rate, even for pieces that were accepted before. Pieces that are already on a statement keep the rate that it shows.
+An assignment's rate can be corrected. While it differs from the one that the work was given out at, the assignment shows that one as `first_rate`. The workshop's earnings and its next statement have the corrected rate, even for pieces that were accepted before. A piece that's on a statement, paid or not, keeps the rate that it shows.
 
 A payment that was recorded by mistake can be reversed, by its exact `reference` and with a `reason` of up to 300 characters. Unless the statement is now paid with that reference, it gets 409 `no_such_payment`. The statement is then unpaid, keeps its pieces and can be paid again. `GET /statements/:id` lists its `reversed_payments`, oldest first.
+
+A statement that isn't paid can be canceled, which is how a wrong rate on it is put right. Its pieces return to the workshop's earnings, at their assignments' present rates. It keeps its total and lines, shows `canceled_at`, and is listed under neither value of `is_paid`. Paying it or canceling it again gets 409 `canceled`. Canceling one that's paid gets 409 `already_paid`, until its payment is reversed.
 
 A piece that's spoiled after it was accepted can be written off, until it's in a set. It stays `accepted` and is paid for, but has a `write_off_reason` and is no longer stock. It no longer counts as given out, so its replacement only needs `is_extra` where earlier extras already fill the order.
 

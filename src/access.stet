@@ -317,3 +317,19 @@ pub fn all_reversed_payments(_: Coordinator) -> Writable<ReversedPayments, sql.C
 pub fn visible_reversed_payments(user: User) -> Rows<ReversedPayments> {
   ReversedPayments.under(reachable_statements(user).as_parents()).readable()
 }
+
+pub type CanceledLines {}
+
+CanceledLines is tables.OfParent {
+  Parent = Statements
+  name = "canceled_line"
+  parent_column = "statement_id"
+}
+
+pub fn all_canceled_lines(_: Coordinator) -> Writable<CanceledLines, sql.Children> {
+  CanceledLines.under(Statements.rows().as_parents()).writable()
+}
+
+pub fn visible_canceled_lines(user: User) -> Rows<CanceledLines> {
+  CanceledLines.under(reachable_statements(user).as_parents()).readable()
+}

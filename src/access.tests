@@ -55,6 +55,8 @@ fn set_up_workshop(name: Str) -> Customer {
   _ = helpers.take_back(paid, "slip for {name}", "not for {name}")
   _ = helpers.pay(paid, "transfer to {name}")
 
+  _ = helpers.cancel_statement(prepare_statement(workshop).int_at("id"))
+
   _ = correct(assignment, 150_000)
   _ = spoil(stools[1..2], "cracked by {name}")
   _ = own.get("/workshops/{workshop.id}/earnings")
@@ -76,6 +78,7 @@ fn set_up_workshop(name: Str) -> Customer {
       "POST /workshops/:id/statements",
       "POST /statements/:id/payment",
       "POST /statements/:id/reversal",
+      "POST /statements/:id/cancellation",
       "/shortages",
     ],
     refused: [
@@ -213,22 +216,23 @@ test "only a coordinator can correct a rate, and that changes no piece and no ot
 }
 
 // Each of these would succeed after `ready_for_writes`.
-table Write   | role: Str     | route: Str                       | body: Str {
-  add_account | "coordinator" | "POST /accounts"                 | `{"name":"eko","role":"coordinator"}`
-  new_token   | "coordinator" | "POST /accounts/1/token"         | `{    }`
-  add_batch   | "coordinator" | "POST /batches"                  | `{"kind":"timber","code":"T9"}`
-  add_order   | "coordinator" | "POST /orders"                   | one_stool
-  resize      | "coordinator" | "PATCH /orders/1"                | `{"sets":2}`
-  assign      | "coordinator" | "POST /orders/1/assignments"     | one_more_table
-  correct     | "coordinator" | "PATCH /assignments/2"           | `{"rate":7}`
-  withdraw    | "coordinator" | "POST /assignments/2/withdrawal" | `{"piece_ids":[21]}`
-  deliver     | "workshop"    | "POST /deliveries"               | last_chair
-  inspect     | "inspector"   | "POST /deliveries/4/inspection"  | `{"accepted":[6,7]}`
-  write_off   | "coordinator" | "POST /write-offs"               | `{"piece_ids":[4],"reason":"cracked"}`
-  release     | "coordinator" | "POST /orders/1/releases"        | `{"at_most":1}`
-  prepare     | "coordinator" | "POST /workshops/3/statements"   | `{    }`
-  pay         | "coordinator" | "POST /statements/1/payment"     | `{"reference":"cash"}`
-  take_back   | "coordinator" | "POST /statements/2/reversal"    | `{"reference":"BRI 1","reason":"slip"}`
+table Write   | role: Str     | route: Str                        | body: Str {
+  add_account | "coordinator" | "POST /accounts"                  | `{"name":"eko","role":"coordinator"}`
+  new_token   | "coordinator" | "POST /accounts/1/token"          | `{    }`
+  add_batch   | "coordinator" | "POST /batches"                   | `{"kind":"timber","code":"T9"}`
+  add_order   | "coordinator" | "POST /orders"                    | one_stool
+  resize      | "coordinator" | "PATCH /orders/1"                 | `{"sets":2}`
+  assign      | "coordinator" | "POST /orders/1/assignments"      | one_more_table
+  correct     | "coordinator" | "PATCH /assignments/2"            | `{"rate":7}`
+  withdraw    | "coordinator" | "POST /assignments/2/withdrawal"  | `{"piece_ids":[21]}`
+  deliver     | "workshop"    | "POST /deliveries"                | last_chair
+  inspect     | "inspector"   | "POST /deliveries/4/inspection"   | `{"accepted":[6,7]}`
+  write_off   | "coordinator" | "POST /write-offs"                | `{"piece_ids":[4],"reason":"cracked"}`
+  release     | "coordinator" | "POST /orders/1/releases"         | `{"at_most":1}`
+  prepare     | "coordinator" | "POST /workshops/3/statements"    | `{    }`
+  pay         | "coordinator" | "POST /statements/1/payment"      | `{"reference":"cash"}`
+  take_back   | "coordinator" | "POST /statements/2/reversal"     | `{"reference":"BRI 1","reason":"slip"}`
+  cancel      | "coordinator" | "POST /statements/1/cancellation" | `{    }`
 }
 
 const one_stool: Str =

@@ -403,5 +403,58 @@ pub Migrations is db.Schema {
     ),
     db_rules.on_update("total_is_final", "statement", "new.total = old.total"),
     db_rules.drop("statement_is_paid_once"),
+    // A statement's lines come from its pieces, so they're saved when it's canceled and has to give
+    // those up. An older build would show it as unpaid.
+    db.step(
+      "add_cancellation",
+      """
+        alter table statement
+          add canceled_at timestamptz,
+          add constraint paid_or_canceled check (paid_at is null or canceled_at is null);
+        create table canceled_line (
+          statement_id bigint not null references statement,
+          assignment_id bigint not null,
+          order_id bigint not null,
+          kind text not null,
+          pieces bigint not null,
+          rate bigint not null,
+          amount bigint not null,
+          primary key (statement_id, assignment_id))
+        """,
+    ).block_rollback(),
+    db_rules.on_update("cancellation_is_final", "statement", "old.canceled_at is null"),
+    db_rules.always(
+      "statement_adds_up_unless_canceled",
+      "statement",
+      """
+        (select sum(rate) from piece where statement_id = statement.id)
+          is not distinct from case when canceled_at is null then total end
+        """,
+    ),
+    db_rules.always(
+      "canceled_lines_add_up",
+      "statement",
+      """
+        (select sum(amount) from canceled_line where statement_id = statement.id)
+          is not distinct from case when canceled_at is not null then total end
+        """,
+    ),
+    db_rules.drop("statement_adds_up_its_pieces"),
+    db_rules.on_update(
+      "piece_stays_until_canceled",
+      "piece",
+      """
+        old.statement_id is null or new.statement_id = old.statement_id
+        or (new.statement_id is null
+          and exists (select 1 from statement where id = old.statement_id and canceled_at is not null))
+        """,
+    ),
+    db_rules.drop("piece_stays_on_its_statement"),
+    db_rules.on_update(
+      "piece_keeps_its_rate_on_statement",
+      "piece",
+      "old.rate is null or new.rate is null or new.rate = old.rate",
+    ),
+    db_rules.drop("piece_keeps_its_rate"),
   ]
 }

@@ -104,7 +104,7 @@ test "the database refuses to pay twice, for another's piece or for one that was
         "insert into statement (workshop_id, total) values (3, 5)",
       )
       expect_refusal(
-        "piece_stays_on_its_statement",
+        "piece_stays_until_canceled",
         """
           update piece set statement_id = case when id = 12 then 1 end,
             rate = case when id = 12 then 150000 end
@@ -154,6 +154,34 @@ test "the database only takes a payment off its statement if it's kept, for good
           update statement set total = total + 150000
           """,
       )
+    }
+  })
+}
+
+// Cancels statement 1 with a line of this amount, and takes off its pieces up to this one.
+fn cancel_with(amount: Int, last_piece_id: Int) -> sql.Statement {
+  """
+    with saved as (insert into canceled_line values (1, 2, 1, 'chair', 9, 150000, {amount})),
+      freed as (update piece set statement_id = null, rate = null where id <= {last_piece_id})
+    update statement set canceled_at = now() where id = 1
+    """
+}
+
+test "the database only cancels a statement that's unpaid, with its lines and none of its pieces" {
+  with_server(() => {
+    _ = set_up()
+    with db.Pool = db.new_pool(), Db = test_db.of_scene() {
+      expect_refusal("paid_or_canceled", cancel_with(1_350_000, 11))
+      _ = db.execute(reverse_as("cash", 0s))
+      expect_refusal("statement_adds_up", cancel_with(1_350_000, 10))
+      expect_refusal("canceled_lines_add_up", cancel_with(150_000, 11))
+      expect_refusal("statement_adds_up", "update piece set statement_id = null, rate = null")
+      _ = db.execute(cancel_with(1_350_000, 11))
+
+      expect_refusal("paid_or_canceled", "update statement set paid_at = now()")
+      expect_refusal("cancellation_is_final", "update statement set canceled_at = now()")
+      expect_refusal("statement_adds_up", add_to_statement_1(3, 150_000))
+      expect_refusal("canceled_lines_add_up", "delete from canceled_line")
     }
   })
 }
@@ -428,5 +456,15 @@ test "work that an older build saved can be corrected, and its statements read a
     expect helpers.correct(2, 900).int_at("first_rate") == 90
     expect coordinator().get("/statements/1").int_at("lines.0.amount") == 70
     expect coordinator().post("/workshops/2/statements", "").int_at("total") == 900
+  })
+}
+
+test "a statement that an older build saved can be paid, reversed and canceled" {
+  test_db.run(server.main, Migrations.steps[..22], inserts: [rows_without_rates], () => {
+    expect helpers.pay(1, "BRI 1").status() == 201
+    expect helpers.take_back(1, "BRI 1").status() == 200
+    expect helpers.correct(1, 700).status() == 200
+    expect helpers.cancel_statement(1).int_at("lines.0.amount") == 70
+    expect coordinator().post("/workshops/2/statements", "").int_at("total") == 790
   })
 }

@@ -168,3 +168,7 @@ pub fn take_back(statement_id: Int, reference: Str, reason: Str = "wrong stateme
   body = json.object().put("reference", reference).put("reason", reason).finish()
   coordinator().post("/statements/{statement_id}/reversal", body)
 }
+
+pub fn cancel_statement(statement_id: Int) -> Reply {
+  coordinator().post("/statements/{statement_id}/cancellation", "")
+}

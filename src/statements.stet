@@ -20,6 +20,7 @@ pub fn add_routes(edit router: http.Router<Bearer>) {
   router.query("GET /statements/:id", show_statement)
   router.change("POST /statements/:id/payment", record_payment)
   router.change("POST /statements/:id/reversal", reverse_payment)
+  router.change("POST /statements/:id/cancellation", cancel)
 }
 
 // Amounts are in rupiah.
@@ -30,6 +31,18 @@ data Statement is Json, Row {
   prepared_at: Moment,
   paid_at: Moment?,
   payment_reference: Text?,
+  canceled_at: Moment?,
+}
+
+// Refuses a statement that can no longer be paid or canceled.
+fn Statement.check_unpaid(self) {
+  if @paid_at is not none {
+    fail error.conflict("That statement has been paid.", code: "already_paid")
+  }
+
+  if @canceled_at is not none {
+    fail error.conflict("That statement has been canceled.", code: "canceled")
+  }
 }
 
 data Line is Json, Row {
@@ -128,19 +141,29 @@ data Filter is http.Query { workshop_id: Int? = none, is_paid: Bool? = none }
 fn list_statements(user: User, filter: Filter, paging: Paging) -> Page<Statement> {
   var rows = access.visible_statements(user)
   if filter.workshop_id is some(id) { rows = rows.where("workshop_id = {id}") }
-  if filter.is_paid is some(is_paid) { rows = rows.where("(paid_at is not null) = {is_paid}") }
+  if filter.is_paid is some(is_paid) {
+    rows = rows.where("(paid_at is not null) = {is_paid} and canceled_at is null")
+  }
+
   db.page<Statement>(rows, "id", paging.page())
 }
 
 fn show_statement(user: User, edit tx: Tx, id: Int) -> StatementView {
   statement = error.found(tx.find<Statement>(access.visible_statements(user), id))
-  pieces = access.visible_pieces(user).where("statement_id = {id}")
+  lines = if statement.canceled_at is none {
+    lines_for(edit tx, user, access.visible_pieces(user).where("statement_id = {id}"))
+  } else {
+    tx.all<Line>("""
+      select * from {access.visible_canceled_lines(user)} where statement_id = {id} order by assignment_id
+      """)
+  }
+
   reversed = tx.all<ReversedPayment>(
     "select * from {access.visible_reversed_payments(user)} where statement_id = {id} order by id"
   )
   StatementView {
     statement: format.Flat(statement),
-    lines: lines_for(edit tx, user, pieces),
+    lines,
     reversed_payments: if reversed.is_empty() { none } else { reversed },
   }
 }
@@ -157,12 +180,11 @@ fn record_payment(
   payment: Payment,
 ) -> Created<Statement> {
   rows = access.all_statements(coordinator)
-  _ = error.found(tx.find_for_update<Statement>(rows, id))
-  paid = tx.execute_one<Statement>("""
+  error.found(tx.find_for_update<Statement>(rows, id)).check_unpaid()
+  Created(row.required(tx.execute_one<Statement>("""
     update {rows} set paid_at = statement_timestamp(), payment_reference = {payment.reference}
-    where id = {id} and paid_at is null returning *
-    """)
-  Created(paid else fail error.conflict("That statement has been paid.", code: "already_paid"))
+    where id = {id} returning *
+    """)))
 }
 
 data Reversal is Json { reference: Name, reason: Reason }
@@ -189,5 +211,20 @@ fn reverse_payment(
     values ({wanted.reference}, {statement.paid_at}, {wanted.reason}, statement_timestamp())
     """)
   tx.execute("update {rows} set paid_at = null, payment_reference = null where id = {id}")
+  show_statement(coordinator.user, edit tx, id)
+}
+
+// Its pieces give up their rates with their statement, and so are earned at their assignments'.
+fn cancel(coordinator: Coordinator, edit tx: Tx, id: Int, body: http.Body) -> StatementView {
+  inputs.check_empty(body)
+  rows = access.all_statements(coordinator)
+  statement = error.found(tx.find_for_update<Statement>(rows, id))
+  statement.check_unpaid()
+
+  pieces = access.lock_pieces(edit tx, coordinator.user, "statement_id = {id}")
+  lines = lines_for(edit tx, coordinator.user, pieces.read_only())
+  _ = tx.insert_all(access.all_canceled_lines(coordinator).under_parent(id), lines)
+  tx.execute("update {pieces} set statement_id = null, rate = null")
+  tx.execute("update {rows} set canceled_at = statement_timestamp() where id = {id}")
   show_statement(coordinator.user, edit tx, id)
 }

@@ -2,8 +2,8 @@ import keys { KeyChecks }
 import tasks
 import server/scenarios { Reply, wait }
 import ./helpers {
-  Coop, chair_rate, coordinator, give_out, hand_in, ids_in, pay, prepare_statement, table_rate,
-  take_back, test_keys, with_server,
+  Account, Coop, Work, cancel_statement, chair_rate, coordinator, correct, spoil, give_out, hand_in,
+  ids_in, pay, prepare_statement, table_rate, take_back, test_keys, with_server,
 }
 
 with scenarios, Keys, KeyChecks = test_keys()
@@ -201,4 +201,70 @@ data Payments is Json {
   paid_at: Moment?,
   payment_reference: Text?,
   reversed_payments: List<ReversedPayment>,
+}
+
+// ## Canceling a statement
+
+fn owed(workshop: Account) -> Int {
+  workshop.client.get("/workshops/{workshop.id}/earnings").int_at("total")
+}
+
+test "a canceled statement reads as it was prepared, and its pieces are paid at the corrected rate" {
+  with_server(() => {
+    coop = Coop(2)
+    ann = coop.ann
+    coop.inspect(coop.honey, coop.tables)
+    expect correct(1, 9_000_000).status() == 200
+    first = prepare_statement(ann)
+    expect correct(1, 900_000).status() == 200
+    expect ann.client.get("/statements/1").int_at("total") == 18_000_000
+
+    reply = cancel_statement(1)
+    expect reply.status() == 200 and reply.is_time_near("canceled_at", 0s)
+    expect reply.body.replace(",\"canceled_at\":{reply.json_at("canceled_at")}", "") == first.body
+    expect reply.json_at("lines")
+      == `[{"assignment_id":1,"order_id":1,"kind":"table","pieces":2,"rate":9000000,"amount":18000000}]`
+    expect owed(ann) == 1_800_000
+    expect prepare_statement(ann).int_at("total") == 1_800_000
+
+    expect is_refused(pay(1, "BRI 1"), "canceled")
+    expect is_refused(cancel_statement(1), "canceled")
+    expect is_refused(take_back(1, "BRI 1"), "no_such_payment")
+    for client in [ann.client, coordinator()] {
+      expect client.get("/statements/1").body == reply.body
+      expect ids_in(client.get("/pieces?statement_id=1")).is_empty()
+      expect ids_in(client.get("/statements")) == [1, 2]
+      expect ids_in(client.get("/statements?is_paid=false")) == [2]
+      expect ids_in(client.get("/statements?is_paid=true")).is_empty()
+    }
+
+    expect coop.bo.client.get("/statements/1").status() == 404
+    expect cancel_statement(999).status() == 404
+  })
+}
+
+test "a paid statement is only canceled after a reversal, and its set and write-off stand" {
+  with_server(() => {
+    coop = Coop(1)
+    coop.inspect(coop.honey, coop.tables)
+    coop.inspect(coop.honey, coop.chairs)
+    expect spoil(coop.chairs[..1]).status() == 201
+    again = Work { kind: "chair", workshop_ids: [coop.bo.id], rate: chair_rate }
+    expect give_out(coop.order, again).status() == 201
+    coop.inspect(coop.honey, [8])
+    expect coop.release().status() == 201
+    expect prepare_statement(coop.ann).int_at("total") == 900_000
+
+    paths = ["/pieces", "/orders/1/sets", "/statements/1"]
+    before = paths.map(path => coordinator().get(path).body)
+    expect prepare_statement(coop.bo).int_at("total") == 1_050_000
+    expect pay(2, "BRI 3").status() == 201
+    expect is_refused(cancel_statement(2), "already_paid")
+
+    reversed = take_back(2, "BRI 3").json_at("reversed_payments")
+    reply = cancel_statement(2)
+    expect reply.status() == 200 and reply.json_at("reversed_payments") == reversed
+    expect owed(coop.bo) == 1_050_000
+    expect paths.map(path => coordinator().get(path).body) == before
+  })
 }
