@@ -105,6 +105,13 @@ fn show_earnings(user: User, edit tx: Tx, id: Int) -> Earnings {
   earnings_for(edit tx, user, id, access.visible_pieces(user).where(earned_by(id)))
 }
 
+// A workshop's statements are prepared and canceled in turn, so that a new one can't miss pieces
+// that have just come back. Its account isn't the lock, since its own deliveries hold that.
+fn lock_pay(edit tx: Tx, workshop_id: Int) {
+  key = "pay of {workshop_id}"
+  tx.execute("select pg_advisory_xact_lock(hashtextextended({key}, 0))")
+}
+
 fn prepare(
   coordinator: Coordinator,
   edit tx: Tx,
@@ -112,6 +119,7 @@ fn prepare(
   body: http.Body,
 ) -> Created<StatementView> {
   inputs.check_empty(body)
+  lock_pay(edit tx, id)
   earned = access.lock_pieces(edit tx, coordinator.user, earned_by(id))
 
   // This holds off a correction of their rates, and nothing that records work.
@@ -221,6 +229,7 @@ fn cancel(coordinator: Coordinator, edit tx: Tx, id: Int, body: http.Body) -> St
   statement = error.found(tx.find_for_update<Statement>(rows, id))
   statement.check_unpaid()
 
+  lock_pay(edit tx, statement.workshop_id)
   pieces = access.lock_pieces(edit tx, coordinator.user, "statement_id = {id}")
   lines = lines_for(edit tx, coordinator.user, pieces.read_only())
   _ = tx.insert_all(access.all_canceled_lines(coordinator).under_parent(id), lines)

@@ -268,3 +268,68 @@ test "a paid statement is only canceled after a reversal, and its set and write-
     expect paths.map(path => coordinator().get(path).body) == before
   })
 }
+
+test "of a payment and two cancellations at once, just one stands" {
+  with_server(() => {
+    ann = one_statement().ann
+    replies = simulate(only: [], () => {
+      tasks.map_index(3, i => if i == 0 { pay(1, "BRI 1") } else { cancel_statement(1) })
+    })
+
+    is_paid = replies[0].status() == 201
+    code = if is_paid { "already_paid" } else { "canceled" }
+    expect replies.count(reply => reply.status() < 300) == 1
+    expect replies.count(reply => is_refused(reply, code)) == 2
+
+    shown = ann.client.get("/statements/1").body
+    expect shown.contains("paid_at") == is_paid and shown.contains("canceled_at") != is_paid
+    expect owed(ann) == if is_paid { 0 } else { table_rate }
+  })
+}
+
+test "of a cancellation and a statement at once, the answers are as if one came first" {
+  set_time_limit(5m)
+  with_server(() => {
+    coop = Coop(1)
+    coop.inspect(coop.honey, coop.chairs[..4])
+    expect prepare_statement(coop.bo).status() == 201
+    coop.inspect(coop.honey, coop.chairs[4..])
+
+    // The statement is begun at each point of the cancellation's transaction, and just before it.
+    lead = each(-10..40)
+    (shown, next) = tasks.all(
+      () => {
+        wait(1ms * max(-lead, 0))
+        expect cancel_statement(1).status() == 200
+        owed(coop.bo)
+      },
+      () => {
+        wait(1ms * max(lead, 0))
+        prepare_statement(coop.bo).int_at("total")
+      },
+    )
+
+    // In chairs: what the workshop was shown, what's on the statement, and what's left. Once it has
+    // been shown all six as earned, the statement can't have just two.
+    chairs = (shown / chair_rate, next / chair_rate, owed(coop.bo) / chair_rate)
+    expect [(4, 2, 4), (6, 6, 0), (0, 6, 0)].has(chairs)
+  })
+}
+
+test "a release, a write-off and a cancellation of the same pieces at once all stand" {
+  with_server(() => {
+    coop = Coop(2, has_one_maker: true)
+    coop.inspect(coop.honey, coop.tables[..1] + coop.chairs[..7])
+    total = prepare_statement(coop.ann).int_at("total")
+    statuses = simulate(only: [], () => tasks.map_index(3, i => match i {
+      0 => coop.release().status()
+      1 => spoil(coop.chairs[6..7]).status()
+      else => cancel_statement(1).status()
+    }))
+
+    expect statuses == [201, 201, 200] and owed(coop.ann) == total
+    pieces = coop.ann.client.get("/pieces").body
+    expect ["set_number", "write_off_reason", "statement_id"].map(name => pieces.count(name))
+      == [7, 1, 0]
+  })
+}
