@@ -4,10 +4,10 @@ import keys { KeyChecks }
 import random { Rng }
 import server/scenarios { Reply, TestClient, kill, start }
 import ./helpers {
-  Account, Pair, Work, coordinator, correct, give_out, hand_in, judge, place_order,
-  prepare_statement, register, sign_up, spoil, test_keys, with_server,
+  Account, Pair, Work, cancel_statement, ids_in, take_back, coordinator, correct, give_out, hand_in,
+  judge, place_order, prepare_statement, register, sign_up, spoil, test_keys, with_server,
 }
-import ./model { Line, Model, Order, Outlook, Part, Piece, Statement, Status }
+import ./model { Line, Model, Order, Outlook, Part, Piece, Reversed, Statement, Status }
 import ./plain_search { Stock }
 
 with scenarios, Keys, KeyChecks = test_keys()
@@ -222,23 +222,45 @@ fn Day.pay(edit self) {
   expect_outcome(reply, @model.pay(id, reference), 201)
 }
 
-table Action    | weight: Int {
-  give_more     | 3
-  resize        | 2
-  withdraw      | 2
-  deliver_some  | 3
-  deliver_a_set | 6
-  inspect_all   | 6
-  write_off     | 3
-  release       | 3
-  correct_rate  | 4
-  prepare       | 3
-  pay           | 2
-  crash         | 1
+// It mostly names the statement's own payment, if it has one, and otherwise some statement's.
+fn Day.reverse_payment(edit self) {
+  if @model.statements.is_empty() { return }
+  chosen = pick(edit @rng, @model.statements)
+  named = if @rng.below(4) == 0 { pick(edit @rng, @model.statements) } else { copy chosen }
+  (reference, reason) = (named.payment_reference else "cash", "slip {@rng.below(1_000)}")
+  reply = take_back(chosen.id, reference, reason)
+  expect_outcome(reply, @model.take_back(chosen.id, reference, reason), 200)
+}
+
+fn Day.cancel(edit self) {
+  if @model.statements.is_empty() { return }
+  id = pick(edit @rng, @model.statements).id
+  expect_outcome(cancel_statement(id), @model.cancel(id), 200)
+}
+
+table Action      | weight: Int {
+  give_more       | 3
+  resize          | 2
+  withdraw        | 2
+  deliver_some    | 3
+  deliver_a_set   | 6
+  inspect_all     | 6
+  write_off       | 3
+  release         | 3
+  correct_rate    | 4
+  prepare         | 3
+  pay             | 2
+  reverse_payment | 2
+  cancel          | 1
+  crash           | 1
 }
 
 fn Day.act(edit self) {
-  match pick(edit @rng, Action.all.flat_map(action => List.filled(action.weight, action))) {
+  @perform(pick(edit @rng, Action.all.flat_map(action => List.filled(action.weight, action))))
+}
+
+fn Day.perform(edit self, action: Action) {
+  match action {
     :give_more => @give_more()
     :resize => @resize()
     :withdraw => @withdraw()
@@ -250,6 +272,8 @@ fn Day.act(edit self) {
     :correct_rate => @correct_rate()
     :prepare => @prepare(pick(edit @rng, @workshops))
     :pay => @pay()
+    :reverse_payment => @reverse_payment()
+    :cancel => @cancel()
     :crash => {
       kill()
       start([])
@@ -261,6 +285,8 @@ fn Day.act(edit self) {
 
 fn lines_in(pay: Reply) -> List<Line> { json.decode<List<Line>>(pay.json_at("lines")) }
 
+data Pay is Json { lines: List<Line>, reversed_payments: List<Reversed> = [], canceled_at: Moment? }
+
 // A workshop is shown just its own pieces and pay, and they're as the model has them.
 fn Day.check_workshop(self, workshop: Account) {
   (id, client) = (workshop.id, workshop.client)
@@ -271,9 +297,23 @@ fn Day.check_workshop(self, workshop: Account) {
 
   own = @model.statements.filter(statement => statement.workshop_id == id)
   expect items_of<Statement>(client, "/statements") == own
-  for statement in own {
-    expect lines_in(client.get("/statements/{statement.id}")) == @model.lines[statement.id - 1]
+  ids = own.map(statement => statement.id)
+  paid = own.filter(statement => statement.payment_reference is not none)
+  expect ids_in(client.get("/statements?is_paid=true")) == paid.map(statement => statement.id)
+  expect ids_in(client.get("/statements?is_paid=false"))
+    == ids.filter(each => @model.is_unpaid(each))
+
+  var pieces_in_pay = lines_in(earnings).sum(line => line.pieces)
+  for statement_id in ids {
+    shown = json.decode<Pay>(client.get("/statements/{statement_id}").body)
+    expect shown.lines == @model.lines[statement_id - 1]
+    expect shown.reversed_payments == @model.reversed[statement_id - 1]
+    expect (shown.canceled_at is not none) == @model.canceled_ids.has(statement_id)
+    if shown.canceled_at is none { pieces_in_pay += shown.lines.sum(line => line.pieces) }
   }
+
+  // Whatever the model says, no piece goes unpaid or is paid for twice.
+  expect pieces_in_pay == ids_in(client.get("/pieces?status=accepted&limit=1000")).size
 }
 
 data Ready is Json { order_id: Int, sets: Int }
@@ -426,7 +466,7 @@ test "work, sets, shortages, outlooks and pay agree with a plain model" (seed: u
   set_time_limit(5m)
   with_server(() => {
     var day = Day(seed)
-    for _ in 0..45 {
+    for _ in 0..49 {
       day.act()
       _ = day.check_outlook(day.any_order())
       if day.rng.below(2) == 0 {
@@ -454,7 +494,36 @@ test "following its outlook completes an order, whatever the day has brought" (s
   set_time_limit(5m)
   with_server(() => {
     var day = Day(seed)
-    for _ in 0..day.rng.below(34) { day.act() }
+    for _ in 0..day.rng.below(37) { day.act() }
     for order in copy day.model.orders { day.complete(order) }
+  })
+}
+
+// An ordinary day seldom takes one statement through several payments and reversals.
+const pay_day: List<Action> = [
+  :prepare,
+  :prepare,
+  :pay,
+  :pay,
+  :pay,
+  :reverse_payment,
+  :reverse_payment,
+  :reverse_payment,
+  :cancel,
+  :correct_rate,
+  :release,
+  :write_off,
+]
+
+test "a day of slips in pay agrees with the plain model" (seed: u32) {
+  set_time_limit(5m)
+  with_server(() => {
+    var day = Day(seed)
+    for _ in 0..3 {
+      day.deliver_a_set(day.any_order(), day.any_pair())
+      day.inspect_all(15)
+      for _ in 0..15 { day.perform(pick(edit day.rng, pay_day)) }
+      for workshop in day.workshops { day.check_workshop(workshop) }
+    }
   })
 }

@@ -42,6 +42,7 @@ pub data Statement is Json {
 }
 
 pub data Line is Json { assignment_id: Int, pieces: Int, rate: Int, amount: Int }
+pub data Reversed is Json { reference: Text, reason: Text }
 
 pub data Model {
   pairs: List<Pair>,
@@ -50,6 +51,8 @@ pub data Model {
   pieces: List<Piece> = [],
   statements: List<Statement> = [],
   lines: List<List<Line>> = [],  // of each statement, as it was prepared
+  reversed: List<List<Reversed>> = [],  // of each statement, oldest first
+  canceled_ids: Set<Int> = Set(),
 }
 
 // ## Work
@@ -296,6 +299,7 @@ pub fn Model.prepare(edit self, workshop_id: Int) -> Bool {
   id = @statements.size + 1
   @statements.push(Statement { id, workshop_id, total })
   @lines.push(@earnings(workshop_id))
+  @reversed.push([])
   for edit piece in @pieces {
     is_earned = piece.workshop_id == workshop_id and piece.status == :accepted
     if is_earned and piece.statement_id is none { piece.statement_id = id }
@@ -304,9 +308,30 @@ pub fn Model.prepare(edit self, workshop_id: Int) -> Bool {
   true
 }
 
+pub fn Model.is_unpaid(self, statement_id: Int) -> Bool {
+  @statements[statement_id - 1].payment_reference is none and not @canceled_ids.has(statement_id)
+}
+
 pub fn Model.pay(edit self, statement_id: Int, reference: Str) -> Bool {
+  if not @is_unpaid(statement_id) { return false }
+  @statements[statement_id - 1].payment_reference = Text(reference)
+  true
+}
+
+pub fn Model.take_back(edit self, statement_id: Int, reference: Text, reason: Str) -> Bool {
   edit statement = @statements[statement_id - 1]
-  if statement.payment_reference is not none { return false }
-  statement.payment_reference = Text(reference)
+  if statement.payment_reference != some(reference) { return false }
+  statement.payment_reference = none
+  @reversed[statement_id - 1].push(Reversed { reference, reason })
+  true
+}
+
+pub fn Model.cancel(edit self, statement_id: Int) -> Bool {
+  if not @is_unpaid(statement_id) { return false }
+  @canceled_ids.add(statement_id)
+  for edit piece in @pieces {
+    if piece.statement_id == some(statement_id) { piece.statement_id = none }
+  }
+
   true
 }
