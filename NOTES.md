@@ -55,7 +55,7 @@
 - A cancellation can't be undone.
 - A reversal, a cancellation, a payment and a new statement at the same moment are answered as if they came one at a time.
 - A workshop sees when its own piece is in a set. It isn't shown who else took part, though gaps in the ids may show how much work there is elsewhere.
-- An inspector sees which statement a piece is on, but not its amount or whether it's paid.
+- An inspector sees which statement a piece is on, but not its amount or whether it's paid. They can tell that one was canceled, since its pieces leave it.
 - An account's writes take turns, apart from those that use `ADMIN_TOKEN`.
 - Accounts aren't deleted. To shut someone out, replace their token and don't hand it over. For a coordinator, also replace any token that they made. For account 1, change `ADMIN_TOKEN` as well, since neither of its tokens ends the other.
 - If `ADMIN_TOKEN` leaks, change the setting, restart every copy, and then replace every account's token, since whoever had it could have made those.

@@ -215,6 +215,41 @@ test "only a coordinator can correct a rate, and that changes no piece and no ot
   })
 }
 
+// What no reversal or cancellation may change, given its statement.
+fn rows_apart_from_statement(id: Int) -> List<List<List<Text?>>> {
+  [
+    test_db.rows("select (to_jsonb(piece) - 'statement_id' - 'rate')::text from piece order by id"),
+    test_db.rows("select * from piece where statement_id <> {id} order by id"),
+    test_db.rows("select * from statement where id <> {id} order by id"),
+    test_db.rows("select * from assignment order by id"),
+    test_db.rows("select * from teak_set order by number"),
+  ]
+}
+
+test "only a coordinator can reverse or cancel, and that changes no work and no other statement" {
+  with_server(() => {
+    coop = ready_for_writes()
+    expect coop.release().status() == 201
+    expect prepare_statement(coop.bo).int_at("id") == 3
+
+    // Statement 2 is Bo's too.
+    others = rows_apart_from_statement(2)
+    for (path, body) in [
+      ("/statements/2/reversal", `{"reference":"BRI 1","reason":"slip"}`),
+      ("/statements/2/cancellation", `{}`),
+    ] {
+      before = all_rows()
+      for client in [coop.bo.client, coop.ann.client, coop.inspector] {
+        expect client.post(path, body).status() == 403
+        expect all_rows() == before
+      }
+
+      expect coordinator().post(path, body).status() == 200
+      expect all_rows() != before and rows_apart_from_statement(2) == others
+    }
+  })
+}
+
 // Each of these would succeed after `ready_for_writes`.
 table Write   | role: Str     | route: Str                        | body: Str {
   add_account | "coordinator" | "POST /accounts"                  | `{"name":"eko","role":"coordinator"}`
@@ -358,6 +393,20 @@ test "neither another workshop nor an inspector can tell that a rate was correct
       () => correct(1, 111_111),
     )
     expect prepare_statement(coop.ann).status() == 201
+  })
+}
+
+test "neither another workshop nor an inspector can tell that a payment was reversed" {
+  set_time_limit(10m)
+  two_worlds.run(with_server, worlds => {
+    coop = Coop(1)
+    coop.inspect(coop.honey, coop.tables)
+    expect helpers.pay(prepare_statement(coop.ann).int_at("id"), "BRI 1").status() == 201
+    _ = worlds.secretly(
+      owner: coop.ann.client,
+      [coop.bo.client, coop.inspector],
+      () => helpers.take_back(1, "BRI 1"),
+    )
   })
 }
 
