@@ -1,6 +1,6 @@
 #!/usr/bin/env python3
 """Corrects the largest assignment to the highest rate. Then it corrects and pays it while its late
-pieces are locked, and prepares a statement of 20,000 assignments."""
+pieces are locked, and prepares and cancels a statement of 20,000 assignments."""
 import os
 import subprocess
 from contextlib import contextmanager
@@ -41,7 +41,9 @@ def correct_the_largest_assignment():
     with recording_late_work():
         ok("PATCH", path, {"rate": 7})
         assert len(ok("POST", f"/orders/{order}/releases", {})["sets"]) == 1000
-        assert ok("POST", f"/workshops/{workshop}/statements")["total"] == 7000
+        statement = ok("POST", f"/workshops/{workshop}/statements")
+        assert statement["total"] == 7000
+        ok("POST", f"/statements/{statement['id']}/cancellation")
 
 
 def pay_for_scattered_work():
@@ -67,6 +69,8 @@ def pay_for_scattered_work():
 
     ok("PATCH", first, {"rate": 1})
     assert ok("GET", f"/statements/{statement['id']}") == statement
+    assert statement.items() < ok("POST", f"/statements/{statement['id']}/cancellation").items()
+    assert ok("GET", f"/workshops/{workshop}/earnings")["total"] == sum(range(1, 20_001))
 
 
 try:

@@ -1,8 +1,9 @@
 #!/usr/bin/env python3
 """Takes the largest order from assignment to payment, on two copies of the built server that share
 a database. Both are asked at once to release the sets and to prepare each statement, while another
-workshop's rework goes on, and then to write off the same spares. It also asks for the order's
-outlook along the way, and for the shortages of scattered work and of thousands of orders.
+workshop's rework goes on, and then to pay, reverse and cancel it, and to write off the same spares.
+It also asks for the order's outlook along the way, and for the shortages of scattered work and of
+thousands of orders.
 
 To try another design, pass a number of sets and then each part's count, as in `20000 1`."""
 import sys
@@ -15,11 +16,11 @@ from service import PORTS, RATE, call, deliver, listed, make, ok, open_workshop,
 DESIGNS = [[int(arg) for arg in sys.argv[1:]]] if sys.argv[1:] else [[2857, 1, 6], [10_000, 1, 1]]
 
 
-def race(path, body):
+def race(path, body, status=201):
     """Posts to both copies at once, and returns the reply of the one that has to win."""
     with ThreadPoolExecutor() as pool:
         replies = sorted(pool.map(lambda port: call("POST", path, body, port), PORTS), key=lambda r: r[0])
-    assert [status for status, _ in replies] == [201, 409], (path, str(replies)[-500:])
+    assert [reply[0] for reply in replies] == [status, 409], (path, str(replies)[-500:])
     return replies[0][1]
 
 
@@ -97,6 +98,9 @@ def run(ordered, *per_set):
     assert statement["total"] == len(ids) * RATE
     assert ok("GET", f"/statements/{statement['id']}") == statement
     race(f"/statements/{statement['id']}/payment", {"reference": "BRI 1"})
+    race(f"/statements/{statement['id']}/reversal", {"reference": "BRI 1", "reason": "🪑" * 300}, 200)
+    assert statement.items() < race(f"/statements/{statement['id']}/cancellation", None, 200).items()
+    assert ok("GET", f"/workshops/{workshop}/earnings")["total"] == statement["total"]
 
     write_off_spares(path, work, batches)
 

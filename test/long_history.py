@@ -11,7 +11,7 @@ import time
 from service import RATE, deliver, listed, make, ok, open_workshop, place, serving, sql
 
 CHAIRS_EACH = 4  # two for a set, one that's written off and one that's withdrawn
-READS_PER_PIECE = 40  # It takes about 20.
+READS_PER_PIECE = 40  # It takes about 30.
 rng = random.Random(sys.argv[1] if sys.argv[1:] else 0)
 
 
@@ -38,6 +38,9 @@ def take_an_order_through(workshops, batches):
         ok("POST", f"/orders/{order}/releases", {})
         statement = ok("POST", f"/workshops/{given['workshop_id']}/statements")
         ok("POST", f"/statements/{statement['id']}/payment", {"reference": "BRI 1"})
+        ok("POST", f"/statements/{statement['id']}/reversal", {"reference": "BRI 1", "reason": "slip"})
+        ok("POST", f"/statements/{statement['id']}/cancellation")
+        ok("POST", f"/workshops/{given['workshop_id']}/statements")
 
 
 with serving():

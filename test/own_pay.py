@@ -60,6 +60,11 @@ def read_a_large_statement():
     assert read_quickly(f"/statements/{statement['id']}", token) == statement
     assert earnings.items() <= statement.items()
 
+    canceled = ok("POST", f"/statements/{statement['id']}/cancellation")
+    assert read_quickly(f"/statements/{statement['id']}", token) == canceled
+    assert statement.items() < canceled.items()
+    assert read_quickly(f"/workshops/{workshop}/earnings", token) == earnings
+
 
 def read_everything(workshop, token, order):
     """Tries each route that a workshop may read, and expects what the coordinator is shown of it."""
@@ -95,8 +100,10 @@ def read_at_each_stage(sampled_at):
     reach("given out")
     accept_all(order, batches)
     reach("accepted")
-    ok("POST", f"/workshops/{workshop}/statements")
+    statement = ok("POST", f"/workshops/{workshop}/statements")
     reach("on a statement")
+    ok("POST", f"/statements/{statement['id']}/cancellation")
+    reach("canceled")
 
 
 try:
