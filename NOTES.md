@@ -4,7 +4,7 @@
 1. Every released set has exactly the pieces that its order lists, and no piece is in two sets.
 2. A released set has only accepted pieces, all of one timber batch and one finish batch.
 3. No order gets more sets than the buyer asked for, and no complete set is held back from one that wants it.
-4. A workshop is paid once for each accepted piece, at the agreed rate, however often it was reworked and whether or not it's written off, and for no other piece. That's the rate that its assignment has when the piece goes on a statement.
+4. A workshop is paid once for each accepted piece, at the agreed rate, however often it was reworked and whether or not it's written off, and for no other piece. That's the rate that its assignment has when the piece goes on the statement that pays it.
 5. A workshop's pay never waits on another workshop's late work, nor on the requests that record it.
 6. The missing pieces that the coordinator is shown do free the sets that they're said to, and no other choice of as many pieces frees more.
 7. A workshop can't see or touch another's work or pay, and can't accept its own.
@@ -31,7 +31,7 @@
 - A null is refused for an assignment's `quantity`, a release's `at_most` and a withdrawal's `piece_ids`. Only leaving one out means all.
 - A rate is whole rupiah. Nothing is taken off for rework or lateness.
 - An assignment's rate can be corrected up or down, any number of times, whatever has become of its pieces. Others that the same request made keep theirs.
-- A correction applies to each of the assignment's pieces that no statement has yet, even one that's accepted, in a set or written off. A piece keeps its rate while it's on a statement, paid or not, and no later statement makes up the difference.
+- A correction applies to each of the assignment's pieces that isn't on a statement, even one that's accepted, in a set or written off. A piece keeps its rate while it's on a statement, paid or not, and no later statement makes up the difference.
 - A correction and a statement at the same moment are answered as if one came first.
 - Only a piece that's at its workshop, new or in rework, can be withdrawn. It isn't paid for, and the order can give it out again.
 - A delivery is from one workshop, in one pair of batches. It's inspected once, with a verdict on every piece and a reason for each rework.

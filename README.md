@@ -56,11 +56,11 @@ A `GET` takes its inputs in the query string. A `POST` or a `PATCH` takes them i
 | `GET /shortages` | `pieces?` (20), `order_id?` | |
 | `GET /orders/:id/outlook` | | |
 | `GET /workshops/:id/earnings` | None. It shows what no statement has yet | workshop |
-| `POST /workshops/:id/statements` | | |
+| `POST /workshops/:id/statements` | None | |
 | `GET /statements`, `/statements/:id` | `workshop_id?`, `is_paid?` | workshop |
 | `POST /statements/:id/payment` | `reference` | |
 | `POST /statements/:id/reversal` | `reference`, `reason` | |
-| `POST /statements/:id/cancellation` | | |
+| `POST /statements/:id/cancellation` | None | |
 
 `GET /healthz` needs no token, and only says that the service is running. It answers 200 even while the database is down, when the other routes answer 503.
 
@@ -80,7 +80,7 @@ A piece that's spoiled after it was accepted can be written off, until it's in a
 
 An order's outlook answers "what's still to give out?". `pieces` has what's `in_stock` and `coming` of each kind in each pair of batches, and `undecided` counts what's at a workshop with no batches named. `sets_expected` is how many more sets could go if all that's coming were accepted, and `to_give_out` is the fewest new pieces that would complete the rest. Its lines with no batches are for sets that have to be made whole, each in any one pair.
 
-A list returns `items`, up to `limit` of them. If it has a `next`, pass that as `after`. A write that's repeated with the same `idempotency-key` header within a day is done once, apart from making a token. The repeat gets the first reply, or 409 `already_done` if that was over 1 MiB. Writes to the same order, delivery or pieces take turns.
+A list returns `items`, up to `limit` of them. If it has a `next`, pass that as `after`. A write that's repeated with the same `idempotency-key` header within a day is done once, apart from making a token. The repeat gets the first reply, or 409 `already_done` if that was over 1 MiB. Writes to the same order, delivery, statement or pieces take turns.
 
 ## What's proved, checked and tested
 **Proved,** about four calculations, whenever they give an answer:
@@ -95,15 +95,19 @@ A list returns `items`, up to `limit` of them. If it has a `next`, pass that as 
 - A released set has exactly its listed pieces, accepted and of its own batches. A piece is in at most one set, and stays there. An order never has more sets than it's for.
 - A piece whose assignment names its batches never has any others, and an assignment's batches aren't changed.
 - A piece that's written off is an accepted one that's in no set, and it stays so.
-- A piece is on at most one statement, its maker's, and only once it's accepted. A statement's total is the sum of its pieces' rates, and its payment is recorded once.
-- A piece goes on a statement at the rate that its assignment then has, and keeps that rate. No correction loses the rate that the work was given out at.
+- A piece is on at most one statement, its maker's, and only once it's accepted. It only leaves that statement if it's canceled.
+- A statement's total never changes. It's the sum of its pieces' rates, or if it's canceled, of the lines that it saved, and then it has no pieces. No statement is both paid and canceled, and a cancellation is final.
+- A payment only leaves its statement if a reversal records its reference and time, and that record is never changed or deleted.
+- A piece goes on a statement at the rate that its assignment then has, and keeps that rate while it's there. No correction loses the rate that the work was given out at.
 - A piece is only accepted if a delivery has that verdict for it, recorded in the name of an account that isn't a workshop's. An acceptance isn't taken back, and no piece is deleted, or moved to another order, maker or assignment.
 
 **Only tested:**
-- Against a plain model, over generated days with two orders, shared kinds, named batches, rework, withdrawals, write-offs, corrected rates, resizes, extras and crashes: that a release sends every complete set, that a piece that's written off isn't counted as stock or as given out, that every accepted piece is paid for at its rate whatever other workshops do and even if it's written off, that a statement's lines stay as they were prepared, what `/shortages` shows, including `outstanding`, and all of an outlook, including its ties and the order of its lines. Following an outlook then has to complete the order.
+- Against a plain model, over generated days with two orders, shared kinds, named batches, rework, withdrawals, write-offs, corrected rates, reversals, cancellations, resizes, extras and crashes: that a release sends every complete set, that a piece that's written off isn't counted as stock or as given out, that every accepted piece is paid for at its rate whatever other workshops do and even if it's written off, that a statement's lines stay as they were prepared even if it's canceled, that every accepted piece is in its workshop's earnings or on one statement that isn't, what `/shortages` shows, including `outstanding`, and all of an outlook, including its ties and the order of its lines. Following an outlook then has to complete the order.
 - Against a plain search, on up to 20 kinds and 2,000 pieces: that the shortages ask for no more pieces than they need, nearest set first.
 - Who may see and do what, on every route, and that no reply gives away a workshop's rate or the amount of its pay to another or to an inspector, or its verdicts and write-offs to another workshop.
 - That only a coordinator can correct a rate, and that a correction changes no piece, no statement and no other assignment.
+- That only a coordinator can reverse a payment or cancel a statement, and that neither changes another statement, or a piece's status, batches or set.
+- That the spellings which an order counts as one kind are one when work is given out.
 - That each write is refused once its token has been replaced, or if it has an input that it doesn't take.
-- Races and retries, including a write-off with a release, a correction with a statement and an outlook with a write, and that another workshop's late work never makes a statement or a release start again.
-- The largest order, the largest correction, that a correction doesn't wait for late work, the shortages of thousands of orders, the shortages and outlook of one with the most stock and the longest names, that a new order's writes cost no more for what was paid before, and that a workshop reads its own work and pay for the largest order within a second. Those scripts need `psql`.
+- Races and retries, including a write-off with a release, a correction with a statement, a cancellation with a payment or a statement, a reversal with a payment and an outlook with a write, and that another workshop's late work never makes a statement or a release start again.
+- The largest order and the cancellation of its statement, the largest correction, that neither a correction nor a cancellation waits for late work, the shortages of thousands of orders, the shortages and outlook of one with the most stock and the longest names, that a new order's writes cost no more for what was paid before, and that a workshop reads its own work and pay for the largest order within a second. Those scripts need `psql`.
