@@ -50,7 +50,7 @@ pub data Model {
   assignments: List<Assignment> = [],
   pieces: List<Piece> = [],
   statements: List<Statement> = [],
-  lines: List<List<Line>> = [],  // of each statement, as it was prepared
+  lines: List<List<Line>> = [],         // of each statement, as it was prepared
   reversed: List<List<Reversed>> = [],  // of each statement, oldest first
   canceled_ids: Set<Int> = Set(),
 }
