@@ -6,8 +6,9 @@ import server/scenarios { served_routes, wait }
 import server/test_db
 import server/two_worlds
 import ./helpers {
-  Account, Coop, Pair, Work, coordinator, correct, give_out, hand_in, ids_in, judge, place_order,
-  prepare_statement, register, sign_up, spoil, test_keys, with_server,
+  Account, Coop, Pair, Work, cancel_statement, coordinator, correct, earnings, give_out, hand_in,
+  ids_in, judge, pay, place_order, prepare_statement, record_reversal, register, sign_up, test_keys,
+  with_server, withdraw_pieces, write_off_pieces,
 }
 
 with scenarios, Keys, KeyChecks = test_keys()
@@ -47,19 +48,18 @@ fn set_up_workshop(name: Str) -> Customer {
 
   assignment = extra.int_at("assignments.0.id")
   late = ids_in(own.get("/pieces?assignment_id={assignment}"))[..1]
-  _ = coordinator()
-    .post("/assignments/{assignment}/withdrawal", json.object().put("piece_ids", late).finish())
+  _ = withdraw_pieces(assignment, late)
 
   paid = ids_in(own.get("/statements"))[0]
-  _ = helpers.pay(paid, "slip for {name}")
-  _ = helpers.take_back(paid, "slip for {name}", "not for {name}")
-  _ = helpers.pay(paid, "transfer to {name}")
+  _ = pay(paid, "slip for {name}")
+  _ = record_reversal(paid, "slip for {name}", "not for {name}")
+  _ = pay(paid, "transfer to {name}")
 
-  _ = helpers.cancel_statement(prepare_statement(workshop).int_at("id"))
+  _ = cancel_statement(prepare_statement(workshop).int_at("id"))
 
   _ = correct(assignment, 150_000)
-  _ = spoil(stools[1..2], "cracked by {name}")
-  _ = own.get("/workshops/{workshop.id}/earnings")
+  _ = write_off_pieces(stools[1..2], "cracked by {name}")
+  _ = earnings(workshop)
   for list in ["/pieces", "/assignments", "/deliveries", "/statements"] {
     _ = own.get("{list}?after={own.get("{list}?limit=1").text_at("next")}")
   }
@@ -266,7 +266,7 @@ table Write   | role: Str     | route: Str                        | body: Str {
   release     | "coordinator" | "POST /orders/1/releases"         | `{"at_most":1}`
   prepare     | "coordinator" | "POST /workshops/3/statements"    | `{    }`
   pay         | "coordinator" | "POST /statements/1/payment"      | `{"reference":"cash"}`
-  take_back   | "coordinator" | "POST /statements/2/reversal"     | `{"reference":"BRI 1","reason":"slip"}`
+  reverse     | "coordinator" | "POST /statements/2/reversal"     | `{"reference":"BRI 1","reason":"slip"}`
   cancel      | "coordinator" | "POST /statements/1/cancellation" | `{    }`
 }
 
@@ -282,7 +282,7 @@ fn ready_for_writes() -> Coop {
   coop = Coop(3)
   _ = start_work(coop)
   coop.inspect(coop.honey, coop.chairs[4..9])
-  expect helpers.pay(2, "BRI 1").status() == 201
+  expect pay(2, "BRI 1").status() == 201
   coop
 }
 
@@ -374,11 +374,7 @@ test "neither another workshop nor an inspector can tell a workshop's rate or pa
     )
     coop.inspect(coop.dark, ids_in(ann.client.get("/pieces?assignment_id=3")))
     expect prepare_statement(ann).status() == 201
-    _ = worlds.secretly(
-      owner: ann.client,
-      outsiders,
-      () => coordinator().post("/statements/1/payment", `{"reference":"BRI 1"}`),
-    )
+    _ = worlds.secretly(owner: ann.client, outsiders, () => pay(1, "BRI 1"))
   })
 }
 
@@ -401,11 +397,11 @@ test "neither another workshop nor an inspector can tell that a payment was reve
   two_worlds.run(with_server, worlds => {
     coop = Coop(1)
     coop.inspect(coop.honey, coop.tables)
-    expect helpers.pay(prepare_statement(coop.ann).int_at("id"), "BRI 1").status() == 201
+    expect pay(prepare_statement(coop.ann).int_at("id"), "BRI 1").status() == 201
     _ = worlds.secretly(
       owner: coop.ann.client,
       [coop.bo.client, coop.inspector],
-      () => helpers.take_back(1, "BRI 1"),
+      () => record_reversal(1, "BRI 1"),
     )
   })
 }
@@ -434,7 +430,11 @@ test "a workshop can't tell that another's piece was written off" {
     coop = Coop(1)
     coop.inspect(coop.honey, coop.chairs)
     coop.inspect(coop.honey, coop.tables)
-    _ = worlds.secretly(owner: coop.ann.client, [coop.bo.client], () => spoil(coop.tables))
+    _ = worlds.secretly(
+      owner: coop.ann.client,
+      [coop.bo.client],
+      () => write_off_pieces(coop.tables),
+    )
   })
 }
 

@@ -2,8 +2,9 @@ import keys { KeyChecks }
 import tasks
 import server/scenarios { Reply, TestClient, wait }
 import ./helpers {
-  Account, Coop, Pair, coordinator, correct, give_out, hand_in, ids_in, judge, place_order,
-  prepare_statement, register, sign_up, spoil, test_keys, with_server,
+  Account, Coop, Pair, chair_rate, coordinator, correct, earnings, give_out, hand_in, ids_in, judge,
+  pay, place_order, prepare_statement, register, sign_up, test_keys, with_server, withdraw_pieces,
+  withdraw_rest, write_off_pieces,
 }
 import ./model
 
@@ -182,18 +183,19 @@ test "late work is withdrawn and given to another workshop, but not work that wa
     coop.inspect(coop.honey, chairs[..1], rework: chairs[1..2])
     _ = hand_in(coop.bo.client, chairs[2..3], coop.honey)
 
-    path = "/assignments/{ids_in(coop.bo.client.get("/assignments"))[0]}/withdrawal"
+    assignment = ids_in(coop.bo.client.get("/assignments"))[0]
     for (id, status) in [
       (chairs[0], 409),
       (chairs[2], 409),
       (coop.tables[0], 404),
       (chairs[5], 200),
     ] {
-      expect coordinator().post(path, "\{\"piece_ids\":[{id}]}").status() == status
+      expect withdraw_pieces(assignment, [id]).status() == status
     }
 
+    path = "/assignments/{assignment}/withdrawal"
     expect coordinator().post(path, `{"piece_ids":null}`).status() == 400
-    rest = coordinator().post(path, `{}`)
+    rest = withdraw_rest(assignment)
     expect rest.json_at("piece_ids") == json.encode([chairs[1], chairs[3], chairs[4]])
     expect hand_in(coop.bo.client, chairs[1..2], coop.honey).status() == 409
 
@@ -206,19 +208,15 @@ test "of a withdrawal and a delivery at once, one stands, and what was delivered
   with_server(() => {
     coop = Coop(1)
     [withdrawal, delivery] = simulate(only: [], () => tasks.map_index(2, i => {
-      if i == 0 {
-        coordinator().post("/assignments/2/withdrawal", `{}`)
-      } else {
-        hand_in(coop.bo.client, coop.chairs, coop.honey)
-      }
+      if i == 0 { withdraw_rest(2) } else { hand_in(coop.bo.client, coop.chairs, coop.honey) }
     })) else panic("there are two")
 
     withdrawn = ids_in(coop.bo.client.get("/pieces?status=withdrawn"))
     expect withdrawal.json_at("piece_ids") == json.encode(withdrawn)
     if delivery.status() == 201 {
       expect withdrawn.is_empty()
-      expect helpers.judge(coop.inspector, delivery.int_at("id"), coop.chairs).status() == 201
-      expect helpers.prepare_statement(coop.bo).int_at("total") == 6 * helpers.chair_rate
+      expect judge(coop.inspector, delivery.int_at("id"), coop.chairs).status() == 201
+      expect prepare_statement(coop.bo).int_at("total") == 6 * chair_rate
     } else {
       expect delivery.text_at("code") == "not_at_workshop" and withdrawn == coop.chairs
     }
@@ -256,11 +254,9 @@ fn Slip.accept_all_chairs(self) {
   @inspect(@y, [7, 8, 9, 10, 11, 12])
 }
 
-fn earnings(workshop: Account) -> Reply { workshop.client.get("/workshops/{workshop.id}/earnings") }
-
-fn is_one_line(pay: Reply, count: Int, rate: Int) -> Bool {
+fn is_one_line(reply: Reply, count: Int, rate: Int) -> Bool {
   ["lines.size", "lines.0.pieces", "lines.0.rate", "lines.0.amount", "total"].map(
-    path => pay.int_at(path)
+    path => reply.int_at(path)
   ) == [1, count, rate, count * rate, count * rate]
 }
 
@@ -304,7 +300,7 @@ test "a correction reaches pieces in a set or written off, and changes nothing o
     slip.accept_all_chairs()
     slip.inspect(z, [13])
     expect coordinator().post("/orders/1/releases", `{}`).int_at("sets.size") == 1
-    expect spoil([12]).status() == 201
+    expect write_off_pieces([12]).status() == 201
 
     paths = ["/pieces?order_id=1", "/orders/1/sets", "/orders/1/outlook"]
     before = paths.map(path => coordinator().get(path).body)
@@ -365,9 +361,7 @@ test "a statement reads as before after a correction, paid or not, and the next 
     (slip, is_paid, rate) = (Slip(), each(false, true), each(150_000, 1_500))
     slip.inspect(slip.x, [1, 2])
     expect is_one_line(prepare_statement(slip.x), 2, 15_000)
-    if is_paid {
-      expect coordinator().post("/statements/1/payment", `{"reference":"BRI 1"}`).status() == 201
-    }
+    if is_paid { expect pay(1, "BRI 1").status() == 201 }
 
     first = slip.x.client.get("/statements/1").body
     slip.inspect(slip.x, [3])

@@ -5,7 +5,8 @@ import server/db { Db }
 import server/scenarios
 import server/test_db
 import ./helpers {
-  Coop, Pair, Work, coordinator, give_out, hand_in, prepare_statement, test_keys, with_server,
+  Coop, Pair, Work, cancel_statement, coordinator, correct, give_out, hand_in, ids_in, pay,
+  place_order, prepare_statement, record_reversal, test_keys, with_server,
 }
 import ./main as server
 
@@ -19,7 +20,7 @@ fn set_up() -> Coop {
   coop.inspect(coop.honey, coop.chairs[..9])
   expect coop.release().status() == 201
   expect prepare_statement(coop.bo).status() == 201
-  expect coordinator().post("/statements/1/payment", `{"reference":"cash"}`).status() == 201
+  expect pay(1, "cash").status() == 201
   coop.inspect(coop.honey, coop.chairs[9..10], rework: coop.chairs[10..11])
   coop.inspect(coop.dark, coop.chairs[11..])
   coop
@@ -64,13 +65,13 @@ test "the database refuses a set that's short, too large, mismatched or not orde
 test "the database refuses to move a piece to another order's set, or to another rate" {
   with_server(() => {
     coop = Coop(1)
-    other = helpers.place_order(1).int_at("id")
+    other = place_order(1).int_at("id")
     for kind in ["table", "chair"] {
       _ = give_out(other, Work { kind, workshop_ids: [coop.bo.id] })
     }
 
     coop.inspect(coop.honey, coop.tables)
-    coop.inspect(coop.honey, helpers.ids_in(coop.bo.client.get("/pieces")))
+    coop.inspect(coop.honey, ids_in(coop.bo.client.get("/pieces")))
     for id in [coop.order, other] {
       expect coordinator().post("/orders/{id}/releases", `{}`).status() == 201
     }
@@ -452,8 +453,8 @@ test "pieces that were saved without a rate get their assignments', and are paid
 test "work that an older build saved can be corrected, and its statements read as before" {
   test_db.run(server.main, Migrations.steps[..22], inserts: [rows_without_rates], () => {
     expect not coordinator().get("/assignments").body.contains("first_rate")
-    expect helpers.correct(1, 700).int_at("first_rate") == 70
-    expect helpers.correct(2, 900).int_at("first_rate") == 90
+    expect correct(1, 700).int_at("first_rate") == 70
+    expect correct(2, 900).int_at("first_rate") == 90
     expect coordinator().get("/statements/1").int_at("lines.0.amount") == 70
     expect coordinator().post("/workshops/2/statements", "").int_at("total") == 900
   })
@@ -461,10 +462,10 @@ test "work that an older build saved can be corrected, and its statements read a
 
 test "a statement that an older build saved can be paid, reversed and canceled" {
   test_db.run(server.main, Migrations.steps[..22], inserts: [rows_without_rates], () => {
-    expect helpers.pay(1, "BRI 1").status() == 201
-    expect helpers.take_back(1, "BRI 1").status() == 200
-    expect helpers.correct(1, 700).status() == 200
-    expect helpers.cancel_statement(1).int_at("lines.0.amount") == 70
+    expect pay(1, "BRI 1").status() == 201
+    expect record_reversal(1, "BRI 1").status() == 200
+    expect correct(1, 700).status() == 200
+    expect cancel_statement(1).int_at("lines.0.amount") == 70
     expect coordinator().post("/workshops/2/statements", "").int_at("total") == 790
   })
 }

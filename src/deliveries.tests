@@ -1,7 +1,9 @@
 import keys { KeyChecks }
 import tasks
 import server/scenarios
-import ./helpers { Coop, Pair, coordinator, hand_in, ids_in, test_keys, with_server }
+import ./helpers {
+  Coop, Pair, coordinator, give_out, hand_in, ids_in, is_refused, test_keys, with_server,
+}
 
 with scenarios, Keys, KeyChecks = test_keys()
 
@@ -56,7 +58,7 @@ test "named work is only taken in its batches, new or reworked, whoever records 
       for client in [coop.bo.client, coop.inspector, coordinator()] {
         for pair in [coop.dark, coop.pale] {
           refused = hand_in(client, with_others, pair)
-          expect refused.status() == 409 and refused.text_at("code") == "wrong_batches"
+          expect is_refused(refused, "wrong_batches")
         }
       }
 
@@ -75,7 +77,7 @@ test "a delivery in the wrong batches gets any other refusal first, even for a l
     [named, waiting] = coop.name_chairs(2, coop.honey) else panic("there are two")
     expect hand_in(coop.bo.client, [waiting], coop.honey).status() == 201
     extra = helpers.Work { kind: "table", workshop_ids: [coop.ann.id], quantity: 1, is_extra: true }
-    expect helpers.give_out(coop.order, extra).status() == 201
+    expect give_out(coop.order, extra).status() == 201
 
     expect hand_in(coop.ann.client, [named], coop.dark).status() == 404
     expect hand_in(coop.bo.client, [named, 99], coop.dark).status() == 404

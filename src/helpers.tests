@@ -73,6 +73,10 @@ pub fn ids_in(page: Reply) -> List<Int> {
   List.filled_by(page.int_at("items.size"), at => page.int_at("items.{at}.id"))
 }
 
+pub fn is_refused(reply: Reply, code: Str) -> Bool {
+  reply.status() == 409 and reply.text_at("code") == code
+}
+
 pub data Pair { timber: Int, finish: Int }
 
 pub fn hand_in(client: TestClient, piece_ids: [Int], batches: Pair) -> Reply {
@@ -146,9 +150,24 @@ pub fn Coop.release(self, body: Str = `{}`) -> Reply {
   coordinator().post("/orders/{@order}/releases", body)
 }
 
-pub fn spoil(piece_ids: [Int], reason: Str = "cracked") -> Reply {
+pub fn withdraw_pieces(assignment_id: Int, piece_ids: [Int]) -> Reply {
+  body = json.object().put("piece_ids", piece_ids).finish()
+  coordinator().post("/assignments/{assignment_id}/withdrawal", body)
+}
+
+// Withdraws all of an assignment's pieces that are still at its workshop.
+pub fn withdraw_rest(assignment_id: Int) -> Reply {
+  coordinator().post("/assignments/{assignment_id}/withdrawal", `{}`)
+}
+
+pub fn write_off_pieces(piece_ids: [Int], reason: Str = "cracked") -> Reply {
   body = json.object().put("piece_ids", piece_ids).put("reason", reason).finish()
   coordinator().post("/write-offs", body)
+}
+
+// The workshop asks for these itself.
+pub fn earnings(workshop: Account) -> Reply {
+  workshop.client.get("/workshops/{workshop.id}/earnings")
 }
 
 pub fn prepare_statement(workshop: Account) -> Reply {
@@ -164,7 +183,11 @@ pub fn pay(statement_id: Int, reference: Str) -> Reply {
   coordinator().post("/statements/{statement_id}/payment", body)
 }
 
-pub fn take_back(statement_id: Int, reference: Str, reason: Str = "wrong statement") -> Reply {
+pub fn record_reversal(
+  statement_id: Int,
+  reference: Str,
+  reason: Str = "wrong statement",
+) -> Reply {
   body = json.object().put("reference", reference).put("reason", reason).finish()
   coordinator().post("/statements/{statement_id}/reversal", body)
 }

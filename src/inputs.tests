@@ -1,7 +1,8 @@
 import keys { KeyChecks }
 import server/scenarios
 import ./helpers {
-  Coop, Work, coordinator, give_out, ids_in, place_order, prepare_statement, test_keys, with_server,
+  Coop, Work, coordinator, give_out, hand_in, ids_in, place_order, prepare_statement, test_keys,
+  with_server,
 }
 
 with scenarios, Keys, KeyChecks = test_keys()
@@ -52,7 +53,7 @@ test "a field that isn't taken is refused inside a list too" {
     coop = Coop(1)
     expect place_order(1, `[{"kind":"stool","per_set":1,"rate":7}]`).status() == 400
 
-    id = helpers.hand_in(coop.ann.client, coop.tables, coop.honey).int_at("id")
+    id = hand_in(coop.ann.client, coop.tables, coop.honey).int_at("id")
     verdicts = `{"rework":[{"piece_id":1,"reason":"loose joint","due_on":"2027-05-01"}]}`
     expect coop.inspector.post("/deliveries/{id}/inspection", verdicts).status() == 400
   })

@@ -1,7 +1,7 @@
 import keys { KeyChecks }
 import tasks
 import server/scenarios
-import ./helpers { Coop, hand_in, ids_in, judge, test_keys, with_server }
+import ./helpers { Coop, hand_in, ids_in, judge, sign_up, test_keys, with_server }
 
 with scenarios, Keys, KeyChecks = test_keys()
 
@@ -49,7 +49,7 @@ test "of two inspections at once, one stands" {
   with_server(() => {
     coop = Coop(1)
     id = hand_in(coop.bo.client, coop.chairs, coop.honey).int_at("id")
-    clients = [coop.inspector, each(coop.inspector, helpers.sign_up("joko", "inspector").client)]
+    clients = [coop.inspector, each(coop.inspector, sign_up("joko", "inspector").client)]
     statuses = simulate(only: [], () => tasks.map_index(2, i => {
       judge(clients[i], id, coop.chairs[..2 + i], coop.chairs[2 + i..]).status()
     }))

@@ -4,8 +4,9 @@ import keys { KeyChecks }
 import random { Rng }
 import server/scenarios { Reply, TestClient, kill, start }
 import ./helpers {
-  Account, Pair, Work, cancel_statement, ids_in, take_back, coordinator, correct, give_out, hand_in,
-  judge, place_order, prepare_statement, register, sign_up, spoil, test_keys, with_server,
+  Account, Pair, Work, cancel_statement, coordinator, correct, earnings, give_out, hand_in, ids_in,
+  judge, pay, place_order, prepare_statement, record_reversal, register, sign_up, test_keys,
+  with_server, withdraw_pieces, withdraw_rest, write_off_pieces,
 }
 import ./model { Line, Model, Order, Outlook, Part, Piece, Reversed, Statement, Status }
 import ./plain_search { Stock }
@@ -96,16 +97,15 @@ fn Day.resize(edit self) {
 // Withdraws one piece, whatever has become of it, or else all that's left of its assignment.
 fn Day.withdraw(edit self) {
   chosen = pick(edit @rng, @model.pieces)
-  var ids: List<Int> = [chosen.id], body = json.object().put("piece_ids", [chosen.id]).finish()
-  if @rng.below(3) == 0 {
-    body = `{}`
-    ids = @model.pieces
-      .filter(piece => piece.assignment_id == chosen.assignment_id and piece.is_at_workshop())
-      .map(piece => piece.id)
+  if @rng.below(3) > 0 {
+    reply = withdraw_pieces(chosen.assignment_id, [chosen.id])
+    return expect_outcome(reply, @model.withdraw([chosen.id]), 200)
   }
 
-  reply = coordinator().post("/assignments/{chosen.assignment_id}/withdrawal", body)
-  expect_outcome(reply, @model.withdraw(ids), 200)
+  rest = @model.pieces
+    .filter(piece => piece.assignment_id == chosen.assignment_id and piece.is_at_workshop())
+    .map(piece => piece.id)
+  expect_outcome(withdraw_rest(chosen.assignment_id), @model.withdraw(rest), 200)
 }
 
 fn Day.deliver(edit self, workshop: Account, piece_ids: [Int], pair: Pair) {
@@ -167,7 +167,7 @@ fn Day.write_off(edit self) {
   if ids.is_empty() or @rng.below(4) == 0 { ids.push_unique(pick(edit @rng, @model.pieces).id) }
 
   reason = "crack {@rng.below(1_000)}"
-  expect_outcome(spoil(ids, reason), @model.write_off(ids, reason), 201)
+  expect_outcome(write_off_pieces(ids, reason), @model.write_off(ids, reason), 201)
 }
 
 data Shipped is Json {
@@ -217,9 +217,7 @@ fn Day.prepare(edit self, workshop: Account) {
 fn Day.pay(edit self) {
   if @model.statements.is_empty() { return }
   (id, reference) = (pick(edit @rng, @model.statements).id, "BRI {@rng.below(1_000)}")
-  body = json.object().put("reference", reference).finish()
-  reply = coordinator().post("/statements/{id}/payment", body)
-  expect_outcome(reply, @model.pay(id, reference), 201)
+  expect_outcome(pay(id, reference), @model.pay(id, reference), 201)
 }
 
 // It mostly names the statement's own payment, if it has one, and otherwise some statement's.
@@ -228,8 +226,8 @@ fn Day.reverse_payment(edit self) {
   chosen = pick(edit @rng, @model.statements)
   named = if @rng.below(4) == 0 { pick(edit @rng, @model.statements) } else { copy chosen }
   (reference, reason) = (named.payment_reference else "cash", "slip {@rng.below(1_000)}")
-  reply = take_back(chosen.id, reference, reason)
-  expect_outcome(reply, @model.take_back(chosen.id, reference, reason), 200)
+  reply = record_reversal(chosen.id, reference, reason)
+  expect_outcome(reply, @model.reverse_payment(chosen.id, reference, reason), 200)
 }
 
 fn Day.cancel(edit self) {
@@ -283,7 +281,7 @@ fn Day.perform(edit self, action: Action) {
 
 // ## Checks
 
-fn lines_in(pay: Reply) -> List<Line> { json.decode<List<Line>>(pay.json_at("lines")) }
+fn lines_in(reply: Reply) -> List<Line> { json.decode<List<Line>>(reply.json_at("lines")) }
 
 data Pay is Json { lines: List<Line>, reversed_payments: List<Reversed> = [], canceled_at: Moment? }
 
@@ -292,8 +290,8 @@ fn Day.check_workshop(self, workshop: Account) {
   (id, client) = (workshop.id, workshop.client)
   expect items_of<Piece>(client, "/pieces")
     == @model.pieces.filter(piece => piece.workshop_id == id)
-  earnings = client.get("/workshops/{id}/earnings")
-  expect earnings.int_at("total") == @model.owed(id) and lines_in(earnings) == @model.earnings(id)
+  earned = earnings(workshop)
+  expect earned.int_at("total") == @model.owed(id) and lines_in(earned) == @model.earnings(id)
 
   own = @model.statements.filter(statement => statement.workshop_id == id)
   expect items_of<Statement>(client, "/statements") == own
@@ -303,7 +301,7 @@ fn Day.check_workshop(self, workshop: Account) {
   expect ids_in(client.get("/statements?is_paid=false"))
     == ids.filter(each => @model.is_unpaid(each))
 
-  var pieces_in_pay = lines_in(earnings).sum(line => line.pieces)
+  var pieces_in_pay = lines_in(earned).sum(line => line.pieces)
   for statement_id in ids {
     shown = json.decode<Pay>(client.get("/statements/{statement_id}").body)
     expect shown.lines == @model.lines[statement_id - 1]

@@ -318,7 +318,7 @@ pub fn Model.pay(edit self, statement_id: Int, reference: Str) -> Bool {
   true
 }
 
-pub fn Model.take_back(edit self, statement_id: Int, reference: Text, reason: Str) -> Bool {
+pub fn Model.reverse_payment(edit self, statement_id: Int, reference: Text, reason: Str) -> Bool {
   edit statement = @statements[statement_id - 1]
   if statement.payment_reference != some(reference) { return false }
   statement.payment_reference = none

@@ -2,8 +2,8 @@ import keys { KeyChecks }
 import tasks
 import server/scenarios
 import ./helpers {
-  Account, Coop, Pair, Work, coordinator, give_out, hand_in, ids_in, judge, place_order, register,
-  sign_up, spoil, test_keys, with_server,
+  Account, Coop, Pair, Work, coordinator, give_out, hand_in, ids_in, is_refused, judge, place_order,
+  register, sign_up, test_keys, with_server, withdraw_pieces, write_off_pieces,
 }
 
 with scenarios, Keys, KeyChecks = test_keys()
@@ -104,7 +104,7 @@ test "the outlook follows named and undecided work through deliveries and rework
     first = ids_in(y.client.get("/pieces"))
     for client in [y.client, coordinator()] {
       refused = hand_in(client, first, pair(2, 3))
-      expect refused.status() == 409 and refused.text_at("code") == "wrong_batches"
+      expect is_refused(refused, "wrong_batches")
     }
 
     expect hand_in(z.client, first, pair(2, 3)).status() == 404
@@ -202,9 +202,8 @@ test "a piece that's in a set, written off or withdrawn isn't in the outlook" {
     inspect(pair(1, 3), tables[..1] + chairs[..6])
     expect coordinator().post("/orders/1/releases", `{}`).int_at("sets.size") == 1
     inspect(pair(1, 3), tables[1..])
-    expect spoil(tables[1..]).status() == 201
-    body = json.object().put("piece_ids", chairs[11..]).finish()
-    expect coordinator().post("/assignments/2/withdrawal", body).status() == 200
+    expect write_off_pieces(tables[1..]).status() == 201
+    expect withdraw_pieces(2, chairs[11..]).status() == 200
 
     expect ask() == Outlook {
       pieces: [supply(pair(1, 3), "chair", 0, 5)],

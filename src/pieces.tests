@@ -5,7 +5,7 @@ import server/scenarios
 import server/test_db
 import ./helpers {
   Coop, Work, coordinator, give_out, hand_in, ids_in, judge, prepare_statement, test_keys,
-  with_server, with_server_after,
+  with_server, with_server_after, withdraw_pieces, withdraw_rest,
 }
 
 with scenarios, Keys, KeyChecks = test_keys()
@@ -49,7 +49,7 @@ test "what happens to late work never makes a statement or a release start again
           :deliver => hand_in(coop.ann.client, unmade, coop.honey)
           :accept => judge(coop.inspector, delivery, waiting)
           :send_back => judge(coop.inspector, delivery, [], waiting)
-          :withdraw => coordinator().post("/assignments/1/withdrawal", `{}`)
+          :withdraw => withdraw_rest(1)
           :replace => give_out(coop.order, extra)
         },
       ),
@@ -64,22 +64,21 @@ test "what happens to late work never makes a statement or a release start again
 test "of a delivery and a withdrawal that name the same piece, just one stands, and all of it" {
   with_server(() => {
     coop = Coop(1)
-    (handed_in, taken_back) = (coop.chairs[..4], coop.chairs[3..])
-    body = json.object().put("piece_ids", taken_back).finish()
+    (to_deliver, to_withdraw) = (coop.chairs[..4], coop.chairs[3..])
     (delivery, withdrawal) = simulate(
       only: [],
       () => tasks.all(
-        () => hand_in(coop.bo.client, handed_in, coop.honey),
-        () => coordinator().post("/assignments/2/withdrawal", body),
+        () => hand_in(coop.bo.client, to_deliver, coop.honey),
+        () => withdraw_pieces(2, to_withdraw),
       ),
     )
 
     delivered = ids_in(coop.bo.client.get("/pieces?status=delivered"))
     withdrawn = ids_in(coop.bo.client.get("/pieces?status=withdrawn"))
     if delivery.status() == 201 {
-      expect withdrawal.status() == 409 and delivered == handed_in and withdrawn.is_empty()
+      expect withdrawal.status() == 409 and delivered == to_deliver and withdrawn.is_empty()
     } else {
-      expect delivery.status() == 409 and delivered.is_empty() and withdrawn == taken_back
+      expect delivery.status() == 409 and delivered.is_empty() and withdrawn == to_withdraw
     }
   })
 }

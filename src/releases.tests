@@ -1,7 +1,9 @@
 import keys { KeyChecks }
 import tasks
 import server/scenarios
-import ./helpers { Coop, coordinator, give_out, hand_in, ids_in, test_keys, with_server }
+import ./helpers {
+  Coop, coordinator, give_out, hand_in, ids_in, place_order, test_keys, with_server,
+}
 
 with scenarios, Keys, KeyChecks = test_keys()
 
@@ -46,7 +48,7 @@ test "sets go a few at a time if asked, and never more than were ordered" {
 test "pieces of another order don't fill a set" {
   with_server(() => {
     coop = Coop(1)
-    other = helpers.place_order(1).int_at("id")
+    other = place_order(1).int_at("id")
     _ = give_out(other, helpers.Work { kind: "table", workshop_ids: [coop.ann.id] })
     coop.inspect(coop.honey, ids_in(coop.inspector.get("/pieces?order_id={other}")))
     coop.inspect(coop.honey, coop.chairs)

@@ -1,6 +1,8 @@
 import keys { KeyChecks }
 import server/scenarios
-import ./helpers { Coop, coordinator, hand_in, place_order, test_keys, with_server }
+import ./helpers {
+  Coop, coordinator, give_out, hand_in, place_order, test_keys, with_server, withdraw_pieces,
+}
 
 with scenarios, Keys, KeyChecks = test_keys()
 
@@ -55,8 +57,7 @@ fn scatter_chairs(coop: Coop) {
   }
 
   coop.inspect(coop.pale, [], rework: coop.chairs[3..4])
-  body = json.object().put("piece_ids", coop.chairs[5..]).finish()
-  expect coordinator().post("/assignments/2/withdrawal", body).status() == 200
+  expect withdraw_pieces(2, coop.chairs[5..]).status() == 200
 }
 
 test "a delivered piece is outstanding only if it has both of the set's batches" {
@@ -141,7 +142,7 @@ test "outstanding work that's due first is listed first" {
       is_extra: true,
     }
 
-    expect helpers.give_out(coop.order, soon).status() == 201
+    expect give_out(coop.order, soon).status() == 201
     expect ask("").outstanding.map(work => work.assignment_id) == [3, 1, 2]
   })
 }

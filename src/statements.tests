@@ -1,9 +1,10 @@
 import keys { KeyChecks }
 import tasks
-import server/scenarios { Reply, wait }
+import server/scenarios { wait }
 import ./helpers {
-  Account, Coop, Work, cancel_statement, chair_rate, coordinator, correct, spoil, give_out, hand_in,
-  ids_in, pay, prepare_statement, table_rate, take_back, test_keys, with_server,
+  Coop, Work, cancel_statement, chair_rate, coordinator, correct, earnings, give_out, hand_in,
+  ids_in, is_refused, judge, pay, prepare_statement, record_reversal, table_rate, test_keys,
+  with_server, write_off_pieces,
 }
 
 with scenarios, Keys, KeyChecks = test_keys()
@@ -21,7 +22,7 @@ test "a piece is paid for once, when it's accepted, however often it was reworke
     expect prepare_statement(coop.bo).text_at("code") == "nothing_to_pay"
 
     coop.inspect(coop.dark, stubborn)
-    expect coop.bo.client.get("/workshops/{coop.bo.id}/earnings").int_at("total") == chair_rate
+    expect earnings(coop.bo).int_at("total") == chair_rate
     second = prepare_statement(coop.bo)
     expect second.int_at("total") == chair_rate
     expect ids_in(coop.bo.client.get("/pieces?statement_id={second.int_at("id")}")) == stubborn
@@ -86,15 +87,11 @@ test "a piece that's accepted while a statement is prepared is on that one or th
     coop.inspect(coop.honey, coop.chairs[..2])
     id = hand_in(coop.bo.client, coop.chairs[2..], coop.honey).int_at("id")
     [inspection, statement] = simulate(only: [], () => tasks.map_index(2, i => {
-      if i == 0 {
-        helpers.judge(coop.inspector, id, coop.chairs[2..])
-      } else {
-        prepare_statement(coop.bo)
-      }
+      if i == 0 { judge(coop.inspector, id, coop.chairs[2..]) } else { prepare_statement(coop.bo) }
     })) else panic("there are two")
 
     expect inspection.status() == 201
-    owed = coop.bo.client.get("/workshops/{coop.bo.id}/earnings").int_at("total")
+    owed = earnings(coop.bo).int_at("total")
     expect [(2 * chair_rate, 4 * chair_rate), (6 * chair_rate, 0)].has(
       (statement.int_at("total"), owed)
     )
@@ -111,21 +108,17 @@ fn one_statement() -> Coop {
   coop
 }
 
-fn is_refused(reply: Reply, code: Str) -> Bool {
-  reply.status() == 409 and reply.text_at("code") == code
-}
-
 test "a payment on the wrong statement is reversed, and the right one can then be recorded" {
   with_server(() => {
     ann = one_statement().ann
     paid_at = pay(1, "BRI 1").text_at("paid_at")
     expect not ann.client.get("/statements/1").body.contains("reversed_payments")
     for other in ["BRI 2", "bri 1", "BRI 1 "] {
-      expect is_refused(take_back(1, other), "no_such_payment")
+      expect is_refused(record_reversal(1, other), "no_such_payment")
     }
 
     wait(1h)
-    reply = take_back(1, "BRI 1", "X's transfer")
+    reply = record_reversal(1, "BRI 1", "X's transfer")
     expect reply.status() == 200 and reply.body == ann.client.get("/statements/1").body
     expect reply.int_at("total") == 900_000 and reply.int_at("reversed_payments.size") == 1
     expect reply.body.count("paid_at") == 1 and not reply.body.contains("payment_reference")
@@ -136,10 +129,10 @@ test "a payment on the wrong statement is reversed, and the right one can then b
 
     expect ids_in(ann.client.get("/statements?is_paid=false")) == [1]
     expect ids_in(ann.client.get("/pieces?statement_id=1")) == [1]
-    expect ann.client.get("/workshops/{ann.id}/earnings").int_at("total") == 0
+    expect earnings(ann).int_at("total") == 0
 
     expect pay(1, "BRI 2").status() == 201
-    expect is_refused(take_back(1, "BRI 1"), "no_such_payment")
+    expect is_refused(record_reversal(1, "BRI 1"), "no_such_payment")
     shown = ann.client.get("/statements/1")
     expect shown.text_at("payment_reference") == "BRI 2"
     expect shown.json_at("reversed_payments") == reply.json_at("reversed_payments")
@@ -149,16 +142,16 @@ test "a payment on the wrong statement is reversed, and the right one can then b
 test "a reversal needs a statement that's paid, and a reason of up to 300 characters" {
   with_server(() => {
     _ = one_statement()
-    expect take_back(999, "BRI 1").status() == 404
-    expect is_refused(take_back(1, "BRI 1"), "no_such_payment")
+    expect record_reversal(999, "BRI 1").status() == 404
+    expect is_refused(record_reversal(1, "BRI 1"), "no_such_payment")
 
     expect pay(1, "BRI 1").status() == 201
     expect coordinator().post("/statements/1/reversal", `{"reference":"BRI 1"}`).status() == 400
     for reason in ["", " ", "é".repeat(301)] {
-      expect take_back(1, "BRI 1", reason).status() == 400
+      expect record_reversal(1, "BRI 1", reason).status() == 400
     }
 
-    expect take_back(1, "BRI 1", "é".repeat(300)).status() == 200
+    expect record_reversal(1, "BRI 1", "é".repeat(300)).status() == 200
   })
 }
 
@@ -181,7 +174,7 @@ test "of two reversals and a payment at once, one reversal stands, and no paymen
     _ = one_statement()
     expect pay(1, "BRI 1").status() == 201
     [one, other, payment] = simulate(only: [], () => tasks.map_index(3, i => {
-      if i < 2 { take_back(1, "BRI 1") } else { pay(1, "BRI 2") }
+      if i < 2 { record_reversal(1, "BRI 1") } else { pay(1, "BRI 2") }
     })) else panic("there are three")
 
     expect [one.status(), other.status()].sorted() == [200, 409]
@@ -205,10 +198,6 @@ data Payments is Json {
 
 // ## Canceling a statement
 
-fn owed(workshop: Account) -> Int {
-  workshop.client.get("/workshops/{workshop.id}/earnings").int_at("total")
-}
-
 test "a canceled statement reads as it was prepared, and its pieces are paid at the corrected rate" {
   with_server(() => {
     coop = Coop(2)
@@ -224,12 +213,12 @@ test "a canceled statement reads as it was prepared, and its pieces are paid at 
     expect reply.body.replace(",\"canceled_at\":{reply.json_at("canceled_at")}", "") == first.body
     expect reply.json_at("lines")
       == `[{"assignment_id":1,"order_id":1,"kind":"table","pieces":2,"rate":9000000,"amount":18000000}]`
-    expect owed(ann) == 1_800_000
+    expect earnings(ann).int_at("total") == 1_800_000
     expect prepare_statement(ann).int_at("total") == 1_800_000
 
     expect is_refused(pay(1, "BRI 1"), "canceled")
     expect is_refused(cancel_statement(1), "canceled")
-    expect is_refused(take_back(1, "BRI 1"), "no_such_payment")
+    expect is_refused(record_reversal(1, "BRI 1"), "no_such_payment")
     for client in [ann.client, coordinator()] {
       expect client.get("/statements/1").body == reply.body
       expect ids_in(client.get("/pieces?statement_id=1")).is_empty()
@@ -248,7 +237,7 @@ test "a paid statement is only canceled after a reversal, and its set and write-
     coop = Coop(1)
     coop.inspect(coop.honey, coop.tables)
     coop.inspect(coop.honey, coop.chairs)
-    expect spoil(coop.chairs[..1]).status() == 201
+    expect write_off_pieces(coop.chairs[..1]).status() == 201
     again = Work { kind: "chair", workshop_ids: [coop.bo.id], rate: chair_rate }
     expect give_out(coop.order, again).status() == 201
     coop.inspect(coop.honey, [8])
@@ -261,10 +250,10 @@ test "a paid statement is only canceled after a reversal, and its set and write-
     expect pay(2, "BRI 3").status() == 201
     expect is_refused(cancel_statement(2), "already_paid")
 
-    reversed = take_back(2, "BRI 3").json_at("reversed_payments")
+    reversed = record_reversal(2, "BRI 3").json_at("reversed_payments")
     reply = cancel_statement(2)
     expect reply.status() == 200 and reply.json_at("reversed_payments") == reversed
-    expect owed(coop.bo) == 1_050_000
+    expect earnings(coop.bo).int_at("total") == 1_050_000
     expect paths.map(path => coordinator().get(path).body) == before
   })
 }
@@ -283,7 +272,7 @@ test "of a payment and two cancellations at once, just one stands" {
 
     shown = ann.client.get("/statements/1").body
     expect shown.contains("paid_at") == is_paid and shown.contains("canceled_at") != is_paid
-    expect owed(ann) == if is_paid { 0 } else { table_rate }
+    expect earnings(ann).int_at("total") == if is_paid { 0 } else { table_rate }
   })
 }
 
@@ -301,7 +290,7 @@ test "of a cancellation and a statement at once, the answers are as if one came 
       () => {
         wait(1ms * max(-lead, 0))
         expect cancel_statement(1).status() == 200
-        owed(coop.bo)
+        earnings(coop.bo).int_at("total")
       },
       () => {
         wait(1ms * max(lead, 0))
@@ -311,7 +300,7 @@ test "of a cancellation and a statement at once, the answers are as if one came 
 
     // In chairs: what the workshop was shown, what's on the statement, and what's left. Once it has
     // been shown all six as earned, the statement can't have just two.
-    chairs = (shown / chair_rate, next / chair_rate, owed(coop.bo) / chair_rate)
+    chairs = (shown / chair_rate, next / chair_rate, earnings(coop.bo).int_at("total") / chair_rate)
     expect [(4, 2, 4), (6, 6, 0), (0, 6, 0)].has(chairs)
   })
 }
@@ -323,11 +312,11 @@ test "a release, a write-off and a cancellation of the same pieces at once all s
     total = prepare_statement(coop.ann).int_at("total")
     statuses = simulate(only: [], () => tasks.map_index(3, i => match i {
       0 => coop.release().status()
-      1 => spoil(coop.chairs[6..7]).status()
+      1 => write_off_pieces(coop.chairs[6..7]).status()
       else => cancel_statement(1).status()
     }))
 
-    expect statuses == [201, 201, 200] and owed(coop.ann) == total
+    expect statuses == [201, 201, 200] and earnings(coop.ann).int_at("total") == total
     pieces = coop.ann.client.get("/pieces").body
     expect ["set_number", "write_off_reason", "statement_id"].map(name => pieces.count(name))
       == [7, 1, 0]

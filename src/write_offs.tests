@@ -1,9 +1,9 @@
 import keys { KeyChecks }
 import tasks
-import server/scenarios { Reply }
+import server/scenarios
 import ./helpers {
-  Coop, Work, chair_rate, coordinator, give_out, hand_in, ids_in, place_order, prepare_statement,
-  register, sign_up, spoil, table_rate, test_keys, with_server,
+  Coop, Work, chair_rate, coordinator, earnings, give_out, hand_in, is_refused, pay, place_order,
+  prepare_statement, test_keys, with_server, withdraw_pieces, write_off_pieces,
 }
 
 with scenarios, Keys, KeyChecks = test_keys()
@@ -22,14 +22,10 @@ fn written_off() -> List<Int> {
     .map(piece => piece.id)
 }
 
-fn is_not_in_stock(reply: Reply) -> Bool {
-  reply.status() == 409 and reply.text_at("code") == "not_in_stock"
-}
-
 test "a piece that's written off is paid for but isn't stock, and its replacement is paid for too" {
   with_server(() => {
     coop = one_set_in_stock()
-    reply = spoil([3], "cracked leg")
+    reply = write_off_pieces([3], "cracked leg")
     expect reply.status() == 201 and reply.body == `{"piece_ids":[3]}`
     for client in [coop.ann.client, coop.inspector, coordinator()] {
       shown = client.get("/pieces")
@@ -56,13 +52,13 @@ test "a statement that has been paid reads as before, once its pieces are writte
   with_server(() => {
     coop = one_set_in_stock()
     expect prepare_statement(coop.ann).int_at("total") == 1_800_000
-    expect coordinator().post("/statements/1/payment", `{"reference":"BRI 1"}`).status() == 201
+    expect pay(1, "BRI 1").status() == 201
     before = coop.ann.client.get("/statements/1").body
 
-    reply = spoil([7, 1])
+    reply = write_off_pieces([7, 1])
     expect reply.status() == 201 and reply.json_at("piece_ids") == "[1,7]"
     expect coop.ann.client.get("/statements/1").body == before
-    expect coop.ann.client.get("/workshops/{coop.ann.id}/earnings").int_at("total") == 0
+    expect earnings(coop.ann).int_at("total") == 0
   })
 }
 
@@ -73,34 +69,38 @@ test "a write-off that's refused changes no piece" {
       expect client.post("/write-offs", `{"piece_ids":[2],"reason":"cracked"}`).status() == 403
     }
 
-    for reason in [Text(""), " \n", "é".repeat(301)] { expect spoil([2], reason).status() == 400 }
-    wrong: List<List<Int>> = [[], [2, 2], List.filled_by(1_001, at => at + 1)]
-    for ids in wrong { expect spoil(ids).status() == 400 }
-    expect spoil([2, 999]).status() == 404
+    for reason in [Text(""), " \n", "é".repeat(301)] {
+      expect write_off_pieces([2], reason).status() == 400
+    }
 
-    expect spoil([3], "é".repeat(300)).status() == 201
-    expect is_not_in_stock(spoil([2, 3]))
-    expect spoil([3, 999]).status() == 404
+    wrong: List<List<Int>> = [[], [2, 2], List.filled_by(1_001, at => at + 1)]
+    for ids in wrong { expect write_off_pieces(ids).status() == 400 }
+    expect write_off_pieces([2, 999]).status() == 404
+
+    expect write_off_pieces([3], "é".repeat(300)).status() == 201
+    expect is_refused(write_off_pieces([2, 3]), "not_in_stock")
+    expect write_off_pieces([3, 999]).status() == 404
 
     // Piece 8 is assigned, 9 is delivered, 10 is in rework and 11 is withdrawn.
     extra = Work { kind: "chair", workshop_ids: [coop.ann.id], quantity: 4, is_extra: true }
     expect give_out(coop.order, extra).status() == 201
     expect hand_in(coop.ann.client, [9], coop.honey).status() == 201
     coop.inspect(coop.honey, [], rework: [10])
-    expect coordinator().post("/assignments/3/withdrawal", `{"piece_ids":[11]}`).status() == 200
+    expect withdraw_pieces(3, [11]).status() == 200
     for id in 8..=11 {
-      expect is_not_in_stock(spoil([id])) and is_not_in_stock(spoil([2, id]))
+      expect is_refused(write_off_pieces([id]), "not_in_stock")
+        and is_refused(write_off_pieces([2, id]), "not_in_stock")
     }
 
     expect written_off() == [3]
-    expect spoil([2]).status() == 201
+    expect write_off_pieces([2]).status() == 201
   })
 }
 
 test "a piece that's in a set can't be written off" {
   with_server(() => {
     expect one_set_in_stock().release().status() == 201
-    expect is_not_in_stock(spoil([2])) and written_off().is_empty()
+    expect is_refused(write_off_pieces([2]), "not_in_stock") and written_off().is_empty()
   })
 }
 
@@ -114,11 +114,11 @@ test "of a write-off and a release at once, the answers are as if one came first
       coop.inspect(coop.honey, [8])
     }
 
-    (spoiled, released) =
-      simulate(only: [], () => { tasks.all(() => spoil([2]), () => coop.release()) })
+    (writing_off, released) =
+      simulate(only: [], () => { tasks.all(() => write_off_pieces([2]), () => coop.release()) })
 
-    if spoiled.status() != 201 {
-      expect is_not_in_stock(spoiled) and written_off().is_empty()
+    if writing_off.status() != 201 {
+      expect is_refused(writing_off, "not_in_stock") and written_off().is_empty()
       expect released.json_at("sets.0.piece_ids") == "[1,2,3,4,5,6,7]"
     } else if has_a_spare {
       expect written_off() == [2] and released.json_at("sets.0.piece_ids") == "[1,3,4,5,6,7,8]"
@@ -135,13 +135,16 @@ test "of two write-offs at once that share a piece, just one stands, across orde
     expect give_out(other, Work { kind: "chair", workshop_ids: [coop.bo.id] }).status() == 201
     coop.inspect(coop.dark, [8, 9])
 
-    (first, second) =
-      simulate(only: [], () => { tasks.all(() => spoil([2, 3, 8]), () => spoil([9, 4, 3])) })
+    (first, second) = simulate(only: [], () => {
+      tasks.all(() => write_off_pieces([2, 3, 8]), () => write_off_pieces([9, 4, 3]))
+    })
 
     if first.status() == 201 {
-      expect is_not_in_stock(second) and written_off() == [2, 3, 8]
+      expect is_refused(second, "not_in_stock") and written_off() == [2, 3, 8]
     } else {
-      expect is_not_in_stock(first) and second.status() == 201 and written_off() == [3, 4, 9]
+      expect is_refused(first, "not_in_stock")
+        and second.status() == 201
+        and written_off() == [3, 4, 9]
     }
   })
 }
@@ -149,11 +152,11 @@ test "of two write-offs at once that share a piece, just one stands, across orde
 test "a piece that's written off while a statement is prepared is on that statement" {
   with_server(() => {
     coop = one_set_in_stock()
-    (spoiled, statement) = simulate(only: [], () => {
-      tasks.all(() => spoil([7, 1]), () => prepare_statement(coop.ann))
+    (writing_off, statement) = simulate(only: [], () => {
+      tasks.all(() => write_off_pieces([7, 1]), () => prepare_statement(coop.ann))
     })
 
-    expect spoiled.status() == 201 and written_off() == [1, 7]
+    expect writing_off.status() == 201 and written_off() == [1, 7]
     expect statement.int_at("total") == 1_800_000
     expect prepare_statement(coop.ann).text_at("code") == "nothing_to_pay"
   })
@@ -166,10 +169,10 @@ test "a replacement needs is_extra where earlier extras already fill the order" 
     extra = Work { ..copy chair, is_extra: true }
     expect give_out(coop.order, extra).status() == 201
     coop.inspect(coop.honey, [8])
-    expect spoil([3]).status() == 201
+    expect write_off_pieces([3]).status() == 201
 
     refusal = give_out(coop.order, chair)
-    expect refusal.status() == 409 and refusal.text_at("code") == "over_ordered"
+    expect is_refused(refusal, "over_ordered")
     expect give_out(coop.order, extra).status() == 201
   })
 }
