@@ -1,10 +1,10 @@
 import keys { KeyChecks }
 import tasks
-import server/scenarios { Reply, TestClient, wait }
+import server/scenarios { Reply, wait }
 import ./helpers {
-  Account, Coop, Pair, chair_rate, coordinator, correct, earnings, give_out, hand_in, ids_in, judge,
-  pay, place_order, prepare_statement, register, sign_up, test_keys, with_server, withdraw_pieces,
-  withdraw_rest, write_off_pieces,
+  Coop, chair_rate, coordinator, correct, earnings, give_out, hand_in, ids_in, judge, pay,
+  place_order, prepare_statement, sign_up, test_keys, with_server, withdraw_pieces, withdraw_rest,
+  write_off_pieces,
 }
 import ./model
 
@@ -225,33 +225,18 @@ test "of a withdrawal and a delivery at once, one stands, and what was delivered
 
 // ## Correcting a rate
 
-// Order 1 is for two sets, and its chairs went out at 15,000 in one request. X has assignment 1
-// and pieces 1 to 6, and Y has assignment 2 and pieces 7 to 12.
-data Slip { x: Account, y: Account, inspector: TestClient, pair: Pair }
-
-fn Slip.new() -> Slip {
-  (x, y) = (sign_up("x", "workshop"), sign_up("y", "workshop"))
-  chairs = helpers.Work { kind: "chair", workshop_ids: [x.id, y.id], rate: 15_000 }
-  expect give_out(place_order(2).int_at("id"), chairs).status() == 201
-  Slip {
-    x,
-    y,
-    inspector: sign_up("ika", "inspector").client,
-    pair: Pair {
-      timber: register("timber", "T1").int_at("id"),
-      finish: register("finish", "F1").int_at("id"),
-    },
-  }
+// Order 1 is for two sets, and its chairs went out at 15,000 in one request. Ann has assignment 1
+// and pieces 1 to 6, and Bo has assignment 2 and pieces 7 to 12.
+fn chairs_at_wrong_rate() -> Coop {
+  coop = Coop.without_work(2)
+  chairs = helpers.Work { kind: "chair", workshop_ids: [coop.ann.id, coop.bo.id], rate: 15_000 }
+  expect give_out(coop.order, chairs).status() == 201
+  coop
 }
 
-fn Slip.inspect(self, maker: Account, accepted: [Int], rework: [Int] = []) {
-  id = hand_in(maker.client, accepted + rework, @pair).int_at("id")
-  expect judge(@inspector, id, accepted, rework).status() == 201
-}
-
-fn Slip.accept_all_chairs(self) {
-  @inspect(@x, [1, 2, 3, 4, 5, 6])
-  @inspect(@y, [7, 8, 9, 10, 11, 12])
+fn accept_all_chairs(coop: Coop) {
+  coop.inspect(coop.honey, [1, 2, 3, 4, 5, 6])
+  coop.inspect(coop.honey, [7, 8, 9, 10, 11, 12])
 }
 
 fn is_one_line(reply: Reply, count: Int, rate: Int) -> Bool {
@@ -262,50 +247,50 @@ fn is_one_line(reply: Reply, count: Int, rate: Int) -> Bool {
 
 test "a correction shows both rates, and leaves the request's other assignment as it was" {
   with_server(() => {
-    slip = Slip()
+    coop = chairs_at_wrong_rate()
     before = coordinator().get("/assignments")
     reply = correct(1, 150_000)
     expect reply.status() == 200
     expect reply.body
       == before.json_at("items.0").replace(`"rate":15000,`, `"rate":150000,"first_rate":15000,`)
-    expect slip.x.client.get("/assignments").json_at("items") == "[{reply.body}]"
+    expect coop.ann.client.get("/assignments").json_at("items") == "[{reply.body}]"
 
-    other = slip.y.client.get("/assignments")
+    other = coop.bo.client.get("/assignments")
     expect other.json_at("items.0") == before.json_at("items.1")
     expect other.int_at("items.0.rate") == 15_000 and not other.body.contains("first_rate")
 
-    slip.accept_all_chairs()
-    expect [slip.x, slip.y].map(maker => earnings(maker).int_at("total")) == [900_000, 90_000]
+    accept_all_chairs(coop)
+    expect [coop.ann, coop.bo].map(maker => earnings(maker).int_at("total")) == [900_000, 90_000]
   })
 }
 
 test "pieces that were accepted before a correction are paid at the corrected rate" {
   with_server(() => {
-    slip = Slip()
-    slip.inspect(slip.x, [1, 2, 3, 4], rework: [5])
-    expect earnings(slip.x).int_at("total") == 60_000
+    coop = chairs_at_wrong_rate()
+    coop.inspect(coop.honey, [1, 2, 3, 4], rework: [5])
+    expect earnings(coop.ann).int_at("total") == 60_000
     expect correct(1, 150_000).status() == 200
-    expect is_one_line(earnings(slip.x), 4, 150_000)
+    expect is_one_line(earnings(coop.ann), 4, 150_000)
 
-    slip.inspect(slip.x, [5, 6])
-    expect is_one_line(prepare_statement(slip.x), 6, 150_000)
+    coop.inspect(coop.honey, [5, 6])
+    expect is_one_line(prepare_statement(coop.ann), 6, 150_000)
   })
 }
 
 test "a correction reaches pieces in a set or written off, and changes nothing of the order's" {
   with_server(() => {
-    (slip, z) = (Slip(), sign_up("z", "workshop"))
-    top = helpers.Work { kind: "table", workshop_ids: [z.id], quantity: 1, rate: 9_000_000 }
+    (coop, cy) = (chairs_at_wrong_rate(), sign_up("cy", "workshop"))
+    top = helpers.Work { kind: "table", workshop_ids: [cy.id], quantity: 1, rate: 9_000_000 }
     expect give_out(1, top).status() == 201
-    slip.accept_all_chairs()
-    slip.inspect(z, [13])
-    expect coordinator().post("/orders/1/releases", `{}`).int_at("sets.size") == 1
+    accept_all_chairs(coop)
+    coop.inspect(coop.honey, [13])
+    expect coop.release().int_at("sets.size") == 1
     expect write_off_pieces([12]).status() == 201
 
     paths = ["/pieces?order_id=1", "/orders/1/sets", "/orders/1/outlook"]
     before = paths.map(path => coordinator().get(path).body)
     for at, rate in [150_000, 140_000, 900_000] { expect correct(at + 1, rate).status() == 200 }
-    expect [slip.x, slip.y, z].map(maker => earnings(maker).int_at("total"))
+    expect [coop.ann, coop.bo, cy].map(maker => earnings(maker).int_at("total"))
       == [900_000, 840_000, 900_000]
     expect paths.map(path => coordinator().get(path).body) == before
   })
@@ -313,7 +298,7 @@ test "a correction reaches pieces in a set or written off, and changes nothing o
 
 test "the first rate outlasts any corrections, and is only shown while it differs" {
   with_server(() => {
-    _ = Slip()
+    _ = chairs_at_wrong_rate()
     before = coordinator().get("/assignments").json_at("items.0")
     expect correct(1, 15_000).body == before
     for rate in [150_000, 160_000, 160_000] {
@@ -329,7 +314,7 @@ test "the first rate outlasts any corrections, and is only shown while it differ
 
 test "a correction takes a rate within the limits and nothing else, from a coordinator alone" {
   with_server(() => {
-    slip = Slip()
+    coop = chairs_at_wrong_rate()
     before = coordinator().get("/assignments").body
     for body in [
       `{"rate":0}`,
@@ -343,7 +328,7 @@ test "a correction takes a rate within the limits and nothing else, from a coord
       expect coordinator().patch("/assignments/1", body).status() == 400
     }
 
-    for client in [slip.x.client, slip.y.client, slip.inspector] {
+    for client in [coop.ann.client, coop.bo.client, coop.inspector] {
       expect client.patch("/assignments/1", `{"rate":150000}`).status() == 403
     }
 
@@ -358,33 +343,33 @@ test "a correction takes a rate within the limits and nothing else, from a coord
 
 test "a statement reads as before after a correction, paid or not, and the next has the new rate" {
   with_server(() => {
-    (slip, is_paid, rate) = (Slip(), each(false, true), each(150_000, 1_500))
-    slip.inspect(slip.x, [1, 2])
-    expect is_one_line(prepare_statement(slip.x), 2, 15_000)
+    (coop, is_paid, rate) = (chairs_at_wrong_rate(), each(false, true), each(150_000, 1_500))
+    coop.inspect(coop.honey, [1, 2])
+    expect is_one_line(prepare_statement(coop.ann), 2, 15_000)
     if is_paid { expect pay(1, "BRI 1").status() == 201 }
 
-    first = slip.x.client.get("/statements/1").body
-    slip.inspect(slip.x, [3])
+    first = coop.ann.client.get("/statements/1").body
+    coop.inspect(coop.honey, [3])
     expect correct(1, rate).status() == 200
-    expect is_one_line(earnings(slip.x), 1, rate)
-    slip.inspect(slip.x, [4, 5, 6])
-    second = prepare_statement(slip.x)
+    expect is_one_line(earnings(coop.ann), 1, rate)
+    coop.inspect(coop.honey, [4, 5, 6])
+    second = prepare_statement(coop.ann)
     expect is_one_line(second, 4, rate)
 
     // Now every piece is on a statement.
     expect correct(1, 7).int_at("rate") == 7
-    expect slip.x.client.get("/statements/1").body == first
-    expect slip.x.client.get("/statements/2").body == second.body
-    expect earnings(slip.x).body == `{"total":0,"lines":[]}`
-    expect prepare_statement(slip.x).text_at("code") == "nothing_to_pay"
+    expect coop.ann.client.get("/statements/1").body == first
+    expect coop.ann.client.get("/statements/2").body == second.body
+    expect earnings(coop.ann).body == `{"total":0,"lines":[]}`
+    expect prepare_statement(coop.ann).text_at("code") == "nothing_to_pay"
   })
 }
 
 test "of a correction and a statement at once, the answers are as if one came first" {
   set_time_limit(5m)
   with_server(() => {
-    slip = Slip()
-    slip.inspect(slip.x, [1, 2, 3, 4])
+    coop = chairs_at_wrong_rate()
+    coop.inspect(coop.honey, [1, 2, 3, 4])
 
     // The correction is tried at each point of the statement's transaction.
     delay = 1ms * each(0..60)
@@ -392,9 +377,9 @@ test "of a correction and a statement at once, the answers are as if one came fi
       () => {
         wait(delay)
         expect correct(1, 150_000).status() == 200
-        earnings(slip.x)
+        earnings(coop.ann)
       },
-      () => prepare_statement(slip.x),
+      () => prepare_statement(coop.ann),
     )
 
     // Once the workshop has been shown the corrected pay, it can't get the old.
@@ -404,13 +389,13 @@ test "of a correction and a statement at once, the answers are as if one came fi
       expect is_one_line(shown, 4, 150_000) and is_one_line(statement, 4, 150_000)
     }
 
-    expect slip.x.client.get("/statements/1").body == statement.body
+    expect coop.ann.client.get("/statements/1").body == statement.body
   })
 }
 
 test "of two corrections at once, one stands, and both show the first rate" {
   with_server(() => {
-    _ = Slip()
+    _ = chairs_at_wrong_rate()
     (one, other) = simulate(only: [], () => {
       tasks.all(() => correct(1, 150_000), () => correct(1, 160_000))
     })
@@ -423,7 +408,7 @@ test "of two corrections at once, one stands, and both show the first rate" {
 
 test "a correction that's repeated with its key doesn't undo a later one" {
   with_server(() => {
-    _ = Slip()
+    _ = chairs_at_wrong_rate()
     client = coordinator().with_header("idempotency-key", "the slip")
     first = client.patch("/assignments/1", `{"rate":150000}`)
     expect correct(1, 160_000).status() == 200

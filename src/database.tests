@@ -270,13 +270,7 @@ test "the database keeps a piece that's written off out of every set, for good" 
   with_server(() => {
     coop = set_up()
     coop.inspect(coop.honey, [13])
-    expect give_out(coop.order, Work {
-      kind: "chair",
-      workshop_ids: [coop.bo.id],
-      quantity: 2,
-      is_extra: true,
-    }).status() == 201
-
+    expect coop.give(coop.bo, 2, "chair", is_extra: true) == [15, 16]
     coop.inspect(coop.honey, [15])
 
     with db.Pool = db.new_pool(), Db = test_db.of_scene() {
@@ -344,12 +338,7 @@ test "the database only takes a piece as accepted on the verdict of one who isn'
 test "the database refuses to lose a piece, or to take one in twice or without its batches" {
   with_server(() => {
     coop = set_up()
-    expect give_out(coop.order, Work {
-      kind: "chair",
-      workshop_ids: [coop.bo.id],
-      quantity: 1,
-      is_extra: true,
-    }).status() == 201
+    expect coop.give(coop.bo, 1, "chair", is_extra: true) == [15]
 
     with db.Pool = db.new_pool(), Db = test_db.of_scene() {
       expect_refusal(

@@ -1,9 +1,7 @@
 import keys { KeyChecks }
 import tasks
 import server/scenarios
-import ./helpers {
-  Coop, Pair, coordinator, give_out, hand_in, ids_in, is_refused, test_keys, with_server,
-}
+import ./helpers { Coop, Pair, coordinator, hand_in, ids_in, is_refused, test_keys, with_server }
 
 with scenarios, Keys, KeyChecks = test_keys()
 
@@ -51,7 +49,7 @@ test "when a workshop and an inspector both record a delivery, it counts once" {
 test "named work is only taken in its batches, new or reworked, whoever records it" {
   with_server(() => {
     coop = Coop(1)
-    named = coop.name_chairs(2, coop.honey)
+    named = coop.give(coop.bo, 2, "chair", coop.honey, is_extra: true)
     with_others = coop.chairs + named
     for _ in 0..2 {
       before = coop.bo.client.get("/pieces").body
@@ -74,15 +72,15 @@ test "named work is only taken in its batches, new or reworked, whoever records 
 test "a delivery in the wrong batches gets any other refusal first, even for a later piece" {
   with_server(() => {
     coop = Coop(1)
-    [named, waiting] = coop.name_chairs(2, coop.honey) else panic("there are two")
+    [named, waiting] =
+      coop.give(coop.bo, 2, "chair", coop.honey, is_extra: true) else panic("there are two")
     expect hand_in(coop.bo.client, [waiting], coop.honey).status() == 201
-    extra = helpers.Work { kind: "table", workshop_ids: [coop.ann.id], quantity: 1, is_extra: true }
-    expect give_out(coop.order, extra).status() == 201
+    others = coop.give(coop.ann, 1, "table", is_extra: true)
 
     expect hand_in(coop.ann.client, [named], coop.dark).status() == 404
     expect hand_in(coop.bo.client, [named, 99], coop.dark).status() == 404
     expect hand_in(coop.bo.client, [named], Pair { timber: 99, finish: 99 }).status() == 400
-    expect hand_in(coop.inspector, [named, waiting + 1], coop.dark).text_at("code")
+    expect hand_in(coop.inspector, [named, others[0]], coop.dark).text_at("code")
       == "mixed_workshops"
     expect hand_in(coop.bo.client, [named, waiting], coop.dark).text_at("code") == "not_at_workshop"
   })
@@ -91,7 +89,7 @@ test "a delivery in the wrong batches gets any other refusal first, even for a l
 test "of two deliveries of named work at once, the one in its batches stands" {
   with_server(() => {
     coop = Coop(1)
-    named = coop.name_chairs(2, coop.honey)
+    named = coop.give(coop.bo, 2, "chair", coop.honey, is_extra: true)
     (wrong, right) = simulate(
       only: [],
       () => tasks.all(

@@ -84,52 +84,62 @@ pub fn hand_in(client: TestClient, piece_ids: [Int], batches: Pair) -> Reply {
   client.post("/deliveries", body.put("finish_batch_id", batches.finish).finish())
 }
 
-// Where most scenes begin: an order for sets of a table and six chairs, with all of the tables
-// assigned to Ann and all of the chairs to Bo, or else to Ann too.
+// A cooperative with two workshops, an inspector, and an order for sets of a table and six chairs.
 pub data Coop {
   ann: Account,
   bo: Account,
   inspector: TestClient,
   order: Int,
-  tables: List<Int>,
-  chairs: List<Int>,
   honey: Pair,
-  dark: Pair,  // the same timber as honey, with another finish
-  pale: Pair,  // the same finish as honey, on other timber
+  dark: Pair,              // the same timber as honey, with a finish that has a higher id
+  pale: Pair,              // the same finish as honey, on timber that has a higher id
+  tables: List<Int> = [],  // These two are the pieces that `new` gave out.
+  chairs: List<Int> = [],
 }
 
-pub const table_rate = 900_000
-pub const chair_rate = 150_000
-
-pub fn Coop.new(sets: Int, has_one_maker: Bool = false) -> Coop {
-  (ann, bo) = (sign_up("ann", "workshop"), sign_up("bo", "workshop"))
-  order = place_order(sets).int_at("id")
-  _ = give_out(order, Work { kind: "table", workshop_ids: [ann.id], rate: table_rate })
-  chair_maker = if has_one_maker { ann.id } else { bo.id }
-  _ = give_out(order, Work { kind: "chair", workshop_ids: [chair_maker], rate: chair_rate })
+// None of its order has been given out.
+pub fn Coop.without_work(sets: Int) -> Coop {
   honey = Pair {
     timber: register("timber", "T1").int_at("id"),
     finish: register("finish", "F1").int_at("id"),
   }
 
   Coop {
-    tables: ids_in(coordinator().get("/pieces?assignment_id=1")),
-    chairs: ids_in(coordinator().get("/pieces?assignment_id=2")),
-    ann,
-    bo,
+    ann: sign_up("ann", "workshop"),
+    bo: sign_up("bo", "workshop"),
     inspector: sign_up("ika", "inspector").client,
-    order,
+    order: place_order(sets).int_at("id"),
     honey,
     dark: Pair { ..honey, finish: register("finish", "F2").int_at("id") },
     pale: Pair { ..honey, timber: register("timber", "T2").int_at("id") },
   }
 }
 
-// Gives Bo some extra chairs in these batches, and returns their ids.
-pub fn Coop.name_chairs(self, quantity: Int, batches: Pair) -> List<Int> {
-  work = Work { kind: "chair", workshop_ids: [@bo.id], quantity, is_extra: true }
-  id = give_out(@order, work.in_batches(batches)).int_at("assignments.0.id")
-  ids_in(coordinator().get("/pieces?assignment_id={id}"))
+pub const table_rate = 900_000
+pub const chair_rate = 150_000
+
+// Where most scenes begin. Assignment 1 has all of the tables, and is Ann's. Assignment 2 has all
+// of the chairs, and is Bo's, or else Ann's too.
+pub fn Coop.new(sets: Int, has_one_maker: Bool = false) -> Coop {
+  var coop = Coop.without_work(sets)
+  coop.tables = coop.give(coop.ann, sets, "table")
+  coop.chairs = coop.give(if has_one_maker { coop.ann } else { coop.bo }, 6 * sets, "chair")
+  coop
+}
+
+// Gives a workshop some tables or chairs at their usual rate, and returns their ids.
+pub fn Coop.give(
+  self,
+  workshop: Account,
+  quantity: Int,
+  kind: Str,
+  named: Pair? = none,
+  is_extra: Bool = false,
+) -> List<Int> {
+  rate = if kind == "table" { table_rate } else { chair_rate }
+  work = Work { kind, workshop_ids: [workshop.id], quantity, rate, is_extra }
+  given = give_out(@order, if named is some(pair) { work.in_batches(pair) } else { work })
+  ids_in(workshop.client.get("/pieces?assignment_id={given.int_at("assignments.0.id")}"))
 }
 
 data SentBack is Json { piece_id: Int, reason: Text }

@@ -120,7 +120,7 @@ test "named work is outstanding only for a set in that very pair, or one with no
     coop = Coop(2)
     coop.inspect(coop.honey, coop.tables[..1])
     for pair in [coop.honey, coop.dark, coop.pale] {
-      coop.inspect(pair, [], rework: coop.name_chairs(2, pair)[..1])
+      coop.inspect(pair, [], rework: coop.give(coop.bo, 2, "chair", pair, is_extra: true)[..1])
     }
 
     in_honey = ask("pieces=6").outstanding

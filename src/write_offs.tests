@@ -82,8 +82,7 @@ test "a write-off that's refused changes no piece" {
     expect write_off_pieces([3, 999]).status() == 404
 
     // Piece 8 is assigned, 9 is delivered, 10 is in rework and 11 is withdrawn.
-    extra = Work { kind: "chair", workshop_ids: [coop.ann.id], quantity: 4, is_extra: true }
-    expect give_out(coop.order, extra).status() == 201
+    expect coop.give(coop.ann, 4, "chair", is_extra: true) == [8, 9, 10, 11]
     expect hand_in(coop.ann.client, [9], coop.honey).status() == 201
     coop.inspect(coop.honey, [], rework: [10])
     expect withdraw_pieces(3, [11]).status() == 200
@@ -109,9 +108,7 @@ test "of a write-off and a release at once, the answers are as if one came first
   with_server(() => {
     (coop, has_a_spare) = (one_set_in_stock(), each(false, true))
     if has_a_spare {
-      spare = Work { kind: "chair", workshop_ids: [coop.bo.id], quantity: 1, is_extra: true }
-      expect give_out(coop.order, spare).status() == 201
-      coop.inspect(coop.honey, [8])
+      coop.inspect(coop.honey, coop.give(coop.bo, 1, "chair", is_extra: true))
     }
 
     (writing_off, released) =
