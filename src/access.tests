@@ -113,23 +113,42 @@ test "each route keeps workshops apart, and each role to its own work" {
   )
 }
 
-fn all_rows(but_assignment: Int? = none) -> List<List<List<Text?>>> {
-  [
-    test_db.rows("select * from piece order by id"),
-    test_db.rows("select * from delivery order by id"),
-    test_db.rows("select * from delivery_line order by delivery_id, piece_id"),
-    test_db.rows("select * from assignment where id is distinct from {but_assignment} order by id"),
-    test_db.rows("select * from statement order by id"),
-  ]
+// One value in the database. Its row is named by its table and its key, as in "piece 7".
+data Cell { row: Text, column: Text, value: Text? }
+
+// This finds each table by itself, including the library's and any that's added later.
+fn snapshot() -> Set<Cell> {
+  cells = test_db.rows("""
+    with keyed as materialized (
+      select relname, array(
+          select attname from pg_index join pg_attribute on attrelid = indrelid and attnum = any(indkey)
+          where indrelid = pg_class.oid and indisprimary order by attnum) as key_columns
+      from pg_class where relnamespace = 'public'::regnamespace and relkind = 'r')
+    select relname || ' ' || array_to_string(array(select fields ->> unnest(key_columns)), '/'), key, value
+    from keyed,
+      xmltable('//row'
+        passing query_to_xml(format('select to_jsonb(t) as fields from %I t', relname), false, false, '')
+        columns fields jsonb),
+      jsonb_each_text(fields)
+    """)
+  Set.of(cells.map(cell => {
+    [some(row), some(column), value] = cell else panic("a cell has a row and a column")
+    Cell { row, column, value }
+  }))
 }
 
-// What no inspection, withdrawal or write-off may change, given the pieces that it names.
-fn rows_apart_from(piece_ids: [Int]) -> List<List<List<Text?>>> {
-  [
-    test_db.rows("select * from piece where id <> all({piece_ids}) order by id"),
-    test_db.rows("select * from assignment order by id"),
-    test_db.rows("select * from statement order by id"),
-  ]
+// Lists each row that differs now, as in "piece 7: rate statement_id" or "statement 3: added". It
+// leaves out the counters by which the library has checks of a rule take turns.
+fn changes_since(before: Set<Cell>) -> Set<Text> {
+  after = snapshot()
+  differing = before.difference(after)
+    .union(after.difference(before))
+    .keys()
+    .filter(cell => not cell.row.starts_with("st_rule_turns "))
+  Set.of(differing.group_by(cell => cell.row).map((row, cells) => {
+    if not before.any(cell => cell.row == row) { return "{row}: added" }
+    "{row}: {Set.of(cells.map(cell => cell.column)).keys().sorted().join(" ")}"
+  }))
 }
 
 // Each workshop has a piece on a statement and one that's waiting for an inspector, and the rest in
@@ -148,19 +167,25 @@ test "no workshop can inspect, and an inspection changes no other piece and no p
   with_server(() => {
     coop = Coop(3)
     (delivery, good, bad) = (start_work(coop), coop.chairs[2..3], coop.chairs[3..4])
-    (before, others) = (all_rows(), rows_apart_from(good + bad))
+    before = snapshot()
     for workshop in [coop.bo, coop.ann] {
       expect judge(workshop.client, delivery, good, bad).status() == 403
-      expect all_rows() == before
+      expect snapshot() == before
     }
 
     expect judge(each(coop.inspector, coordinator()), delivery, good, bad).status() == 201
-    expect all_rows() != before and rows_apart_from(good + bad) == others
+    expect changes_since(before) == Set.of([
+      "delivery {delivery}: inspected_at inspector_id",
+      "delivery_line {delivery}/{good[0]}: accepted_id verdict",
+      "delivery_line {delivery}/{bad[0]}: reason verdict",
+      "piece {good[0]}: accepted_id status",
+      "piece {bad[0]}: status",
+    ])
 
     // Nor can a verdict be changed afterward.
-    judged = all_rows()
+    judged = snapshot()
     expect judge(coop.inspector, delivery, bad, good).status() == 409
-    expect all_rows() == judged
+    expect snapshot() == judged
   })
 }
 
@@ -170,14 +195,14 @@ test "only a coordinator can withdraw, and that changes no other piece and no pa
     _ = start_work(coop)
     (path, in_hand) = ("/assignments/2/withdrawal", coop.chairs[1..2] + coop.chairs[4..])
     body = each(Text(`{}`), json.object().put("piece_ids", in_hand).finish())
-    (before, others) = (all_rows(), rows_apart_from(in_hand))
+    before = snapshot()
     for client in [coop.bo.client, coop.ann.client, coop.inspector] {
       expect client.post(path, body).status() == 403
-      expect all_rows() == before
+      expect snapshot() == before
     }
 
     expect coordinator().post(path, body).json_at("piece_ids") == json.encode(in_hand)
-    expect all_rows() != before and rows_apart_from(in_hand) == others
+    expect changes_since(before) == Set.of(in_hand.map(id => "piece {id}: status"))
   })
 }
 
@@ -187,14 +212,14 @@ test "only a coordinator can write off, and that changes no other piece and no p
     _ = start_work(coop)
     spoiled = coop.chairs[..1]
     body = json.object().put("piece_ids", spoiled).put("reason", "cracked leg").finish()
-    (before, others) = (all_rows(), rows_apart_from(spoiled))
+    before = snapshot()
     for client in [coop.bo.client, coop.ann.client, coop.inspector] {
       expect client.post("/write-offs", body).status() == 403
-      expect all_rows() == before
+      expect snapshot() == before
     }
 
     expect coordinator().post("/write-offs", body).status() == 201
-    expect all_rows() != before and rows_apart_from(spoiled) == others
+    expect changes_since(before) == Set.of(spoiled.map(id => "piece {id}: write_off_reason"))
   })
 }
 
@@ -202,28 +227,15 @@ test "only a coordinator can correct a rate, and that changes no piece and no ot
   with_server(() => {
     coop = Coop(3)
     _ = start_work(coop)
-    (before, others) = (all_rows(), all_rows(but_assignment: 2))
+    (dewi, before) = (sign_up("dewi", "coordinator").client, snapshot())
     for client in [coop.bo.client, coop.ann.client, coop.inspector] {
       expect client.patch("/assignments/2", `{"rate":7}`).status() == 403
-      expect all_rows() == before
+      expect snapshot() == before
     }
 
-    dewi = sign_up("dewi", "coordinator").client
     expect dewi.patch("/assignments/2", `{"rate":7}`).status() == 200
-    expect all_rows() != before
-    expect all_rows(but_assignment: 2) == others
+    expect changes_since(before).keys() == ["assignment 2: first_rate rate"]
   })
-}
-
-// What no reversal or cancellation may change, given its statement.
-fn rows_apart_from_statement(id: Int) -> List<List<List<Text?>>> {
-  [
-    test_db.rows("select (to_jsonb(piece) - 'statement_id' - 'rate')::text from piece order by id"),
-    test_db.rows("select * from piece where statement_id <> {id} order by id"),
-    test_db.rows("select * from statement where id <> {id} order by id"),
-    test_db.rows("select * from assignment order by id"),
-    test_db.rows("select * from teak_set order by number"),
-  ]
 }
 
 test "only a coordinator can reverse or cancel, and that changes no work and no other statement" {
@@ -232,20 +244,25 @@ test "only a coordinator can reverse or cancel, and that changes no work and no 
     expect coop.release().status() == 201
     expect prepare_statement(coop.bo).int_at("id") == 3
 
-    // Statement 2 is Bo's too.
-    others = rows_apart_from_statement(2)
-    for (path, body) in [
-      ("/statements/2/reversal", `{"reference":"BRI 1","reason":"slip"}`),
-      ("/statements/2/cancellation", `{}`),
+    // Statement 2 is Bo's too, and has piece 4 of assignment 2.
+    reversal: List<Text> = ["statement 2: paid_at payment_reference", "reversed_payment 1: added"]
+    cancellation: List<Text> = [
+      "statement 2: canceled_at",
+      "canceled_line 2/2: added",
+      "piece 4: rate statement_id",
+    ]
+    for (path, body, changes) in [
+      ("/statements/2/reversal", `{"reference":"BRI 1","reason":"slip"}`, reversal),
+      ("/statements/2/cancellation", `{}`, cancellation),
     ] {
-      before = all_rows()
+      before = snapshot()
       for client in [coop.bo.client, coop.ann.client, coop.inspector] {
         expect client.post(path, body).status() == 403
-        expect all_rows() == before
+        expect snapshot() == before
       }
 
       expect coordinator().post(path, body).status() == 200
-      expect all_rows() != before and rows_apart_from_statement(2) == others
+      expect changes_since(before) == Set.of(changes)
     }
   })
 }
@@ -309,16 +326,12 @@ test "the table of writes has every route that writes" {
   })
 }
 
-fn every_row() -> List<List<Text?>> {
-  test_db.rows("select schema_to_xml('public', true, false, '')::text")
-}
-
 test "a write with anything that it doesn't take gets 400, and changes nothing" {
   set_time_limit(5m)
   with_server(() => {
     write = each(Write.all)
     (client, (method, path)) = (write.sender(ready_for_writes()).client, write.method_and_path())
-    before = every_row()
+    before = snapshot()
     for query in ["at_most=1", "limit=", "piece_ids", "id=1&rate=7", "=1"] {
       expect client.call(method, "{path}?{query}", write.body).status() == 400
     }
@@ -332,9 +345,9 @@ test "a write with anything that it doesn't take gets 400, and changes nothing" 
       expect client.call(method, path, body).status() == 400
     }
 
-    expect every_row() == before
+    expect snapshot() == before
     expect client.call(method, path, write.body).status() < 300
-    expect every_row() != before
+    expect snapshot() != before
   })
 }
 
