@@ -283,7 +283,28 @@ fn Day.perform(edit self, action: Action) {
 
 fn lines_in(reply: Reply) -> List<Line> { json.decode<List<Line>>(reply.json_at("lines")) }
 
-data Pay is Json { lines: List<Line>, reversed_payments: List<Reversed> = [], canceled_at: Moment? }
+// A list of statements leaves out their lines and reversals.
+data ShownStatement is Json {
+  id: Int,
+  workshop_id: Int,
+  total: Int,
+  lines: List<Line> = [],
+  payment_reference: Text?,
+  reversed_payments: List<Reversed> = [],
+  canceled_at: Moment?,
+}
+
+fn ShownStatement.in_model(self) -> Statement {
+  Statement {
+    id: @id,
+    workshop_id: @workshop_id,
+    total: @total,
+    lines: @lines,
+    payment_reference: @payment_reference,
+    reversed_payments: @reversed_payments,
+    is_canceled: @canceled_at is not none,
+  }
+}
 
 // A workshop is shown just its own pieces and pay, and they're as the model has them.
 fn Day.check_workshop(self, workshop: Account) {
@@ -294,20 +315,18 @@ fn Day.check_workshop(self, workshop: Account) {
   expect earned.int_at("total") == @model.owed(id) and lines_in(earned) == @model.earnings(id)
 
   own = @model.statements.filter(statement => statement.workshop_id == id)
-  expect items_of<Statement>(client, "/statements") == own
-  ids = own.map(statement => statement.id)
+  expect items_of<ShownStatement>(client, "/statements").map(listed => listed.in_model())
+    == own.map(statement => Statement { ..copy statement, lines: [], reversed_payments: [] })
   paid = own.filter(statement => statement.payment_reference is not none)
+  unpaid = own.filter(statement => statement.is_unpaid())
   expect ids_in(client.get("/statements?is_paid=true")) == paid.map(statement => statement.id)
-  expect ids_in(client.get("/statements?is_paid=false"))
-    == ids.filter(each => @model.is_unpaid(each))
+  expect ids_in(client.get("/statements?is_paid=false")) == unpaid.map(statement => statement.id)
 
   var pieces_in_pay = lines_in(earned).sum(line => line.pieces)
-  for statement_id in ids {
-    shown = json.decode<Pay>(client.get("/statements/{statement_id}").body)
-    expect shown.lines == @model.lines[statement_id - 1]
-    expect shown.reversed_payments == @model.reversed[statement_id - 1]
-    expect (shown.canceled_at is not none) == @model.canceled_ids.has(statement_id)
-    if shown.canceled_at is none { pieces_in_pay += shown.lines.sum(line => line.pieces) }
+  for statement in own {
+    shown = json.decode<ShownStatement>(client.get("/statements/{statement.id}").body).in_model()
+    expect shown == statement
+    if not shown.is_canceled { pieces_in_pay += shown.lines.sum(line => line.pieces) }
   }
 
   // Whatever the model says, no piece goes unpaid or is paid for twice.

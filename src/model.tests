@@ -34,15 +34,20 @@ pub fn Piece.is_of(self, pair: Pair) -> Bool {
   @timber_batch_id == some(pair.timber) and @finish_batch_id == some(pair.finish)
 }
 
-pub data Statement is Json {
+pub data Line is Json { assignment_id: Int, pieces: Int, rate: Int, amount: Int }
+pub data Reversed is Json { reference: Text, reason: Text }
+
+pub data Statement {
   id: Int,
   workshop_id: Int,
   total: Int,
+  lines: List<Line>,  // as it was prepared
   payment_reference: Text? = none,
+  reversed_payments: List<Reversed> = [],  // oldest first
+  is_canceled: Bool = false,
 }
 
-pub data Line is Json { assignment_id: Int, pieces: Int, rate: Int, amount: Int }
-pub data Reversed is Json { reference: Text, reason: Text }
+pub fn Statement.is_unpaid(self) -> Bool { @payment_reference is none and not @is_canceled }
 
 pub data Model {
   pairs: List<Pair>,
@@ -50,9 +55,6 @@ pub data Model {
   assignments: List<Assignment> = [],
   pieces: List<Piece> = [],
   statements: List<Statement> = [],
-  lines: List<List<Line>> = [],         // of each statement, as it was prepared
-  reversed: List<List<Reversed>> = [],  // of each statement, oldest first
-  canceled_ids: Set<Int> = Set(),
 }
 
 // ## Work
@@ -297,9 +299,7 @@ pub fn Model.prepare(edit self, workshop_id: Int) -> Bool {
   total = @owed(workshop_id)
   if total == 0 { return false }
   id = @statements.size + 1
-  @statements.push(Statement { id, workshop_id, total })
-  @lines.push(@earnings(workshop_id))
-  @reversed.push([])
+  @statements.push(Statement { id, workshop_id, total, lines: @earnings(workshop_id) })
   for edit piece in @pieces {
     is_earned = piece.workshop_id == workshop_id and piece.status == :accepted
     if is_earned and piece.statement_id is none { piece.statement_id = id }
@@ -308,13 +308,10 @@ pub fn Model.prepare(edit self, workshop_id: Int) -> Bool {
   true
 }
 
-pub fn Model.is_unpaid(self, statement_id: Int) -> Bool {
-  @statements[statement_id - 1].payment_reference is none and not @canceled_ids.has(statement_id)
-}
-
 pub fn Model.pay(edit self, statement_id: Int, reference: Str) -> Bool {
-  if not @is_unpaid(statement_id) { return false }
-  @statements[statement_id - 1].payment_reference = Text(reference)
+  edit statement = @statements[statement_id - 1]
+  if not statement.is_unpaid() { return false }
+  statement.payment_reference = Text(reference)
   true
 }
 
@@ -322,13 +319,14 @@ pub fn Model.reverse_payment(edit self, statement_id: Int, reference: Text, reas
   edit statement = @statements[statement_id - 1]
   if statement.payment_reference != some(reference) { return false }
   statement.payment_reference = none
-  @reversed[statement_id - 1].push(Reversed { reference, reason })
+  statement.reversed_payments.push(Reversed { reference, reason })
   true
 }
 
 pub fn Model.cancel(edit self, statement_id: Int) -> Bool {
-  if not @is_unpaid(statement_id) { return false }
-  @canceled_ids.add(statement_id)
+  edit statement = @statements[statement_id - 1]
+  if not statement.is_unpaid() { return false }
+  statement.is_canceled = true
   for edit piece in @pieces {
     if piece.statement_id == some(statement_id) { piece.statement_id = none }
   }
