@@ -1,7 +1,7 @@
 // Writes to pieces that come at the same time.
 import keys { KeyChecks }
 import tasks
-import server/scenarios
+import server/scenarios { wait }
 import server/test_db
 import ./helpers {
   Coop, Work, coordinator, give_out, hand_in, ids_in, judge, prepare_statement, test_keys,
@@ -62,14 +62,22 @@ test "what happens to late work never makes a statement or a release start again
 }
 
 test "of a delivery and a withdrawal that name the same piece, just one stands, and all of it" {
+  set_time_limit(5m)
   with_server(() => {
     coop = Coop(1)
     (to_deliver, to_withdraw) = (coop.chairs[..4], coop.chairs[3..])
+
+    // A delivery does more before it locks its pieces, so it seldom comes first without a head
+    // start.
+    head_start = 4ms * each(0..6)
     (delivery, withdrawal) = simulate(
       only: [],
       () => tasks.all(
         () => hand_in(coop.bo.client, to_deliver, coop.honey),
-        () => withdraw_pieces(2, to_withdraw),
+        () => {
+          wait(head_start)
+          withdraw_pieces(2, to_withdraw)
+        },
       ),
     )
 
