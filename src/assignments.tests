@@ -2,9 +2,9 @@ import keys { KeyChecks }
 import tasks
 import server/scenarios { Reply, wait }
 import ./helpers {
-  Coop, chair_rate, coordinator, correct, earnings, give_out, hand_in, ids_in, judge, pay,
-  place_order, prepare_statement, sign_up, test_keys, with_server, withdraw_pieces, withdraw_rest,
-  write_off_pieces,
+  Coop, chair_rate, coordinator, correct, earnings, give_out, hand_in, ids_in, is_refused, judge,
+  pay, place_order, prepare_statement, sign_up, test_keys, with_server, withdraw_pieces,
+  withdraw_rest, write_off_pieces,
 }
 import ./model
 
@@ -23,6 +23,19 @@ test "an order's chairs are divided in whole sets, and each workshop sees its ow
     expect ids_in(bo.client.get("/pieces?workshop_id={ann.id}")).is_empty()
     expect ids_in(coordinator().get("/pieces?order_id={order}")).size == 18
     expect sign_up("ika", "inspector").client.get("/assignments").status() == 403
+  })
+}
+
+test "assignments are listed by workshop, by order or by both" {
+  with_server(() => {
+    (ann, other) = (Coop(1).ann.id, place_order(1).int_at("id"))
+    expect give_out(other, helpers.Work { kind: "chair", workshop_ids: [ann] }).status() == 201
+
+    expect ids_in(coordinator().get("/assignments?workshop_id={ann}")) == [1, 3]
+    expect ids_in(coordinator().get("/assignments?order_id=1")) == [1, 2]
+    expect ids_in(coordinator().get("/assignments?workshop_id={ann}&order_id=1")) == [1]
+    unknown = coordinator().get("/assignments?order_id=999")
+    expect unknown.status() == 200 and ids_in(unknown).is_empty()
   })
 }
 
@@ -201,6 +214,25 @@ test "late work is withdrawn and given to another workshop, but not work that wa
 
     again = give_out(coop.order, helpers.Work { kind: "chair", workshop_ids: [coop.ann.id] })
     expect again.int_at("assignments.0.quantity") == 4
+  })
+}
+
+test "the work of an order that's called off stands, and is paid for, until it's withdrawn" {
+  with_server(() => {
+    coop = Coop.without_work(1)
+    chairs = coop.give(coop.bo, 6, "chair")
+    coop.inspect(coop.honey, chairs[..2])
+    before = coop.bo.client.get("/assignments").body
+    expect coordinator().patch("/orders/{coop.order}", `{"sets":0}`).status() == 200
+    expect coop.bo.client.get("/assignments").body == before
+    coop.inspect(coop.honey, chairs[2..3])
+
+    expect withdraw_rest(1).json_at("piece_ids") == json.encode(chairs[3..])
+    again = withdraw_rest(1)
+    expect again.status() == 200 and again.json_at("piece_ids") == "[]"
+    expect coop.bo.client.get("/assignments").int_at("items.0.quantity") == 6
+    expect is_refused(coop.release(), "order_complete")
+    expect prepare_statement(coop.bo).int_at("total") == 450_000
   })
 }
 

@@ -1,5 +1,5 @@
 import keys { KeyChecks }
-import server/scenarios
+import server/scenarios { anonymous }
 import ./helpers {
   Coop, Work, coordinator, give_out, hand_in, ids_in, place_order, prepare_statement, test_keys,
   with_server,
@@ -26,6 +26,18 @@ test "a limit that's sent in the wrong place is refused, and changes nothing" {
 
     expect coop.release(`{"at_most":1}`).int_at("sets.size") == 1
     expect prepare_statement(coop.ann).int_at("total") == 5_400_000
+  })
+}
+
+test "stray input is refused after the caller, and before a row is looked for" {
+  with_server(() => {
+    coop = Coop(1)
+    coop.inspect(coop.honey, coop.chairs)
+    path = "/statements/{prepare_statement(coop.bo).int_at("id")}/cancellation"
+    clients = [anonymous(), coop.bo.client, coop.inspector, coordinator()]
+    expect clients.map(client => client.post("{path}?x=1", "").status()) == [401, 403, 403, 400]
+    expect coordinator().post("/statements/999/cancellation", `{"x": 1}`).status() == 400
+    expect coordinator().post("{path}?", "").status() == 200
   })
 }
 

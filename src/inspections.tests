@@ -1,7 +1,7 @@
 import keys { KeyChecks }
 import tasks
 import server/scenarios
-import ./helpers { Coop, hand_in, ids_in, judge, sign_up, test_keys, with_server }
+import ./helpers { Coop, hand_in, ids_in, is_refused, judge, sign_up, test_keys, with_server }
 
 with scenarios, Keys, KeyChecks = test_keys()
 
@@ -24,6 +24,21 @@ test "a delivery is accepted in part, and only the rest can be delivered again" 
     expect hand_in(bo, coop.chairs, coop.honey).text_at("code") == "not_at_workshop"
     coop.inspect(coop.dark, bad)
     expect bo.get("/pieces?status=accepted").int_at("items.5.finish_batch_id") == coop.dark.finish
+  })
+}
+
+test "deliveries are listed by whether they've been inspected, and none is inspected again" {
+  with_server(() => {
+    coop = Coop(1)
+    judged = hand_in(coop.ann.client, coop.tables, coop.honey).int_at("id")
+    expect judge(coop.inspector, judged, coop.tables).status() == 201
+    waiting = hand_in(coop.bo.client, coop.chairs[..2], coop.honey).int_at("id")
+
+    expect ids_in(coop.inspector.get("/deliveries?is_inspected=true")) == [judged]
+    expect ids_in(coop.inspector.get("/deliveries?is_inspected=false")) == [waiting]
+    expect ids_in(coop.ann.client.get("/deliveries?is_inspected=true")) == [judged]
+    expect ids_in(coop.ann.client.get("/deliveries?is_inspected=false")).is_empty()
+    expect is_refused(judge(coop.inspector, judged, coop.tables), "already_inspected")
   })
 }
 

@@ -2,7 +2,7 @@ import keys { KeyChecks }
 import tasks
 import server/scenarios
 import ./helpers {
-  Coop, coordinator, give_out, hand_in, ids_in, place_order, test_keys, with_server,
+  Coop, coordinator, give_out, hand_in, ids_in, is_refused, place_order, test_keys, with_server,
 }
 
 with scenarios, Keys, KeyChecks = test_keys()
@@ -42,6 +42,35 @@ test "sets go a few at a time if asked, and never more than were ordered" {
     rest = coop.release(`{"at_most":2}`)
     expect rest.int_at("sets.size") == 1 and rest.int_at("sets.0.number") == 3
     expect coop.release().text_at("code") == "order_complete"
+  })
+}
+
+test "a release is for at most 1 to 20,000 sets" {
+  with_server(() => {
+    coop = Coop(1)
+    for body in [`{"at_most":0}`, `{"at_most":null}`, `{"at_most":20001}`] {
+      expect coop.release(body).status() == 400
+    }
+
+    expect is_refused(coop.release(`{"at_most":20000}`), "no_complete_set")
+  })
+}
+
+test "the batches with the lowest piece number go first, and sets are listed a page at a time" {
+  with_server(() => {
+    coop = Coop(2, has_one_maker: true)
+    coop.inspect(coop.pale, coop.tables[..1] + coop.chairs[..6])
+    coop.inspect(coop.honey, coop.tables[1..] + coop.chairs[6..])
+    (first, second) = (coop.release(`{"at_most":1}`), coop.release(`{"at_most":1}`))
+    expect first.int_at("sets.0.number") == 1 and second.int_at("sets.0.number") == 2
+    expect first.int_at("sets.0.timber_batch_id") == coop.pale.timber
+    expect second.int_at("sets.0.timber_batch_id") == coop.honey.timber
+
+    path = "/orders/{coop.order}/sets?limit=1"
+    page = coop.inspector.get(path)
+    expect page.json_at("items") == first.json_at("sets")
+    last = coop.inspector.get("{path}&after={page.text_at("next")}")
+    expect last.json_at("items") == second.json_at("sets") and not last.body.contains("next")
   })
 }
 

@@ -159,3 +159,15 @@ test "a tie goes to the order that's due first, and one that was called off is l
     expect ask("pieces=14").sets.map(set => set.order_id) == [late]
   })
 }
+
+test "the shortages are for 1 to 2,000 pieces" {
+  with_server(() => {
+    _ = Coop(1)
+    for count in [0, 2_001] {
+      expect coordinator().get("/shortages?pieces={count}").status() == 400
+    }
+
+    (fewest, most) = (ask("pieces=1"), ask("pieces=2000"))
+    expect fewest.sets_freed == 0 and most.sets_freed == 1 and most.pieces_missing == 7
+  })
+}

@@ -3,8 +3,8 @@ import tasks
 import server/scenarios { wait }
 import ./helpers {
   Coop, Work, cancel_statement, chair_rate, coordinator, correct, earnings, give_out, hand_in,
-  ids_in, is_refused, judge, pay, prepare_statement, record_reversal, table_rate, test_keys,
-  with_server, write_off_pieces,
+  ids_in, is_refused, judge, pay, prepare_statement, record_reversal, sign_up, table_rate,
+  test_keys, with_server, write_off_pieces,
 }
 
 with scenarios, Keys, KeyChecks = test_keys()
@@ -52,6 +52,20 @@ test "a workshop is paid at each assignment's rate, though the rest of its sets 
     expect coop.bo.client.get("/statements/{statement.int_at("id")}").status() == 404
     expect coop.bo.client.get("/workshops/{coop.ann.id}/earnings").status() == 404
     expect coop.inspector.get("/statements").status() == 403
+  })
+}
+
+test "only a workshop has earnings and statements, or is given work" {
+  with_server(() => {
+    (coop, joko) = (Coop.without_work(1), sign_up("joko", "inspector"))
+    for id in [joko.id, 1, 999] {
+      expect coordinator().get("/workshops/{id}/earnings").status() == 404
+      expect coordinator().post("/workshops/{id}/statements", "").status() == 404
+    }
+
+    expect is_refused(prepare_statement(coop.ann), "nothing_to_pay")
+    given = give_out(coop.order, Work { kind: "table", workshop_ids: [coop.ann.id, joko.id] })
+    expect given.status() == 400 and given.text_at("code") == "not_a_workshop"
   })
 }
 
