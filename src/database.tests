@@ -26,9 +26,12 @@ fn set_up() -> Coop {
   coop
 }
 
+const between_names = ascii_set_where(c => not c.is_letter() and c != '_')
+
+// It takes the rule's whole name, since a newer rule's may begin with that of one that was dropped.
 fn expect_refusal(by_rule: Str, write: sql.Statement) {
   _ = db.execute(write) catch e {
-    expect "{e.detail()}".contains(by_rule)
+    expect "{e.detail()}".split_in(between_names).has(by_rule)
     return
   }
 
@@ -99,9 +102,9 @@ test "the database refuses to pay twice, for another's piece or for one that was
     with db.Pool = db.new_pool(), Db = test_db.of_scene() {
       expect_refusal("only_accepted_is_paid", add_to_statement_1(13, 150_000))
       expect_refusal("pays_its_maker", add_to_statement_1(2, 900_000))
-      expect_refusal("statement_adds_up", add_to_statement_1(12, 150_000))
+      expect_refusal("statement_adds_up_unless_canceled", add_to_statement_1(12, 150_000))
       expect_refusal(
-        "statement_adds_up",
+        "statement_adds_up_unless_canceled",
         "insert into statement (workshop_id, total) values (3, 5)",
       )
       expect_refusal(
@@ -174,14 +177,17 @@ test "the database only cancels a statement that's unpaid, with its lines and no
     with db.Pool = db.new_pool(), Db = test_db.of_scene() {
       expect_refusal("paid_or_canceled", cancel_with(1_350_000, 11))
       _ = db.execute(reverse_as("cash", 0s))
-      expect_refusal("statement_adds_up", cancel_with(1_350_000, 10))
+      expect_refusal("statement_adds_up_unless_canceled", cancel_with(1_350_000, 10))
       expect_refusal("canceled_lines_add_up", cancel_with(150_000, 11))
-      expect_refusal("statement_adds_up", "update piece set statement_id = null, rate = null")
+      expect_refusal(
+        "statement_adds_up_unless_canceled",
+        "update piece set statement_id = null, rate = null",
+      )
       _ = db.execute(cancel_with(1_350_000, 11))
 
       expect_refusal("paid_or_canceled", "update statement set paid_at = now()")
       expect_refusal("cancellation_is_final", "update statement set canceled_at = now()")
-      expect_refusal("statement_adds_up", add_to_statement_1(3, 150_000))
+      expect_refusal("statement_adds_up_unless_canceled", add_to_statement_1(3, 150_000))
       expect_refusal("canceled_lines_add_up", "delete from canceled_line")
     }
   })
@@ -217,7 +223,7 @@ test "the database only puts a piece on a statement at its assignment's rate, wh
 
       expect_refusal("piece_gets_agreed_rate", "update piece set rate = 1 where id = 12")
       expect_refusal(
-        "statement_adds_up",
+        "statement_adds_up_unless_canceled",
         """
           with dropped as (delete from assignment where id = 2 returning *),
             added as (
@@ -237,7 +243,7 @@ test "the database refuses to change the rates on a statement, even if it would 
     expect prepare_statement(coop.ann).status() == 201
     with db.Pool = db.new_pool(), Db = test_db.of_scene() {
       expect_refusal(
-        "piece_keeps_its_rate",
+        "piece_keeps_its_rate_on_statement",
         """
           with dropped as (delete from assignment returning *),
             added as (
@@ -431,8 +437,18 @@ const rows_without_rates: Sql = """
   values (1, 1, 2, 'stool', 'accepted', 1, 2, 1), (2, 1, 2, 'stool', 'accepted', 1, 2, null)
   """
 
+// These rows fit the tables as they were before `add_piece_rate`, the first step that had to
+// convert what was saved. Its place in the list is fixed, since steps are only added at the end.
+const steps_before_piece_rates = 22
+
+// The server finds an older build's database, and runs the rest of the steps as it starts.
+fn with_upgraded_server(scene: fn()) {
+  old_steps = Migrations.steps[..steps_before_piece_rates]
+  test_db.run(server.main, old_steps, inserts: [rows_without_rates], scene)
+}
+
 test "pieces that were saved without a rate get their assignments', and are paid as before" {
-  test_db.run(server.main, Migrations.steps[..22], inserts: [rows_without_rates], () => {
+  with_upgraded_server(() => {
     expect coordinator().get("/statements/1").int_at("lines.0.amount") == 70
     expect coordinator().post("/workshops/2/statements", "").int_at("total") == 90
     expect coordinator().post("/orders/1/releases", `{}`).int_at("sets.size") == 2
@@ -440,7 +456,7 @@ test "pieces that were saved without a rate get their assignments', and are paid
 }
 
 test "work that an older build saved can be corrected, and its statements read as before" {
-  test_db.run(server.main, Migrations.steps[..22], inserts: [rows_without_rates], () => {
+  with_upgraded_server(() => {
     expect not coordinator().get("/assignments").body.contains("first_rate")
     expect correct(1, 700).int_at("first_rate") == 70
     expect correct(2, 900).int_at("first_rate") == 90
@@ -450,7 +466,7 @@ test "work that an older build saved can be corrected, and its statements read a
 }
 
 test "a statement that an older build saved can be paid, reversed and canceled" {
-  test_db.run(server.main, Migrations.steps[..22], inserts: [rows_without_rates], () => {
+  with_upgraded_server(() => {
     expect pay(1, "BRI 1").status() == 201
     expect record_reversal(1, "BRI 1").status() == 200
     expect correct(1, 700).status() == 200
