@@ -1,4 +1,7 @@
 // The tables, and the rules that the database keeps whichever route or copy of the server writes.
+//
+// This is their history, and later steps undo some of what earlier ones did. TABLES.md says what's
+// in force today.
 import server/db
 import server/db_rules
 import server/idempotency_sql
@@ -6,7 +9,7 @@ import server/idempotency_sql
 pub type Migrations {}
 
 // At startup the server runs any of these that it hasn't run before. To change a table, add a step
-// at the end, and never edit one that has run.
+// at the end, and bring TABLES.md up to date. Never edit a step that has run.
 pub Migrations is db.Schema {
   steps = [
     // Another app has another id, so neither starts on the other's database. Only change it if you
@@ -246,15 +249,16 @@ pub Migrations is db.Schema {
     ),
     // Otherwise a piece could be deleted, to swap it out of its set or off its statement.
     db_rules.on_delete("piece_is_kept", "piece", "false"),
-    // Its assignment settles its order, maker, kind and rate.
+    // Its assignment settles its order, maker and kind, and the rate that it's paid at.
     db_rules.on_update(
       "piece_keeps_its_assignment",
       "piece",
       "new.assignment_id = old.assignment_id",
     ),
     // A rule is checked after a write to any table that it reads, and through a join that can mean
-    // adding up every statement. So a piece has its rate, which its foreign key keeps equal to its
-    // assignment's, and the rule reads only the pieces. An older build couldn't add a piece.
+    // adding up every statement. So this gave each piece a rate, and the rule reads only the
+    // pieces. Since `rate_pieces_on_statements`, a piece only has one while it's on a statement. An
+    // older build couldn't add a piece.
     db.step(
       "add_piece_rate",
       """
@@ -293,9 +297,9 @@ pub Migrations is db.Schema {
       "piece",
       "old.write_off_reason is null or new.write_off_reason = old.write_off_reason",
     ),
-    // A piece has the batches that its assignment names, as it has its rate. A foreign key skips a
-    // row with a null, so it compares them as an array, in which one null equals another. The check
-    // passes a piece that names none or was never delivered. An older build wouldn't heed them.
+    // A piece has a copy of the batches that its assignment names. A foreign key skips a row with a
+    // null, so it compares them as an array, in which one null equals another. The check passes a
+    // piece that names none or was never delivered. An older build wouldn't heed them.
     db.step(
       "add_named_batches",
       """

@@ -474,3 +474,41 @@ test "a statement that an older build saved can be paid, reversed and canceled" 
     expect coordinator().post("/workshops/2/statements", "").int_at("total") == 790
   })
 }
+
+// ## TABLES.md
+
+const tables_page: Str = embed "../TABLES.md"
+
+fn names_in_database(query: Sql) -> Set<Text> {
+  Set.of(test_db.rows(query).map(row => row[0] else panic("a name isn't null")))
+}
+
+test "TABLES.md lists just the columns and the rules that the database has" {
+  var columns = Set<Text>(), rules = Set<Text>(), table_name = ""
+  for line in tables_page.lines() {
+    if line.strip_prefix("## ") is some(name) { table_name = name }
+    if line.strip_prefix("- `") is some(rest) { rules.add(rest.cut('`').0) }
+    if line.strip_prefix("Columns: ") is some(names) {
+      for name in names.split_text(", ") { columns.add("{table_name}.{name}") }
+    }
+  }
+
+  with_server(() => {
+    expect columns == names_in_database("""
+      select table_name || '.' || column_name from information_schema.columns
+      where table_schema = 'public' and table_name !~ '^(st_|acted_once)'
+      """)
+
+    // A rule is a constraint, a unique index or a trigger. Postgres names the plain ones itself.
+    expect rules == names_in_database("""
+      select name from (
+        select conrelid, conname::text from pg_constraint where contype in ('c', 'f', 'u')
+        union select indrelid, indexrelid::regclass::text from pg_index where indisunique
+        union select tgrelid, regexp_replace(tgname, '^st_rule_(.*)_[0-9]+$', '\\1') from pg_trigger
+          where not tgisinternal) as rule (table_id, name)
+      join pg_class on pg_class.oid = table_id
+      where relnamespace = 'public'::regnamespace and relname !~ '^(st_|acted_once)'
+        and name !~ '_(pkey|fkey|key|check)$'
+      """)
+  })
+}
