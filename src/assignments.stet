@@ -1,5 +1,6 @@
 // Work that's given to a workshop: some pieces of one kind for one order, at an agreed rate.
 import error
+import format
 import json { Json }
 import sql { Row }
 import time { Date }
@@ -12,6 +13,7 @@ import ./access { Assignments, Bearer, Coordinator, User }
 import ./batches
 import ./division
 import ./inputs { Ids, Name, Paging }
+import ./lots { Lot, OptionalLot }
 import ./orders { Order, Part, max_pieces }
 import ./pieces { Piece }
 
@@ -34,8 +36,7 @@ data Assignment is Json, Row {
   rate: Int,
   first_rate: Int?,  // The rate that it was given out at, if that differs.
   due_on: Date,
-  timber_batch_id: Int?,  // It names both or neither. With neither, it can be delivered in any.
-  finish_batch_id: Int?,
+  lot: format.Flat<OptionalLot>,  // If it names none, it can be delivered in any.
 }
 
 data Filter is http.Query { order_id: Int? = none, workshop_id: Int? = none }
@@ -63,6 +64,23 @@ data Work {
 // A blank in a form mustn't give out all that's left, or leave the batches to the workshop.
 Work is Json { null_is_none = false }
 
+// Refuses work that names just one of the two batches.
+fn Work.named_lot(self) -> Lot? {
+  if @timber_batch_id is none and @finish_batch_id is none { return none }
+  Lot {
+    timber_batch_id: error.check_field(
+      "timber_batch_id",
+      @timber_batch_id,
+      "is needed with a finish",
+    ),
+    finish_batch_id: error.check_field(
+      "finish_batch_id",
+      @finish_batch_id,
+      "is needed with a timber",
+    ),
+  }
+}
+
 data Assigned is Json { assignments: List<Assignment> }
 
 fn assign(coordinator: Coordinator, edit tx: Tx, id: Int, work: Work) -> Created<Assigned> {
@@ -71,7 +89,7 @@ fn assign(coordinator: Coordinator, edit tx: Tx, id: Int, work: Work) -> Created
   found = orders.part_named(parts, work.kind)
   part = error.check_field("kind", found, "isn't one of the order's parts")
   check_workshops(edit tx, coordinator, work.workshop_ids)
-  check_batches(edit tx, coordinator, work)
+  if work.named_lot() is some(lot) { batches.check_lot(edit tx, coordinator.user, lot) }
 
   quantity =
     quantity_to_give(work, order.sets * part.per_set, given_out(edit tx, coordinator, id, part))
@@ -91,14 +109,6 @@ fn check_workshops(edit tx: Tx, coordinator: Coordinator, ids: [Int]) {
   if known != ids.size {
     fail error.bad_request("Each of workshop_ids has to be a workshop's.", code: "not_a_workshop")
   }
-}
-
-fn check_batches(edit tx: Tx, coordinator: Coordinator, work: Work) {
-  if work.timber_batch_id is none and work.finish_batch_id is none { return }
-  timber = error.check_field("timber_batch_id", work.timber_batch_id, "is needed with a finish")
-  finish = error.check_field("finish_batch_id", work.finish_batch_id, "is needed with a timber")
-  batches.check_kind(edit tx, coordinator.user, "timber_batch_id", timber, :timber)
-  batches.check_kind(edit tx, coordinator.user, "finish_batch_id", finish, :finish)
 }
 
 // How many of an order's pieces are with workshops, or were accepted and haven't been written off.

@@ -10,6 +10,7 @@ import server/row_ids { Id }
 import server/verbs { Verbs }
 import ./access { Batches, Bearer, Coordinator, User }
 import ./inputs { Name, Paging }
+import ./lots { Lot }
 
 pub fn add_routes(edit router: http.Router<Bearer>) {
   router.read("GET /batches", list_batches)
@@ -38,8 +39,13 @@ fn add_batch(coordinator: Coordinator, edit tx: Tx, new: NewBatch) -> Created<Ba
   Created(batch)
 }
 
-// Refuses a request whose `field` isn't the id of a batch of this kind.
-pub fn check_kind(edit tx: Tx, user: User, field: Str, id: Int, kind: BatchKind) {
+// Refuses a request unless its two ids are those of a timber batch and a finish batch.
+pub fn check_lot(edit tx: Tx, user: User, lot: Lot) {
+  check_kind(edit tx, user, "timber_batch_id", lot.timber_batch_id, :timber)
+  check_kind(edit tx, user, "finish_batch_id", lot.finish_batch_id, :finish)
+}
+
+fn check_kind(edit tx: Tx, user: User, field: Str, id: Int, kind: BatchKind) {
   found = tx.one<Batch>("select * from {access.batches(user)} where id = {id} and kind = {kind}")
   _ = error.check_field(field, found, "isn't a batch of that kind")
 }

@@ -11,7 +11,7 @@ import server/verbs { Verbs }
 import ./access { Bearer, Deliveries, DeliveryLines, User }
 import ./batches
 import ./inputs { Ids, Paging }
-import ./matching { Lot }
+import ./lots { Lot }
 import ./pieces { Named, Piece }
 
 pub fn add_routes(edit router: http.Router<Bearer>) {
@@ -23,8 +23,7 @@ pub fn add_routes(edit router: http.Router<Bearer>) {
 pub data Delivery is Json, Row {
   id: Id<Deliveries>,
   workshop_id: Int,
-  timber_batch_id: Int,
-  finish_batch_id: Int,
+  lot: format.Flat<Lot>,
   delivered_at: Moment,
   inspected_at: Moment?,
   inspector_id: Int?,
@@ -72,8 +71,8 @@ data HandedIn is Row { piece: Piece, named: Named }
 
 // Staff may record it for a workshop that brings its pieces in person.
 fn deliver(user: User, edit tx: Tx, new: NewDelivery) -> Created<DeliveryView> {
-  batches.check_kind(edit tx, user, "timber_batch_id", new.timber_batch_id, :timber)
-  batches.check_kind(edit tx, user, "finish_batch_id", new.finish_batch_id, :finish)
+  lot = Lot { timber_batch_id: new.timber_batch_id, finish_batch_id: new.finish_batch_id }
+  batches.check_lot(edit tx, user, lot)
 
   locked = access.lock_pieces(edit tx, user, "id = any({new.piece_ids})")
   found = tx.all<HandedIn>("select * from {locked} order by id")
@@ -88,7 +87,6 @@ fn deliver(user: User, edit tx: Tx, new: NewDelivery) -> Created<DeliveryView> {
   }
 
   // This comes after the other refusals, whichever pieces those are for.
-  lot = Lot { timber_batch_id: new.timber_batch_id, finish_batch_id: new.finish_batch_id }
   for HandedIn { piece, named } in found {
     if named.lot() is some(named_lot) and named_lot != lot {
       fail error.conflict("Piece {piece.id} was given out in other batches.", code: "wrong_batches")
@@ -97,7 +95,7 @@ fn deliver(user: User, edit tx: Tx, new: NewDelivery) -> Created<DeliveryView> {
 
   delivery = row.required(tx.execute_one<Delivery>("""
     insert into {access.visible_deliveries(user)} (workshop_id, timber_batch_id, finish_batch_id)
-    values ({workshop_id}, {new.timber_batch_id}, {new.finish_batch_id}) returning *
+    values ({workshop_id}, {lot.timber_batch_id}, {lot.finish_batch_id}) returning *
     """))
   lines = access.visible_lines(user)
   _ = tx.insert_all(
@@ -106,7 +104,7 @@ fn deliver(user: User, edit tx: Tx, new: NewDelivery) -> Created<DeliveryView> {
   )
   tx.execute("""
     update {locked} set status = 'delivered',
-      timber_batch_id = {new.timber_batch_id}, finish_batch_id = {new.finish_batch_id}
+      timber_batch_id = {lot.timber_batch_id}, finish_batch_id = {lot.finish_batch_id}
     """)
   Created(view(edit tx, lines.read_only(), delivery))
 }

@@ -5,7 +5,7 @@
 // are freed by completing those that lack the fewest.
 part proofs/gaps, proofs/most_sets, proofs/plan
 
-import ./matching { Lot }
+import ./lots { Lot }
 import ./orders { Part, lists_each_kind_once }
 
 // An order's stock in one lot. It has a count for each of the order's parts.

@@ -7,6 +7,7 @@ import server/db { Schema }
 import server/scenarios { Reply, TestClient, as_user }
 import server/test_db
 import ./database
+import ./lots { Lot }
 import ./main as server
 
 const admin_token: Str = "the admin's token for tests"
@@ -77,7 +78,10 @@ pub fn is_refused(reply: Reply, code: Str) -> Bool {
   reply.status() == 409 and reply.text_at("code") == code
 }
 
+// The plain model can't share the server's Lot, so the tests have a type of their own.
 pub data Pair { timber: Int, finish: Int }
+
+pub fn Pair.lot(self) -> Lot { Lot { timber_batch_id: @timber, finish_batch_id: @finish } }
 
 pub fn hand_in(client: TestClient, piece_ids: [Int], batches: Pair) -> Reply {
   body = json.object().put("piece_ids", piece_ids).put("timber_batch_id", batches.timber)

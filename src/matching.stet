@@ -1,9 +1,7 @@
 // Which accepted pieces make up complete sets.
 import sql { Row }
+import ./lots { Lot }
 import ./orders { Part, lists_each_kind_once }
-
-// Two pieces match if they're of the same lot.
-pub data Lot is Row { timber_batch_id: Int, finish_batch_id: Int }
 
 // A piece that has been accepted, and is neither in a set nor written off.
 pub data Stocked is Row { id: Int, kind: Text, lot: Lot }

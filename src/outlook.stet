@@ -1,5 +1,6 @@
 // Shows the coordinator how an order will come out, and what's still to give out.
 import error
+import format
 import json { Json }
 import sql { Row }
 import server/db { Tx }
@@ -7,7 +8,7 @@ import server/http
 import server/verbs { Verbs }
 import ./access { Bearer, Coordinator }
 import ./gaps { OpenOrder, Plan }
-import ./matching { Lot }
+import ./lots { Lot, OptionalLot }
 import ./orders { Order, Part }
 import ./pieces
 import ./shortages { Tally }
@@ -19,18 +20,11 @@ pub fn add_routes(edit router: http.Router<Bearer>) {
   })
 }
 
-data Supply is Json, Row {
-  timber_batch_id: Int,
-  finish_batch_id: Int,
-  kind: Text,
-  in_stock: Size,
-  coming: Size,
-}
-
+data Supply is Json, Row { lot: format.Flat<Lot>, kind: Text, in_stock: Size, coming: Size }
 data Undecided is Json, Row { kind: Text, count: Size }
 
 // A line with no batches is for sets that have to be made whole.
-data Needed is Json { timber_batch_id: Int?, finish_batch_id: Int?, kind: Text, count: Size }
+data Needed is Json { lot: format.Flat<OptionalLot>, kind: Text, count: Size }
 
 data Outlook is Json {
   pieces: List<Supply>,
@@ -82,8 +76,7 @@ fn undecided_of(edit tx: Tx, coordinator: Coordinator, order_id: Int) -> List<Un
 }
 
 fn Supply.tally(self, order_id: Int) -> Tally {
-  lot = Lot { timber_batch_id: @timber_batch_id, finish_batch_id: @finish_batch_id }
-  Tally { order_id, lot, kind: @kind, count: @in_stock + @coming }
+  Tally { order_id, lot: @lot.value, kind: @kind, count: @in_stock + @coming }
 }
 
 fn lines_of(plan: Plan, parts: [Part]) -> List<Needed> {
@@ -95,12 +88,7 @@ fn lines_in(lot: Lot?, parts: [Part], counts: [Size]) -> List<Needed> {
   var lines = List<Needed>()
   for at, part in parts {
     if counts[at] == 0 { continue }
-    lines.push(Needed {
-      timber_batch_id: lot?.timber_batch_id,
-      finish_batch_id: lot?.finish_batch_id,
-      kind: part.kind,
-      count: counts[at],
-    })
+    lines.push(Needed { lot: lots.shown(lot), kind: part.kind, count: counts[at] })
   }
 
   lines

@@ -13,17 +13,11 @@ fn ask(order_id: Int = 1) -> Outlook {
 }
 
 fn supply(batches: Pair, kind: Str, in_stock: Size, coming: Size) -> Supply {
-  Supply {
-    timber_batch_id: batches.timber,
-    finish_batch_id: batches.finish,
-    kind,
-    in_stock,
-    coming,
-  }
+  Supply { lot: format.Flat(batches.lot()), kind, in_stock, coming }
 }
 
 fn needed(count: Size, kind: Str, batches: Pair?) -> Needed {
-  Needed { timber_batch_id: batches?.timber, finish_batch_id: batches?.finish, kind, count }
+  Needed { lot: lots.shown(batches.map(pair => pair.lot())), kind, count }
 }
 
 test "a new order has to be made whole, and only the coordinator is shown that" {

@@ -1,5 +1,6 @@
 // Each piece of furniture has one row, from when it's assigned. Its id is its number on the floor.
 import error
+import format
 import json { Json }
 import sql { Row }
 import server/db { Page }
@@ -7,7 +8,7 @@ import server/http
 import server/verbs { Verbs }
 import ./access { Bearer, Pieces, User }
 import ./inputs { Paging }
-import ./matching { Lot }
+import ./lots { Lot, OptionalLot }
 
 pub fn add_routes(edit router: http.Router<Bearer>) { router.read("GET /pieces", list_pieces) }
 
@@ -23,8 +24,7 @@ pub data Piece is Json, Row {
   workshop_id: Int,
   kind: Text,
   status: Status,
-  timber_batch_id: Int?,  // These two are from its latest delivery.
-  finish_batch_id: Int?,
+  lot: format.Flat<OptionalLot>,  // It's that of its latest delivery.
   set_number: Int?,
   statement_id: Int?,
   write_off_reason: Text?,  // A piece that's written off is still accepted.

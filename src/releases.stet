@@ -1,5 +1,6 @@
 // Releases an order's complete sets for shipping.
 import error
+import format
 import json { Json }
 import sql { Row, Rows }
 import server/db { Page, Tx }
@@ -7,7 +8,8 @@ import server/http { Created }
 import server/verbs { Verbs }
 import ./access { Bearer, Coordinator, Inspector }
 import ./inputs { Paging }
-import ./matching { Lot, Stocked, TeakSet }
+import ./lots { Lot }
+import ./matching { Stocked, TeakSet }
 import ./orders { Order, OrderedSets }
 import ./pieces
 
@@ -17,14 +19,8 @@ pub fn add_routes(edit router: http.Router<Bearer>) {
 }
 
 // An order's sets are numbered from 1.
-data ReleasedSet is Json {
-  number: Int,
-  timber_batch_id: Int,
-  finish_batch_id: Int,
-  piece_ids: List<Int>,
-}
-
-data SavedSet is Row { number: Int, lot: Lot }
+data SavedSet is Row { order_id: Int, number: Int, lot: Lot }
+data ReleasedSet is Json { number: Int, lot: format.Flat<Lot>, piece_ids: List<Int> }
 data InSet is Row { id: Int, set_number: Int? }
 
 // The page's pieces are read all at once. In a subquery, Postgres may read the whole order for each
@@ -41,8 +37,7 @@ fn list_sets(inspector: Inspector, edit tx: Tx, id: Int, paging: Paging) -> Page
 
   items = page.items.map(set => ReleasedSet {
     number: set.number,
-    timber_batch_id: set.lot.timber_batch_id,
-    finish_batch_id: set.lot.finish_batch_id,
+    lot: format.Flat(set.lot),
     piece_ids: (by_set.get(set.number) else panic("a set has its pieces")).map(piece => piece.id),
   })
 
@@ -83,23 +78,15 @@ fn release(coordinator: Coordinator, edit tx: Tx, id: Int, wanted: Release) -> C
 fn numbered(set: TeakSet, number: Int) -> ReleasedSet {
   ReleasedSet {
     number,
-    timber_batch_id: set.lot.timber_batch_id,
-    finish_batch_id: set.lot.finish_batch_id,
+    lot: format.Flat(set.lot),
     piece_ids: set.piles.flat_map(pile => pile.map(piece => piece.id)).sorted(),
   }
 }
 
-data NewSet is Row { order_id: Int, number: Int, timber_batch_id: Int, finish_batch_id: Int }
-
 fn save(edit tx: Tx, coordinator: Coordinator, order_id: Int, sets: [ReleasedSet]) {
   _ = tx.insert_all(
     access.all_sets(coordinator),
-    sets.map(set => NewSet {
-      order_id,
-      number: set.number,
-      timber_batch_id: set.timber_batch_id,
-      finish_batch_id: set.finish_batch_id,
-    }),
+    sets.map(set => SavedSet { order_id, number: set.number, lot: set.lot.value }),
   )
 
   // width_bucket finds an id's place among the sorted ids.

@@ -1,5 +1,6 @@
 // Shows the coordinator which few pieces would free the most sets, and who has such pieces in hand.
 import error
+import format
 import json { Json }
 import sql { Row, Rows }
 import time { Date }
@@ -8,7 +9,7 @@ import server/http
 import server/verbs { Verbs }
 import ./access { Bearer, Coordinator, Orders }
 import ./gaps { Gap, Holding, OpenOrder }
-import ./matching { Lot }
+import ./lots { Lot, OptionalLot }
 import ./orders { Order, Part, SetCount }
 import ./pieces { Named, Status }
 
@@ -25,12 +26,7 @@ data Ready is Json { order_id: Int, sets: Int }
 
 data Missing is Json { kind: Text, count: Size }
 
-data NearlySet is Json {
-  order_id: Int,
-  timber_batch_id: Int?,
-  finish_batch_id: Int?,
-  missing: List<Missing>,
-}
+data NearlySet is Json { order_id: Int, lot: format.Flat<OptionalLot>, missing: List<Missing> }
 
 // Some pieces of one assignment that haven't been accepted yet.
 data Outstanding is Json, Row {
@@ -40,8 +36,7 @@ data Outstanding is Json, Row {
   assignment_id: Int,
   due_on: Date,
   status: Status,
-  timber_batch_id: Int?,
-  finish_batch_id: Int?,
+  lot: format.Flat<OptionalLot>,  // It's that of their latest delivery.
   count: Int,
 }
 
@@ -70,8 +65,7 @@ fn show_shortages(coordinator: Coordinator, edit tx: Tx, question: Question) -> 
     sets_freed: best.size,
     sets: best.map(gap => NearlySet {
       order_id: gap.order_id,
-      timber_batch_id: gap.lot?.timber_batch_id,
-      finish_batch_id: gap.lot?.finish_batch_id,
+      lot: lots.shown(gap.lot),
       missing: gap.missing.map(missing => Missing { kind: missing.kind, count: missing.count }),
     }),
     outstanding: outstanding_for(edit tx, coordinator, best),
@@ -162,16 +156,11 @@ fn Wanted.add(edit self, lot: Lot?) {
 // that's in rework keeps its timber, but can be refinished.
 fn InHand.could_fill(self, wanted: Wanted) -> Bool {
   if @named.lot() is some(lot) { return wanted.in_any or wanted.lots.has(lot) }
-  match @work.status {
-    :assigned => true
-    :rework => wanted.in_any or wanted.timbers.has(@work.lot().timber_batch_id)
-    :delivered => wanted.in_any or wanted.lots.has(@work.lot())
-    :accepted | :withdrawn => false
+  match (@work.status, @work.lot.value.get()) {
+    (:assigned, _) => true
+    (:rework, some(lot)) => wanted.in_any or wanted.timbers.has(lot.timber_batch_id)
+    (:delivered, some(lot)) => wanted.in_any or wanted.lots.has(lot)
+    (:rework | :delivered, none) => panic("a piece that has been delivered has its batches")
+    (:accepted | :withdrawn, _) => false
   }
-}
-
-fn Outstanding.lot(self) -> Lot {
-  (some(timber_batch_id), some(finish_batch_id)) = (@timber_batch_id, @finish_batch_id)
-    else panic("a piece that has been delivered has its batches")
-  Lot { timber_batch_id, finish_batch_id }
 }

@@ -27,8 +27,7 @@ test "the nearest set comes first, with who could complete it, and its pieces do
     expect one.sets == [
       NearlySet {
         order_id: coop.order,
-        timber_batch_id: coop.dark.timber,
-        finish_batch_id: coop.dark.finish,
+        lot: lots.shown(coop.dark.lot()),
         missing: [Missing { kind: "chair", count: 1 }],
       },
     ]
@@ -38,14 +37,14 @@ test "the nearest set comes first, with who could complete it, and its pieces do
 
     all_three = ask("")
     expect all_three.sets_freed == 3 and all_three.pieces_missing == 1 + 3 + 7
-    expect all_three.sets[2].timber_batch_id is none
+    expect all_three.sets[2].lot == lots.shown(none)
 
     coop.inspect(coop.dark, chairs[8..9])
     expect ask("pieces=2").ready == [Ready { order_id: coop.order, sets: 1 }]
     expect coop.release().int_at("sets.size") == 1
     after = ask("pieces=3")
     expect after.ready.is_empty()
-      and after.sets.map(set => set.finish_batch_id) == [some(coop.honey.finish)]
+      and after.sets.map(set => set.lot) == [lots.shown(coop.honey.lot())]
   })
 }
 
@@ -73,17 +72,11 @@ test "a delivered piece is outstanding only if it has both of the set's batches"
       assignment_id: 2,
       due_on: Date { year: 2027, month: 5, day: 1 },
       status: :assigned,
-      timber_batch_id: none,
-      finish_batch_id: none,
+      lot: lots.shown(none),
       count: 1,
     }
 
-    delivered = Outstanding {
-      ..copy unmade,
-      status: :delivered,
-      timber_batch_id: coop.honey.timber,
-      finish_batch_id: coop.honey.finish,
-    }
+    delivered = Outstanding { ..copy unmade, status: :delivered, lot: lots.shown(coop.honey.lot()) }
 
     expect ask("pieces=6").outstanding == [unmade, delivered]
   })
@@ -99,8 +92,7 @@ test "for a set that has no batches, all of its order's work in hand is outstand
     expect whole.sets == [
       NearlySet {
         order_id: coop.order,
-        timber_batch_id: none,
-        finish_batch_id: none,
+        lot: lots.shown(none),
         missing: [Missing { kind: "table", count: 1 }, Missing { kind: "chair", count: 6 }],
       },
     ]
@@ -126,7 +118,7 @@ test "named work is outstanding only for a set in that very pair, or one with no
     in_honey = ask("pieces=6").outstanding
     expect in_honey.map(work => "{work.assignment_id} {work.status}")
       == ["2 assigned", "3 assigned", "3 rework"]
-    expect in_honey.map(work => work.timber_batch_id) == [none, none, some(coop.honey.timber)]
+    expect in_honey.map(work => work.lot.value.get()) == [none, none, some(coop.honey.lot())]
     expect ask("pieces=13").outstanding.map(work => work.assignment_id) == [1, 2, 3, 3, 4, 4, 5, 5]
   })
 }
