@@ -11,7 +11,7 @@ import ./gaps { OpenOrder, Plan }
 import ./lots { Lot, OptionalLot }
 import ./orders { Order, Part }
 import ./pieces
-import ./shortages { Tally }
+import ./tallies { Tally, holdings_of }
 
 pub fn add_routes(edit router: http.Router<Bearer>) {
   // The largest answer has some 60,000 lines, and takes about all of the usual limit.
@@ -39,7 +39,12 @@ fn show_outlook(coordinator: Coordinator, edit tx: Tx, id: Int) -> Outlook {
   supplies = supplies_of(edit tx, coordinator, id)
 
   // The order as it would be if all that's coming were accepted.
-  holdings = shortages.holdings_of(parts, supplies.map(supply => supply.tally(id)))
+  holdings = holdings_of(parts, supplies.map(supply => Tally {
+    lot: supply.lot.value,
+    kind: supply.kind,
+    count: supply.in_stock + supply.coming,
+  }))
+
   expected = OpenOrder { id, parts, unreleased: order.sets - order.released, holdings }
   Outlook {
     pieces: supplies,
@@ -73,10 +78,6 @@ fn undecided_of(edit tx: Tx, coordinator: Coordinator, order_id: Int) -> List<Un
     group by position, kind
     order by position
     """)
-}
-
-fn Supply.tally(self, order_id: Int) -> Tally {
-  Tally { order_id, lot: @lot.value, kind: @kind, count: @in_stock + @coming }
 }
 
 fn lines_of(plan: Plan, parts: [Part]) -> List<Needed> {

@@ -8,10 +8,11 @@ import server/db { Tx }
 import server/http
 import server/verbs { Verbs }
 import ./access { Bearer, Coordinator, Orders }
-import ./gaps { Gap, Holding, OpenOrder }
+import ./gaps { Gap, OpenOrder }
 import ./lots { Lot, OptionalLot }
 import ./orders { Order, Part, SetCount }
 import ./pieces { Named, Status }
+import ./tallies { Tally, holdings_of }
 
 pub fn add_routes(edit router: http.Router<Bearer>) {
   router.query("GET /shortages", show_shortages)
@@ -74,7 +75,7 @@ fn show_shortages(coordinator: Coordinator, edit tx: Tx, question: Question) -> 
 
 data Unfilled is Row { id: Int, unreleased: SetCount }
 data ListedPart is Row { order_id: Int, part: Part }
-pub data Tally is Row { order_id: Int, lot: Lot, kind: Text, count: Size }
+data InStock is Row { order_id: Int, tally: Tally }
 
 // Returns those of `rows` that still want sets, with the soonest due first.
 fn open_orders(edit tx: Tx, coordinator: Coordinator, rows: Rows<Orders>) -> List<OpenOrder> {
@@ -86,27 +87,20 @@ fn open_orders(edit tx: Tx, coordinator: Coordinator, rows: Rows<Orders>) -> Lis
     select * from {access.all_order_parts(coordinator)} where order_id = any({ids}) order by position
     """)
     .group_by(row => row.order_id)
-  stock = tx.all<Tally>("""
+  counted = tx.all<InStock>("""
     select order_id, timber_batch_id, finish_batch_id, kind, count(*) as count
     from {access.all_pieces(coordinator)}
     where order_id = any({ids}) and {pieces.in_stock()}
     group by order_id, timber_batch_id, finish_batch_id, kind
     order by timber_batch_id, finish_batch_id
     """)
-    .group_by(tally => tally.order_id)
+  var stock = Map<Int, List<Tally>>()
+  for row in take counted { stock.get_or_insert(row.order_id, []).push(take row.tally) }
 
   unfilled.map(order => {
     parts = (listed.get(order.id) else panic("an order has a part")).map(row => row.part)
-    holdings = if stock.get(order.id) is some(tallies) { holdings_of(parts, tallies) } else { [] }
+    holdings = if stock.get(order.id) is some(own) { holdings_of(parts, own) } else { [] }
     OpenOrder { id: order.id, parts, unreleased: order.unreleased, holdings }
-  })
-}
-
-// The holdings are in the order of the tallies.
-pub fn holdings_of(parts: [Part], tallies: [Tally]) -> List<Holding> {
-  tallies.group_by(tally => tally.lot).map((lot, of_lot) => Holding {
-    lot,
-    counts: parts.map(part => of_lot.first_where(tally => tally.kind == part.kind)?.count else 0),
   })
 }
 
