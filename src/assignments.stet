@@ -195,7 +195,7 @@ fn withdraw(coordinator: Coordinator, edit tx: Tx, id: Int, wanted: Withdrawal) 
   _ = error.found(tx.find<Assignment>(access.all_assignments(coordinator), id))
   which: sql.Where<access.Pieces> = match wanted.piece_ids {
     some(ids) => "assignment_id = {id} and id = any({ids})"
-    none => "assignment_id = {id} and status in ('assigned', 'rework')"
+    none => "assignment_id = {id} and {pieces.at_workshop()}"
   }
 
   locked = access.lock_pieces(edit tx, coordinator.user, which)

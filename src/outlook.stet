@@ -64,7 +64,7 @@ fn supplies_of(edit tx: Tx, coordinator: Coordinator, order_id: Int) -> List<Sup
       count(*) filter (where status <> 'accepted') as coming
     from {access.all_pieces(coordinator)} join {access.all_order_parts(coordinator)} using (order_id, kind)
     where order_id = {order_id} and ({pieces.in_stock()} or status = 'delivered'
-      or (status in ('assigned', 'rework') and named_timber_batch_id is not null))
+      or ({pieces.at_workshop()} and named_timber_batch_id is not null))
     group by 1, 2, position, kind
     order by 1, 2, position
     """)
@@ -74,7 +74,7 @@ fn undecided_of(edit tx: Tx, coordinator: Coordinator, order_id: Int) -> List<Un
   tx.all<Undecided>("""
     select kind, count(*) as count
     from {access.all_pieces(coordinator)} join {access.all_order_parts(coordinator)} using (order_id, kind)
-    where order_id = {order_id} and status in ('assigned', 'rework') and named_timber_batch_id is null
+    where order_id = {order_id} and {pieces.at_workshop()} and named_timber_batch_id is null
     group by position, kind
     order by position
     """)

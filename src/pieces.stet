@@ -42,8 +42,13 @@ pub fn in_stock() -> sql.Fragment<Pieces> {
   "status = 'accepted' and set_number is null and write_off_reason is null"
 }
 
+// A piece is at its workshop while it's new or in rework.
+const at_workshop_statuses: List<Status> = [:assigned, :rework]
+
+pub fn at_workshop() -> sql.Fragment<Pieces> { "status = any({at_workshop_statuses})" }
+
 pub fn check_at_workshop(piece: Piece) {
-  if not (piece.status is :assigned | :rework) {
+  if not at_workshop_statuses.has(piece.status) {
     fail error.conflict("Piece {piece.id} is {piece.status}.", code: "not_at_workshop")
   }
 }
