@@ -1,5 +1,9 @@
 // Who is calling, and which rows they may reach. A statement takes each table from one of these
 // functions, so a handler can't forget whose rows they are.
+//
+// A function's name says what may be done with its rows: `readable_…` ones can only be read, and
+// `writable_…` ones can also be added to and changed. Its parameter says who may ask for them.
+// Pieces are never handed out as writable, so a write takes `addable_pieces` or `lock_pieces`.
 
 import error
 import json { Json }
@@ -58,6 +62,9 @@ pub check User { pub readonly account_id: Int, role: Int }
 pub check Inspector { pub readonly user: User }
 
 pub check Coordinator { pub readonly user: User }
+
+// A coordinator may do all that an inspector may.
+pub fn Coordinator.as_inspector(self) -> Inspector { Inspector { user: @user } }
 
 pub data Sent { request: http.Request }
 
@@ -127,10 +134,10 @@ Accounts is tables.Shared {
   fixed = ["role"]
 }
 
-pub fn all_accounts(_: Coordinator) -> Writable<Accounts, Everyone> { Accounts.rows() }
+pub fn writable_accounts(_: Coordinator) -> Writable<Accounts, Everyone> { Accounts.rows() }
 
 // Everyone's name and role, so that an inspector can tell whose a piece is.
-pub fn directory(_: Inspector) -> Rows<Accounts> { Accounts.rows().read_only() }
+pub fn readable_accounts(_: Inspector) -> Rows<Accounts> { Accounts.rows().read_only() }
 
 // ## Batches
 
@@ -142,9 +149,9 @@ pub Batches is row_ids.Table {
   fn column() -> row_ids.Column { Batches.whole().ids_in("id") }
 }
 
-pub fn all_batches(_: Coordinator) -> Writable<Batches, Everyone> { Batches.rows() }
+pub fn writable_batches(_: Coordinator) -> Writable<Batches, Everyone> { Batches.rows() }
 
-pub fn batches(_: User) -> Rows<Batches> { Batches.rows().read_only() }
+pub fn readable_batches(_: User) -> Rows<Batches> { Batches.rows().read_only() }
 
 // ## Orders
 // A workshop doesn't see these, and so doesn't learn who the buyers are.
@@ -157,8 +164,8 @@ pub Orders is row_ids.Table {
   fn column() -> row_ids.Column { Orders.whole().ids_in("id") }
 }
 
-pub fn orders(_: Inspector) -> Rows<Orders> { Orders.rows().read_only() }
-pub fn all_orders(_: Coordinator) -> Writable<Orders, Everyone> { Orders.rows() }
+pub fn readable_orders(_: Inspector) -> Rows<Orders> { Orders.rows().read_only() }
+pub fn writable_orders(_: Coordinator) -> Writable<Orders, Everyone> { Orders.rows() }
 
 pub type OrderParts {}
 
@@ -167,8 +174,8 @@ OrderParts is tables.Shared {
   fixed = ["order_id", "kind", "per_set"]
 }
 
-pub fn order_parts(_: Inspector) -> Rows<OrderParts> { OrderParts.rows().read_only() }
-pub fn all_order_parts(_: Coordinator) -> Writable<OrderParts, Everyone> { OrderParts.rows() }
+pub fn readable_order_parts(_: Inspector) -> Rows<OrderParts> { OrderParts.rows().read_only() }
+pub fn writable_order_parts(_: Coordinator) -> Writable<OrderParts, Everyone> { OrderParts.rows() }
 
 // ## Work
 // A workshop reaches only its own rows.
@@ -186,9 +193,11 @@ pub Assignments is row_ids.Table {
   fn column() -> row_ids.Column { Assignments.whole().ids_in("id") }
 }
 
-pub fn all_assignments(_: Coordinator) -> Writable<Assignments, Everyone> { Assignments.rows() }
+pub fn writable_assignments(_: Coordinator) -> Writable<Assignments, Everyone> {
+  Assignments.rows()
+}
 
-pub fn visible_assignments(user: User) -> Rows<Assignments> {
+pub fn readable_assignments(user: User) -> Rows<Assignments> {
   refuse_inspector(user)
   id = own_workshop(user) else return Assignments.rows().read_only()
   Assignments.rows().where("workshop_id = {id}").read_only()
@@ -204,18 +213,15 @@ Pieces is tables.Shared {
   ]
 }
 
-pub fn pieces(_: Inspector) -> Rows<Pieces> { Pieces.rows().read_only() }
-pub fn all_pieces(_: Coordinator) -> Rows<Pieces> { Pieces.rows().read_only() }
-
 // It can be added to, but has no rows to change.
-pub fn new_pieces(_: Coordinator) -> Writable<Pieces, Everyone> { Pieces.rows().where("false") }
+pub fn addable_pieces(_: Coordinator) -> Writable<Pieces, Everyone> { Pieces.rows().where("false") }
 
 fn reachable_pieces(user: User) -> Writable<Pieces, Everyone> {
   id = own_workshop(user) else return Pieces.rows()
   Pieces.rows().where("workshop_id = {id}")
 }
 
-pub fn visible_pieces(user: User) -> Rows<Pieces> { reachable_pieces(user).read_only() }
+pub fn readable_pieces(user: User) -> Rows<Pieces> { reachable_pieces(user).read_only() }
 
 // The only way to change a piece. It returns those that fit `which` now, and nobody else can change
 // them until the commit. They're locked in order, so that two writes can't each wait for the other.
@@ -241,10 +247,12 @@ pub Deliveries is row_ids.Table {
   fn column() -> row_ids.Column { Deliveries.whole().ids_in("id") }
 }
 
-pub fn visible_deliveries(user: User) -> Writable<Deliveries, Everyone> {
+pub fn writable_deliveries(user: User) -> Writable<Deliveries, Everyone> {
   id = own_workshop(user) else return Deliveries.rows()
   Deliveries.rows().restrict_to("workshop_id = {id}")
 }
+
+pub fn readable_deliveries(user: User) -> Rows<Deliveries> { writable_deliveries(user).read_only() }
 
 pub type DeliveryLines {}
 
@@ -254,14 +262,12 @@ DeliveryLines is tables.OfParent {
   parent_column = "delivery_id"
 }
 
-pub fn visible_lines(user: User) -> Writable<DeliveryLines, sql.Children> {
-  DeliveryLines.under(visible_deliveries(user).as_parents()).writable()
+pub fn writable_delivery_lines(user: User) -> Writable<DeliveryLines, sql.Children> {
+  DeliveryLines.under(writable_deliveries(user).as_parents()).writable()
 }
 
-pub fn deliveries_to_inspect(_: Inspector) -> Writable<Deliveries, Everyone> { Deliveries.rows() }
-
-pub fn lines_to_inspect(_: Inspector) -> Writable<DeliveryLines, sql.Children> {
-  DeliveryLines.under(Deliveries.rows().as_parents()).writable()
+pub fn readable_delivery_lines(user: User) -> Rows<DeliveryLines> {
+  writable_delivery_lines(user).read_only()
 }
 
 // ## Sets
@@ -269,12 +275,12 @@ pub fn lines_to_inspect(_: Inspector) -> Writable<DeliveryLines, sql.Children> {
 pub type Sets {}
 Sets is tables.Shared { name = "teak_set" }
 
-pub fn sets(_: Inspector) -> Rows<Sets> { Sets.rows().read_only() }
-pub fn all_sets(_: Coordinator) -> Writable<Sets, Everyone> { Sets.rows() }
+pub fn readable_sets(_: Inspector) -> Rows<Sets> { Sets.rows().read_only() }
+pub fn writable_sets(_: Coordinator) -> Writable<Sets, Everyone> { Sets.rows() }
 
 // ## Pay
 
-pub fn visible_payees(user: User) -> Rows<Accounts> {
+pub fn readable_payees(user: User) -> Rows<Accounts> {
   refuse_inspector(user)
   id = own_workshop(user) else return Accounts.rows().where("role = 'workshop'").read_only()
   Accounts.rows().where("id = {id}").read_only()
@@ -292,7 +298,7 @@ pub Statements is row_ids.Table {
   fn column() -> row_ids.Column { Statements.whole().ids_in("id") }
 }
 
-pub fn all_statements(_: Coordinator) -> Writable<Statements, Everyone> { Statements.rows() }
+pub fn writable_statements(_: Coordinator) -> Writable<Statements, Everyone> { Statements.rows() }
 
 fn reachable_statements(user: User) -> Writable<Statements, Everyone> {
   refuse_inspector(user)
@@ -300,7 +306,9 @@ fn reachable_statements(user: User) -> Writable<Statements, Everyone> {
   Statements.rows().where("workshop_id = {id}")
 }
 
-pub fn visible_statements(user: User) -> Rows<Statements> { reachable_statements(user).read_only() }
+pub fn readable_statements(user: User) -> Rows<Statements> {
+  reachable_statements(user).read_only()
+}
 
 pub type ReversedPayments {}
 
@@ -310,11 +318,11 @@ ReversedPayments is tables.OfParent {
   parent_column = "statement_id"
 }
 
-pub fn all_reversed_payments(_: Coordinator) -> Writable<ReversedPayments, sql.Children> {
+pub fn writable_reversed_payments(_: Coordinator) -> Writable<ReversedPayments, sql.Children> {
   ReversedPayments.under(Statements.rows().as_parents()).writable()
 }
 
-pub fn visible_reversed_payments(user: User) -> Rows<ReversedPayments> {
+pub fn readable_reversed_payments(user: User) -> Rows<ReversedPayments> {
   ReversedPayments.under(reachable_statements(user).as_parents()).readable()
 }
 
@@ -326,10 +334,10 @@ CanceledLines is tables.OfParent {
   parent_column = "statement_id"
 }
 
-pub fn all_canceled_lines(_: Coordinator) -> Writable<CanceledLines, sql.Children> {
+pub fn writable_canceled_lines(_: Coordinator) -> Writable<CanceledLines, sql.Children> {
   CanceledLines.under(Statements.rows().as_parents()).writable()
 }
 
-pub fn visible_canceled_lines(user: User) -> Rows<CanceledLines> {
+pub fn readable_canceled_lines(user: User) -> Rows<CanceledLines> {
   CanceledLines.under(reachable_statements(user).as_parents()).readable()
 }

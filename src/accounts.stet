@@ -20,7 +20,7 @@ pub fn add_routes(edit router: http.Router<Bearer>) {
 data Listed is Json, Row { id: Int, name: Text, role: Role }
 
 fn list_accounts(inspector: Inspector, paging: Paging) -> Page<Listed> {
-  db.page<Listed>(access.directory(inspector), "id", paging.page())
+  db.page<Listed>(access.readable_accounts(inspector), "id", paging.page())
 }
 
 data NewAccount is Json { name: Name, role: Role }
@@ -28,7 +28,7 @@ data Added is Json, Row { id: Int }
 
 fn add_account(coordinator: Coordinator, edit tx: Tx, new: NewAccount) -> Created<Added> {
   Created(row.required(tx.execute_one<Added>("""
-    insert into {access.all_accounts(coordinator)} (name, role) values ({new.name}, {new.role})
+    insert into {access.writable_accounts(coordinator)} (name, role) values ({new.name}, {new.role})
     returning *
     """)))
 }
@@ -39,7 +39,7 @@ fn replace_token(coordinator: Coordinator, edit tx: Tx, id: Int, body: http.Body
   inputs.check_empty(body)
   token = auth.new_token()
   tx.must_change(
-    "update {access.all_accounts(coordinator)} set token_hash = {token.hash} where id = {id}"
+    "update {access.writable_accounts(coordinator)} set token_hash = {token.hash} where id = {id}"
   )
   http.json_with_token(201, "token", token)
 }

@@ -42,7 +42,7 @@ data Assignment is Json, Row {
 data Filter is http.Query { order_id: Int? = none, workshop_id: Int? = none }
 
 fn list_assignments(user: User, filter: Filter, paging: Paging) -> Page<Assignment> {
-  var rows = access.visible_assignments(user)
+  var rows = access.readable_assignments(user)
   if filter.order_id is some(id) { rows = rows.where("order_id = {id}") }
   if filter.workshop_id is some(id) { rows = rows.where("workshop_id = {id}") }
   db.page<Assignment>(rows, "id", paging.page())
@@ -84,8 +84,8 @@ fn Work.named_lot(self) -> Lot? {
 data Assigned is Json { assignments: List<Assignment> }
 
 fn assign(coordinator: Coordinator, edit tx: Tx, id: Int, work: Work) -> Created<Assigned> {
-  order = error.found(tx.find_for_update<Order>(access.all_orders(coordinator), id))
-  parts = orders.parts_of(edit tx, access.all_order_parts(coordinator).read_only(), id)
+  order = error.found(tx.find_for_update<Order>(access.writable_orders(coordinator), id))
+  parts = orders.parts_of(edit tx, coordinator.as_inspector(), id)
   found = orders.part_named(parts, work.kind)
   part = error.check_field("kind", found, "isn't one of the order's parts")
   check_workshops(edit tx, coordinator, work.workshop_ids)
@@ -104,7 +104,8 @@ fn assign(coordinator: Coordinator, edit tx: Tx, id: Int, work: Work) -> Created
 
 fn check_workshops(edit tx: Tx, coordinator: Coordinator, ids: [Int]) {
   known = row.required(tx.one<Int>("""
-    select count(*) from {access.all_accounts(coordinator)} where id = any({ids}) and role = 'workshop'
+    select count(*) from {access.readable_accounts(coordinator.as_inspector())}
+    where id = any({ids}) and role = 'workshop'
     """))
   if known != ids.size {
     fail error.bad_request("Each of workshop_ids has to be a workshop's.", code: "not_a_workshop")
@@ -117,7 +118,7 @@ data Given is Row { of_kind: Size, in_all: Size }
 fn given_out(edit tx: Tx, coordinator: Coordinator, order_id: Int, part: Part) -> Given {
   row.required(tx.one<Given>("""
     select count(*) filter (where kind = {part.kind}) as of_kind, count(*) as in_all
-    from {access.all_pieces(coordinator)}
+    from {access.readable_pieces(coordinator.user)}
     where order_id = {order_id} and status <> 'withdrawn' and write_off_reason is null
     """))
 }
@@ -156,14 +157,14 @@ fn give(
   quantity: Int,
 ) -> Assignment {
   assignment = row.required(tx.execute_one<Assignment>("""
-    insert into {access.all_assignments(coordinator)}
+    insert into {access.writable_assignments(coordinator)}
       (order_id, workshop_id, kind, quantity, rate, due_on, timber_batch_id, finish_batch_id)
     values ({order_id}, {workshop_id}, {part.kind}, {quantity}, {work.rate}, {work.due_on},
       {work.timber_batch_id}, {work.finish_batch_id})
     returning *
     """))
   tx.execute("""
-    insert into {access.new_pieces(coordinator)}
+    insert into {access.addable_pieces(coordinator)}
       (assignment_id, order_id, workshop_id, kind, named_timber_batch_id, named_finish_batch_id)
     select {assignment.id}, {order_id}, {workshop_id}, {part.kind},
       {work.timber_batch_id}, {work.finish_batch_id}
@@ -177,7 +178,7 @@ data Correction is Json { rate: Rate }
 // It touches no piece. Those on a statement have their own rates, and the rest go by this one.
 fn correct_rate(coordinator: Coordinator, edit tx: Tx, id: Int, wanted: Correction) -> Assignment {
   error.found(tx.execute_one<Assignment>("""
-    update {access.all_assignments(coordinator)}
+    update {access.writable_assignments(coordinator)}
     set rate = {wanted.rate}, first_rate = nullif(coalesce(first_rate, rate), {wanted.rate})
     where id = {id} returning *
     """))
@@ -192,7 +193,7 @@ data Withdrawn is Json { piece_ids: List<Int> }
 // Takes back late or spoiled work, so that it can be given to another workshop. A piece that's
 // waiting for an inspector can't be withdrawn, since its workshop may have earned its pay.
 fn withdraw(coordinator: Coordinator, edit tx: Tx, id: Int, wanted: Withdrawal) -> Withdrawn {
-  _ = error.found(tx.find<Assignment>(access.all_assignments(coordinator), id))
+  _ = error.found(tx.find<Assignment>(access.readable_assignments(coordinator.user), id))
   which: sql.Where<access.Pieces> = match wanted.piece_ids {
     some(ids) => "assignment_id = {id} and id = any({ids})"
     none => "assignment_id = {id} and {pieces.at_workshop()}"

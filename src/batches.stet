@@ -24,14 +24,14 @@ pub BatchKind is Row
 data Batch is Json, Row { id: Id<Batches>, kind: BatchKind, code: Text }
 
 fn list_batches(user: User, paging: Paging) -> Page<Batch> {
-  db.page<Batch>(access.batches(user), "id", paging.page())
+  db.page<Batch>(access.readable_batches(user), "id", paging.page())
 }
 
 data NewBatch is Json { kind: BatchKind, code: Name }
 
 fn add_batch(coordinator: Coordinator, edit tx: Tx, new: NewBatch) -> Created<Batch> {
   batch = tx.execute_one<Batch>("""
-    insert into {access.all_batches(coordinator)} (kind, code, code_key)
+    insert into {access.writable_batches(coordinator)} (kind, code, code_key)
     values ({new.kind}, {new.code}, {unicode.name_key(new.code)})
     on conflict (kind, code_key) do nothing returning *
     """)
@@ -46,6 +46,7 @@ pub fn check_lot(edit tx: Tx, user: User, lot: Lot) {
 }
 
 fn check_kind(edit tx: Tx, user: User, field: Str, id: Int, kind: BatchKind) {
-  found = tx.one<Batch>("select * from {access.batches(user)} where id = {id} and kind = {kind}")
+  found =
+    tx.one<Batch>("select * from {access.readable_batches(user)} where id = {id} and kind = {kind}")
   _ = error.check_field(field, found, "isn't a batch of that kind")
 }

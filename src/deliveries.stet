@@ -51,7 +51,7 @@ pub fn view(edit tx: Tx, lines: Rows<DeliveryLines>, take delivery: Delivery) ->
 data Filter is http.Query { is_inspected: Bool? = none }
 
 fn list_deliveries(user: User, filter: Filter, paging: Paging) -> Page<Delivery> {
-  var rows = access.visible_deliveries(user).read_only()
+  var rows = access.readable_deliveries(user)
   if filter.is_inspected is some(is_inspected) {
     rows =
       rows.where(if is_inspected { "inspected_at is not null" } else { "inspected_at is null" })
@@ -61,8 +61,8 @@ fn list_deliveries(user: User, filter: Filter, paging: Paging) -> Page<Delivery>
 }
 
 fn show_delivery(user: User, edit tx: Tx, id: Int) -> DeliveryView {
-  delivery = error.found(tx.find<Delivery>(access.visible_deliveries(user), id))
-  view(edit tx, access.visible_lines(user).read_only(), delivery)
+  delivery = error.found(tx.find<Delivery>(access.readable_deliveries(user), id))
+  view(edit tx, access.readable_delivery_lines(user), delivery)
 }
 
 data NewDelivery is Json { piece_ids: Ids, timber_batch_id: Int, finish_batch_id: Int }
@@ -94,10 +94,10 @@ fn deliver(user: User, edit tx: Tx, new: NewDelivery) -> Created<DeliveryView> {
   }
 
   delivery = row.required(tx.execute_one<Delivery>("""
-    insert into {access.visible_deliveries(user)} (workshop_id, timber_batch_id, finish_batch_id)
+    insert into {access.writable_deliveries(user)} (workshop_id, timber_batch_id, finish_batch_id)
     values ({workshop_id}, {lot.timber_batch_id}, {lot.finish_batch_id}) returning *
     """))
-  lines = access.visible_lines(user)
+  lines = access.writable_delivery_lines(user)
   _ = tx.insert_all(
     lines.under_parent(delivery.id),
     found.map(handed_in => NewLine { piece_id: handed_in.piece.id }),

@@ -31,12 +31,12 @@ fn inspect(
   id: Int,
   inspection: Inspection,
 ) -> Created<DeliveryView> {
-  rows = access.deliveries_to_inspect(inspector)
+  rows = access.writable_deliveries(inspector.user)
   if error.found(tx.find_for_update<Delivery>(rows, id)).inspected_at is not none {
     fail error.conflict("That delivery has been inspected.", code: "already_inspected")
   }
 
-  lines = access.lines_to_inspect(inspector)
+  lines = access.writable_delivery_lines(inspector.user)
   piece_ids = tx.all<Int>("select piece_id from {lines} where delivery_id = {id}")
   if not inspection.judges_each_once(piece_ids) {
     fail error.bad_request(

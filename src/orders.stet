@@ -2,7 +2,7 @@
 import error
 import format
 import json { Json }
-import sql { Row, Rows }
+import sql { Row }
 import time { Date }
 import unicode
 import server/db { Page, Tx }
@@ -10,7 +10,7 @@ import server/http { Created }
 import server/row
 import server/row_ids { Id }
 import server/verbs { Verbs }
-import ./access { Bearer, Coordinator, Inspector, OrderParts, Orders }
+import ./access { Bearer, Coordinator, Inspector, Orders }
 import ./inputs { Name, Paging }
 
 pub fn add_routes(edit router: http.Router<Bearer>) {
@@ -42,20 +42,18 @@ pub data Order is Json, Row {
 data OrderView is Json { order: format.Flat<Order>, parts: List<Part> }
 OrderView is row_ids.Searchable { skip parts }
 
-pub fn parts_of(edit tx: Tx, parts: Rows<OrderParts>, order_id: Int) -> List<Part> {
+pub fn parts_of(edit tx: Tx, inspector: Inspector, order_id: Int) -> List<Part> {
+  parts = access.readable_order_parts(inspector)
   tx.all<Part>("select * from {parts} where order_id = {order_id} order by position")
 }
 
 fn list_orders(inspector: Inspector, paging: Paging) -> Page<Order> {
-  db.page<Order>(access.orders(inspector), "id", paging.page())
+  db.page<Order>(access.readable_orders(inspector), "id", paging.page())
 }
 
 fn show_order(inspector: Inspector, edit tx: Tx, id: Int) -> OrderView {
-  order = error.found(tx.find<Order>(access.orders(inspector), id))
-  OrderView {
-    order: format.Flat(order),
-    parts: parts_of(edit tx, access.order_parts(inspector), id),
-  }
+  order = error.found(tx.find<Order>(access.readable_orders(inspector), id))
+  OrderView { order: format.Flat(order), parts: parts_of(edit tx, inspector, id) }
 }
 
 // Spellings that have the same key are one kind.
@@ -85,13 +83,13 @@ data NewOrder is Json { buyer: Name, due_on: Date, sets: OrderedSets, parts: Par
 fn add_order(coordinator: Coordinator, edit tx: Tx, new: NewOrder) -> Created<OrderView> {
   check_size(new.parts, new.sets)
   order = row.required(tx.execute_one<Order>("""
-    insert into {access.all_orders(coordinator)} (buyer, due_on, sets)
+    insert into {access.writable_orders(coordinator)} (buyer, due_on, sets)
     values ({new.buyer}, {new.due_on}, {new.sets}) returning *
     """))
 
   for position, part in new.parts {
     tx.execute("""
-      insert into {access.all_order_parts(coordinator)} (order_id, position, kind, per_set)
+      insert into {access.writable_order_parts(coordinator)} (order_id, position, kind, per_set)
       values ({order.id}, {position}, {part.kind}, {part.per_set})
       """)
   }
@@ -103,9 +101,9 @@ data Resize is Json { sets: SetCount }
 
 // To call off the rest of an order, the coordinator lowers it to the sets that were released.
 fn resize_order(coordinator: Coordinator, edit tx: Tx, id: Int, wanted: Resize) -> Order {
-  orders = access.all_orders(coordinator)
+  orders = access.writable_orders(coordinator)
   order = error.found(tx.find_for_update<Order>(orders, id))
-  check_size(parts_of(edit tx, access.all_order_parts(coordinator).read_only(), id), wanted.sets)
+  check_size(parts_of(edit tx, coordinator.as_inspector(), id), wanted.sets)
   if wanted.sets < order.released {
     fail error.conflict("{order.released} sets have been released.", code: "already_released")
   }

@@ -34,8 +34,8 @@ data Outlook is Json {
 }
 
 fn show_outlook(coordinator: Coordinator, edit tx: Tx, id: Int) -> Outlook {
-  order = error.found(tx.find<Order>(access.all_orders(coordinator), id))
-  parts = orders.parts_of(edit tx, access.all_order_parts(coordinator).read_only(), id)
+  order = error.found(tx.find<Order>(access.readable_orders(coordinator.as_inspector()), id))
+  parts = orders.parts_of(edit tx, coordinator.as_inspector(), id)
   supplies = supplies_of(edit tx, coordinator, id)
 
   // The order as it would be if all that's coming were accepted.
@@ -62,7 +62,8 @@ fn supplies_of(edit tx: Tx, coordinator: Coordinator, order_id: Int) -> List<Sup
       coalesce(named_finish_batch_id, finish_batch_id) as finish_batch_id, kind,
       count(*) filter (where status = 'accepted') as in_stock,
       count(*) filter (where status <> 'accepted') as coming
-    from {access.all_pieces(coordinator)} join {access.all_order_parts(coordinator)} using (order_id, kind)
+    from {access.readable_pieces(coordinator.user)}
+      join {access.readable_order_parts(coordinator.as_inspector())} using (order_id, kind)
     where order_id = {order_id} and ({pieces.in_stock()} or status = 'delivered'
       or ({pieces.at_workshop()} and named_timber_batch_id is not null))
     group by 1, 2, position, kind
@@ -73,7 +74,8 @@ fn supplies_of(edit tx: Tx, coordinator: Coordinator, order_id: Int) -> List<Sup
 fn undecided_of(edit tx: Tx, coordinator: Coordinator, order_id: Int) -> List<Undecided> {
   tx.all<Undecided>("""
     select kind, count(*) as count
-    from {access.all_pieces(coordinator)} join {access.all_order_parts(coordinator)} using (order_id, kind)
+    from {access.readable_pieces(coordinator.user)}
+      join {access.readable_order_parts(coordinator.as_inspector())} using (order_id, kind)
     where order_id = {order_id} and {pieces.at_workshop()} and named_timber_batch_id is null
     group by position, kind
     order by position

@@ -62,7 +62,7 @@ data Filter is http.Query {
 }
 
 fn list_pieces(user: User, filter: Filter, paging: Paging) -> Page<Piece> {
-  var rows = access.visible_pieces(user)
+  var rows = access.readable_pieces(user)
   if filter.order_id is some(id) { rows = rows.where("order_id = {id}") }
   if filter.assignment_id is some(id) { rows = rows.where("assignment_id = {id}") }
   if filter.workshop_id is some(id) { rows = rows.where("workshop_id = {id}") }

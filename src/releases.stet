@@ -26,11 +26,15 @@ data InSet is Row { id: Int, set_number: Int? }
 // The page's pieces are read all at once. In a subquery, Postgres may read the whole order for each
 // set.
 fn list_sets(inspector: Inspector, edit tx: Tx, id: Int, paging: Paging) -> Page<ReleasedSet> {
-  _ = error.found(tx.find<Order>(access.orders(inspector), id))
-  page = tx.page<SavedSet>(access.sets(inspector).where("order_id = {id}"), "number", paging.page())
+  _ = error.found(tx.find<Order>(access.readable_orders(inspector), id))
+  page = tx.page<SavedSet>(
+    access.readable_sets(inspector).where("order_id = {id}"),
+    "number",
+    paging.page(),
+  )
   numbers = page.items.map(set => set.number)
   by_set = tx.all<InSet>("""
-    select id, set_number from {access.pieces(inspector)}
+    select id, set_number from {access.readable_pieces(inspector.user)}
     where order_id = {id} and set_number = any({numbers}) order by id
     """)
     .group_by(piece => piece.set_number)
@@ -51,16 +55,16 @@ Release is Json { null_is_none = false }
 data Released is Json { sets: List<ReleasedSet> }
 
 fn release(coordinator: Coordinator, edit tx: Tx, id: Int, wanted: Release) -> Created<Released> {
-  order = error.found(tx.find_for_update<Order>(access.all_orders(coordinator), id))
+  order = error.found(tx.find_for_update<Order>(access.writable_orders(coordinator), id))
   if order.released >= order.sets {
     fail error.conflict("The order has all of its sets.", code: "order_complete")
   }
 
-  parts = orders.parts_of(edit tx, access.all_order_parts(coordinator).read_only(), id)
+  parts = orders.parts_of(edit tx, coordinator.as_inspector(), id)
 
   // Only a release or a write-off takes from the stock, and each locks the order first.
   stock = tx.all<Stocked>("""
-    select id, kind, timber_batch_id, finish_batch_id from {access.all_pieces(coordinator)}
+    select id, kind, timber_batch_id, finish_batch_id from {access.readable_pieces(coordinator.user)}
     where order_id = {id} and {pieces.in_stock()} order by id
     """)
 
@@ -85,7 +89,7 @@ fn numbered(set: TeakSet, number: Int) -> ReleasedSet {
 
 fn save(edit tx: Tx, coordinator: Coordinator, order_id: Int, sets: [ReleasedSet]) {
   _ = tx.insert_all(
-    access.all_sets(coordinator),
+    access.writable_sets(coordinator),
     sets.map(set => SavedSet { order_id, number: set.number, lot: set.lot.value }),
   )
 
@@ -97,6 +101,7 @@ fn save(edit tx: Tx, coordinator: Coordinator, order_id: Int, sets: [ReleasedSet
     "update {locked} set set_number = ({numbers}::bigint[])[width_bucket(id, {ids}::bigint[])]"
   )
   tx.execute("""
-    update {access.all_orders(coordinator)} set released = released + {sets.size} where id = {order_id}
+    update {access.writable_orders(coordinator)} set released = released + {sets.size}
+    where id = {order_id}
     """)
 }

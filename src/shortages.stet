@@ -50,7 +50,7 @@ data Shortages is Json {
 }
 
 fn show_shortages(coordinator: Coordinator, edit tx: Tx, question: Question) -> Shortages {
-  var rows = access.all_orders(coordinator).read_only()
+  var rows = access.readable_orders(coordinator.as_inspector())
   if question.order_id is some(id) {
     _ = error.found(tx.find<Order>(rows, id))
     rows = rows.where("id = {id}")
@@ -84,12 +84,13 @@ fn open_orders(edit tx: Tx, coordinator: Coordinator, rows: Rows<Orders>) -> Lis
   )
   ids = unfilled.map(order => order.id)
   listed = tx.all<ListedPart>("""
-    select * from {access.all_order_parts(coordinator)} where order_id = any({ids}) order by position
+    select * from {access.readable_order_parts(coordinator.as_inspector())}
+    where order_id = any({ids}) order by position
     """)
     .group_by(row => row.order_id)
   counted = tx.all<InStock>("""
     select order_id, timber_batch_id, finish_batch_id, kind, count(*) as count
-    from {access.all_pieces(coordinator)}
+    from {access.readable_pieces(coordinator.user)}
     where order_id = any({ids}) and {pieces.in_stock()}
     group by order_id, timber_batch_id, finish_batch_id, kind
     order by timber_batch_id, finish_batch_id
@@ -113,8 +114,8 @@ fn outstanding_for(edit tx: Tx, coordinator: Coordinator, best: [Gap]) -> List<O
     select piece.order_id, piece.kind, piece.workshop_id, piece.assignment_id, assignment.due_on,
       piece.status, piece.timber_batch_id, piece.finish_batch_id,
       piece.named_timber_batch_id, piece.named_finish_batch_id, count(*) as count
-    from {access.all_pieces(coordinator)}
-      join {access.all_assignments(coordinator)} on assignment.id = piece.assignment_id
+    from {access.readable_pieces(coordinator.user)}
+      join {access.readable_assignments(coordinator.user)} on assignment.id = piece.assignment_id
     where piece.order_id = any({order_ids}) and piece.status in ('assigned', 'delivered', 'rework')
     group by 1, 2, 3, 4, 5, 6, 7, 8, 9, 10
     order by due_on, assignment_id, status, timber_batch_id, finish_batch_id

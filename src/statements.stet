@@ -76,7 +76,7 @@ StatementView is row_ids.Searchable {
 // has a rate of its own, and the others' is looked up for each line. In a join, Postgres may take a
 // workshop that's new to it to have few rows, and compare each piece with each assignment.
 fn lines_for(edit tx: Tx, user: User, pieces: Rows<Pieces>) -> List<Line> {
-  assignments = access.visible_assignments(user)
+  assignments = access.readable_assignments(user)
   tx.all<Line>("""
     select *, pieces * rate as amount from (
       select assignment_id, order_id, kind, count(*) as pieces,
@@ -94,7 +94,7 @@ fn earned_by(workshop_id: Int) -> sql.Where<Pieces> {
 data Earnings is Json { total: Int, lines: List<Line> }
 
 fn earnings_for(edit tx: Tx, user: User, workshop_id: Int, pieces: Rows<Pieces>) -> Earnings {
-  payees = access.visible_payees(user)
+  payees = access.readable_payees(user)
   _ = error.found(tx.one<Int>("select id from {payees} where id = {workshop_id}"))
   lines = lines_for(edit tx, user, pieces)
   Earnings { total: lines.sum(line => line.amount), lines }
@@ -102,7 +102,7 @@ fn earnings_for(edit tx: Tx, user: User, workshop_id: Int, pieces: Rows<Pieces>)
 
 // What a statement would say, if it were prepared now.
 fn show_earnings(user: User, edit tx: Tx, id: Int) -> Earnings {
-  earnings_for(edit tx, user, id, access.visible_pieces(user).where(earned_by(id)))
+  earnings_for(edit tx, user, id, access.readable_pieces(user).where(earned_by(id)))
 }
 
 // A workshop's statements are prepared and canceled in turn, so that a new one can't miss pieces
@@ -123,7 +123,7 @@ fn prepare(
   earned = access.lock_pieces(edit tx, coordinator.user, earned_by(id))
 
   // This holds off a correction of their rates, and nothing that records work.
-  assignments = access.all_assignments(coordinator)
+  assignments = access.writable_assignments(coordinator)
   _ = tx.all<Int>(
     "select id from {assignments} where id = any(array(select assignment_id from {earned})) for share"
   )
@@ -134,7 +134,7 @@ fn prepare(
   }
 
   statement = row.required(tx.execute_one<Statement>("""
-    insert into {access.all_statements(coordinator)} (workshop_id, total) values ({id}, {total})
+    insert into {access.writable_statements(coordinator)} (workshop_id, total) values ({id}, {total})
     returning *
     """))
   tx.execute("""
@@ -147,7 +147,7 @@ fn prepare(
 data Filter is http.Query { workshop_id: Int? = none, is_paid: Bool? = none }
 
 fn list_statements(user: User, filter: Filter, paging: Paging) -> Page<Statement> {
-  var rows = access.visible_statements(user)
+  var rows = access.readable_statements(user)
   if filter.workshop_id is some(id) { rows = rows.where("workshop_id = {id}") }
   if filter.is_paid is some(is_paid) {
     rows = rows.where("(paid_at is not null) = {is_paid} and canceled_at is null")
@@ -157,17 +157,18 @@ fn list_statements(user: User, filter: Filter, paging: Paging) -> Page<Statement
 }
 
 fn show_statement(user: User, edit tx: Tx, id: Int) -> StatementView {
-  statement = error.found(tx.find<Statement>(access.visible_statements(user), id))
+  statement = error.found(tx.find<Statement>(access.readable_statements(user), id))
   lines = if statement.canceled_at is none {
-    lines_for(edit tx, user, access.visible_pieces(user).where("statement_id = {id}"))
+    lines_for(edit tx, user, access.readable_pieces(user).where("statement_id = {id}"))
   } else {
     tx.all<Line>("""
-      select * from {access.visible_canceled_lines(user)} where statement_id = {id} order by assignment_id
+      select * from {access.readable_canceled_lines(user)} where statement_id = {id}
+      order by assignment_id
       """)
   }
 
   reversed = tx.all<ReversedPayment>(
-    "select * from {access.visible_reversed_payments(user)} where statement_id = {id} order by id"
+    "select * from {access.readable_reversed_payments(user)} where statement_id = {id} order by id"
   )
   StatementView {
     statement: format.Flat(statement),
@@ -187,7 +188,7 @@ fn record_payment(
   id: Int,
   payment: Payment,
 ) -> Created<Statement> {
-  rows = access.all_statements(coordinator)
+  rows = access.writable_statements(coordinator)
   error.found(tx.find_for_update<Statement>(rows, id)).check_unpaid()
   Created(row.required(tx.execute_one<Statement>("""
     update {rows} set paid_at = statement_timestamp(), payment_reference = {payment.reference}
@@ -204,7 +205,7 @@ fn reverse_payment(
   id: Int,
   wanted: Reversal,
 ) -> StatementView {
-  rows = access.all_statements(coordinator)
+  rows = access.writable_statements(coordinator)
   statement = error.found(tx.find_for_update<Statement>(rows, id))
   if statement.payment_reference != some(wanted.reference) {
     fail error.conflict(
@@ -214,7 +215,7 @@ fn reverse_payment(
   }
 
   tx.execute("""
-    insert into {access.all_reversed_payments(coordinator).under_parent(id)}
+    insert into {access.writable_reversed_payments(coordinator).under_parent(id)}
       (reference, paid_at, reason, reversed_at)
     values ({wanted.reference}, {statement.paid_at}, {wanted.reason}, statement_timestamp())
     """)
@@ -225,14 +226,14 @@ fn reverse_payment(
 // Its pieces give up their rates with their statement, and so are earned at their assignments'.
 fn cancel(coordinator: Coordinator, edit tx: Tx, id: Int, body: http.Body) -> StatementView {
   inputs.check_empty(body)
-  rows = access.all_statements(coordinator)
+  rows = access.writable_statements(coordinator)
   statement = error.found(tx.find_for_update<Statement>(rows, id))
   statement.check_unpaid()
 
   lock_pay(edit tx, statement.workshop_id)
   pieces = access.lock_pieces(edit tx, coordinator.user, "statement_id = {id}")
   lines = lines_for(edit tx, coordinator.user, pieces.read_only())
-  _ = tx.insert_all(access.all_canceled_lines(coordinator).under_parent(id), lines)
+  _ = tx.insert_all(access.writable_canceled_lines(coordinator).under_parent(id), lines)
   tx.execute("update {pieces} set statement_id = null, rate = null")
   tx.execute("update {rows} set canceled_at = statement_timestamp() where id = {id}")
   show_statement(coordinator.user, edit tx, id)

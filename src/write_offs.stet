@@ -15,13 +15,14 @@ data WrittenOff is Json { piece_ids: List<Int> }
 
 fn write_off(coordinator: Coordinator, edit tx: Tx, wanted: WriteOff) -> Created<WrittenOff> {
   ids = wanted.piece_ids.sorted()
-  order_ids =
-    tx.all<Int>("select order_id from {access.all_pieces(coordinator)} where id = any({ids})")
+  order_ids = tx.all<Int>(
+    "select order_id from {access.readable_pieces(coordinator.user)} where id = any({ids})"
+  )
   if order_ids.size != ids.size { fail error.not_found() }
 
   // A release counts on an order's stock for as long as it holds the order.
   _ = tx.all<Int>("""
-    select id from {access.all_orders(coordinator)} where id = any({order_ids})
+    select id from {access.writable_orders(coordinator)} where id = any({order_ids})
     order by id for no key update
     """)
 
