@@ -16,6 +16,7 @@ import server/row
 import server/row_ids { Id }
 import server/tables
 import server/verbs
+import ./inputs
 
 // ## Callers
 // A handler's first parameter is a User, an Inspector or a Coordinator.
@@ -77,30 +78,25 @@ fn is_writing(sent: Sent, edit tx: Tx) -> Bool {
 // A token can be replaced after `sign_in` has seen it. So a write looks again, and holds the
 // account until it commits. That lock isn't a shared one, or a stream of writes could keep a
 // replacement waiting for good.
-fn admit_user(by: SignedIn<Bearer>, sent: Sent, edit tx: Tx) -> User {
-  Bearer { account_id, token_hash } = by.id
-  if token_hash is some(hash) and is_writing(sent, edit tx) {
+fn check_token(bearer: Bearer, sent: Sent, edit tx: Tx) {
+  if bearer.token_hash is some(hash) and is_writing(sent, edit tx) {
     _ = tx.one<Int>("select id from {Accounts.rows()} where token_hash = {hash} for no key update")
       else fail error.new(401, "That token has been replaced.", code: "token_replaced")
   }
-
-  refuse_query_on_write(sent.request)
-  User { account_id, role: by.role }
 }
 
-// The library would ignore it, and the write would go ahead without the limit that it was meant to
-// have. It's checked here because every route admits a caller.
-fn refuse_query_on_write(request: http.Request) {
-  (_, query) = request.target().cut('?')
-  if request.may_write() and query is some(text) and not text.is_empty() {
-    fail error.bad_request("A write takes no query parameters. Its inputs go in the body.")
-  }
+// What every route does before its handler. It's the only step that they all take after a caller's
+// 401 or 403, so it's also where inputs.stet is given each request.
+fn admit_request(by: SignedIn<Bearer>, sent: Sent, edit tx: Tx) -> User {
+  check_token(by.id, sent, edit tx)
+  inputs.refuse_query_on_write(sent.request)
+  User { account_id: by.id.account_id, role: by.role }
 }
 
 pub User is verbs.Caller<Bearer> {
   checks = ["token"]
   fn admit(take by: SignedIn<Bearer>, given: Sent, edit tx: Tx) -> User {
-    admit_user(by, given, edit tx)
+    admit_request(by, given, edit tx)
   }
 }
 
@@ -108,7 +104,7 @@ pub Inspector is verbs.Caller<Bearer> {
   checks = ["token"]
   role = inspector_rank
   fn admit(take by: SignedIn<Bearer>, given: Sent, edit tx: Tx) -> Inspector {
-    Inspector { user: admit_user(by, given, edit tx) }
+    Inspector { user: admit_request(by, given, edit tx) }
   }
 }
 
@@ -116,7 +112,7 @@ pub Coordinator is verbs.Caller<Bearer> {
   checks = ["token"]
   role = coordinator_rank
   fn admit(take by: SignedIn<Bearer>, given: Sent, edit tx: Tx) -> Coordinator {
-    Coordinator { user: admit_user(by, given, edit tx) }
+    Coordinator { user: admit_request(by, given, edit tx) }
   }
 }
 
