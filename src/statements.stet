@@ -4,7 +4,7 @@
 import error
 import format
 import json { Json }
-import sql { Row, Rows }
+import sql { Everyone, Row, Rows, Writable }
 import server/db { Page, Tx }
 import server/http { Created }
 import server/row
@@ -34,8 +34,7 @@ data Statement is Json, Row {
   canceled_at: Moment?,
 }
 
-// Refuses a statement that can no longer be paid or canceled.
-fn Statement.check_unpaid(self) {
+fn Statement.refuse_if_paid_or_canceled(self) {
   if @paid_at is not none {
     fail error.conflict("That statement has been paid.", code: "already_paid")
   }
@@ -93,16 +92,20 @@ fn earned_by(workshop_id: Int) -> sql.Where<Pieces> {
 
 data Earnings is Json { total: Int, lines: List<Line> }
 
-fn earnings_for(edit tx: Tx, user: User, workshop_id: Int, pieces: Rows<Pieces>) -> Earnings {
-  payees = access.readable_payees(user)
-  _ = error.found(tx.one<Int>("select id from {payees} where id = {workshop_id}"))
+fn earnings_for(edit tx: Tx, user: User, pieces: Rows<Pieces>) -> Earnings {
   lines = lines_for(edit tx, user, pieces)
   Earnings { total: lines.sum(line => line.amount), lines }
 }
 
+// It's 404 unless the id is a workshop's whose pay the caller may see, and 403 for an inspector.
+fn refuse_unknown_workshop(edit tx: Tx, user: User, id: Int) {
+  _ = error.found(tx.one<Int>("select id from {access.readable_payees(user)} where id = {id}"))
+}
+
 // What a statement would say, if it were prepared now.
 fn show_earnings(user: User, edit tx: Tx, id: Int) -> Earnings {
-  earnings_for(edit tx, user, id, access.readable_pieces(user).where(earned_by(id)))
+  refuse_unknown_workshop(edit tx, user, id)
+  earnings_for(edit tx, user, access.readable_pieces(user).where(earned_by(id)))
 }
 
 // A workshop's statements are prepared and canceled in turn, so that a new one can't miss pieces
@@ -112,6 +115,27 @@ fn lock_pay(edit tx: Tx, workshop_id: Int) {
   tx.execute("select pg_advisory_xact_lock(hashtextextended({key}, 0))")
 }
 
+// Returns the pieces that a workshop has earned, and holds them and their rates until the commit.
+// It takes three locks, and their order matters:
+// 1. The workshop's pay. `cancel` also takes that before any piece, so neither can wait for the
+//    other while holding what it needs, and the pieces are only chosen once a cancellation is over.
+// 2. The pieces.
+// 3. Their assignments, which are only known once the pieces are. This holds off a correction of
+//    their rates, and nothing that records work. A correction locks no piece, so it can't deadlock.
+fn lock_earnings(
+  edit tx: Tx,
+  coordinator: Coordinator,
+  workshop_id: Int,
+) -> Writable<Pieces, Everyone> {
+  lock_pay(edit tx, workshop_id)
+  earned = access.lock_pieces(edit tx, coordinator.user, earned_by(workshop_id))
+  _ = tx.all<Int>("""
+    select id from {access.writable_assignments(coordinator)}
+    where id = any(array(select assignment_id from {earned})) for share
+    """)
+  earned
+}
+
 fn prepare(
   coordinator: Coordinator,
   edit tx: Tx,
@@ -119,16 +143,10 @@ fn prepare(
   body: http.Body,
 ) -> Created<StatementView> {
   inputs.check_empty(body)
-  lock_pay(edit tx, id)
-  earned = access.lock_pieces(edit tx, coordinator.user, earned_by(id))
+  refuse_unknown_workshop(edit tx, coordinator.user, id)
 
-  // This holds off a correction of their rates, and nothing that records work.
-  assignments = access.writable_assignments(coordinator)
-  _ = tx.all<Int>(
-    "select id from {assignments} where id = any(array(select assignment_id from {earned})) for share"
-  )
-
-  Earnings { total, lines } = earnings_for(edit tx, coordinator.user, id, earned.read_only())
+  earned = lock_earnings(edit tx, coordinator, id)
+  Earnings { total, lines } = earnings_for(edit tx, coordinator.user, earned.read_only())
   if lines.is_empty() {
     fail error.conflict("Every accepted piece is on a statement.", code: "nothing_to_pay")
   }
@@ -137,6 +155,7 @@ fn prepare(
     insert into {access.writable_statements(coordinator)} (workshop_id, total) values ({id}, {total})
     returning *
     """))
+  assignments = access.readable_assignments(coordinator.user)
   tx.execute("""
     update {earned} set statement_id = {statement.id},
       rate = (select rate from {assignments} where id = piece.assignment_id)
@@ -189,7 +208,7 @@ fn record_payment(
   payment: Payment,
 ) -> Created<Statement> {
   rows = access.writable_statements(coordinator)
-  error.found(tx.find_for_update<Statement>(rows, id)).check_unpaid()
+  error.found(tx.find_for_update<Statement>(rows, id)).refuse_if_paid_or_canceled()
   Created(row.required(tx.execute_one<Statement>("""
     update {rows} set paid_at = statement_timestamp(), payment_reference = {payment.reference}
     where id = {id} returning *
@@ -228,7 +247,7 @@ fn cancel(coordinator: Coordinator, edit tx: Tx, id: Int, body: http.Body) -> St
   inputs.check_empty(body)
   rows = access.writable_statements(coordinator)
   statement = error.found(tx.find_for_update<Statement>(rows, id))
-  statement.check_unpaid()
+  statement.refuse_if_paid_or_canceled()
 
   lock_pay(edit tx, statement.workshop_id)
   pieces = access.lock_pieces(edit tx, coordinator.user, "statement_id = {id}")
