@@ -15,7 +15,8 @@ import ./pieces { Named, Status }
 import ./tallies { Tally, holdings_of }
 
 pub fn add_routes(edit router: http.Router<Bearer>) {
-  router.query("GET /shortages", show_shortages)
+  // On a busy machine, an order with the most stock takes about all of the usual limit.
+  router.with(http.Options { cpu: 2s }, group => { group.query("GET /shortages", show_shortages) })
 }
 
 // The largest is enough for a whole set of the largest design.
