@@ -5,7 +5,10 @@ import os
 import subprocess
 from contextlib import contextmanager
 
-from service import RATE, call, deliver, listed, ok, open_workshop, place, print_slowest, serving, sql
+from service import (
+    RATE, accept_all, call, deliver, give_out, listed, ok, open_workshop, piece_ids, place, print_slowest, scatter,
+    serving,
+)
 
 
 @contextmanager
@@ -21,9 +24,8 @@ def recording_late_work():
 
 def correct_the_largest_assignment():
     (workshop, batches), order = open_workshop(), place(20_000, stool=1)
-    work = {"kind": "stool", "workshop_ids": [workshop], "rate": 1000, "due_on": "2027-05-01", **batches}
-    [given] = ok("POST", f"/orders/{order}/assignments", work)["assignments"]
-    ids = [piece["id"] for piece in listed(f"/pieces?limit=1000&order_id={order}")]
+    [given] = give_out(order, "stool", [workshop], rate=1000, **batches)
+    ids = piece_ids(f"order_id={order}")
     assert len(ids) == 20_000
     deliver(ids[:1000], batches, accept=True)
 
@@ -47,18 +49,11 @@ def correct_the_largest_assignment():
 
 
 def pay_for_scattered_work():
-    """Each piece has an assignment and a rate of its own. That would take 20,000 requests, so they're
-    written directly."""
+    """Each piece has an assignment and a rate of its own."""
     (workshop, batches), order = open_workshop(), place(20_000, stool=1)
-    sql(f"""
-        with given as (
-          insert into assignment (order_id, workshop_id, kind, quantity, rate, due_on)
-          select {order}, {workshop}, 'stool', 1, rate, '2027-05-01' from generate_series(1, 20000) rate returning *)
-        insert into piece (assignment_id, order_id, workshop_id, kind)
-        select id, order_id, workshop_id, kind from given""")
-    pieces = listed(f"/pieces?limit=1000&order_id={order}")
-    for start in range(0, len(pieces), 1000):
-        deliver([piece["id"] for piece in pieces[start : start + 1000]], batches, accept=True)
+    scatter(order, "stool", workshop, 20_000)
+    pieces = listed(f"/pieces?order_id={order}")
+    accept_all([piece["id"] for piece in pieces], batches)
 
     first = f"/assignments/{pieces[0]['assignment_id']}"
     assert ok("PATCH", first, {"rate": RATE})["first_rate"] == 1

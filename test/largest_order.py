@@ -11,7 +11,10 @@ import threading
 from concurrent.futures import ThreadPoolExecutor
 from contextlib import contextmanager
 
-from service import PORTS, RATE, call, deliver, listed, make, ok, open_workshop, place, print_slowest, serving, slowest, sql
+from service import (
+    PORTS, RATE, accept_all, add_workshop, call, deliver, freeze_sample, give_out, listed, make, ok, open_workshop,
+    piece_ids, place, print_slowest, scatter, serving, slowest,
+)
 
 DESIGNS = [[int(arg) for arg in sys.argv[1:]]] if sys.argv[1:] else [[2857, 1, 6], [10_000, 1, 1]]
 
@@ -25,12 +28,11 @@ def race(path, body, status=201):
 
 
 @contextmanager
-def beside_late_work(path, kind, batches):
+def beside_late_work(order, kind, batches):
     """Another workshop keeps handing in an extra piece of this order, and having it sent back."""
-    late = ok("POST", "/accounts", {"name": "Pak Joko", "role": "workshop"})["id"]
-    work = {"kind": kind, "workshop_ids": [late], "rate": 1, "due_on": "2027-01-01"}
-    given = ok("POST", f"{path}/assignments", {**work, "quantity": 1, "is_extra": True})
-    ids = [piece["id"] for piece in listed(f"/pieces?workshop_id={late}")]
+    late = add_workshop()
+    [given] = give_out(order, kind, [late], rate=1, due_on="2027-01-01", quantity=1, is_extra=True)
+    ids = piece_ids(f"workshop_id={late}")
     done = threading.Event()
 
     def rework():
@@ -44,14 +46,14 @@ def beside_late_work(path, kind, batches):
         finally:
             done.set()
         reworking.result()
-    ok("POST", f"/assignments/{given['assignments'][0]['id']}/withdrawal", {})
+    ok("POST", f"/assignments/{given['id']}/withdrawal", {})
 
 
-def write_off_spares(path, work, batches):
+def write_off_spares(order, kind, workshop, batches):
     """It's the largest write-off, with the longest reason."""
-    [given] = ok("POST", f"{path}/assignments", {**work, "quantity": 1000, "is_extra": True})["assignments"]
-    ids = [piece["id"] for piece in listed(f"/pieces?assignment_id={given['id']}")]
-    deliver(ids, batches, accept=True)
+    [given] = give_out(order, kind, [workshop], quantity=1000, is_extra=True)
+    ids = piece_ids(f"assignment_id={given['id']}")
+    accept_all(ids, batches)
     reason = "🪑" * 300
     assert race("/write-offs", {"piece_ids": ids[::-1], "reason": reason}) == {"piece_ids": ids}
     shown = listed(f"/pieces?limit=1000&assignment_id={given['id']}")
@@ -66,29 +68,27 @@ def outlook(path):
 
 def run(ordered, *per_set):
     workshop, batches = open_workshop()
-    parts = [{"kind": f"part {at}", "per_set": count} for at, count in enumerate(per_set)]
-    order = ok("POST", "/orders", {"buyer": "Teak Huis", "due_on": "2027-06-01", "sets": ordered, "parts": parts})
-    path = f"/orders/{order['id']}"
+    kinds = [f"part {at}" for at in range(len(per_set))]
+    order = place(ordered, **dict(zip(kinds, per_set)))
+    path = f"/orders/{order}"
     assert outlook(path) == (0, 0, ordered * sum(per_set))
 
     # The last part's work names its batches, and the rest is undecided.
-    for part in parts:
-        work = {"kind": part["kind"], "workshop_ids": [workshop], "rate": RATE, "due_on": "2027-05-01"}
-        ok("POST", f"{path}/assignments", {**work, **batches} if part is parts[-1] else work)
+    for kind in kinds:
+        give_out(order, kind, [workshop], **(batches if kind == kinds[-1] else {}))
     undecided = ordered * sum(per_set[:-1])
     assert outlook(path) == (0 if undecided else ordered, undecided, undecided)
 
-    ids = [piece["id"] for piece in listed(f"/pieces?order_id={order['id']}")]
+    ids = piece_ids(f"order_id={order}")
     assert len(ids) == ordered * sum(per_set)
     assert ok("GET", "/shortages?pieces=2000")["sets_freed"] == min(ordered, 2000 // sum(per_set))
 
     deliver(ids[:1000], batches, accept=False)
-    for start in range(0, len(ids), 1000):
-        deliver(ids[start : start + 1000], batches, accept=True)
-    assert ok("GET", "/shortages")["ready"] == [{"order_id": order["id"], "sets": ordered}]
+    accept_all(ids, batches)
+    assert ok("GET", "/shortages")["ready"] == [{"order_id": order, "sets": ordered}]
     assert outlook(path) == (ordered, 0, 0)
 
-    with beside_late_work(path, parts[0]["kind"], batches):
+    with beside_late_work(order, kinds[0], batches):
         sets = race(f"{path}/releases", {})["sets"]
         statement = race(f"/workshops/{workshop}/statements", None)
 
@@ -102,11 +102,11 @@ def run(ordered, *per_set):
     assert statement.items() < race(f"/statements/{statement['id']}/cancellation", None, 200).items()
     assert ok("GET", f"/workshops/{workshop}/earnings")["total"] == statement["total"]
 
-    write_off_spares(path, work, batches)
+    write_off_spares(order, kinds[-1], workshop, batches)
 
     # Those don't count toward the order's limit.
-    extra = ok("POST", f"{path}/assignments", {**work, "quantity": 20_000, "is_extra": True})
-    withdrawn = ok("POST", f"/assignments/{extra['assignments'][0]['id']}/withdrawal", {})
+    [extra] = give_out(order, kinds[-1], [workshop], quantity=20_000, is_extra=True)
+    withdrawn = ok("POST", f"/assignments/{extra['id']}/withdrawal", {})
     assert len(withdrawn["piece_ids"]) == 20_000
 
 
@@ -118,8 +118,7 @@ def begin_with_small_orders():
         make(order, "table", 1, workshop, batches)
         make(order, "chair", 6, workshop, batches)
         ok("POST", f"/orders/{order}/releases", {})
-    for table in ["piece", "teak_set", "assignment", "delivery", "delivery_line"]:
-        sql(f"alter table {table} set (autovacuum_enabled = false); analyze {table}")
+    freeze_sample()
 
 
 def ask_about_scattered_work():
@@ -127,13 +126,7 @@ def ask_about_scattered_work():
     table, chair = "é" * 99 + "t", "é" * 99 + "c"
     (workshop, batches), order = open_workshop(), place(10_000, **{table: 1, chair: 1})
     make(order, table, 2000, workshop, batches)
-    sql(f"""
-        with given as (
-          insert into assignment (order_id, workshop_id, kind, quantity, rate, due_on)
-          select order_id, workshop_id, kind, 1, rate, due_on
-          from assignment, generate_series(1, 38000) where order_id = {order} returning *)
-        insert into piece (assignment_id, order_id, workshop_id, kind)
-        select id, order_id, workshop_id, kind from given""")
+    scatter(order, table, workshop, 38_000)
     shown = ok("GET", f"/shortages?pieces=2000&order_id={order}")
     assert shown["sets_freed"] == 2000 and shown["outstanding"] == []
     assert outlook(f"/orders/{order}") == (0, 38_000, 2000 + 8000 * 2)

@@ -8,7 +8,7 @@ import random
 import sys
 import time
 
-from service import RATE, deliver, listed, make, ok, open_workshop, place, serving, sql
+from service import RATE, deliver, give_out, make, ok, open_workshop, piece_ids, place, serving, sql
 
 CHAIRS_EACH = 4  # two for a set, one that's written off and one that's withdrawn
 READS_PER_PIECE = 40  # It takes about 30.
@@ -26,10 +26,8 @@ def pieces_read():
 
 def take_an_order_through(workshops, batches):
     order = place(len(workshops), chair=2)
-    work = {"kind": "chair", "workshop_ids": workshops, "rate": RATE, "due_on": "2027-05-01"}
-    work |= {"quantity": CHAIRS_EACH * len(workshops), "is_extra": True}
-    for given in ok("POST", f"/orders/{order}/assignments", work)["assignments"]:
-        ids = [piece["id"] for piece in listed(f"/pieces?assignment_id={given['id']}")]
+    for given in give_out(order, "chair", workshops, quantity=CHAIRS_EACH * len(workshops), is_extra=True):
+        ids = piece_ids(f"assignment_id={given['id']}")
         deliver(ids[:2], batches, accept=False)
         deliver(ids[:3], batches, accept=True)
         ok("PATCH", f"/assignments/{given['id']}", {"rate": RATE // 2})

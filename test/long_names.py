@@ -1,7 +1,7 @@
 #!/usr/bin/env python3
 """Asks for the shortages and the outlook of the largest design with the longest names, and with all
 the stock that an order can have."""
-from service import RATE, deliver, listed, ok, open_workshop, place, print_slowest, serving, sql
+from service import accept_all, give_out, ok, open_workshop, piece_ids, place, print_slowest, serving, sql
 
 KINDS = ["🪑" * 99 + chr(0x1F600 + at) for at in range(20)]
 
@@ -10,18 +10,16 @@ def stock_in_40_pairs():
     order = place(1000, **{kind: 1 for kind in KINDS})
     for _ in range(40):
         workshop, batches = open_workshop()
-        work = {"kind": KINDS[0], "workshop_ids": [workshop], "rate": RATE, "due_on": "2027-05-01"}
-        ok("POST", f"/orders/{order}/assignments", {**work, "quantity": 1000, "is_extra": True})
-        deliver([piece["id"] for piece in listed(f"/pieces?workshop_id={workshop}")], batches, accept=True)
+        give_out(order, KINDS[0], [workshop], quantity=1000, is_extra=True)
+        accept_all(piece_ids(f"workshop_id={workshop}"), batches)
     return order
 
 
 def stock_in_40_000_pairs():
     """That would take 80,000 requests, so each piece's delivery and verdict are written directly."""
     order, (workshop, batches) = place(1000, **{kind: 1 for kind in KINDS}), open_workshop()
-    work = {"kind": KINDS[0], "workshop_ids": [workshop], "rate": RATE, "due_on": "2027-05-01"}
     for _ in range(2):
-        ok("POST", f"/orders/{order}/assignments", {**work, "quantity": 20_000, "is_extra": True})
+        give_out(order, KINDS[0], [workshop], quantity=20_000, is_extra=True)
     sql(f"""
         create temporary table own as select id, {order} * 1000000 + id as number from piece where order_id = {order};
         insert into batch (id, kind, code, code_key) select number, 'timber', number, number from own;

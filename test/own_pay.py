@@ -7,32 +7,21 @@ import random
 import sys
 import time
 
-from service import call, deliver, listed, ok, open_workshop, place, print_slowest, serving, sql
+from service import (
+    accept_all, call, freeze_sample, give_out, ok, open_workshop, piece_ids, place, print_slowest, scatter, serving,
+)
 
 PARTS = {"table": (1, 900_000), "chair": (6, 150_000)}
 rng = random.Random(sys.argv[1] if sys.argv[1:] else 0)
 
 
-def accept_all(order, batches):
-    ids = [piece["id"] for piece in listed(f"/pieces?limit=1000&order_id={order}")]
-    for start in range(0, len(ids), 1000):
-        deliver(ids[start : start + 1000], batches, accept=True)
-
-
 def make_sets(sets, at_a_time, workshop, batches):
     order = place(sets, table=1, chair=6)
     for kind, (per_set, rate) in PARTS.items():
-        work = {"kind": kind, "workshop_ids": [workshop], "rate": rate, "due_on": "2027-05-01"}
         for _ in range(sets // at_a_time):
-            ok("POST", f"/orders/{order}/assignments", {**work, "quantity": at_a_time * per_set})
-    accept_all(order, batches)
+            give_out(order, kind, [workshop], rate=rate, quantity=at_a_time * per_set)
+    accept_all(piece_ids(f"order_id={order}"), batches)
     ok("POST", f"/orders/{order}/releases", {})
-
-
-def take_the_last_sample():
-    """Postgres does this by itself within a minute, and then not again for a while."""
-    for table in ["piece", "assignment", "statement", "delivery", "delivery_line"]:
-        sql(f"alter table {table} set (autovacuum_enabled = false); analyze {table}")
 
 
 def read_quickly(path, token):
@@ -50,7 +39,7 @@ def read_a_large_statement():
         ok("POST", f"/workshops/{other}/statements")
     workshop, batches = open_workshop()
     token = ok("POST", f"/accounts/{workshop}/token")["token"]
-    take_the_last_sample()
+    freeze_sample()
 
     make_sets(2850, 5, workshop, batches)
     earnings = read_quickly(f"/workshops/{workshop}/earnings", token)
@@ -79,26 +68,19 @@ def read_everything(workshop, token, order):
 
 
 def read_at_each_stage(sampled_at):
-    """Giving out so many assignments would take as many requests, so they're written directly."""
     (workshop, batches), order = open_workshop(), place(20_000, stool=1)
     token = ok("POST", f"/accounts/{workshop}/token")["token"]
     quantity = rng.choice([1, 2, 5, 20])
 
     def reach(stage):
         if stage == sampled_at:
-            take_the_last_sample()
+            freeze_sample()
         read_everything(workshop, token, order)
 
     reach("new")
-    sql(f"""
-        with given as (
-          insert into assignment (order_id, workshop_id, kind, quantity, rate, due_on)
-          select {order}, {workshop}, 'stool', {quantity}, rate, '2027-05-01'
-          from generate_series(1, {20_000 // quantity}) rate returning *)
-        insert into piece (assignment_id, order_id, workshop_id, kind)
-        select id, order_id, workshop_id, kind from given, generate_series(1, quantity)""")
+    scatter(order, "stool", workshop, 20_000 // quantity, quantity)
     reach("given out")
-    accept_all(order, batches)
+    accept_all(piece_ids(f"order_id={order}"), batches)
     reach("accepted")
     statement = ok("POST", f"/workshops/{workshop}/statements")
     reach("on a statement")

@@ -81,9 +81,22 @@ def deliver(ids, batches, accept):
     ok("POST", f"/deliveries/{delivery['id']}/inspection", {"accepted": ids} if accept else {"rework": rework})
 
 
+def accept_all(ids, batches):
+    for start in range(0, len(ids), 1000):
+        deliver(ids[start : start + 1000], batches, accept=True)
+
+
+def piece_ids(query):
+    return [piece["id"] for piece in listed(f"/pieces?{query}")]
+
+
+def add_workshop():
+    return ok("POST", "/accounts", {"name": "Pak Slamet", "role": "workshop"})["id"]
+
+
 def open_workshop():
     """Returns a new workshop, and a pair of batches for it."""
-    workshop = ok("POST", "/accounts", {"name": "Pak Slamet", "role": "workshop"})["id"]
+    workshop = add_workshop()
     batches = {
         f"{kind}_batch_id": ok("POST", "/batches", {"kind": kind, "code": str(workshop)})["id"]
         for kind in ["timber", "finish"]
@@ -91,17 +104,39 @@ def open_workshop():
     return workshop, batches
 
 
+def give_out(order, kind, workshops, **terms):
+    """Returns the new assignments. `terms` has any other fields of the request, or another rate."""
+    work = {"kind": kind, "workshop_ids": workshops, "rate": RATE, "due_on": "2027-05-01", **terms}
+    return ok("POST", f"/orders/{order}/assignments", work)["assignments"]
+
+
+def scatter(order, kind, workshop, assignments, quantity=1):
+    """Gives out many small assignments, at rates of 1, 2, 3 and so on. That would take as many
+    requests, so they're written directly."""
+    sql(f"""
+        with given as (
+          insert into assignment (order_id, workshop_id, kind, quantity, rate, due_on)
+          select {order}, {workshop}, '{kind}', {quantity}, rate, '2027-05-01'
+          from generate_series(1, {assignments}) rate returning *)
+        insert into piece (assignment_id, order_id, workshop_id, kind)
+        select id, order_id, workshop_id, kind from given, generate_series(1, quantity)""")
+
+
 def make(order, kind, quantity, workshop, batches):
-    work = {"kind": kind, "workshop_ids": [workshop], "rate": RATE, "due_on": "2027-05-01", "quantity": quantity}
-    [given] = ok("POST", f"/orders/{order}/assignments", work)["assignments"]
-    ids = [piece["id"] for piece in listed(f"/pieces?assignment_id={given['id']}")]
-    for start in range(0, len(ids), 1000):
-        deliver(ids[start : start + 1000], batches, accept=True)
+    [given] = give_out(order, kind, [workshop], quantity=quantity)
+    accept_all(piece_ids(f"assignment_id={given['id']}"), batches)
 
 
 def place(sets, **per_set):
     parts = [{"kind": kind, "per_set": count} for kind, count in per_set.items()]
     return ok("POST", "/orders", {"buyer": "Teak Huis", "due_on": "2027-06-01", "sets": sets, "parts": parts})["id"]
+
+
+def freeze_sample():
+    """Postgres plans by its last sample of a table. It takes one by itself within a minute of a large
+    change, and then not again for a while. This has it take one now, and no more."""
+    for table in ["piece", "assignment", "delivery", "delivery_line", "teak_set", "statement"]:
+        sql(f"alter table {table} set (autovacuum_enabled = false); analyze {table}")
 
 
 def print_slowest():
