@@ -139,6 +139,28 @@ def freeze_sample():
         sql(f"alter table {table} set (autovacuum_enabled = false); analyze {table}")
 
 
+def begin_with_small_orders():
+    """Postgres plans by its last sample of a table, so a large order can find it expecting small ones."""
+    workshop, batches = open_workshop()
+    for _ in range(9):
+        order = place(1, table=1, chair=6)
+        make(order, "table", 1, workshop, batches)
+        make(order, "chair", 6, workshop, batches)
+        ok("POST", f"/orders/{order}/releases", {})
+    freeze_sample()
+
+
+def outlook_totals(order):
+    """Returns the sets that are expected, and how many pieces are undecided and to give out."""
+    shown = ok("GET", f"/orders/{order}/outlook")
+    return shown["sets_expected"], *(sum(line["count"] for line in shown[name]) for name in ["undecided", "to_give_out"])
+
+
+def check_no_read_was_slow():
+    slow_reads = [route for route, seconds in slowest.items() if route.startswith("GET") and seconds > 5]
+    assert not slow_reads, slow_reads
+
+
 def print_slowest():
     for route, seconds in slowest.items():
         print(f"{seconds:6.2f} s  {route}")
