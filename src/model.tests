@@ -1,5 +1,5 @@
-// A plain model of SPEC.md and NOTES.md, which shares no code with the server. It numbers its
-// orders, assignments, pieces and statements from 1, as an empty database does.
+// A plain model of SPEC.md, README.md and NOTES.md, which shares no code with the server. It
+// numbers its orders, assignments, pieces and statements from 1, as an empty database does.
 import json { Json }
 import ./helpers { Pair, Work }
 
