@@ -3,7 +3,8 @@
 //
 // A function's name says what may be done with its rows: `readable_…` ones can only be read, and
 // `writable_…` ones can also be added to and changed. Its parameter says who may ask for them.
-// Pieces are never handed out as writable, so a write takes `addable_pieces` or `lock_pieces`.
+// There are no `writable_pieces`. To add some take `addable_pieces`, and to change some
+// `lock_pieces`.
 
 import error
 import json { Json }
