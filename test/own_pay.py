@@ -5,54 +5,21 @@ tables is out of date. Each read has to come within a second, whenever that samp
 To draw other orders, pass a seed."""
 import random
 import sys
-import time
 
 from service import (
-    accept_all, call, freeze_sample, give_out, ok, open_workshop, piece_ids, place, print_slowest, scatter, serving,
+    accept_all, freeze_sample, make, ok, open_workshop, piece_ids, place, print_slowest, read_quickly, scatter,
+    serving,
 )
 
-PARTS = {"table": (1, 900_000), "chair": (6, 150_000)}
 rng = random.Random(sys.argv[1] if sys.argv[1:] else 0)
 
 
-def make_sets(sets, at_a_time, workshop, batches):
-    order = place(sets, table=1, chair=6)
-    for kind, (per_set, rate) in PARTS.items():
-        for _ in range(sets // at_a_time):
-            give_out(order, kind, [workshop], rate=rate, quantity=at_a_time * per_set)
-    accept_all(piece_ids(f"order_id={order}"), batches)
-    ok("POST", f"/orders/{order}/releases", {})
-
-
-def read_quickly(path, token):
-    started = time.monotonic()
-    status, reply = call("GET", path, token=token)
-    seconds = time.monotonic() - started
-    assert status == 200 and seconds < 1, (path, status, seconds)
-    return reply
-
-
-def read_a_large_statement():
+def pay_another_workshop():
+    """Even the first sample then has work in it, and none of it is the reader's."""
     other, batches = open_workshop()
     for _ in range(60):
-        make_sets(20, 20, other, batches)
+        make(place(140, stool=1), "stool", 140, other, batches)
         ok("POST", f"/workshops/{other}/statements")
-    workshop, batches = open_workshop()
-    token = ok("POST", f"/accounts/{workshop}/token")["token"]
-    freeze_sample()
-
-    make_sets(2850, 5, workshop, batches)
-    earnings = read_quickly(f"/workshops/{workshop}/earnings", token)
-    assert len(earnings["lines"]) == 1140 and earnings["total"] == 5_130_000_000
-
-    statement = ok("POST", f"/workshops/{workshop}/statements")
-    assert read_quickly(f"/statements/{statement['id']}", token) == statement
-    assert earnings.items() <= statement.items()
-
-    canceled = ok("POST", f"/statements/{statement['id']}/cancellation")
-    assert read_quickly(f"/statements/{statement['id']}", token) == canceled
-    assert statement.items() < canceled.items()
-    assert read_quickly(f"/workshops/{workshop}/earnings", token) == earnings
 
 
 def read_everything(workshop, token, order):
@@ -90,7 +57,7 @@ def read_at_each_stage(sampled_at):
 
 try:
     with serving():
-        read_a_large_statement()
+        pay_another_workshop()
         for stage in ["new", "given out", "accepted"]:
             read_at_each_stage(sampled_at=stage)
 finally:

@@ -156,6 +156,14 @@ def outlook_totals(order):
     return shown["sets_expected"], *(sum(line["count"] for line in shown[name]) for name in ["undecided", "to_give_out"])
 
 
+def read_quickly(path, token):
+    started = time.monotonic()
+    status, reply = call("GET", path, token=token)
+    seconds = time.monotonic() - started
+    assert status == 200 and seconds < 1, (path, status, seconds)
+    return reply
+
+
 def check_no_read_was_slow():
     slow_reads = [route for route, seconds in slowest.items() if route.startswith("GET") and seconds > 5]
     assert not slow_reads, slow_reads
